@@ -1,0 +1,42 @@
+fn is_at(point: Point, x: F64, y: F64) -> Bool { point.distance_to(Point { x, y }) < 0.001 }
+
+test "centered rivets open straight up, and a small squeeze gives a long reach" {
+  shifts = List<Shift>.filled(6, 0.0)
+
+  // Each cell is a right triangle with a strip for its long side, so it's √(100² - gap²) tall.
+  expect is_at(Linkage(shifts, 0.0, 100.0).heads().center(), 0.0, 59.925)
+  expect is_at(Linkage(shifts, 1.0, 100.0).heads().center(), 0.0, 569.210)
+}
+
+test "a rivet that's right of center turns its cell to the right, and more so as it opens" {
+  turns = [0.0, 0.3, 0.6, 1.0].map(squeeze => {
+    90.0 - Linkage([0.1], squeeze, 100.0).heads().onward().angle().to_degrees()
+  })
+
+  expect turns.sorted() == turns and 0.0 < turns[0] < 3.0
+
+  // At its limit the sine of half of the turn is 0.2 × √0.9 / √0.136.
+  expect turns[3].is_near(61.928, 0.001)
+}
+
+test "opposite shifts undo each other's turn" {
+  heads = Linkage([0.06, -0.06], 1.0, 100.0).heads()
+  expect is_at(heads.onward(), 0.0, 1.0) and heads.center().x > 50.0
+}
+
+test "a linkage can start anywhere, and point any way" {
+  linkage = Linkage([0.0], 1.0, 50.0, base: Point { x: 10.0, y: 20.0 }, turn: (-90.0).to_radians())
+  expect is_at(linkage.feet().center(), 10.0, 20.0)
+  expect is_at(linkage.heads().center(), 57.434, 20.0)
+}
+
+test "any linkage holds together, with one gap all the way along" (
+  shifts: [Shift; 14],
+  squeeze: Squeeze,
+  length: Length,
+  degrees: u8,
+) {
+  linkage = Linkage(shifts, squeeze, length, turn: F64(degrees).to_radians())
+  heads = linkage.heads()
+  expect heads.left.distance_to(heads.right).is_near(linkage.opening.gap * length, 1e-6)
+}
