@@ -104,3 +104,13 @@ pub fn Linkage.heads(self) -> Ends {
   top = @cells[@cells.size - 1]
   Ends { left: top.from_right.head, right: top.from_left.head }
 }
+
+// Each pair of free ends is tied to a knot by two cords, which are this share of a strip long.
+const cord_length = 0.56
+
+fn Linkage.knot_distance(self) -> F64 {
+  half_gap = @opening.gap / 2.0
+  (cord_length * cord_length - half_gap * half_gap).sqrt() * @strip_length
+}
+
+pub fn Linkage.top_knot(self) -> Point { @heads().center() + @heads().onward() * @knot_distance() }

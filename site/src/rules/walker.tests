@@ -1,0 +1,29 @@
+test "six straight cells take him from 26 cm to 80 cm" {
+  shifts = List<Shift>.filled(6, 0.0)
+
+  // These add up his ankles, six cells, his thighs, and his body with its hat.
+  expect Walker(shifts, 0.0).height().is_near(20.0 + 59.925 + 25.708 + 156.0, 0.01)
+  expect Walker(shifts, 1.0).height().is_near(20.0 + 569.210 + 53.722 + 156.0, 0.01)
+}
+
+test "a bow takes his head forward and down, and leaves his legs alone" {
+  (upright, bowing) = (Walker([0.0, 0.0], 1.0), Walker([0.0, 0.0], 1.0, bow: 90.0.to_radians()))
+  expect bowing.legs == upright.legs
+  expect (bowing.place_of(:head) - bowing.hip).distance_to(Point { x: 96.0, y: -4.0 }) < 1e-9
+}
+
+test "legs that curl into the pavement lift his shoes, and still open to their limit" {
+  walker = Walker(List<Shift>.filled(6, 0.05), 1.0)
+  expect walker.lift > 50.0 and walker.legs.opening.is_stopped
+  expect walker.lowest().is_near(0.0, 1e-9)
+}
+
+test "no part of him goes under the pavement" (
+  first: Shift,
+  rest: [Shift; 13],
+  count: u8,
+  squeeze: Squeeze,
+) {
+  walker = Walker([first] + rest[..Int(count) % 14], squeeze)
+  expect walker.outline().all(point => point.y > 0.0)
+}
