@@ -1,0 +1,71 @@
+// Helpers that read the picture back from the page, and measure it without the rules' help.
+import test_tabs { BrowserTab, css }
+
+pub data Spot { x: F64, y: F64 }
+pub data Line { from: Spot, to: Spot }
+
+pub fn Spot.distance_to(self, other: Spot) -> F64 { (other.x - @x).hypot(other.y - @y) }
+pub fn Line.length(self) -> F64 { @from.distance_to(@to) }
+
+pub fn Line.passes_through(self, spot: Spot) -> Bool {
+  cross = (@to.x - @from.x) * (spot.y - @from.y) - (@to.y - @from.y) * (spot.x - @from.x)
+  cross.abs() / @length() < 0.05
+    and max(spot.distance_to(@from), spot.distance_to(@to)) < @length() + 0.05
+}
+
+pub fn numbers_in(tab: BrowserTab, selector: Str, attribute: Str) -> List<F64> {
+  text = tab.attribute(css(selector), attribute) else panic("{selector} has no {attribute}")
+  text.replace("(", " ").replace(")", " ").words().list().filter_map(word => word.to_float())
+}
+
+// Where an element has been put by its transform.
+pub fn place_of(tab: BrowserTab, selector: Str) -> Spot {
+  numbers = numbers_in(tab, selector, "transform")
+  Spot { x: numbers[0], y: numbers[1] }
+}
+
+// The strips that match `kind`, such as ".tightest", in the linkage that has this id.
+pub fn strips(tab: BrowserTab, id: Str, kind: Str = ".strip") -> List<Line> {
+  var lines = List<Line>()
+  for position in 2..=tab.count(css("#{id} .strip")) + 1 {
+    selector = "#{id} {kind}:nth-child({position}) .paint"
+    if tab.count(css(selector)) == 0 { continue }
+    [x1, y1, x2, y2] = numbers_in(tab, selector, "d") else panic("a strip isn't one line")
+    lines.push(Line { from: Spot { x: x1, y: y1 }, to: Spot { x: x2, y: y2 } })
+  }
+
+  lines
+}
+
+pub fn rivets(tab: BrowserTab, id: Str) -> List<Spot> {
+  List.filled_by(tab.count(css("#{id} .rivet")), index => {
+    selector = "#{id} .rivet:nth-of-type({index + 1})"
+    Spot { x: numbers_in(tab, selector, "cx")[0], y: numbers_in(tab, selector, "cy")[0] }
+  })
+}
+
+// The angle at which each cell's strips cross, in degrees, starting from the handles.
+pub fn crossing_angles(tab: BrowserTab, id: Str) -> List<F64> {
+  lines = strips(tab, id)
+  cell_count = lines.size / 2
+  List.filled_by(cell_count, cell => angle_between(lines[cell], lines[cell_count + cell]))
+}
+
+pub fn angle_between(one: Line, other: Line) -> F64 {
+  dot = (one.to.x - one.from.x) * (other.to.x - other.from.x)
+    + (one.to.y - one.from.y) * (other.to.y - other.from.y)
+  (dot / one.length() / other.length()).acos().to_degrees()
+}
+
+// Checks the brief's rules against a linkage as it's drawn.
+pub fn expect_sound(tab: BrowserTab, id: Str, strip_length: F64) {
+  (lines, spots) = (strips(tab, id), rivets(tab, id))
+  expect lines.size >= 4 and lines.all(line => line.length().is_near(strip_length, 0.02))
+  expect spots.size == lines.size / 2 * 3 - 2
+  expect spots.all(spot => lines.count(line => line.passes_through(spot)) >= 2)
+
+  [back, front] = strips(tab, id, kind: ".tightest") else panic("one cell should be highlighted")
+  sharpest = crossing_angles(tab, id).min() else panic("there are no cells")
+  expect sharpest > 36.8 and angle_between(back, front).is_near(sharpest, 0.05)
+  if tab.count(css("#{id} .stopped")) == 1 { expect sharpest < 36.95 }
+}

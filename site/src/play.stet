@@ -1,0 +1,24 @@
+// The toy in motion, and what the tinkerer's hands are doing to it.
+import ./rules/toy { Controls, Toy }
+
+pub type Percent = Int where 0 <= it <= 100
+
+pub var toy = Toy()
+
+// He opens part of the way as the page loads, which shows what the handles are for.
+pub var handles: Percent = 25
+
+live controls = Controls { handles: F64(@handles) / 100.0 }
+
+task animate {
+  var last_frame = await Window.next_frame()
+  loop {
+    now = await Window.next_frame()
+
+    // A hidden tab gets no frames, so a long gap counts as a short one.
+    @toy.advance(@controls, min(now - last_frame, 50.0) / 1000.0)
+    last_frame = now
+  }
+}
+
+pub fn set_handles(percent: Percent) { @handles = percent }

@@ -1,0 +1,19 @@
+/* --size is a hundredth of a strip's length, so that legs and leashes have the same proportions. */
+.strip path { fill: none; stroke-linecap: round }
+.edge { stroke: var(--ink); stroke-width: calc(var(--size) * 11 + 1px) }
+.paint { stroke: var(--deep-strip); stroke-width: calc(var(--size) * 9 - 0.5px) }
+.pale .paint { stroke: var(--pale-strip) }
+.rivet { fill: #fff3cf; stroke: var(--ink); stroke-width: calc(var(--size) * 1.3) }
+
+.tightest .paint { stroke: var(--tight) }
+.stopped .tightest .paint { stroke: var(--stopped) }
+.halo circle { fill: var(--tight); opacity: 0.22; transition: scale 0.2s, opacity 0.2s }
+.stopped .halo circle {
+  fill: #fff;
+  fill-opacity: 0.7;
+  stroke: var(--stopped);
+  stroke-width: calc(var(--size) * 3);
+  stroke-dasharray: calc(var(--size) * 7) calc(var(--size) * 5.5);
+  opacity: 1;
+  scale: 1.4;
+}

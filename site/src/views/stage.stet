@@ -1,0 +1,17 @@
+import ../play
+import ./figure { Figure }
+
+pub view Stage() {
+  live camera = play.toy.camera
+
+  // The browser fits the camera's box to the stage, and fills what's left with more of the street.
+  <svg
+    id="stage"
+    viewBox="{@camera.left} {-@camera.top} {@camera.width()} {@camera.height()}"
+    preserveAspectRatio="xMidYMax meet"
+    role="img"
+    aria-label="A toy dog walker on scissor legs"
+  >
+    <g transform="scale(1 -1)"><Figure walker={play.toy.walker}/></g>
+  </svg>
+}
