@@ -1,5 +1,6 @@
 import ../play
 import ./figure { Figure }
+import ./street { Street }
 
 pub view Stage() {
   live camera = play.toy.camera
@@ -12,6 +13,9 @@ pub view Stage() {
     role="img"
     aria-label="A toy dog walker on scissor legs"
   >
-    <g transform="scale(1 -1)"><Figure walker={play.toy.walker}/></g>
+    <g transform="scale(1 -1)">
+      <Street/>
+      <Figure walker={play.toy.walker}/>
+    </g>
   </svg>
 }
