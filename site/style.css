@@ -14,7 +14,13 @@
   --pale-strip: #8fd6d2;
 }
 
-.toy { display: grid; height: 100dvh }
-.theater { display: grid; grid-template-rows: auto minmax(0, 1fr) auto; min-width: 0 }
-.scene { position: relative }
-#stage { position: absolute; inset: 0; width: 100%; height: 100% }
+.toy { display: grid; gap: 12px 20px; height: 100dvh; min-height: 560px; padding: 14px }
+.toy { grid-template: "title" auto "theater" minmax(0, 1fr) }
+
+.toy > header { grid-area: title }
+.toy > header h1 { margin: 0; font-size: 1.55rem; line-height: 1.15 }
+.toy > header p { margin: 4px 0 0; color: var(--muted-foreground) }
+
+.theater { grid-area: theater; display: grid; grid-template-rows: minmax(0, 1fr); gap: 12px; min-width: 0 }
+.scene { position: relative; overflow: hidden; border-radius: 14px }
+#stage { position: absolute; inset: 0; width: 100%; height: 100%; touch-action: none; user-select: none }

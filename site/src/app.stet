@@ -1,21 +1,19 @@
 import ./play
+import ./views/controls { Controls, Plaque }
 import ./views/stage { Stage }
 
 view Page() {
   <main class="toy">
+    <header>
+      <h1>"Dog Walker on Scissor Legs"</h1>
+      <p>"Drag the purple handles together to shoot him skyward."</p>
+    </header>
     <div class="theater">
-      <header><h1>"Dog Walker on Scissor Legs"</h1></header>
-      <div class="scene"><Stage/></div>
-      <label>
-        "Squeeze the handles"
-        <input
-          type="range"
-          min="0"
-          max="100"
-          value={play.handles}
-          on.input={play.set_handles(value)}
-        />
-      </label>
+      <div class="scene">
+        <Stage/>
+        <Plaque walker={play.toy.walker}/>
+      </div>
+      <Controls/>
     </div>
   </main>
 }

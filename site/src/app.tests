@@ -16,3 +16,17 @@ test "squeezing the handles raises him until his tightest cell stops him" {
   expect crossing_angles(tab, "legs")[5].is_near(36.87, 0.05)
   expect_sound(tab, "legs", 100.0)
 }
+
+test "the plaque gives his height, the squeeze and the tightest cell" {
+  tab = open_tab("/")
+  tab.click("Fold flat")
+  wait(1s)
+  expect tab.texts(css(".plaque p"))
+    == ["26 cm tall", "from a 0.0 cm squeeze", "Cell 6 is the tightest"]
+
+  // His ankles close from 99.5 mm to 100 × √(0.1 + 3.6 × 0.02²), which is 31.8 mm.
+  tab.click("Shoot up")
+  wait(1s)
+  expect tab.texts(css(".plaque p"))
+    == ["80 cm tall", "from a 6.8 cm squeeze", "Cell 6 is at its limit"]
+}

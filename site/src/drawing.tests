@@ -69,3 +69,17 @@ pub fn expect_sound(tab: BrowserTab, id: Str, strip_length: F64) {
   expect sharpest > 36.8 and angle_between(back, front).is_near(sharpest, 0.05)
   if tab.count(css("#{id} .stopped")) == 1 { expect sharpest < 36.95 }
 }
+
+// The middle of an element, in pixels from the top left corner of the scene.
+pub fn center_of(tab: BrowserTab, selector: Str) -> Spot {
+  (box, scene) = (tab.bounding_box(css(selector)), tab.bounding_box(css(".scene")))
+  Spot { x: box.x + box.width / 2.0 - scene.x, y: box.y + box.height / 2.0 - scene.y }
+}
+
+// Presses on an element and moves by this many pixels, without letting go.
+pub fn pull(tab: BrowserTab, selector: Str, right: F64, down: F64 = 0.0) {
+  start = center_of(tab, selector)
+  tab.point_at(css(".scene"), start.x, start.y)
+  tab.pointer_down()
+  tab.point_at(css(".scene"), start.x + right, start.y + down)
+}

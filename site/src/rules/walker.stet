@@ -1,5 +1,5 @@
 // The walker is a stiff body on top of one linkage, whose two zigzags are his two legs.
-import ./cell { Shift }
+import ./cell { Shift, folded_gap }
 import ./linkage { Linkage }
 import ./opening { Squeeze }
 import ./point { Point }
@@ -63,3 +63,6 @@ pub fn Walker.height(self) -> F64 {
   hat_top = @place_of(:hat).y + Landmark.hat.clearance
   max(hat_top, @outline().map(point => point.y).max() else hat_top)
 }
+
+// How much closer together his ankles are than when he's folded flat.
+pub fn Walker.squeezed_by(self) -> F64 { (folded_gap - @legs.opening.gap) * leg_strip_length }

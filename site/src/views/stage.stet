@@ -1,5 +1,7 @@
+import ../grip
 import ../play
 import ./figure { Figure }
+import ./handles { Handles }
 import ./street { Street }
 
 pub view Stage() {
@@ -12,9 +14,13 @@ pub view Stage() {
     preserveAspectRatio="xMidYMax meet"
     role="img"
     aria-label="A toy dog walker on scissor legs"
+    on.pointermove={grip.drag(event)}
+    on.pointerup={grip.let_go(event)}
+    on.pointercancel={grip.let_go(event)}
   >
     <g transform="scale(1 -1)">
       <Street/>
+      <Handles legs={play.toy.walker.legs}/>
       <Figure walker={play.toy.walker}/>
     </g>
   </svg>

@@ -1,0 +1,41 @@
+// The bar under the stage, and the plaque on it.
+import icons { Icon }
+import ../play
+import ../rules/walker { Walker }
+
+pub view Controls() {
+  <div class="controls">
+    <div class="squeezer">
+      <button on.click={play.set_handles(0)}>
+        <Icon name={icons.arrow_down_to_line}/>"Fold flat"
+      </button>
+      <input
+        type="range"
+        aria-label="Squeeze the handles"
+        min="0"
+        max="100"
+        value={play.handles}
+        on.input={play.set_handles(value)}
+      />
+      <button class="primary" on.click={play.set_handles(100)}>
+        <Icon name={icons.arrow_up}/>"Shoot up"
+      </button>
+    </div>
+  </div>
+}
+
+pub view Plaque(walker: Walker) {
+  live opening = walker.legs.opening
+
+  <div class="plaque">
+    <p id="height"><strong>"{(walker.height() / 10.0).to_fixed(0)} cm"</strong>" tall"</p>
+    <p id="travel">"from a {(walker.squeezed_by() / 10.0).to_fixed(1)} cm squeeze"</p>
+    <p id="limit" class.stopped={@opening.is_stopped}>
+      if @opening.is_stopped {
+        "Cell {@opening.tightest + 1} is at its limit"
+      } else {
+        "Cell {@opening.tightest + 1} is the tightest"
+      }
+    </p>
+  </div>
+}
