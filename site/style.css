@@ -15,7 +15,7 @@
 }
 
 .toy { display: grid; gap: 12px 20px; height: 100dvh; min-height: 560px; padding: 14px }
-.toy { grid-template: "title" auto "theater" minmax(0, 1fr) }
+.toy { grid-template: "theater title" auto "theater workbench" minmax(0, 1fr) / minmax(0, 1fr) 350px }
 
 .toy > header { grid-area: title }
 .toy > header h1 { margin: 0; font-size: 1.55rem; line-height: 1.15 }

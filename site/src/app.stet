@@ -1,6 +1,7 @@
 import ./play
 import ./views/controls { Controls, Plaque }
 import ./views/stage { Stage }
+import ./views/workbench { Workbench }
 
 view Page() {
   <main class="toy">
@@ -15,5 +16,6 @@ view Page() {
       </div>
       <Controls/>
     </div>
+    <Workbench/>
   </main>
 }

@@ -1,10 +1,11 @@
-import test_tabs { css, open_tab, wait }
+import test_tabs { BrowserTab, css, open_tab, wait }
 import ./drawing { crossing_angles, expect_sound, place_of }
 
 with test_tabs
 
 test "squeezing the handles raises him until his tightest cell stops him" {
   tab = open_tab("/")
+  tab.type("Loosen every rivet", "0")
   tab.type("Squeeze the handles", "0")
   wait(1s)
   expect place_of(tab, "#body").y.is_near(105.6, 0.5) and tab.count(css("#legs .stopped")) == 0
@@ -19,6 +20,7 @@ test "squeezing the handles raises him until his tightest cell stops him" {
 
 test "the plaque gives his height, the squeeze and the tightest cell" {
   tab = open_tab("/")
+  tab.type("Loosen every rivet", "0")
   tab.click("Fold flat")
   wait(1s)
   expect tab.texts(css(".plaque p"))
@@ -29,4 +31,29 @@ test "the plaque gives his height, the squeeze and the tightest cell" {
   wait(1s)
   expect tab.texts(css(".plaque p"))
     == ["80 cm tall", "from a 6.8 cm squeeze", "Cell 6 is at its limit"]
+}
+
+// How far his hip travels from side to side in three seconds.
+fn swing(tab: BrowserTab) -> F64 {
+  places = List.filled_by(12, _ => {
+    wait(250ms)
+    place_of(tab, "#body").x
+  })
+
+  (places.max() else 0.0) - (places.min() else 0.0)
+}
+
+test "he stands still on snug rivets, and sways on loose ones without breaking a rule" {
+  tab = open_tab("/")
+  tab.type("Loosen every rivet", "0")
+  tab.click("Shoot up")
+  wait(1s)
+  expect tab.texts(css("#play")) == ["Snug"] and swing(tab) == 0.0
+
+  tab.type("Loosen every rivet", "15")
+  tab.click("Fold flat")
+  wait(1s)
+  tab.click("Shoot up")
+  expect tab.texts(css("#play")) == ["±1.5% of a strip"] and swing(tab) > 200.0
+  expect_sound(tab, "legs", 100.0)
 }

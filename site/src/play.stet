@@ -1,9 +1,10 @@
 // The toy in motion, and what the tinkerer's hands are doing to it.
 import ./rules/toy { Controls, Toy }
+import ./workshop
 
 pub type Percent = Int where 0 <= it <= 100
 
-pub var toy = Toy()
+pub var toy = Toy(workshop.design)
 
 // He opens part of the way as the page loads, which shows what the handles are for.
 pub var handles: Percent = 25
@@ -16,7 +17,7 @@ task animate {
     now = await Window.next_frame()
 
     // A hidden tab gets no frames, so a long gap counts as a short one.
-    @toy.advance(@controls, min(now - last_frame, 50.0) / 1000.0)
+    @toy.advance(workshop.design, @controls, min(now - last_frame, 50.0) / 1000.0)
     last_frame = now
   }
 }
