@@ -14,4 +14,29 @@ pub type Notches = List<Notch> where fewest_cells <= it.size <= most_cells
 // How far a rivet can slip either way, in tenths of a notch.
 pub type Play = Int where 0 <= it <= most_play
 
-pub data Design { legs: Notches = [0, 0, -1, 0, 0, 2], play: Play = 3 }
+pub table Pup | title: Str {
+  frank       | "Frank"
+  fifi        | "Fifi"
+  bean        | "Bean"
+}
+
+// One of the toy's four linkages.
+pub type Part = legs | leash(Pup)
+
+// Bean's leash is the short one, so he's the first to leave the ground.
+pub data Design {
+  legs: Notches = [0, 0, -1, 0, 0, 2],
+  frank: Notches = [0, 0, 0, 0, 0, 0, 0, 0, 0, 0, 0, 0, 0, 1],
+  fifi: Notches = [0, 0, 0, 0, 0, 0, 0, 0, 0, 0, 0, 0, -1],
+  bean: Notches = [0, 0, 0, 0, 0, 0, 0, 1],
+  play: Play = 3,
+}
+
+pub fn Design.notches(self, part: Part) -> edit Notches {
+  match part {
+    :legs => @legs
+    :leash(:frank) => @frank
+    :leash(:fifi) => @fifi
+    :leash(:bean) => @bean
+  }
+}

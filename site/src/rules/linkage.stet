@@ -114,3 +114,5 @@ fn Linkage.knot_distance(self) -> F64 {
 }
 
 pub fn Linkage.top_knot(self) -> Point { @heads().center() + @heads().onward() * @knot_distance() }
+
+pub fn Linkage.bottom_knot(self) -> Point { @feet().center() - @feet().onward() * @knot_distance() }

@@ -1,21 +1,27 @@
 // The whole toy as it moves. It knows nothing about the page.
 import ./camera { Camera }
-import ./design { Design }
+import ./design { Design, Pup }
+import ./dog { Dog, Urge }
 import ./motion { toward }
 import ./opening { Squeeze }
+import ./point { Point }
 import ./sway { Sway }
 import ./walker { Walker }
 
 // Full squeezes in a second. The legs trail the handles a little, so a jerk becomes a leap.
 const squeeze_speed = 2.2
 
+const longest_step = 0.02
+
 // What the tinkerer is doing to the toy.
-pub data Controls { handles: Squeeze = 0.0 }
+pub data Controls { handles: Squeeze = 0.0, are_dogs_staying: Bool = false }
 
 pub type Toy {
-  squeeze: Squeeze,
+  clock: F64 = 0.0,
+  squeeze: Squeeze = 0.0,
   sway: Sway,
   pub readonly walker: Walker,
+  pub readonly dogs: List<Dog>,
   pub readonly camera: Camera,
 }
 
@@ -23,16 +29,48 @@ pub type Toy {
 pub fn Toy.new(design: Design) -> Toy {
   sway = Sway(design.legs)
   walker = Walker(sway.shifts(design.play), 0.0)
-  Toy { squeeze: 0.0, sway, walker, camera: Camera.around(walker.outline()) }
+  dogs =
+    Pup.all.map(pup => Dog(pup, design.notches(:leash(pup)), design.play, hand_for(pup, walker)))
+  Toy { sway, walker, dogs, camera: Camera.around(walker.outline()) }
 }
 
+// A slow frame is cut into steps, so that the toy moves the same way on any screen.
 pub fn Toy.advance(edit self, design: Design, controls: Controls, seconds: F64) {
+  steps = (seconds / longest_step).ceil().to_int_clamped(0)
+  for _ in 0..steps {
+    step = seconds / F64(steps)
+    @clock += step
+    @move_walker(design, controls, step)
+    @move_dogs(design, controls, step)
+  }
+
+  @camera.follow(@walker.outline() + @dogs.map(dog => dog.ring), seconds)
+}
+
+fn Toy.move_walker(edit self, design: Design, controls: Controls, seconds: F64) {
   squeeze = toward(@squeeze, controls.handles, squeeze_speed * seconds)
 
-  // No hand squeezes quite evenly, so working the handles sets loose rivets swinging.
+  // No hand squeezes quite evenly, so working the handles sets loose rivets swinging too.
   jolt = if squeeze == @squeeze { 0.0 } else { (squeeze - @squeeze).sign() }
+  tugs = @dogs.sum(dog => dog.tug(hand_for(dog.pup, @walker)))
+  @sway.advance(design.legs, jolt + tugs, seconds)
   @squeeze = squeeze
-  @sway.advance(design.legs, jolt, seconds)
-  @walker = Walker(@sway.shifts(design.play), @squeeze)
-  @camera.follow(@walker.outline(), seconds)
+  @walker = Walker(@sway.shifts(design.play), squeeze)
+}
+
+fn Toy.move_dogs(edit self, design: Design, controls: Controls, seconds: F64) {
+  urge: Urge = if controls.are_dogs_staying { :stay } else { :play(@clock) }
+  for edit dog in @dogs {
+    dog.advance(
+      design.notches(:leash(dog.pup)),
+      design.play,
+      hand_for(dog.pup, @walker),
+      urge,
+      seconds,
+    )
+  }
+}
+
+fn hand_for(pup: Pup, walker: Walker) -> Point {
+  walker.place_of(if pup == :fifi { :back_hand } else { :front_hand })
 }

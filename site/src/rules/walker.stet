@@ -9,12 +9,13 @@ pub const leg_strip_length: Length = 100.0
 const ankle_height = 20.0
 
 // Each of these is a place on his body, measured from his hip while he stands up straight.
+// It keeps its clearance from the pavement, which for a hand is the height of a dog.
 pub table Landmark | x: F64 | y: F64 | clearance: F64 {
   belly            | 0.0    | 25.0   | 32.0
   head             | 4.0    | 96.0   | 28.0
   hat              | 0.0    | 140.0  | 16.0
-  front_hand       | 72.0   | 48.0   | 44.0
-  back_hand        | -68.0  | 44.0   | 44.0
+  front_hand       | 72.0   | 48.0   | 56.0
+  back_hand        | -68.0  | 44.0   | 56.0
 }
 
 // `lift` is how far his shoes are off the pavement.

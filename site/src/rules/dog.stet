@@ -1,0 +1,121 @@
+// A toy dog on wheels. He tugs along the pavement while his leash reaches it, and dangles by his
+// harness when it doesn't.
+import ./design { Notches, Play, Pup }
+import ./leash
+import ./linkage { Linkage }
+import ./motion { toward }
+import ./opening { Squeeze }
+import ./point { Point }
+import ./sway { Sway }
+
+// The height of the ring on his harness, when his wheels are on the pavement.
+pub const ring_height = 56.0
+
+// These are in millimeters and seconds.
+const gravity = 2600.0
+const top_speed = 1500.0
+const rolling_speed = 190.0
+const wheel_grip = 1100.0
+const wriggle = 420.0
+
+// A dog lunges out to `far` and then rolls back to `near`. The three periods differ, so that their
+// tugs sometimes add up and sometimes cancel.
+data Habit { near: F64, far: F64, period: F64 }
+
+table habit_of(pup: Pup) -> Habit {
+  :frank => Habit { near: 270.0, far: 400.0, period: 3.1 }
+  :fifi  => Habit { near: -170.0, far: -290.0, period: 4.3 }
+  :bean  => Habit { near: 115.0, far: 190.0, period: 2.5 }
+}
+
+pub type Urge = stay | play(clock: F64) | follow(Point)
+
+pub type Dog {
+  pub readonly pup: Pup,
+  pub readonly ring: Point,
+  pub readonly leash: Linkage,
+  pub readonly facing: F64,  // This goes from -1 to 1 as he turns from left to right.
+  pub readonly is_tugging: Bool = false,
+  velocity: Point = Point {},
+  squeeze: Squeeze = 0.0,
+  sway: Sway,
+}
+
+pub fn Dog.new(pup: Pup, notches: Notches, play: Play, hand: Point) -> Dog {
+  sway = Sway(notches)
+  ring = Point { x: habit_of(pup).near, y: ring_height }
+  linkage = leash.aim(sway.shifts(play), 0.0, hand, ring)
+  var dog = Dog { pup, ring, leash: linkage, facing: ring.x.sign(), sway }
+
+  // One long step opens the leash, and the short ones after it settle the dog.
+  dog.squeeze = leash.pay_out(dog.sway.shifts(play), 0.0, hand.distance_to(ring), 1.0)
+  dog.advance(notches, play, hand, :stay, 0.001)
+  dog.velocity = Point {}
+  dog
+}
+
+pub fn Dog.is_airborne(self) -> Bool { @ring.y > ring_height + 1.0 }
+
+// How hard he pulls the walker to the right, from -1 to 1.
+pub fn Dog.tug(self, hand: Point) -> F64 {
+  if @is_tugging or @is_airborne() { (@ring - hand).direction().x } else { 0.0 }
+}
+
+pub fn Dog.advance(edit self, notches: Notches, play: Play, hand: Point, urge: Urge, seconds: F64) {
+  @obey(urge, seconds)
+  free = @ring + @velocity * seconds
+  wanted = Point { x: free.x, y: max(free.y, ring_height) }
+
+  @sway.advance(notches, (@velocity.x / top_speed).clamp(-0.3, 0.3), seconds)
+  shifts = @sway.shifts(play)
+  @squeeze = leash.pay_out(shifts, @squeeze, hand.distance_to(wanted), seconds)
+
+  // The strips are stiff, so the dog goes where the leash ends, and takes his speed from that.
+  ring = tether(wanted, hand, leash.span(shifts, @squeeze))
+  moved = ring - @ring
+  @velocity = moved.direction() * min(moved.length() / seconds, top_speed)
+  @ring = ring
+  @leash = leash.aim(shifts, @squeeze, hand, ring)
+}
+
+fn Dog.obey(edit self, urge: Urge, seconds: F64) {
+  match urge {
+    :stay => {
+      @is_tugging = false
+      @head_for(@ring.x, seconds)
+    }
+    :play(clock) => {
+      habit = habit_of(@pup)
+      @is_tugging = (clock / habit.period).floor_mod(1.0) < 0.55
+      @head_for(if @is_tugging { habit.far } else { habit.near }, seconds)
+    }
+    :follow(pointer) => {
+      @is_tugging = true
+      @velocity = (pointer - @ring) * 12.0
+    }
+  }
+
+  if @velocity.x.abs() > 20.0 or @facing.abs() < 1.0 {
+    @facing = toward(@facing, if @velocity.x < 0.0 { -1.0 } else { 1.0 }, 9.0 * seconds)
+  }
+}
+
+fn Dog.head_for(edit self, goal: F64, seconds: F64) {
+  eagerness = ((goal - @ring.x) / 40.0).clamp(-1.0, 1.0)
+  if @is_airborne() {
+    kick = if @is_tugging { eagerness * wriggle } else { 0.0 }
+    @velocity = (@velocity + Point { x: kick, y: -gravity } * seconds) * (1.0 - 0.9 * seconds)
+  } else {
+    @velocity.x = toward(@velocity.x, eagerness * rolling_speed, wheel_grip * seconds)
+    @velocity.y -= gravity * seconds
+  }
+}
+
+// The place nearest to `wanted` that's `span` from the hand and isn't under the pavement.
+fn tether(wanted: Point, hand: Point, span: F64) -> Point {
+  nearest = hand + (wanted - hand).direction() * span
+  if nearest.y >= ring_height { return nearest }
+  drop = hand.y - ring_height
+  along = max(span * span - drop * drop, 0.0).sqrt()
+  Point { x: hand.x + along.copysign(wanted.x - hand.x), y: ring_height }
+}

@@ -1,0 +1,59 @@
+import ./dog { ring_height }
+
+fn Toy.run(edit self, design: Design, controls: Controls, seconds: Int) {
+  for _ in 0..seconds * 25 { @advance(design, controls, 0.04) }
+}
+
+fn Toy.airborne(self) -> List<Pup> { @dogs.filter(dog => dog.is_airborne()).map(dog => dog.pup) }
+
+test "only a dog whose leash is at its limit is left dangling, and he lands when the walker folds" {
+  design = Design { play: 0 }
+  var toy = Toy(design)
+  toy.run(design, Controls { handles: 1.0, are_dogs_staying: true }, 8)
+  expect toy.airborne() == [Pup.bean] and toy.dogs[2].leash.opening.is_stopped
+
+  toy.run(design, Controls { handles: 0.0 }, 2)
+  expect toy.airborne() == [] and toy.dogs.all(dog => not dog.leash.opening.is_stopped)
+}
+
+test "the dogs keep loose legs swaying, until they're told to stay" {
+  design = Design { play: 10 }
+  var toy = Toy(design)
+  swings = [false, true].map(are_dogs_staying => {
+    controls = Controls { handles: 0.3, are_dogs_staying }
+    toy.run(design, controls, 15)
+    var low = toy.walker.hip.x, high = toy.walker.hip.x
+    for _ in 0..8 {
+      toy.run(design, controls, 1)
+      (low, high) = (min(low, toy.walker.hip.x), max(high, toy.walker.hip.x))
+    }
+
+    high - low
+  })
+
+  expect swings[0] > 40.0 and swings[1] < 1.0
+}
+
+test "a frame that takes no time changes nothing" {
+  var toy = Toy(Design {})
+  before = toy.dogs
+  toy.advance(Design {}, Controls { handles: 1.0 }, 0.0)
+  expect toy.dogs == before
+}
+
+test "every leash runs from his hand to its dog, and no dog goes under the pavement" (
+  first: Design,
+  turns: [(Design, Controls); 2],
+) {
+  var toy = Toy(first)
+  for (design, controls) in turns {
+    for _ in 0..8 {
+      toy.advance(design, controls, 0.05)
+      for dog in toy.dogs {
+        expect dog.leash.bottom_knot().distance_to(hand_for(dog.pup, toy.walker)) < 0.001
+        expect dog.leash.top_knot().distance_to(dog.ring) < 0.001
+        expect dog.ring.y >= ring_height
+      }
+    }
+  }
+}
