@@ -14,6 +14,11 @@
   --pale-strip: #8fd6d2;
 }
 
+/* Each leash has its own colors, none of which could be taken for the highlight. */
+.paint-frank { --deep-strip: #3f6fd1; --pale-strip: #b5ccf7 }
+.paint-fifi { --deep-strip: #a055c2; --pale-strip: #e6c8f3 }
+.paint-bean { --deep-strip: #3f8f4a; --pale-strip: #c2e5ae }
+
 .toy { display: grid; gap: 12px 20px; height: 100dvh; min-height: 560px; padding: 14px }
 .toy { grid-template: "theater title" auto "theater workbench" minmax(0, 1fr) / minmax(0, 1fr) 350px }
 

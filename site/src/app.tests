@@ -1,5 +1,5 @@
 import test_tabs { BrowserTab, css, open_tab, wait }
-import ./drawing { crossing_angles, expect_sound, place_of }
+import ./drawing { crossing_angles, expect_sound, place_of, strips }
 
 with test_tabs
 
@@ -14,7 +14,7 @@ test "squeezing the handles raises him until his tightest cell stops him" {
   tab.type("Squeeze the handles", "100")
   wait(1s)
   expect place_of(tab, "#body").y > 600.0 and tab.count(css("#legs .stopped")) == 1
-  expect crossing_angles(tab, "legs")[5].is_near(36.87, 0.05)
+  expect crossing_angles(strips(tab, "legs"))[5].is_near(36.87, 0.05)
   expect_sound(tab, "legs", 100.0)
 }
 
@@ -51,9 +51,41 @@ test "he stands still on snug rivets, and sways on loose ones without breaking a
   expect tab.texts(css("#play")) == ["Snug"] and swing(tab) == 0.0
 
   tab.type("Loosen every rivet", "15")
+  tab.click("Dogs tug")
   tab.click("Fold flat")
   wait(1s)
   tab.click("Shoot up")
   expect tab.texts(css("#play")) == ["±1.5% of a strip"] and swing(tab) > 200.0
   expect_sound(tab, "legs", 100.0)
+}
+
+test "the dog on the short leash is hoisted, and comes down when he folds flat" {
+  tab = open_tab("/")
+  tab.type("Loosen every rivet", "0")
+  tab.click("Shoot up")
+  wait(3s)
+  expect place_of(tab, ".dog.bean").y > 200.0 and tab.count(css("#bean .stopped")) == 1
+  for pup in ["frank", "fifi", "bean"] { expect_sound(tab, pup, 50.0) }
+
+  tab.click("Fold flat")
+  wait(2s)
+  expect tab.count(css(".stopped")) == 0
+  for pup in ["frank", "fifi", "bean"] {
+    expect place_of(tab, ".dog.{pup}").y == 56.0
+    expect_sound(tab, pup, 50.0)
+  }
+}
+
+test "the dogs tug until they're switched off" {
+  tab = open_tab("/")
+  wait(1s)
+  start = place_of(tab, ".dog.frank").x
+  wait(2s)
+  expect (place_of(tab, ".dog.frank").x - start).abs() > 50.0
+
+  tab.click("Dogs tug")
+  wait(1s)
+  rest = place_of(tab, ".dog.frank").x
+  wait(2s)
+  expect place_of(tab, ".dog.frank").x.is_near(rest, 2.0) and tab.count(css(".tugging")) == 0
 }

@@ -24,17 +24,17 @@ pub fn place_of(tab: BrowserTab, selector: Str) -> Spot {
   Spot { x: numbers[0], y: numbers[1] }
 }
 
-// The strips that match `kind`, such as ".tightest", in the linkage that has this id.
-pub fn strips(tab: BrowserTab, id: Str, kind: Str = ".strip") -> List<Line> {
-  var lines = List<Line>()
-  for position in 2..=tab.count(css("#{id} .strip")) + 1 {
-    selector = "#{id} {kind}:nth-child({position}) .paint"
-    if tab.count(css(selector)) == 0 { continue }
-    [x1, y1, x2, y2] = numbers_in(tab, selector, "d") else panic("a strip isn't one line")
-    lines.push(Line { from: Spot { x: x1, y: y1 }, to: Spot { x: x2, y: y2 } })
-  }
+// The strips of the linkage that has this id: first the back one of each cell, and then the front.
+pub fn strips(tab: BrowserTab, id: Str) -> List<Line> {
+  List.filled_by(
+    tab.count(css("#{id} .strip")),
+    index => line_of(tab, "#{id} .strip:nth-child({index + 2})"),
+  )
+}
 
-  lines
+fn line_of(tab: BrowserTab, strip: Str) -> Line {
+  [x1, y1, x2, y2] = numbers_in(tab, "{strip} .paint", "d") else panic("a strip isn't one line")
+  Line { from: Spot { x: x1, y: y1 }, to: Spot { x: x2, y: y2 } }
 }
 
 pub fn rivets(tab: BrowserTab, id: Str) -> List<Spot> {
@@ -45,8 +45,7 @@ pub fn rivets(tab: BrowserTab, id: Str) -> List<Spot> {
 }
 
 // The angle at which each cell's strips cross, in degrees, starting from the handles.
-pub fn crossing_angles(tab: BrowserTab, id: Str) -> List<F64> {
-  lines = strips(tab, id)
+pub fn crossing_angles(lines: [Line]) -> List<F64> {
   cell_count = lines.size / 2
   List.filled_by(cell_count, cell => angle_between(lines[cell], lines[cell_count + cell]))
 }
@@ -62,10 +61,13 @@ pub fn expect_sound(tab: BrowserTab, id: Str, strip_length: F64) {
   (lines, spots) = (strips(tab, id), rivets(tab, id))
   expect lines.size >= 4 and lines.all(line => line.length().is_near(strip_length, 0.02))
   expect spots.size == lines.size / 2 * 3 - 2
-  expect spots.all(spot => lines.count(line => line.passes_through(spot)) >= 2)
+  expect spots.all(spot => lines.count(line => line.passes_through(spot)) == 2)
 
-  [back, front] = strips(tab, id, kind: ".tightest") else panic("one cell should be highlighted")
-  sharpest = crossing_angles(tab, id).min() else panic("there are no cells")
+  expect tab.count(css("#{id} .tightest")) == 2
+  back = line_of(tab, "#{id} .tightest:not(.tightest ~ *)")
+  front = line_of(tab, "#{id} .tightest ~ .tightest")
+  expect back.passes_through(place_of(tab, "#{id} .halo"))
+  sharpest = crossing_angles(lines).min() else panic("there are no cells")
   expect sharpest > 36.8 and angle_between(back, front).is_near(sharpest, 0.05)
   if tab.count(css("#{id} .stopped")) == 1 { expect sharpest < 36.95 }
 }

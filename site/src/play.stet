@@ -9,7 +9,9 @@ pub var toy = Toy(workshop.design)
 // He opens part of the way as the page loads, which shows what the handles are for.
 pub var handles: Percent = 25
 
-live controls = Controls { handles: F64(@handles) / 100.0 }
+pub var are_dogs_staying = Window.matches_media("(prefers-reduced-motion: reduce)")
+
+live controls = Controls { handles: F64(@handles) / 100.0, are_dogs_staying: @are_dogs_staying }
 
 task animate {
   var last_frame = await Window.next_frame()
@@ -23,3 +25,5 @@ task animate {
 }
 
 pub fn set_handles(percent: Percent) { @handles = percent }
+
+pub fn tell_dogs_to_stay(should_stay: Bool) { @are_dogs_staying = should_stay }

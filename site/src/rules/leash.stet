@@ -21,15 +21,29 @@ pub fn span(shifts: [Shift], squeeze: Squeeze) -> F64 {
 // Opens or folds a leash toward spanning `distance`, and returns its new squeeze. One that can't
 // span so much goes on opening until a cell stops it, even if it curls up and gets shorter.
 pub fn pay_out(shifts: [Shift], squeeze: Squeeze, distance: F64, seconds: F64) -> Squeeze {
-  now = span(shifts, squeeze)
-  speed = if distance > now { opening_speed } else { -folding_speed }
-  furthest = (squeeze + speed * seconds).clamp(0.0, 1.0)
-  then = span(shifts, furthest)
-  if (distance > now) == (distance > then) { return furthest }
+  var near = Trial(shifts, squeeze, distance)
+  speed = if near.is_short() { opening_speed } else { -folding_speed }
+  var far = Trial(shifts, (squeeze + speed * seconds).clamp(0.0, 1.0), distance)
+  if near.is_short() == far.is_short() { return far.squeeze }
 
-  // The distance lies between the two spans.
-  (squeeze + (furthest - squeeze) * (distance - now) / (then - now)).clamp(0.0, 1.0)
+  // The answer lies between the two. Close in on it until a straight line is a good enough guess.
+  for _ in 0..5 {
+    middle = Trial(shifts, (near.squeeze + far.squeeze) / 2.0, distance)
+    if middle.is_short() == near.is_short() { near = middle } else { far = middle }
+  }
+
+  share = near.excess / (near.excess - far.excess)
+  (near.squeeze + (far.squeeze - near.squeeze) * share).clamp(0.0, 1.0)
 }
+
+// A squeeze that's been tried, and by how much its span is more than the distance that's wanted.
+data Trial { squeeze: Squeeze, excess: F64 }
+
+fn Trial.new(shifts: [Shift], squeeze: Squeeze, distance: F64) -> Trial {
+  Trial { squeeze, excess: span(shifts, squeeze) - distance }
+}
+
+fn Trial.is_short(self) -> Bool { @excess < 0.0 }
 
 // Lays a leash out from `hand`, with its far knot in the direction of `dog`.
 pub fn aim(shifts: [Shift], squeeze: Squeeze, hand: Point, dog: Point) -> Linkage {

@@ -57,3 +57,16 @@ test "every leash runs from his hand to its dog, and no dog goes under the pavem
     }
   }
 }
+
+test "a leash with room to spare doesn't hold its dog back" {
+  var toy = Toy(Design {})
+  var places = List<F64>()
+  for _ in 0..200 {
+    toy.advance(Design {}, Controls { handles: 0.1 }, 0.02)
+    places.push(toy.dogs[0].ring.x)
+  }
+
+  // Frank's habit is to roll from 270 out to 400 and back.
+  expect places[0].is_near(270.0, 5.0) and places[80].is_near(400.0, 10.0)
+  expect places[150].is_near(270.0, 10.0)
+}

@@ -21,6 +21,15 @@ pub view Controls() {
         <Icon name={icons.arrow_up}/>"Shoot up"
       </button>
     </div>
+    <label>
+      <input
+        type="checkbox"
+        role="switch"
+        checked={not play.are_dogs_staying}
+        on.change={play.tell_dogs_to_stay(not checked)}
+      />
+      "Dogs tug"
+    </label>
   </div>
 }
 

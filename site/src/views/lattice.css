@@ -7,7 +7,7 @@
 
 .tightest .paint { stroke: var(--tight) }
 .stopped .tightest .paint { stroke: var(--stopped) }
-.halo circle { fill: var(--tight); opacity: 0.22; transition: scale 0.2s, opacity 0.2s }
+.halo circle { fill: var(--tight); stroke: none; opacity: 0.22; transition: scale 0.2s, opacity 0.2s }
 .stopped .halo circle {
   fill: #fff;
   fill-opacity: 0.7;

@@ -2,6 +2,7 @@ import ../grip
 import ../play
 import ./figure { Figure }
 import ./handles { Handles }
+import ./pups { Leash, ToyDog }
 import ./street { Street }
 
 pub view Stage() {
@@ -13,7 +14,7 @@ pub view Stage() {
     viewBox="{@camera.left} {-@camera.top} {@camera.width()} {@camera.height()}"
     preserveAspectRatio="xMidYMax meet"
     role="img"
-    aria-label="A toy dog walker on scissor legs"
+    aria-label="A toy dog walker on scissor legs, with three dogs on scissor leashes"
     on.pointermove={grip.drag(event)}
     on.pointerup={grip.let_go(event)}
     on.pointercancel={grip.let_go(event)}
@@ -21,6 +22,12 @@ pub view Stage() {
     <g transform="scale(1 -1)">
       <Street/>
       <Handles legs={play.toy.walker.legs}/>
+      for dog in play.toy.dogs key dog.pup {
+        <g id={dog.pup.name} class="paint-{dog.pup.name}">
+          <Leash leash={dog.leash}/>
+          <ToyDog dog={dog}/>
+        </g>
+      }
       <Figure walker={play.toy.walker}/>
     </g>
   </svg>
