@@ -24,24 +24,21 @@ pub fn place_of(tab: BrowserTab, selector: Str) -> Spot {
   Spot { x: numbers[0], y: numbers[1] }
 }
 
+fn lines_in(tab: BrowserTab, selector: Str) -> List<Line> {
+  numbers_in(tab, selector, "d").chunks(4).map(ends => Line {
+    from: Spot { x: ends[0], y: ends[1] },
+    to: Spot { x: ends[2], y: ends[3] },
+  })
+}
+
 // The strips of the linkage that has this id: first the back one of each cell, and then the front.
 pub fn strips(tab: BrowserTab, id: Str) -> List<Line> {
-  List.filled_by(
-    tab.count(css("#{id} .strip")),
-    index => line_of(tab, "#{id} .strip:nth-child({index + 2})"),
-  )
+  lines_in(tab, "#{id} .back .edge") + lines_in(tab, "#{id} .front .edge")
 }
 
-fn line_of(tab: BrowserTab, strip: Str) -> Line {
-  [x1, y1, x2, y2] = numbers_in(tab, "{strip} .paint", "d") else panic("a strip isn't one line")
-  Line { from: Spot { x: x1, y: y1 }, to: Spot { x: x2, y: y2 } }
-}
-
+// Each rivet is a line of no length, with a round cap.
 pub fn rivets(tab: BrowserTab, id: Str) -> List<Spot> {
-  List.filled_by(tab.count(css("#{id} .rivet")), index => {
-    selector = "#{id} .rivet:nth-of-type({index + 1})"
-    Spot { x: numbers_in(tab, selector, "cx")[0], y: numbers_in(tab, selector, "cy")[0] }
-  })
+  numbers_in(tab, "#{id} .brass", "d").chunks(3).map(dot => Spot { x: dot[0], y: dot[1] })
 }
 
 // The angle at which each cell's strips cross, in degrees, starting from the handles.
@@ -63,9 +60,8 @@ pub fn expect_sound(tab: BrowserTab, id: Str, strip_length: F64) {
   expect spots.size == lines.size / 2 * 3 - 2
   expect spots.all(spot => lines.count(line => line.passes_through(spot)) == 2)
 
-  expect tab.count(css("#{id} .tightest")) == 2
-  back = line_of(tab, "#{id} .tightest:not(.tightest ~ *)")
-  front = line_of(tab, "#{id} .tightest ~ .tightest")
+  [back] = lines_in(tab, "#{id} .back .tightest") else panic("one cell should be highlighted")
+  [front] = lines_in(tab, "#{id} .front .tightest") else panic("one cell should be highlighted")
   expect back.passes_through(place_of(tab, "#{id} .halo"))
   sharpest = crossing_angles(lines).min() else panic("there are no cells")
   expect sharpest > 36.8 and angle_between(back, front).is_near(sharpest, 0.05)

@@ -1,12 +1,16 @@
 /* --size is a hundredth of a strip's length, so that legs and leashes have the same proportions. */
-.strip path { fill: none; stroke-linecap: round }
+path { fill: none; stroke-linecap: round }
 .edge { stroke: var(--ink); stroke-width: calc(var(--size) * 11 + 1px) }
 .paint { stroke: var(--deep-strip); stroke-width: calc(var(--size) * 9 - 0.5px) }
-.pale .paint { stroke: var(--pale-strip) }
-.rivet { fill: #fff3cf; stroke: var(--ink); stroke-width: calc(var(--size) * 1.3) }
 
-.tightest .paint { stroke: var(--tight) }
-.stopped .tightest .paint { stroke: var(--stopped) }
+/* A zigzag changes layers from one cell to the next, and keeps its color all the way. */
+.front .even, .back .odd { stroke: var(--pale-strip) }
+
+.rivets.edge { stroke-width: calc(var(--size) * 8.5) }
+.rivets.brass { stroke: #fff3cf; stroke-width: calc(var(--size) * 6) }
+
+.tightest { stroke: var(--tight) }
+.stopped .tightest { stroke: var(--stopped) }
 .halo circle { fill: var(--tight); stroke: none; opacity: 0.22; transition: scale 0.2s, opacity 0.2s }
 .stopped .halo circle {
   fill: #fff;

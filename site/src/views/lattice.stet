@@ -1,4 +1,6 @@
-// Draws any linkage: its strips, its rivets, and the highlight on its tightest cell.
+// Draws any linkage: its strips, its rivets, and the highlight on its tightest cell. All of them
+// move in every frame, so each color is one path, which costs the browser far less than a shape for
+// each.
 import ../rules/linkage { Linkage }
 import ../rules/rivets { rivet_places }
 import ../rules/strip { Strip }
@@ -7,30 +9,32 @@ import ./svg { path_through, placement }
 pub view Lattice(linkage: Linkage) {
   live tightest = linkage.opening.tightest
   live size = linkage.strip_length / 100.0
+  live dots = rivet_places(linkage).map(place => path_through([place]) + " h 0").join(" ")
 
   <g class="lattice" class.stopped={linkage.opening.is_stopped} style.--size="{@size}px">
     <g class="halo" transform={placement(linkage.cells[@tightest].from_left.middle)}>
       <circle r={40.0 * @size}/>
     </g>
-
-    // A zigzag changes sides from one cell to the next, and keeps its color all the way.
-    for index, cell in linkage.cells key index {
-      <Slat strip={cell.from_right} is_pale={index % 2 == 1} is_tightest={index == @tightest}/>
-    }
-    for index, cell in linkage.cells key index {
-      <Slat strip={cell.from_left} is_pale={index % 2 == 0} is_tightest={index == @tightest}/>
-    }
-    for index, place in rivet_places(linkage) key index {
-      <circle class="rivet" cx={place.x.to_fixed(2)} cy={place.y.to_fixed(2)} r={3.6 * @size}/>
-    }
+    <g class="back">
+      <Layer strips={linkage.cells.map(cell => cell.from_right)} tightest={@tightest}/>
+    </g>
+    <g class="front">
+      <Layer strips={linkage.cells.map(cell => cell.from_left)} tightest={@tightest}/>
+    </g>
+    <path class="rivets edge" d={@dots}/>
+    <path class="rivets brass" d={@dots}/>
   </g>
 }
 
-view Slat(strip: Strip, is_pale: Bool, is_tightest: Bool) {
-  live line = path_through([strip.foot, strip.head])
+view Layer(strips: List<Strip>, tightest: Int) {
+  live lines = strips.map(strip => path_through([strip.foot, strip.head]))
 
-  <g class="strip" class.pale={is_pale} class.tightest={is_tightest}>
-    <path class="edge" d={@line}/>
-    <path class="paint" d={@line}/>
-  </g>
+  <path class="edge" d={@lines.join(" ")}/>
+  <path class="paint even" d={every_other(@lines, 0)}/>
+  <path class="paint odd" d={every_other(@lines, 1)}/>
+  <path class="paint tightest" d={@lines[tightest]}/>
+}
+
+fn every_other(lines: [Text], first: Int) -> Text {
+  lines[first..].chunks(2).map(pair => pair[0]).join(" ")
 }

@@ -62,7 +62,6 @@ view Sky() {
 
 view Facade(house: House) {
   height = house.floors * floor_height + 20
-  columns = house.width / 62
 
   <g transform="translate({house.left} 0)">
     <rect fill={house.paint} width={house.width} height={height}/>
@@ -74,17 +73,27 @@ view Facade(house: House) {
     } else {
       <rect class="roof" x="-6" y={height - 14} width={house.width + 12} height="14" rx="3"/>
     }
-    for floor in 0..house.floors {
-      for column in 0..columns {
-        x = house.width * (2 * column + 1) / (2 * columns) - 16
-        if floor == 0 and column == 1 {
-          <path class="door" d="M {x - 3} 0 v 66 a 19 19 0 0 0 38 0 v -66 Z"/>
-        } else {
-          <rect class="window" x={x} y={floor * floor_height + 36} width="32" height="50" rx="3"/>
-        }
-      }
-    }
+    <path class="window" d={windows(house)}/>
+    <path class="door" d="M {window_left(house, 1) - 3} 0 v 72 a 19 19 0 0 0 38 0 v -72 Z"/>
   </g>
+}
+
+fn windows(house: House) -> Text {
+  var path = ""
+  for floor in 0..house.floors {
+    for column in 0..house.columns() {
+      if floor == 0 and column == 1 { continue }  // The door is here.
+      path.add("M {window_left(house, column)} {floor * floor_height + 36} h 32 v 50 h -32 Z ")
+    }
+  }
+
+  path
+}
+
+fn House.columns(self) -> Int { @width / 62 }
+
+fn window_left(house: House, column: Int) -> Int {
+  house.width * (2 * column + 1) / (2 * house.columns()) - 16
 }
 
 view Tree() {
