@@ -5,6 +5,7 @@
 :root {
   --font-heading: "Rockwell", "Roboto Slab", "Bookman Old Style", Georgia, serif;
   --radius: 10px;
+  --slot: color-mix(in srgb, var(--muted-foreground) 35%, transparent);
 
   /* The toy is painted, so it keeps these colors in dark mode. */
   --ink: #2b2438;

@@ -1,7 +1,8 @@
 // The whole toy as it moves. It knows nothing about the page.
 import ./camera { Camera }
-import ./design { Design, Pup }
+import ./design { Design, Part, Pup }
 import ./dog { Dog, Urge }
+import ./linkage { Linkage }
 import ./motion { toward }
 import ./opening { Squeeze }
 import ./point { Point }
@@ -32,6 +33,13 @@ pub fn Toy.new(design: Design) -> Toy {
   dogs =
     Pup.all.map(pup => Dog(pup, design.notches(:leash(pup)), design.play, hand_for(pup, walker)))
   Toy { sway, walker, dogs, camera: Camera.around(walker.outline()) }
+}
+
+pub fn Toy.linkage(self, part: Part) -> read Linkage {
+  match part {
+    :legs => @walker.legs
+    :leash(pup) => @dogs[Int(pup)].leash
+  }
 }
 
 // A slow frame is cut into steps, so that the toy moves the same way on any screen.

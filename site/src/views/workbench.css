@@ -2,16 +2,29 @@
   grid-area: workbench;
   display: flex;
   flex-direction: column;
-  gap: 14px;
+  gap: 10px;
   min-height: 0;
-  overflow-y: auto;
-  padding: 14px;
+  padding: 6px 14px 12px;
   border: 1px solid var(--border);
   border-radius: 14px;
   background: var(--card);
 }
 
-h2 { margin: 0; font-size: 1rem }
+.workbench :global([role="tablist"]) { flex: none }
+.workbench :global([role="tab"]) { flex: 1; justify-content: center }
+.swatch::before {
+  content: "";
+  display: inline-block;
+  width: 0.7em;
+  height: 0.7em;
+  margin-right: 0.45em;
+  rotate: 45deg;
+  border: 2.5px solid var(--deep-strip);
+}
+
+.part { display: grid; flex: 1; align-content: start; gap: 12px; min-height: 0; overflow-y: auto; margin: 0 -6px; padding: 2px 6px }
+
+.workbench :global(h2) { margin: 0; font-size: 1rem }
 small { color: var(--muted-foreground) }
 
 .looseness { display: grid; grid-template-columns: 1fr auto; gap: 4px; align-items: baseline }

@@ -1,27 +1,53 @@
 // The panel beside the stage, where linkages are built.
-import ../rules/design { most_play }
+import widgets/tabs
+import ../play
+import ../rules/design { Part, most_play }
 import ../workshop
+import ./cells { Cells }
+import ./shape_picker { ShapePicker }
+
+const parts: List<Part> = [:legs, :leash(:frank), :leash(:fifi), :leash(:bean)]
 
 pub view Workbench() {
+  live linkage = play.toy.linkage(workshop.part)
+
   <section class="workbench" aria-label="Workbench">
+    <tabs.Tabs
+      id="parts"
+      aria-label="Legs and leashes"
+      items={parts}
+      selected={workshop.part}
+      on.select={workshop.select(value)}
+    >
+      view label(part) {
+        match part {
+          :legs => <span class="swatch">"Legs"</span>
+          :leash(pup) => <span class="swatch paint-{pup.name}">"{pup.title}"</span>
+        }
+      }
+    </tabs.Tabs>
+    <tabs.Panel id="parts" class="part">
+      <ShapePicker/>
+      <Cells linkage={@linkage}/>
+    </tabs.Panel>
     <Looseness/>
   </section>
 }
 
 view Looseness() {
-  live play = workshop.design.play
+  live tenths = workshop.design.play
 
   <div class="looseness">
     <h2>"Loosen every rivet"</h2>
     <small id="play">
-      if @play == 0 { "Snug" } else { "±{(F64(@play) / 10.0).to_fixed(1)}% of a strip" }
+      if @tenths == 0 { "Snug" } else { "±{(F64(@tenths) / 10.0).to_fixed(1)}% of a strip" }
     </small>
     <input
       type="range"
       aria-label="Loosen every rivet"
       min="0"
       max={most_play}
-      value={@play}
+      value={@tenths}
       on.input={workshop.set_play(value)}
     />
   </div>

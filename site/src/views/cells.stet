@@ -1,0 +1,74 @@
+// A slider for each rivet of the linkage that's being worked on.
+import icons { Icon }
+import ../rules/cell { crossing_degrees }
+import ../rules/design { Notch, most_notches }
+import ../rules/linkage { Linkage }
+import ../workshop
+
+pub view Cells(linkage: Linkage) {
+  live count = workshop.notches.size
+
+  <div class="cells">
+    <header>
+      <h2>"Shift the rivets"</h2>
+      <div class="stepper">
+        <button
+          class="icon small"
+          aria-label="Remove a cell"
+          disabled={not workshop.can_remove_cell}
+          on.click={workshop.remove_cell()}
+        >
+          <Icon name={icons.minus}/>
+        </button>
+        <output id="cell-count">"{@count} cells"</output>
+        <button
+          class="icon small"
+          aria-label="Add a cell"
+          disabled={not workshop.can_add_cell}
+          on.click={workshop.add_cell()}
+        >
+          <Icon name={icons.plus}/>
+        </button>
+      </div>
+    </header>
+    <div class="legend" aria-hidden="true">
+      <span>"Cell"</span>
+      <span class="turns"><Icon name={icons.rotate_ccw}/>"Curl"<Icon name={icons.rotate_cw}/></span>
+      <span>"Shift"</span>
+      <span>"Angle"</span>
+    </div>
+
+    // The rows are in the order of the picture, where legs go up and leashes go down.
+    <ol>
+      for row in 0..@count {
+        cell = if workshop.part == :legs { @count - 1 - row } else { row }
+        <Row cell={cell} notch={workshop.notches[cell]} linkage={linkage}/>
+      }
+    </ol>
+  </div>
+}
+
+view Row(cell: Int, notch: Notch, linkage: Linkage) {
+  live is_tightest = cell == linkage.opening.tightest
+
+  // A new cell joins the toy at the next frame, and has no angle until then.
+  live angle = linkage.shifts.get(cell).map(shift => crossing_degrees(shift, linkage.opening.gap))
+
+  <li class.tightest={@is_tightest} class.stopped={@is_tightest and linkage.opening.is_stopped}>
+    <span class="cell">{cell + 1}</span>
+    <input
+      type="range"
+      aria-label="Rivet {cell + 1}"
+      min={-most_notches}
+      max={most_notches}
+      value={notch}
+      on.input={workshop.set_notch(cell, value)}
+    />
+    <span class="notch">
+      if notch > 0 { "+{notch}%" } else if notch < 0 { "−{-notch}%" } else { "0" }
+    </span>
+    <span class="angle">
+      if @angle is some(degrees) { "{degrees.to_fixed(0)}°" }
+    </span>
+  </li>
+}

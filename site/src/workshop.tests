@@ -1,0 +1,74 @@
+import test_tabs { BrowserTab, css, open_tab, wait }
+import ./drawing { expect_sound, place_of, strips }
+
+with test_tabs
+
+// On snug rivets, every figure can be worked out by hand.
+fn open_snug() -> BrowserTab {
+  tab = open_tab("/")
+  tab.set_frame_rate(20)
+  tab.type("Loosen every rivet", "0")
+  tab
+}
+
+fn shifts(tab: BrowserTab) -> Text { tab.texts(css(".notch")).join(" ") }
+
+test "a rivet that's moved off center curves the legs, and its cell becomes the one that stops them" {
+  tab = open_snug()
+  tab.click("Straight")
+  tab.click("Shoot up")
+  wait(1s)
+  expect place_of(tab, "#body").x == 0.0
+
+  tab.type("Rivet 2", "-10")
+  wait(1s)
+  expect place_of(tab, "#body").x < -300.0
+  expect shifts(tab) == "0 0 0 0 −10% 0"
+  expect tab.texts(css("#limit")) == ["Cell 2 is at its limit"]
+  expect tab.texts(css("li.stopped .cell")) == ["2"]
+
+  // The gap is √0.136 of a strip, at which a centered cell crosses at 2 × asin(0.3688).
+  expect tab.texts(css(".angle")) == ["43°", "43°", "43°", "43°", "37°", "43°"]
+  expect_sound(tab, "legs", 100.0)
+}
+
+test "cells are added and removed at the top, between two and fourteen" {
+  tab = open_snug()
+  tab.click("Add a cell")
+  expect shifts(tab) == "0 +2% 0 0 −1% 0 0"
+  for _ in 0..7 { tab.click("Add a cell") }
+  wait(100ms)
+  expect tab.is_disabled("Add a cell") and tab.texts(css("#cell-count")) == ["14 cells"]
+  expect strips(tab, "legs").size == 28
+
+  for _ in 0..12 { tab.click("Remove a cell") }
+  wait(100ms)
+  expect tab.is_disabled("Remove a cell") and strips(tab, "legs").size == 4
+  expect_sound(tab, "legs", 100.0)
+}
+
+test "a leash is rebuilt on its own tab, and the legs are left alone" {
+  tab = open_snug()
+  tab.click("Bean")
+  tab.click("Remove a cell")
+  tab.click("Crook")
+  tab.click("Mirror")
+  wait(1s)
+  expect shifts(tab) == "0 0 0 0 0 −6% −6%" and strips(tab, "bean").size == 14
+  expect tab.texts(css("li.tightest .cell")) == ["6"]
+  expect_sound(tab, "bean", 50.0)
+
+  tab.click("Legs")
+  expect shifts(tab) == "+2% 0 0 −1% 0 0"
+}
+
+test "every ready-made shape keeps the rules" {
+  tab = open_snug()
+  tab.click("Shoot up")
+  for shape in Shape.all {
+    tab.click(shape.title)
+    wait(1s)
+    expect tab.texts(css(".shapes [aria-pressed=true]")) == [shape.title]
+    expect_sound(tab, "legs", 100.0)
+  }
+}
