@@ -72,3 +72,20 @@ test "every ready-made shape keeps the rules" {
     expect_sound(tab, "legs", 100.0)
   }
 }
+
+test "the close-up measures the tightest cell" {
+  tab = open_snug()
+  tab.type("Rivet 2", "-10")
+  tab.click("Shoot up")
+  wait(1s)
+  expect tab.texts(css(".close-up h2")) == ["Tightest: cell 2"]
+  expect tab.texts(css(".close-up dd"))
+    == ["40.0 and 60.0 mm", "62° counterclockwise", "37°, at its limit"]
+
+  // A leash's strips are 50 mm long.
+  tab.click("Frank")
+  tab.click("Straight")
+  tab.click("Fold flat")
+  wait(1s)
+  expect tab.texts(css(".close-up dd"))[..2] == ["25.0 and 25.0 mm", "none"]
+}

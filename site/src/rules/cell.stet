@@ -29,6 +29,12 @@ pub fn crossing_degrees(shift: Shift, gap: Gap) -> F64 {
   crossing_cosine(shift, gap).acos().to_degrees()
 }
 
+// How far a cell turns the rest of its linkage, clockwise.
+pub fn turn_degrees(shift: Shift, gap: Gap) -> F64 {
+  half_crossing = crossing_cosine(shift, gap).acos() / 2.0
+  2.0 * (2.0 * shift * half_crossing.cos() / gap).asin().to_degrees()
+}
+
 // The gap at which a cell reaches its limit. It's wider for a rivet that's further off center.
 pub fn limit_gap(shift: Shift) -> Gap {
   claim (crossing_cosine(shift, result) - limit_cosine).abs() <= 1e-12

@@ -95,9 +95,9 @@ fn Dog.obey(edit self, urge: Urge, seconds: F64) {
     }
   }
 
-  if @velocity.x.abs() > 20.0 or @facing.abs() < 1.0 {
-    @facing = toward(@facing, if @velocity.x < 0.0 { -1.0 } else { 1.0 }, 9.0 * seconds)
-  }
+  // He only turns around for a real change of direction, and finishes a turn that he has begun.
+  heading = if @velocity.x.abs() > 60.0 { @velocity.x } else { @facing }
+  @facing = toward(@facing, if heading < 0.0 { -1.0 } else { 1.0 }, 12.0 * seconds)
 }
 
 fn Dog.head_for(edit self, goal: F64, seconds: F64) {

@@ -46,7 +46,7 @@ pub fn Linkage.new(
   base: Point = Point {},
   turn: F64 = 0.0,
 ) -> Linkage {
-  require shifts.size > 0
+  require 1 <= shifts.size <= 100, base.is_within(1e4), turn.is_finite()
 
   claim identical(result.opening, open(shifts, squeeze))
   claim identical(result.shifts, shifts) and result.strip_length == strip_length

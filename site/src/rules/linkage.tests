@@ -1,3 +1,5 @@
+import ./cell { turn_degrees }
+
 fn is_at(point: Point, x: F64, y: F64) -> Bool { point.distance_to(Point { x, y }) < 0.001 }
 
 test "centered rivets open straight up, and a small squeeze gives a long reach" {
@@ -17,6 +19,15 @@ test "a rivet that's right of center turns its cell to the right, and more so as
 
   // At its limit the sine of half of the turn is 0.2 × √0.9 / √0.136.
   expect turns[3].is_near(61.928, 0.001)
+}
+
+test "the turn that's given for a cell is the one that it's laid out with" (
+  shift: Shift,
+  squeeze: Squeeze,
+) {
+  linkage = Linkage([shift], squeeze, 100.0)
+  laid_out = 90.0 - linkage.heads().onward().angle().to_degrees()
+  expect turn_degrees(shift, linkage.opening.gap).is_near(laid_out, 1e-6)
 }
 
 test "opposite shifts undo each other's turn" {

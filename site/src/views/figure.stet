@@ -10,9 +10,9 @@ pub view Figure(walker: Walker) {
   live shorts = path_through([@heads.left, walker.hip, @heads.right])
 
   <g class="walker" class.startled={walker.legs.opening.is_stopped}>
+    <g id="legs"><Lattice linkage={walker.legs}/></g>
     <Shoe ankle={@feet.left} facing={-1}/>
     <Shoe ankle={@feet.right} facing={1}/>
-    <g id="legs"><Lattice linkage={walker.legs}/></g>
     <path class="shorts outline" d={@shorts}/>
     <path class="shorts" d={@shorts}/>
     <g id="body" transform={placement(walker.hip, walker.tilt)}>

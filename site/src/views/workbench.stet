@@ -4,6 +4,7 @@ import ../play
 import ../rules/design { Part, most_play }
 import ../workshop
 import ./cells { Cells }
+import ./close_up { CloseUp }
 import ./shape_picker { ShapePicker }
 
 const parts: List<Part> = [:legs, :leash(:frank), :leash(:fifi), :leash(:bean)]
@@ -29,6 +30,7 @@ pub view Workbench() {
     <tabs.Panel id="parts" class="part">
       <ShapePicker/>
       <Cells linkage={@linkage}/>
+      <CloseUp linkage={@linkage}/>
     </tabs.Panel>
     <Looseness/>
   </section>

@@ -1,0 +1,29 @@
+.close-up {
+  display: grid;
+  grid-template-columns: 104px 1fr;
+  gap: 12px;
+  align-items: center;
+  padding: 6px;
+  border-radius: 10px;
+  background: var(--muted);
+}
+
+dl {
+  display: grid;
+  grid-template-columns: auto 1fr;
+  gap: 1px 10px;
+  margin: 4px 0 0;
+  font-size: 0.8125rem;
+  font-variant-numeric: tabular-nums;
+}
+dt { color: var(--muted-foreground); font-weight: normal }
+dd { margin: 0 }
+
+svg { width: 100%; border-radius: 7px; background: #fffaf0 }
+path { fill: none; stroke-linecap: round }
+.wedge { fill: var(--stopped); opacity: 0.25 }
+.edge { stroke: var(--ink); stroke-width: 13 }
+.paint { stroke: var(--tight); stroke-width: 10 }
+.stopped .paint { stroke: var(--stopped) }
+.slot { stroke: var(--ink); stroke-width: 3.5 }
+circle { fill: #fff3cf; stroke: var(--ink); stroke-width: 1.5 }
