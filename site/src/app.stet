@@ -1,10 +1,29 @@
+import widgets/shortcuts
 import ./play
 import ./views/controls { Controls, Plaque }
 import ./views/stage { Stage }
 import ./views/workbench { Workbench }
+import ./workshop
+
+type Shortcut = undo | redo
+
+const commands = [
+  shortcuts.Command { id: Shortcut.undo, label: "Undo", keys: "mod+z" },
+  shortcuts.Command { id: Shortcut.redo, label: "Redo", keys: "mod+shift+z" },
+]
+
+var listener = shortcuts.Listener()
+
+fn press(event: KeyEvent) {
+  shortcut = @listener.press(event, commands) else return
+  match shortcut {
+    :undo => workshop.undo_change()
+    :redo => workshop.redo_change()
+  }
+}
 
 view Page() {
-  <main class="toy">
+  <main class="toy" on.keydown={press(event)}>
     <header>
       <h1>"Dog Walker on Scissor Legs"</h1>
       <p>"Drag the purple handles together to shoot him skyward."</p>

@@ -89,3 +89,57 @@ test "the close-up measures the tightest cell" {
   wait(1s)
   expect tab.texts(css(".close-up dd"))[..2] == ["25.0 and 25.0 mm", "none"]
 }
+
+test "each change is undone and redone, and one that changes nothing isn't a step" {
+  tab = open_tab("/")
+  expect tab.is_disabled("Undo") and tab.is_disabled("Redo")
+  tab.click("Curl")
+  tab.click("Curl")
+  tab.click("Remove a cell")
+  tab.type("Rivet 1", "-7")
+  expect shifts(tab) == "+3% +3% +3% +3% −7%"
+
+  // The focus is still on the slider.
+  tab.press("ctrl+z")
+  expect shifts(tab) == "+3% +3% +3% +3% +3%"
+  tab.click("Undo")
+  tab.click("Undo")
+  expect shifts(tab) == "+2% 0 0 −1% 0 0" and tab.is_disabled("Undo")
+  tab.press("ctrl+shift+z")
+  expect shifts(tab) == "+3% +3% +3% +3% +3% +3%"
+
+  tab.click("Start over")
+  expect shifts(tab) == "+2% 0 0 −1% 0 0" and tab.is_disabled("Redo")
+  tab.click("Undo")
+  expect shifts(tab) == "+3% +3% +3% +3% +3% +3%"
+}
+
+test "the design is still there after a reload" {
+  tab = open_snug()
+  tab.click("Snake")
+  tab.reload()
+  expect shifts(tab) == "+5% 0 −5% −5% 0 +5%" and tab.texts(css("#play")) == ["Snug"]
+}
+
+test "a saved design that breaks the limits is set aside" {
+  tab = open_tab("/")
+  for damaged in [`{"legs":[0,99]}`, `{"legs":[]}`, `{"play":-1}`, "nonsense"] {
+    tab.store(:local, "design", damaged)
+    tab.reload()
+    expect shifts(tab) == "+2% 0 0 −1% 0 0" and tab.value("Loosen every rivet") == "3"
+  }
+}
+
+test "a change in another tab is shown, and can't be undone from this one" {
+  (tab, other) = (open_snug(), open_tab("/"))
+  other.click("Crook")
+  wait(100ms)
+  expect shifts(tab) == "+6% +6% 0 0 0 0" and tab.is_disabled("Undo")
+}
+
+test "the toy can still be changed when nothing can be saved" {
+  tab = open_tab("/")
+  tab.set_storage_full(true)
+  tab.click("Crook")
+  expect shifts(tab) == "+6% +6% 0 0 0 0"
+}

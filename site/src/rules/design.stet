@@ -1,4 +1,5 @@
 // What the tinkerer has built: where each rivet sits, and how loose they all are.
+import json { Json }
 
 pub const most_notches = 12
 pub const fewest_cells = 2
@@ -31,6 +32,8 @@ pub data Design {
   bean: Notches = [0, 0, 0, 0, 0, 0, 0, 1],
   play: Play = 3,
 }
+
+pub Design is Json
 
 pub fn Design.notches(self, part: Part) -> edit Notches {
   match part {

@@ -62,7 +62,8 @@ view Row(cell: Int, notch: Notch, linkage: Linkage) {
       min={-most_notches}
       max={most_notches}
       value={notch}
-      on.input={workshop.set_notch(cell, value)}
+      on.input={workshop.set_notch(workshop.part, cell, value)}
+      on.change={workshop.end_slide()}
     />
     <span class="notch">
       if notch > 0 { "+{notch}%" } else if notch < 0 { "−{-notch}%" } else { "0" }

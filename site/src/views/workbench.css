@@ -29,3 +29,5 @@ small { color: var(--muted-foreground) }
 
 .looseness { display: grid; grid-template-columns: 1fr auto; gap: 4px; align-items: baseline }
 .looseness input { grid-column: 1 / -1 }
+
+footer { display: flex; gap: 2px; margin: -4px -6px -6px }

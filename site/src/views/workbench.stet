@@ -1,4 +1,5 @@
 // The panel beside the stage, where linkages are built.
+import icons { Icon }
 import widgets/tabs
 import ../play
 import ../rules/design { Part, most_play }
@@ -33,6 +34,23 @@ pub view Workbench() {
       <CloseUp linkage={@linkage}/>
     </tabs.Panel>
     <Looseness/>
+    <footer>
+      <button
+        class="ghost small"
+        disabled={not workshop.can_undo}
+        on.click={workshop.undo_change()}
+      >
+        <Icon name={icons.undo_2}/>"Undo"
+      </button>
+      <button
+        class="ghost small"
+        disabled={not workshop.can_redo}
+        on.click={workshop.redo_change()}
+      >
+        <Icon name={icons.redo_2}/>"Redo"
+      </button>
+      <button class="ghost small end" on.click={workshop.start_over()}>"Start over"</button>
+    </footer>
   </section>
 }
 
@@ -51,6 +69,7 @@ view Looseness() {
       max={most_play}
       value={@tenths}
       on.input={workshop.set_play(value)}
+      on.change={workshop.end_slide()}
     />
   </div>
 }
