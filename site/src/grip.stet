@@ -1,23 +1,44 @@
-// Dragging on the stage. The camera moves during a drag, so each is measured on the screen from
-// where it began.
+// Dragging on the stage. The camera moves during a drag, so handles and rivets follow how far the
+// pointer has come on the screen, and not where it is in the street.
 import ./play { Percent }
+import ./rules/design { Notch, Part, Pup, most_notches }
 import ./rules/point { Point }
+import ./workshop
 
 const pixels_per_percent = 1.5
+const pixels_per_notch = 7.0
 
-type Held = handle(inward: F64, from: Percent)
+type Held =
+  | handle(inward: F64, from: Percent)
+  | rivet(part: Part, cell: Int, across: Point, from: Notch)
+  | dog(Pup)
+
 data Grip { held: Held, pointer: Int, start: Point }
 
 var grip: Grip? = none
 
 pub fn grab_handle(inward: F64, event: PointerEvent) { grab(:handle(inward, play.handles), event) }
 
+// `across` is the direction from the cell's left foot to its right one.
+pub fn grab_rivet(part: Part, cell: Int, across: Point, event: PointerEvent) {
+  notch = workshop.design.notches(part).get(cell) else return
+  workshop.select(part)
+  grab(:rivet(part, cell, across, notch), event)
+}
+
+pub fn grab_dog(pup: Pup, event: PointerEvent) {
+  workshop.select(:leash(pup))
+  grab(:dog(pup), event)
+}
+
 // A second finger takes over from the first.
 fn grab(held: Held, event: PointerEvent) {
   if event.button != 0 { return }
+  release()
   @grip = Grip { held, pointer: event.id, start: screen_point(event) }
 }
 
+// The event has to be the stage's own, since a dog's place is measured from the stage's corner.
 pub fn drag(event: PointerEvent) {
   current = @grip else return
   if current.pointer != event.id { return }
@@ -27,11 +48,31 @@ pub fn drag(event: PointerEvent) {
       percent = F64(from) + moved.x * inward / pixels_per_percent
       play.set_handles(percent.round().to_int_clamped(0, 100))
     }
+    :rivet(part, cell, across, from) => {
+      notch = F64(from) + (moved.x * across.x + moved.y * across.y) / pixels_per_notch
+      workshop.set_notch(part, cell, notch.round().to_int_clamped(-most_notches, most_notches))
+    }
+    :dog(pup) =>
+      play.lead_dog(pup, play.toy.camera.point_at(event.x, event.y, event.width, event.height))
   }
 }
 
 pub fn let_go(event: PointerEvent) {
-  if @grip?.pointer == event.id { @grip = none }
+  if @grip?.pointer == event.id { release() }
+}
+
+// A button that's let go in another window may never be reported.
+task let_go_on_blur {
+  loop {
+    await Window.wait_for(["blur"])
+    release()
+  }
+}
+
+fn release() {
+  @grip = none
+  workshop.end_slide()
+  play.release_dog()
 }
 
 fn screen_point(event: PointerEvent) -> Point { Point { x: event.client_x, y: -event.client_y } }

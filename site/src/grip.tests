@@ -1,10 +1,12 @@
 import test_tabs { css, open_blank_tab, open_tab, wait }
-import ./drawing { center_of, pull }
+import ./drawing { center_of, expect_sound, place_of, pull }
 
 with test_tabs
 
 test "either handle squeezes inward, and stays where it's let go" {
+  set_time_limit(120s)
   tab = open_tab("/")
+  tab.set_frame_rate(20)
   wait(1s)
   pull(tab, ".handle.left .target", 60.0)
   tab.pointer_up()
@@ -19,9 +21,11 @@ test "either handle squeezes inward, and stays where it's let go" {
 }
 
 test "a touch that's interrupted lets go of the handle" {
+  set_time_limit(120s)
   tab = open_blank_tab()
   tab.add_touch_screen()
   tab.visit("/")
+  tab.set_frame_rate(20)
   wait(1s)
   handle = center_of(tab, ".handle.left .target")
   tab.finger_down(css(".scene"), handle.x, handle.y)
@@ -30,4 +34,54 @@ test "a touch that's interrupted lets go of the handle" {
   tab.finger_down(css(".scene"), 30.0, 200.0)
   tab.finger_move(css(".scene"), 200.0, 200.0)
   expect tab.value("Squeeze the handles") == "45"
+}
+
+test "a rivet is dragged across its cell, and the whole drag is one step to undo" {
+  set_time_limit(120s)
+  tab = open_tab("/")
+  tab.set_frame_rate(20)
+  tab.click("Fifi")
+  wait(1s)
+  start = center_of(tab, ".pins:last-child .pin:nth-child(2) .head")
+  pull(tab, ".pins:last-child .pin:nth-child(2) .head", 21.0)
+  expect tab.value("Rivet 2") == "3" and tab.texts(css("#cell-count")) == ["6 cells"]
+  tab.point_at(css(".scene"), start.x - 200.0, start.y)
+  tab.pointer_up()
+  expect tab.value("Rivet 2") == "-12"
+
+  tab.click("Undo")
+  expect tab.value("Rivet 2") == "0" and tab.is_disabled("Undo")
+}
+
+test "a rivet whose cell is undone in the middle of a drag changes nothing more" {
+  set_time_limit(120s)
+  tab = open_tab("/")
+  tab.set_frame_rate(20)
+  tab.click("Add a cell")
+  wait(1s)
+  pull(tab, ".pin:nth-child(7) .head", 0.0)
+  tab.press("ctrl+z")
+  tab.point_at(css(".scene"), 20.0, 300.0)
+  tab.pointer_up()
+  expect tab.texts(css(".notch")) == ["+2%", "0", "0", "−1%", "0", "0"] and tab.is_enabled("Redo")
+}
+
+test "a dog can be pulled until his leash stops, and drops when he's let go" {
+  set_time_limit(120s)
+  tab = open_tab("/")
+  tab.set_frame_rate(20)
+  tab.click("Dogs tug")
+  wait(1s)
+  pull(tab, ".dog.bean .target", 0.0, down: -150.0)
+  wait(1s)
+  expect place_of(tab, ".dog.bean").y > 150.0 and tab.texts(css("#cell-count")) == ["8 cells"]
+
+  tab.point_at(css(".scene"), 5.0, 400.0)
+  wait(1s)
+  expect tab.count(css("#bean .stopped")) == 1
+  expect_sound(tab, "bean", 50.0)
+
+  tab.pointer_up()
+  wait(2s)
+  expect place_of(tab, ".dog.bean").y == 56.0
 }

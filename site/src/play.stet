@@ -1,5 +1,7 @@
 // The toy in motion, and what the tinkerer's hands are doing to it.
-import ./rules/toy { Controls, Toy }
+import ./rules/design { Pup }
+import ./rules/point { Point }
+import ./rules/toy { Controls, Lead, Toy }
 import ./workshop
 
 pub type Percent = Int where 0 <= it <= 100
@@ -10,8 +12,13 @@ pub var toy = Toy(workshop.design)
 pub var handles: Percent = 25
 
 pub var are_dogs_staying = Window.matches_media("(prefers-reduced-motion: reduce)")
+var lead: Lead? = none
 
-live controls = Controls { handles: F64(@handles) / 100.0, are_dogs_staying: @are_dogs_staying }
+live controls = Controls {
+  handles: F64(@handles) / 100.0,
+  are_dogs_staying: @are_dogs_staying,
+  lead: @lead,
+}
 
 task animate {
   var last_frame = await Window.next_frame()
@@ -27,3 +34,5 @@ task animate {
 pub fn set_handles(percent: Percent) { @handles = percent }
 
 pub fn tell_dogs_to_stay(should_stay: Bool) { @are_dogs_staying = should_stay }
+pub fn lead_dog(pup: Pup, to: Point) { @lead = Lead { pup, to } }
+pub fn release_dog() { @lead = none }

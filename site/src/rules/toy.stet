@@ -14,8 +14,11 @@ const squeeze_speed = 2.2
 
 const longest_step = 0.02
 
+// A dog that's being pulled toward a point.
+pub data Lead { pup: Pup, to: Point } where to.is_within(1e6)
+
 // What the tinkerer is doing to the toy.
-pub data Controls { handles: Squeeze = 0.0, are_dogs_staying: Bool = false }
+pub data Controls { handles: Squeeze = 0.0, are_dogs_staying: Bool = false, lead: Lead? = none }
 
 pub type Toy {
   clock: F64 = 0.0,
@@ -67,8 +70,8 @@ fn Toy.move_walker(edit self, design: Design, controls: Controls, seconds: F64) 
 }
 
 fn Toy.move_dogs(edit self, design: Design, controls: Controls, seconds: F64) {
-  urge: Urge = if controls.are_dogs_staying { :stay } else { :play(@clock) }
   for edit dog in @dogs {
+    urge = controls.urge_for(dog.pup, @clock)
     dog.advance(
       design.notches(:leash(dog.pup)),
       design.play,
@@ -77,6 +80,11 @@ fn Toy.move_dogs(edit self, design: Design, controls: Controls, seconds: F64) {
       seconds,
     )
   }
+}
+
+fn Controls.urge_for(self, pup: Pup, clock: F64) -> Urge {
+  if @lead is some(lead) and lead.pup == pup { return :follow(lead.to) }
+  if @are_dogs_staying { :stay } else { :play(clock) }
 }
 
 fn hand_for(pup: Pup, walker: Walker) -> Point {

@@ -1,4 +1,5 @@
-.walker > *, .leather { stroke: var(--ink); stroke-width: 2; stroke-linejoin: round; stroke-linecap: round }
+.walker > * { stroke: var(--ink); stroke-width: 2; stroke-linejoin: round; stroke-linecap: round }
+.walker { pointer-events: none }
 .leather { fill: #7b4527 }
 .cream { fill: #fff8e8 }
 .shorts { fill: none; stroke: #3c4a78; stroke-width: 19 }

@@ -1,4 +1,5 @@
 /* --size is a hundredth of a strip's length, so that legs and leashes have the same proportions. */
+.lattice { pointer-events: none }
 path { fill: none; stroke-linecap: round }
 .edge { stroke: var(--ink); stroke-width: calc(var(--size) * 11 + 1px) }
 .paint { stroke: var(--deep-strip); stroke-width: calc(var(--size) * 9 - 0.5px) }

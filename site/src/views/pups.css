@@ -1,6 +1,9 @@
-.cord { fill: none; stroke: var(--ink); stroke-width: 1.5; stroke-linejoin: round }
+.cord { fill: none; stroke: var(--ink); stroke-width: 1.5; stroke-linejoin: round; pointer-events: none }
 
 .dog { stroke: var(--ink); stroke-width: 2; stroke-linejoin: round; stroke-linecap: round }
+.dog { cursor: grab }
+.dog:active { cursor: grabbing }
+.target { fill: none; stroke: none; pointer-events: all }
 .frank { --fur: #c9733c; --patch: #8a4522 }
 .fifi { --fur: #f7dfe4; --patch: #fffafb }
 .bean { --fur: #ecd0a0; --patch: #6a5550 }

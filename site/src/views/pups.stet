@@ -1,4 +1,5 @@
 // Draws the dogs. Each faces right, stands on y = 0, and has its harness at x = 0.
+import ../grip
 import ../rules/dog { Dog, ring_height }
 import ../rules/linkage { Linkage }
 import ./lattice { Lattice }
@@ -24,7 +25,10 @@ pub view ToyDog(dog: Dog) {
     class.tugging={dog.is_tugging}
     class.airborne={dog.is_airborne()}
     transform={placement(dog.ring)}
+    on.pointerdown={grip.grab_dog(dog.pup, event)}
+    on.pointermove={}
   >
+    <circle class="target" cy="-18" r="52"/>
     <g class="dangle">
       <g transform="scale({dog.facing.to_fixed(2)} 1) translate(0 {-ring_height})">
         match dog.pup {

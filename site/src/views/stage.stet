@@ -1,7 +1,9 @@
 import ../grip
 import ../play
+import ../workshop
 import ./figure { Figure }
 import ./handles { Handles }
+import ./pins { Pins }
 import ./pups { Leash, ToyDog }
 import ./street { Street }
 
@@ -29,6 +31,10 @@ pub view Stage() {
         </g>
       }
       <Figure walker={play.toy.walker}/>
+      if workshop.part != :legs {
+        <Pins part={workshop.part} linkage={play.toy.linkage(workshop.part)}/>
+      }
+      <Pins part={:legs} linkage={play.toy.walker.legs}/>
     </g>
   </svg>
 }
