@@ -1,5 +1,5 @@
 import test_tabs { BrowserTab, css, open_tab, wait }
-import ./drawing { crossing_angles, expect_sound, place_of, strips }
+import ./drawing { crossing_angles, expect_sound, head_of, place_of, strips }
 
 with test_tabs
 
@@ -49,14 +49,18 @@ test "he stands still on snug rivets, and sways on loose ones without breaking a
   tab.click("Shoot up")
   wait(1s)
   expect tab.texts(css("#play")) == ["Snug"] and swing(tab) == 0.0
+  expect tab.texts(css("#sway")) == ["0 cm of sway"]
+  snug_head = head_of(tab)
 
   tab.type("Loosen every rivet", "15")
   tab.click("Dogs tug")
   tab.click("Fold flat")
   wait(1s)
   tab.click("Shoot up")
-  expect tab.texts(css("#play")) == ["±1.5% of a strip"] and swing(tab) > 200.0
+  expect tab.texts(css("#play")) == ["±1.5%"] and swing(tab) > 200.0
   expect_sound(tab, "legs", 100.0)
+  centimeters = head_of(tab).distance_to(snug_head) / 10.0
+  expect centimeters > 1.0 and tab.texts(css("#sway")) == ["{centimeters.to_fixed(0)} cm of sway"]
 }
 
 test "the dog on the short leash is hoisted, and comes down when he folds flat" {

@@ -81,3 +81,10 @@ pub fn pull(tab: BrowserTab, selector: Str, right: F64, down: F64 = 0.0) {
   tab.pointer_down()
   tab.point_at(css(".scene"), start.x + right, start.y + down)
 }
+
+// His head is drawn 4 mm ahead of his hip and 96 mm above it, and turns with his body.
+pub fn head_of(tab: BrowserTab) -> Spot {
+  [x, y, degrees] = numbers_in(tab, "#body", "transform") else panic("he isn't placed")
+  (cos, sin) = (degrees.to_radians().cos(), degrees.to_radians().sin())
+  Spot { x: x + 4.0 * cos - 96.0 * sin, y: y + 4.0 * sin + 96.0 * cos }
+}

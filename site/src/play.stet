@@ -16,6 +16,7 @@ var lead: Lead? = none
 
 live controls = Controls {
   handles: F64(@handles) / 100.0,
+  is_bowing: take_bow.running,
   are_dogs_staying: @are_dogs_staying,
   lead: @lead,
 }
@@ -31,7 +32,30 @@ task animate {
   }
 }
 
-pub fn set_handles(percent: Percent) { @handles = percent }
+// Taking hold of the handles ends a show.
+pub fn set_handles(percent: Percent) {
+  put_on_show.stop()
+  @handles = percent
+}
+
+// He bends over for as long as this runs.
+pub action take_bow() {
+  restart if running
+
+  await sleep(1.4s)
+}
+
+pub action put_on_show() {
+  skip if running
+
+  @handles = 0
+  await sleep(1s)
+  @handles = 100
+  await sleep(2s)
+  take_bow()
+  await sleep(2.5s)
+  @handles = 0
+}
 
 pub fn tell_dogs_to_stay(should_stay: Bool) { @are_dogs_staying = should_stay }
 pub fn lead_dog(pup: Pup, to: Point) { @lead = Lead { pup, to } }

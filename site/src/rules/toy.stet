@@ -1,9 +1,9 @@
 // The whole toy as it moves. It knows nothing about the page.
 import ./camera { Camera }
-import ./design { Design, Part, Pup }
+import ./design { Design, Part, Play, Pup }
 import ./dog { Dog, Urge }
 import ./linkage { Linkage }
-import ./motion { toward }
+import ./motion { eased, toward }
 import ./opening { Squeeze }
 import ./point { Point }
 import ./sway { Sway }
@@ -12,17 +12,27 @@ import ./walker { Walker }
 // Full squeezes in a second. The legs trail the handles a little, so a jerk becomes a leap.
 const squeeze_speed = 2.2
 
+// A full bow, in radians, and how many of them he could make in a second.
+const deepest_bow = 1.35
+const bow_speed = 2.0
+
 const longest_step = 0.02
 
 // A dog that's being pulled toward a point.
 pub data Lead { pup: Pup, to: Point } where to.is_within(1e6)
 
 // What the tinkerer is doing to the toy.
-pub data Controls { handles: Squeeze = 0.0, are_dogs_staying: Bool = false, lead: Lead? = none }
+pub data Controls {
+  handles: Squeeze = 0.0,
+  is_bowing: Bool = false,
+  are_dogs_staying: Bool = false,
+  lead: Lead? = none,
+}
 
 pub type Toy {
   clock: F64 = 0.0,
   squeeze: Squeeze = 0.0,
+  bow: F64 = 0.0,
   sway: Sway,
   pub readonly walker: Walker,
   pub readonly dogs: List<Dog>,
@@ -64,9 +74,19 @@ fn Toy.move_walker(edit self, design: Design, controls: Controls, seconds: F64) 
   // No hand squeezes quite evenly, so working the handles sets loose rivets swinging too.
   jolt = if squeeze == @squeeze { 0.0 } else { (squeeze - @squeeze).sign() }
   tugs = @dogs.sum(dog => dog.tug(hand_for(dog.pup, @walker)))
-  @sway.advance(design.legs, jolt + tugs, seconds)
+  @sway.advance(design.legs, jolt + tugs + @bow, seconds)
   @squeeze = squeeze
-  @walker = Walker(@sway.shifts(design.play), squeeze)
+  @bow = toward(@bow, if controls.is_bowing { 1.0 } else { 0.0 }, bow_speed * seconds)
+  @walker = @walker_with(design.play)
+}
+
+fn Toy.walker_with(self, play: Play) -> Walker {
+  Walker(@sway.shifts(play), @squeeze, bow: deepest_bow * eased(@bow))
+}
+
+// How far the play in the rivets has carried his head from where snug ones would hold it.
+pub fn Toy.swayed_by(self) -> F64 {
+  @walker.place_of(:head).distance_to(@walker_with(0).place_of(:head))
 }
 
 fn Toy.move_dogs(edit self, design: Design, controls: Controls, seconds: F64) {

@@ -21,15 +21,21 @@ pub view Controls() {
         <Icon name={icons.arrow_up}/>"Shoot up"
       </button>
     </div>
-    <label>
-      <input
-        type="checkbox"
-        role="switch"
-        checked={not play.are_dogs_staying}
-        on.change={play.tell_dogs_to_stay(not checked)}
-      />
-      "Dogs tug"
-    </label>
+    <div class="extras">
+      <button class="ghost" on.click={play.take_bow()}>"Bow"</button>
+      <button class="ghost" disabled={play.put_on_show.running} on.click={play.put_on_show()}>
+        <Icon name={icons.drama}/>"Put on a show"
+      </button>
+      <label>
+        <input
+          type="checkbox"
+          role="switch"
+          checked={not play.are_dogs_staying}
+          on.change={play.tell_dogs_to_stay(not checked)}
+        />
+        "Dogs tug"
+      </label>
+    </div>
   </div>
 }
 

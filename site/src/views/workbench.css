@@ -25,9 +25,9 @@
 .part { display: grid; flex: 1; align-content: start; gap: 12px; min-height: 0; overflow-y: auto; margin: 0 -6px; padding: 2px 6px }
 
 .workbench :global(h2) { margin: 0; font-size: 1rem }
-small { color: var(--muted-foreground) }
+small { color: var(--muted-foreground); font-variant-numeric: tabular-nums }
 
-.looseness { display: grid; grid-template-columns: 1fr auto; gap: 4px; align-items: baseline }
+.looseness { display: grid; grid-template-columns: auto 1fr auto; gap: 2px 8px; align-items: baseline }
 .looseness input { grid-column: 1 / -1 }
 
 footer { display: flex; gap: 2px; margin: -4px -6px -6px }

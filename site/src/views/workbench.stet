@@ -60,8 +60,9 @@ view Looseness() {
   <div class="looseness">
     <h2>"Loosen every rivet"</h2>
     <small id="play">
-      if @tenths == 0 { "Snug" } else { "±{(F64(@tenths) / 10.0).to_fixed(1)}% of a strip" }
+      if @tenths == 0 { "Snug" } else { "±{(F64(@tenths) / 10.0).to_fixed(1)}%" }
     </small>
+    <small id="sway">"{(play.toy.swayed_by() / 10.0).to_fixed(0)} cm of sway"</small>
     <input
       type="range"
       aria-label="Loosen every rivet"

@@ -1,0 +1,43 @@
+import test_tabs { BrowserTab, css, open_tab, wait }
+import ./drawing { head_of, place_of }
+
+with test_tabs
+
+fn open_slowly() -> BrowserTab {
+  tab = open_tab("/")
+  tab.set_frame_rate(20)
+  tab
+}
+
+fn is_bowing(tab: BrowserTab) -> Bool { head_of(tab).y < place_of(tab, "#body").y + 40.0 }
+
+test "he bows, and straightens up again by himself" {
+  tab = open_slowly()
+  tab.click("Bow")
+  tab.click("Bow")
+  wait(1s)
+  expect is_bowing(tab)
+  wait(1s)
+  expect not is_bowing(tab)
+}
+
+test "in a show he shoots up, bows and folds flat" {
+  tab = open_slowly()
+  tab.click("Put on a show")
+  wait(2s)
+  expect tab.count(css("#legs .stopped")) == 1 and not is_bowing(tab)
+  wait(2s)
+  expect is_bowing(tab) and tab.is_disabled("Put on a show")
+  wait(3s)
+  expect tab.texts(css("#height")) == ["26 cm tall"] and tab.is_enabled("Put on a show")
+}
+
+test "taking the handles ends a show" {
+  tab = open_slowly()
+  tab.click("Put on a show")
+  wait(500ms)
+  tab.type("Squeeze the handles", "40")
+  expect tab.is_enabled("Put on a show")
+  wait(3.5s)
+  expect tab.value("Squeeze the handles") == "40" and not is_bowing(tab)
+}
