@@ -21,7 +21,7 @@
 .paint-bean { --deep-strip: #3f8f4a; --pale-strip: #c2e5ae }
 
 .toy { display: grid; gap: 12px 20px; height: 100dvh; min-height: 560px; padding: 14px }
-.toy { grid-template: "theater title" auto "theater workbench" minmax(0, 1fr) / minmax(0, 1fr) 350px }
+.toy { grid-template: "theater title" auto "theater workbench" minmax(0, 1fr) "stunts workbench" auto / minmax(0, 1fr) 350px }
 
 .toy > header { grid-area: title }
 .toy > header h1 { margin: 0; font-size: 1.55rem; line-height: 1.15 }
@@ -30,3 +30,5 @@
 .theater { grid-area: theater; display: grid; grid-template-rows: minmax(0, 1fr); gap: 12px; min-width: 0 }
 .scene { position: relative; overflow: hidden; border-radius: 14px }
 #stage { position: absolute; inset: 0; width: 100%; height: 100%; touch-action: none; user-select: none }
+
+.toasts { --toasts-inset: 24px 394px auto auto }

@@ -1,7 +1,9 @@
 import widgets/shortcuts
+import widgets/toasts
 import ./play
 import ./views/controls { Controls, Plaque }
 import ./views/stage { Stage }
+import ./views/stunt_list { StuntList }
 import ./views/workbench { Workbench }
 import ./workshop
 
@@ -26,7 +28,9 @@ view Page() {
   <main class="toy" on.keydown={press(event)}>
     <header>
       <h1>"Dog Walker on Scissor Legs"</h1>
-      <p>"Drag the purple handles together to shoot him skyward."</p>
+      <p>
+        "Drag the purple handles together to shoot him skyward. Then drag his rivets, or a dog."
+      </p>
     </header>
     <div class="theater">
       <div class="scene">
@@ -36,5 +40,7 @@ view Page() {
       <Controls/>
     </div>
     <Workbench/>
+    <StuntList/>
+    <toasts.ToastList/>
   </main>
 }

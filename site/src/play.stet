@@ -1,6 +1,8 @@
 // The toy in motion, and what the tinkerer's hands are doing to it.
+import widgets/toasts
 import ./rules/design { Pup }
 import ./rules/point { Point }
+import ./rules/stunts { Stunt }
 import ./rules/toy { Controls, Lead, Toy }
 import ./workshop
 
@@ -13,6 +15,8 @@ pub var handles: Percent = 25
 
 pub var are_dogs_staying = Window.matches_media("(prefers-reduced-motion: reduce)")
 var lead: Lead? = none
+
+pub var stunts_done = Set<Stunt>()
 
 live controls = Controls {
   handles: F64(@handles) / 100.0,
@@ -29,6 +33,16 @@ task animate {
     // A hidden tab gets no frames, so a long gap counts as a short one.
     @toy.advance(workshop.design, @controls, min(now - last_frame, 50.0) / 1000.0)
     last_frame = now
+    applaud()
+  }
+}
+
+fn applaud() {
+  for stunt in Stunt.all {
+    if @stunts_done.has(stunt) or not stunt.is_being_done(@toy) { continue }
+    @stunts_done.add(stunt)
+    tally = "That's {@stunts_done.size} of {Stunt.all.size} stunts."
+    toasts.show("{stunt.title}! {tally}", kind: :success, duration: 3s)
   }
 }
 

@@ -41,3 +41,18 @@ test "taking the handles ends a show" {
   wait(3.5s)
   expect tab.value("Squeeze the handles") == "40" and not is_bowing(tab)
 }
+
+test "a stunt is ticked off once, and stays done" {
+  tab = open_slowly()
+  tab.click("Add a cell")
+  tab.click("Add a cell")
+  wait(1s)
+  expect tab.count(css(".stunts li")) == 6 and tab.count(css(".stunts .done")) == 0
+
+  tab.click("Shoot up")
+  wait(2s)
+  expect tab.count(css(".toast")) == 1 and tab.is_visible("Airlift! That's 1 of 6 stunts.")
+  tab.click("Fold flat")
+  wait(2s)
+  expect tab.texts(css(".stunts .done .title")) == ["Airlift"]
+}

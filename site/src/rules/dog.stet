@@ -36,6 +36,7 @@ pub type Dog {
   pub readonly leash: Linkage,
   pub readonly facing: F64,  // This goes from -1 to 1 as he turns from left to right.
   pub readonly is_tugging: Bool = false,
+  lunge: F64 = 0.0,  // The way that he throws his weight, which is felt even while he dangles.
   velocity: Point = Point {},
   squeeze: Squeeze = 0.0,
   sway: Sway,
@@ -58,7 +59,8 @@ pub fn Dog.is_airborne(self) -> Bool { @ring.y > ring_height + 1.0 }
 
 // How hard he pulls the walker to the right, from -1 to 1.
 pub fn Dog.tug(self, hand: Point) -> F64 {
-  if @is_tugging or @is_airborne() { (@ring - hand).direction().x } else { 0.0 }
+  slant = if @is_tugging or @is_airborne() { (@ring - hand).direction().x } else { 0.0 }
+  (slant + @lunge).clamp(-1.0, 1.0)
 }
 
 pub fn Dog.advance(edit self, notches: Notches, play: Play, hand: Point, urge: Urge, seconds: F64) {
@@ -81,16 +83,17 @@ pub fn Dog.advance(edit self, notches: Notches, play: Play, hand: Point, urge: U
 fn Dog.obey(edit self, urge: Urge, seconds: F64) {
   match urge {
     :stay => {
-      @is_tugging = false
+      (@is_tugging, @lunge) = (false, 0.0)
       @head_for(@ring.x, seconds)
     }
     :play(clock) => {
       habit = habit_of(@pup)
       @is_tugging = (clock / habit.period).floor_mod(1.0) < 0.55
+      @lunge = if @is_tugging { habit.far.sign() } else { 0.0 }
       @head_for(if @is_tugging { habit.far } else { habit.near }, seconds)
     }
     :follow(pointer) => {
-      @is_tugging = true
+      (@is_tugging, @lunge) = (true, ((pointer.x - @ring.x) / 100.0).clamp(-1.0, 1.0))
       @velocity = (pointer - @ring) * 12.0
     }
   }

@@ -4,6 +4,7 @@ import ../workshop
 import ./figure { Figure }
 import ./handles { Handles }
 import ./pins { Pins }
+import ./prizes { Prizes }
 import ./pups { Leash, ToyDog }
 import ./street { Street }
 
@@ -23,6 +24,7 @@ pub view Stage() {
   >
     <g transform="scale(1 -1)">
       <Street/>
+      <Prizes/>
       <Handles legs={play.toy.walker.legs}/>
       for dog in play.toy.dogs key dog.pup {
         <g id={dog.pup.name} class="paint-{dog.pup.name}">

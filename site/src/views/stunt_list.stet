@@ -1,0 +1,23 @@
+import icons { Icon }
+import ../play
+import ../rules/stunts { Stunt }
+
+pub view StuntList() {
+  <ul class="stunts" aria-label="Stunts to try">
+    for stunt in Stunt.all {
+      is_done = play.stunts_done.has(stunt)
+      <li class.done={is_done}>
+        <strong>
+          if is_done {
+            <Icon name={icons.circle_check}/>
+          } else {
+            <Icon name={icons.circle_dashed}/>
+          }
+          <span class="title">{stunt.title}</span>
+          if is_done { <span class="sr-only">" (done)"</span> }
+        </strong>
+        <small>{stunt.hint}</small>
+      </li>
+    }
+  </ul>
+}
