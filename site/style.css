@@ -20,15 +20,32 @@
 .paint-fifi { --deep-strip: #a055c2; --pale-strip: #e6c8f3 }
 .paint-bean { --deep-strip: #3f8f4a; --pale-strip: #c2e5ae }
 
-.toy { display: grid; gap: 12px 20px; height: 100dvh; min-height: 560px; padding: 14px }
-.toy { grid-template: "theater title" auto "theater workbench" minmax(0, 1fr) "stunts workbench" auto / minmax(0, 1fr) 350px }
+.toy {
+  display: grid;
+  grid-template:
+    "scene title" auto
+    "scene workbench" minmax(0, 1fr)
+    "controls workbench" auto
+    "stunts workbench" auto / minmax(0, 1fr) 350px;
+  gap: 12px 20px;
+  height: 100dvh;
+  min-height: 600px;
+  padding: 14px;
+}
 
 .toy > header { grid-area: title }
 .toy > header h1 { margin: 0; font-size: 1.55rem; line-height: 1.15 }
 .toy > header p { margin: 4px 0 0; color: var(--muted-foreground) }
 
-.theater { grid-area: theater; display: grid; grid-template-rows: minmax(0, 1fr); gap: 12px; min-width: 0 }
-.scene { position: relative; overflow: hidden; border-radius: 14px }
+.scene { grid-area: scene; position: relative; overflow: hidden; border-radius: 14px }
 #stage { position: absolute; inset: 0; width: 100%; height: 100%; touch-action: none; user-select: none }
 
 .toasts { --toasts-inset: 24px 394px auto auto }
+
+/* On a narrow screen the scene stays in view while the workbench scrolls under it. */
+@media (max-width: 860px) {
+  .toy { display: flex; flex-direction: column; height: auto; padding: 12px }
+  .scene { position: sticky; top: 0; z-index: 1; height: 52svh; margin: 0 -12px; border-radius: 0 }
+  .toasts { --toasts-inset: auto 12px 12px auto }
+  :root { scroll-padding-top: 54svh }
+}

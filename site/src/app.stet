@@ -32,13 +32,11 @@ view Page() {
         "Drag the purple handles together to shoot him skyward. Then drag his rivets, or a dog."
       </p>
     </header>
-    <div class="theater">
-      <div class="scene">
-        <Stage/>
-        <Plaque walker={play.toy.walker}/>
-      </div>
-      <Controls/>
+    <div class="scene">
+      <Stage/>
+      <Plaque walker={play.toy.walker}/>
     </div>
+    <Controls/>
     <Workbench/>
     <StuntList/>
     <toasts.ToastList/>

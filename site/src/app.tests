@@ -93,3 +93,23 @@ test "the dogs tug until they're switched off" {
   wait(2s)
   expect place_of(tab, ".dog.frank").x.is_near(rest, 2.0) and tab.count(css(".tugging")) == 0
 }
+
+test "the page fits a phone, and the scene stays in view while the workbench is used" {
+  set_time_limit(120s)
+  tab = open_tab("/")
+  tab.set_frame_rate(10)
+  tab.resize(360, 700)
+  tab.click("Frank")
+  tab.click("Start over")
+  expect not tab.overflows_horizontally(css("html"))
+  expect tab.bounding_box(css(".scene")).y.is_near(0.0, 1.0)
+}
+
+test "nothing that someone does at random breaks the page or the legs" {
+  set_time_limit(120s)
+  tab = open_tab("/")
+  tab.set_frame_rate(4)
+  tab.run_random_steps(60)
+  wait(500ms)
+  expect_sound(tab, "legs", 100.0)
+}

@@ -10,7 +10,12 @@ pub view Cells(linkage: Linkage) {
 
   <div class="cells">
     <header>
-      <h2>"Shift the rivets"</h2>
+      <h2>
+        match workshop.part {
+          :legs => "Rivets in his legs"
+          :leash(pup) => "Rivets in {pup.title}’s leash"
+        }
+      </h2>
       <div class="stepper">
         <button
           class="icon small"

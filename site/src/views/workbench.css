@@ -24,6 +24,8 @@
 
 .part { display: grid; flex: 1; align-content: start; gap: 12px; min-height: 0; overflow-y: auto; margin: 0 -6px; padding: 2px 6px }
 
+@media (max-width: 860px) { .part { flex: none } }
+
 .workbench :global(h2) { margin: 0; font-size: 1rem }
 small { color: var(--muted-foreground); font-variant-numeric: tabular-nums }
 
