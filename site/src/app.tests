@@ -59,8 +59,18 @@ test "he stands still on snug rivets, and sways on loose ones without breaking a
   tab.click("Shoot up")
   expect tab.texts(css("#play")) == ["±1.5%"] and swing(tab) > 200.0
   expect_sound(tab, "legs", 100.0)
-  centimeters = head_of(tab).distance_to(snug_head) / 10.0
-  expect centimeters > 1.0 and tab.texts(css("#sway")) == ["{centimeters.to_fixed(0)} cm of sway"]
+
+  // By now that sway has died down, so the dogs start another for the figure to measure.
+  tab.click("Dogs tug")
+  var furthest = 0.0
+  for _ in 0..4 {
+    wait(500ms)
+    centimeters = head_of(tab).distance_to(snug_head) / 10.0
+    expect tab.texts(css("#sway")) == ["{centimeters.to_fixed(0)} cm of sway"]
+    furthest = max(furthest, centimeters)
+  }
+
+  expect furthest > 5.0
 }
 
 test "the dog on the short leash is hoisted, and comes down when he folds flat" {

@@ -48,7 +48,7 @@ pub fn Dog.new(pup: Pup, notches: Notches, play: Play, hand: Point) -> Dog {
   linkage = leash.aim(sway.shifts(play), 0.0, hand, ring)
   var dog = Dog { pup, ring, leash: linkage, facing: ring.x.sign(), sway }
 
-  // One long step opens the leash, and the short ones after it settle the dog.
+  // One long step opens the leash, and a short one then puts the dog at its end.
   dog.squeeze = leash.pay_out(dog.sway.shifts(play), 0.0, hand.distance_to(ring), 1.0)
   dog.advance(notches, play, hand, :stay, 0.001)
   dog.velocity = Point {}
@@ -70,11 +70,15 @@ pub fn Dog.advance(edit self, notches: Notches, play: Play, hand: Point, urge: U
 
   @sway.advance(notches, (@velocity.x / top_speed).clamp(-0.3, 0.3), seconds)
   shifts = @sway.shifts(play)
-  @squeeze = leash.pay_out(shifts, @squeeze, hand.distance_to(wanted), seconds)
+  @squeeze =
+    leash.pay_out(shifts, @squeeze, hand.distance_to(wanted), seconds, is_hanging: @is_airborne())
 
-  // The strips are stiff, so the dog goes where the leash ends, and takes his speed from that.
-  ring = tether(wanted, hand, leash.span(shifts, @squeeze))
-  moved = ring - @ring
+  // The strips are stiff, so the dog goes where the leash ends. A pull gives him speed, but a shove
+  // doesn't, or a leash that uncurls would throw him hard enough to curl itself up again.
+  span = leash.span(shifts, @squeeze)
+  ring = tether(wanted, hand, span)
+  is_shoved = span > hand.distance_to(wanted) and not @is_airborne()
+  moved = (if is_shoved { wanted } else { ring }) - @ring
   @velocity = moved.direction() * min(moved.length() / seconds, top_speed)
   @ring = ring
   @leash = leash.aim(shifts, @squeeze, hand, ring)
@@ -100,7 +104,7 @@ fn Dog.obey(edit self, urge: Urge, seconds: F64) {
 
   // He only turns around for a real change of direction, and finishes a turn that he has begun.
   heading = if @velocity.x.abs() > 60.0 { @velocity.x } else { @facing }
-  @facing = toward(@facing, if heading < 0.0 { -1.0 } else { 1.0 }, 12.0 * seconds)
+  @facing = toward(@facing, if heading < 0.0 { -1.0 } else { 1.0 }, 16.0 * seconds)
 }
 
 fn Dog.head_for(edit self, goal: F64, seconds: F64) {

@@ -20,10 +20,19 @@ pub fn span(shifts: [Shift], squeeze: Squeeze) -> F64 {
 
 // Opens or folds a leash toward spanning `distance`, and returns its new squeeze. One that can't
 // span so much goes on opening until a cell stops it, even if it curls up and gets shorter.
-pub fn pay_out(shifts: [Shift], squeeze: Squeeze, distance: F64, seconds: F64) -> Squeeze {
+pub fn pay_out(
+  shifts: [Shift],
+  squeeze: Squeeze,
+  distance: F64,
+  seconds: F64,
+  is_hanging: Bool = false,
+) -> Squeeze {
   var near = Trial(shifts, squeeze, distance)
   speed = if near.is_short() { opening_speed } else { -folding_speed }
   var far = Trial(shifts, (squeeze + speed * seconds).clamp(0.0, 1.0), distance)
+
+  // Folding would uncurl this leash and fling its dog outward. Only the pavement can push so hard.
+  if is_hanging and 0.0 <= near.excess < far.excess { return squeeze }
   if near.is_short() == far.is_short() { return far.squeeze }
 
   // The answer lies between the two. Close in on it until a straight line is a good enough guess.

@@ -70,3 +70,18 @@ test "a leash with room to spare doesn't hold its dog back" {
   expect places[0].is_near(270.0, 5.0) and places[80].is_near(400.0, 10.0)
   expect places[150].is_near(270.0, 10.0)
 }
+
+test "a dog on a leash that curls up comes to rest, with the leash at its limit" {
+  design = Design { play: 0, fifi: [3, 3, 3, 3, 3, 3, 3, 3, 3, 3, 3, 3, 3] }
+  controls = Controls { handles: 1.0, are_dogs_staying: true }
+  var toy = Toy(design)
+  toy.run(design, controls, 12)
+  resting = toy.dogs[1].ring
+  for _ in 0..4 {
+    toy.run(design, controls, 1)
+    expect toy.dogs[1].leash.opening.is_stopped and toy.dogs[1].ring.distance_to(resting) < 10.0
+  }
+
+  toy.run(design, Controls { handles: 0.0 }, 3)
+  expect toy.airborne() == [] and not toy.dogs[1].leash.opening.is_stopped
+}
