@@ -1,10 +1,10 @@
 // The part of the street that's on screen. It pulls back as the walker rises.
 import ./point { Point }
 
-const margin = 70.0
+const margin = 90.0
 
 // The camera never closes in further than this, which has the handles and the street in view.
-const closest = Camera { left: -340.0, right: 420.0, bottom: -135.0, top: 400.0 }
+const closest = Camera { left: -380.0, right: 500.0, bottom: -150.0, top: 400.0 }
 
 pub data Camera { left: F64, right: F64, bottom: F64, top: F64 }
 

@@ -13,7 +13,7 @@ import ./walker { Walker }
 const squeeze_speed = 2.2
 
 // A full bow, in radians, and how many of them he could make in a second.
-const deepest_bow = 1.35
+const deepest_bow = 1.2
 const bow_speed = 2.0
 
 const longest_step = 0.02

@@ -34,6 +34,6 @@ button, label { white-space: nowrap }
 }
 #limit.stopped::before { background: var(--stopped) }
 
-@media (max-width: 600px) {
+@media (max-width: 1100px) {
   .plaque { top: 8px; left: 8px; font-size: 11px }
 }
