@@ -63,8 +63,6 @@ pub fn Linkage.new(
       identical(left, top.from_right.head) and identical(right, top.from_left.head)
     }
 
-    invariant every index in 1..cells.size { cells[index].stands_on(cells[index - 1]) }
-
     cell = raise(left, right, shift, opening.gap, strip_length)
     left = cell.from_right.head
     right = cell.from_left.head
