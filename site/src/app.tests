@@ -1,5 +1,5 @@
 import test_tabs { BrowserTab, css, open_tab, wait }
-import ./drawing { crossing_angles, expect_sound, head_of, place_of, strips }
+import ./drawing { crossing_angles, expect_sound, expect_tied, head_of, place_of, strips }
 
 with test_tabs
 
@@ -79,7 +79,10 @@ test "the dog on the short leash is hoisted, and comes down when he folds flat" 
   tab.click("Shoot up")
   wait(3s)
   expect place_of(tab, ".dog.bean").y > 200.0 and tab.count(css("#bean .stopped")) == 1
-  for pup in ["frank", "fifi", "bean"] { expect_sound(tab, pup, 50.0) }
+  for pup in ["frank", "fifi", "bean"] {
+    expect_sound(tab, pup, 50.0)
+    expect_tied(tab, pup)
+  }
 
   tab.click("Fold flat")
   wait(2s)

@@ -57,6 +57,10 @@ pub fn angle_between(one: Line, other: Line) -> F64 {
 pub fn expect_sound(tab: BrowserTab, id: Str, strip_length: F64) {
   (lines, spots) = (strips(tab, id), rivets(tab, id))
   expect lines.size >= 4 and lines.all(line => line.length().is_near(strip_length, 0.02))
+  painted = [".back .even", ".back .odd", ".front .even", ".front .odd"].flat_map(
+    color => lines_in(tab, "#{id} {color}")
+  )
+  expect painted.size == lines.size and lines.all(line => painted.has(line))
   expect spots.size == lines.size / 2 * 3 - 2
   expect spots.all(spot => lines.count(line => line.passes_through(spot)) == 2)
 
@@ -82,9 +86,27 @@ pub fn pull(tab: BrowserTab, selector: Str, right: F64, down: F64 = 0.0) {
   tab.point_at(css(".scene"), start.x + right, start.y + down)
 }
 
-// His head is drawn 4 mm ahead of his hip and 96 mm above it, and turns with his body.
-pub fn head_of(tab: BrowserTab) -> Spot {
+pub fn head_of(tab: BrowserTab) -> Spot { on_body(tab, 4.0, 96.0) }
+
+// Where something is that's drawn so far ahead of his hip and above it, and turns with his body.
+fn on_body(tab: BrowserTab, ahead: F64, above: F64) -> Spot {
   [x, y, degrees] = numbers_in(tab, "#body", "transform") else panic("he isn't placed")
   (cos, sin) = (degrees.to_radians().cos(), degrees.to_radians().sin())
-  Spot { x: x + 4.0 * cos - 96.0 * sin, y: y + 4.0 * sin + 96.0 * cos }
+  Spot { x: x + ahead * cos - above * sin, y: y + ahead * sin + above * cos }
+}
+
+// A leash's cords have to run from its free ends to a hand and to the dog's harness.
+pub fn expect_tied(tab: BrowserTab, pup: Str) {
+  ends = strips(tab, pup).flat_map(line => [line.from, line.to])
+  knots = [1, 2].map(position => {
+    cord = numbers_in(tab, "#{pup} .cord:nth-child({position})", "d")
+      .chunks(2)
+      .map(pair => Spot { x: pair[0], y: pair[1] })
+    expect ends.has(cord[0]) and ends.has(cord[2])
+    cord[1]
+  })
+
+  hand = if pup == "fifi" { on_body(tab, -68.0, 44.0) } else { on_body(tab, 72.0, 48.0) }
+  expect knots[0].distance_to(hand) < 0.1
+  expect knots[1].distance_to(place_of(tab, ".dog.{pup}")) < 0.1
 }

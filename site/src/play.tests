@@ -56,3 +56,15 @@ test "a stunt is ticked off once, and stays done" {
   wait(2s)
   expect tab.texts(css(".stunts .done .title")) == ["Airlift"]
 }
+
+test "the cat purrs once he has reached her, and the kite stays where it is" {
+  tab = open_slowly()
+  tab.click("Add a cell")
+  tab.click("Overreach")
+  tab.type("Rivet 1", "10")
+  expect tab.count(css(".heart")) == 0
+  tab.click("Shoot up")
+  wait(4s)
+  expect tab.texts(css(".stunts .done .title")) == ["Pet the cat"]
+  expect tab.count(css(".heart")) == 1 and tab.count(css(".kite:not(.free)")) == 1
+}

@@ -1,3 +1,4 @@
+import ./design { Notch, Notches }
 import ./dog { ring_height }
 
 fn Toy.run(edit self, design: Design, controls: Controls, seconds: Int) {
@@ -5,6 +6,14 @@ fn Toy.run(edit self, design: Design, controls: Controls, seconds: Int) {
 }
 
 fn Toy.airborne(self) -> List<Pup> { @dogs.filter(dog => dog.is_airborne()).map(dog => dog.pup) }
+
+fn Toy.expect_dogs_attached(self) {
+  for dog in @dogs {
+    expect dog.leash.bottom_knot().distance_to(hand_for(dog.pup, @walker)) < 0.001
+    expect dog.leash.top_knot().distance_to(dog.ring) < 0.001
+    expect dog.ring.y >= ring_height
+  }
+}
 
 test "only a dog whose leash is at its limit is left dangling, and he lands when the walker folds" {
   design = Design { play: 0 }
@@ -49,11 +58,7 @@ test "every leash runs from his hand to its dog, and no dog goes under the pavem
   for (design, controls) in turns {
     for _ in 0..8 {
       toy.advance(design, controls, 0.05)
-      for dog in toy.dogs {
-        expect dog.leash.bottom_knot().distance_to(hand_for(dog.pup, toy.walker)) < 0.001
-        expect dog.leash.top_knot().distance_to(dog.ring) < 0.001
-        expect dog.ring.y >= ring_height
-      }
+      toy.expect_dogs_attached()
     }
   }
 }
@@ -84,4 +89,16 @@ test "a dog on a leash that curls up comes to rest, with the leash at its limit"
 
   toy.run(design, Controls { handles: 0.0 }, 3)
   expect toy.airborne() == [] and not toy.dogs[1].leash.opening.is_stopped
+}
+
+test "the dogs stay attached when every linkage is as long, loose and coiled as can be" {
+  for notch in [Notch(-12), Notch(4), Notch(12)] {
+    coil: Notches = List<Notch>.filled(14, notch)
+    design = Design { legs: coil, frank: coil, fifi: coil, bean: coil, play: 15 }
+    var toy = Toy(design)
+    for frame in 0..300 {
+      toy.advance(design, Controls { handles: F64(frame / 50 % 2), is_bowing: frame > 150 }, 0.05)
+      toy.expect_dogs_attached()
+    }
+  }
 }
