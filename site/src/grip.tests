@@ -36,7 +36,7 @@ test "a touch that's interrupted lets go of the handle" {
   expect tab.value("Squeeze the handles") == "45"
 }
 
-test "a rivet is dragged across its cell, and the whole drag is one step to undo" {
+test "a rivet is dragged across its cell, and each drag is one step to undo" {
   set_time_limit(120s)
   tab = open_tab("/")
   tab.set_frame_rate(20)
@@ -49,6 +49,12 @@ test "a rivet is dragged across its cell, and the whole drag is one step to undo
   tab.pointer_up()
   expect tab.value("Rivet 2") == "-12"
 
+  wait(1s)
+  pull(tab, ".pins:last-child .pin:nth-child(2) .head", 14.0)
+  tab.pointer_up()
+  expect tab.value("Rivet 2") == "-10"
+  tab.click("Undo")
+  expect tab.value("Rivet 2") == "-12"
   tab.click("Undo")
   expect tab.value("Rivet 2") == "0" and tab.is_disabled("Undo")
 }
