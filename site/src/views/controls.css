@@ -12,7 +12,7 @@ button, label { white-space: nowrap }
   min-width: 13.5em;
   padding: 0.6em 0.9em 0.75em;
   border-radius: 10px;
-  background: rgb(255 252 244 / 0.88);
+  background: #fffcf4;
   color: var(--ink);
   font-variant-numeric: tabular-nums;
   line-height: 1.3;
