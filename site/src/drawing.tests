@@ -67,6 +67,10 @@ pub fn expect_sound(tab: BrowserTab, id: Str, strip_length: F64) {
   [back] = lines_in(tab, "#{id} .back .tightest") else panic("one cell should be highlighted")
   [front] = lines_in(tab, "#{id} .front .tightest") else panic("one cell should be highlighted")
   expect back.passes_through(place_of(tab, "#{id} .halo"))
+
+  // Each layer paints its highlight last, or the plain strip would cover it.
+  expect tab.count(css("#{id} .tightest:last-child")) == 2
+
   sharpest = crossing_angles(lines).min() else panic("there are no cells")
   expect sharpest > 36.8 and angle_between(back, front).is_near(sharpest, 0.05)
   if tab.count(css("#{id} .stopped")) == 1 { expect sharpest < 36.95 }
@@ -76,6 +80,32 @@ pub fn expect_sound(tab: BrowserTab, id: Str, strip_length: F64) {
 pub fn center_of(tab: BrowserTab, selector: Str) -> Spot {
   (box, scene) = (tab.bounding_box(css(selector)), tab.bounding_box(css(".scene")))
   Spot { x: box.x + box.width / 2.0 - scene.x, y: box.y + box.height / 2.0 - scene.y }
+}
+
+// The close-up's two strips: first the back one, and then the front.
+pub fn close_up_strips(tab: BrowserTab) -> List<Line> {
+  [2, 6].flat_map(position => lines_in(tab, ".close-up .edge:nth-child({position})"))
+}
+
+// For test/highlight.py. Names each drawing, and gives the ends of its strips in the window's
+// pixels.
+pub fn strips_on_screen(tab: BrowserTab) -> Text {
+  linkages =
+    ["legs", "frank", "fifi", "bean"].map(id => "{id} {on_screen(tab, "#stage", strips(tab, id))}")
+
+  "{linkages.join(";")};close-up {on_screen(tab, ".close-up svg", close_up_strips(tab))}"
+}
+
+// A drawing is as large as fits its <svg>, in the middle and against the bottom, and its y points
+// up.
+fn on_screen(tab: BrowserTab, svg: Str, lines: [Line]) -> Text {
+  [left, top, width, height] = numbers_in(tab, svg, "viewBox") else panic("{svg} has no box")
+  box = tab.bounding_box(css(svg))
+  scale = min(box.width / width, box.height / height)
+  x = box.x + box.width / 2.0 - (left + width / 2.0) * scale
+  y = box.y + box.height - (top + height) * scale
+  ends = lines.flat_map(line => [line.from, line.to])
+  ends.map(end => "{x + end.x * scale} {y - end.y * scale}").join(" ")
 }
 
 // Presses on an element and moves by this many pixels, without letting go.
