@@ -7,9 +7,13 @@ pub data Line { from: Spot, to: Spot }
 pub fn Spot.distance_to(self, other: Spot) -> F64 { (other.x - @x).hypot(other.y - @y) }
 pub fn Line.length(self) -> F64 { @from.distance_to(@to) }
 
+// How far a spot is to the left of the line.
+fn Line.offset_of(self, spot: Spot) -> F64 {
+  ((@to.x - @from.x) * (spot.y - @from.y) - (@to.y - @from.y) * (spot.x - @from.x)) / @length()
+}
+
 pub fn Line.passes_through(self, spot: Spot) -> Bool {
-  cross = (@to.x - @from.x) * (spot.y - @from.y) - (@to.y - @from.y) * (spot.x - @from.x)
-  cross.abs() / @length() < 0.05
+  @offset_of(spot).abs() < 0.05
     and max(spot.distance_to(@from), spot.distance_to(@to)) < @length() + 0.05
 }
 
@@ -53,6 +57,16 @@ pub fn angle_between(one: Line, other: Line) -> F64 {
   (dot / one.length() / other.length()).acos().to_degrees()
 }
 
+// How far right of center each cell's strips cross, in notches, starting from the handles.
+pub fn drawn_notches(lines: [Line]) -> List<F64> {
+  cell_count = lines.size / 2
+  List.filled_by(cell_count, cell => {
+    (back, front) = (lines[cell], lines[cell_count + cell])
+    (foot, head) = (back.offset_of(front.from), back.offset_of(front.to))
+    100.0 * foot / (foot - head) - 50.0
+  })
+}
+
 // Checks the brief's rules against a linkage as it's drawn.
 pub fn expect_sound(tab: BrowserTab, id: Str, strip_length: F64) {
   (lines, spots) = (strips(tab, id), rivets(tab, id))
@@ -85,6 +99,18 @@ pub fn center_of(tab: BrowserTab, selector: Str) -> Spot {
 // The close-up's two strips: first the back one, and then the front.
 pub fn close_up_strips(tab: BrowserTab) -> List<Line> {
   [2, 6].flat_map(position => lines_in(tab, ".close-up .edge:nth-child({position})"))
+}
+
+// The close-up has to name the cell that's highlighted on the stage, and draw that cell's shape.
+pub fn expect_close_up_of(tab: BrowserTab, id: Str) {
+  (lines, enlarged) = (strips(tab, id), close_up_strips(tab))
+  cell = lines.find(lines_in(tab, "#{id} .back .tightest")[0]) else panic("no cell is highlighted")
+  expect tab.texts(css(".close-up h2")) == ["Tightest: cell {cell + 1}"]
+  expect tab.texts(css("li.tightest .cell")) == ["{cell + 1}"]
+  expect drawn_notches(enlarged)[0].is_near(drawn_notches(lines)[cell], 0.1)
+  expect crossing_angles(enlarged)[0].is_near(crossing_angles(lines)[cell], 0.1)
+  expect enlarged.all(line => line.passes_through(Spot { x: 0.0, y: 0.0 }))
+  expect tab.count(css(".close-up.stopped")) == tab.count(css("#{id} .stopped"))
 }
 
 // For test/highlight.py. Names each drawing, and gives the ends of its strips in the window's

@@ -1,5 +1,5 @@
 import test_tabs { BrowserTab, css, open_tab, wait }
-import ./drawing { expect_sound, place_of, strips }
+import ./drawing { expect_close_up_of, expect_sound, place_of, strips }
 
 with test_tabs
 
@@ -88,6 +88,36 @@ test "the close-up measures the tightest cell" {
   tab.click("Fold flat")
   wait(1s)
   expect tab.texts(css(".close-up dd"))[..2] == ["25.0 and 25.0 mm", "none"]
+}
+
+test "the close-up draws the cell that it names, whichever cell of whichever linkage that is" {
+  tab = open_snug()
+  for (title, id) in [("Legs", "legs"), ("Frank", "frank"), ("Fifi", "fifi"), ("Bean", "bean")] {
+    tab.click(title)
+
+    // Each of these is further off center than the last, so its cell takes over.
+    for (cell, notch, handles) in [(3, 4, 30), (1, -6, 100), (6, 8, 60)] {
+      tab.type("Rivet {cell}", "{notch}")
+      tab.type("Squeeze the handles", "{handles}")
+      wait(500ms)
+      expect tab.texts(css(".close-up h2")) == ["Tightest: cell {cell}"]
+      expect_close_up_of(tab, id)
+    }
+  }
+}
+
+test "the close-up keeps up as loose rivets move the highlight" {
+  tab = open_snug()
+  tab.click("Curl")
+  tab.type("Loosen every rivet", "15")
+  var headings = Set<Text>()
+  for _ in 0..20 {
+    wait(200ms)
+    expect_close_up_of(tab, "legs")
+    headings.add(tab.texts(css(".close-up h2"))[0])
+  }
+
+  expect headings.size > 1
 }
 
 test "each change is undone and redone, and one that changes nothing isn't a step" {
