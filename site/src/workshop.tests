@@ -1,5 +1,5 @@
 import test_tabs { BrowserTab, css, open_tab, wait }
-import ./drawing { expect_close_up_of, expect_sound, place_of, strips }
+import ./drawing { drawn_notches, expect_close_up_of, expect_sound, place_of, strips }
 
 with test_tabs
 
@@ -60,6 +60,23 @@ test "a leash is rebuilt on its own tab, and the legs are left alone" {
 
   tab.click("Legs")
   expect shifts(tab) == "+2% 0 0 −1% 0 0"
+}
+
+test "each leash is drawn with its rivets where its own sliders put them" {
+  tab = open_snug()
+  moves = [("Frank", "frank", 2, 5), ("Fifi", "fifi", 4, -7), ("Bean", "bean", 3, 9)]
+  for (title, _, cell, notch) in moves {
+    tab.click(title)
+    tab.click("Straight")
+    tab.type("Rivet {cell}", "{notch}")
+  }
+
+  wait(1s)
+  for (_, id, cell, notch) in moves {
+    for index, drawn in drawn_notches(strips(tab, id)) {
+      expect drawn.is_near(if index + 1 == cell { F64(notch) } else { 0.0 }, 0.1)
+    }
+  }
 }
 
 test "every ready-made shape keeps the rules" {

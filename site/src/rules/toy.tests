@@ -15,6 +15,16 @@ fn Toy.expect_dogs_attached(self) {
   }
 }
 
+const parts: List<Part> = [:legs, :leash(:frank), :leash(:fifi), :leash(:bean)]
+
+// How far from its notch the furthest rivet of a linkage is, in tenths of a notch.
+fn Toy.slip(self, design: Design, part: Part) -> F64 {
+  (shifts, notches) = (@linkage(part).shifts, design.notches(part))
+  expect shifts.size == notches.size
+  slips = List.filled_by(shifts.size, cell => (shifts[cell] * 100.0 - F64(notches[cell])).abs())
+  10.0 * (slips.max() else 0.0)
+}
+
 test "only a dog whose leash is at its limit is left dangling, and he lands when the walker folds" {
   design = Design { play: 0 }
   var toy = Toy(design)
@@ -59,6 +69,46 @@ test "every leash runs from his hand to its dog, and no dog goes under the pavem
     for _ in 0..8 {
       toy.advance(design, controls, 0.05)
       toy.expect_dogs_attached()
+    }
+  }
+}
+
+test "within a second of any change, every linkage has the rivets of its own design" (
+  first: Design,
+  second: Design,
+  controls: Controls,
+) {
+  var toy = Toy(first)
+  expect parts.all(part => toy.slip(first, part) <= F64(first.play) + 1e-9)
+  toy.run(second, controls, 1)
+  expect parts.all(part => toy.slip(second, part) <= F64(second.play) + 1e-9)
+}
+
+test "the rivets of every leash loosen with the play, and slip no further" {
+  for play in [Play(0), Play(5), Play(15)] {
+    design = Design { play }
+    var toy = Toy(design)
+    var furthest = [0.0; 4]
+    for _ in 0..100 {
+      toy.advance(design, Controls { handles: 0.1 }, 0.04)
+      for index, part in parts {
+        furthest[index] = max(furthest[index], toy.slip(design, part))
+      }
+    }
+
+    expect furthest.all(slip => F64(play) / 10.0 <= slip <= F64(play) + 1e-9)
+  }
+}
+
+test "a leash curls clockwise for a positive notch, as the legs do" {
+  for notch in [Notch(-2), Notch(2)] {
+    curl: Notches = [notch, notch, notch]
+    design = Design { legs: curl, frank: curl, fifi: curl, bean: curl, play: 0 }
+    var toy = Toy(design)
+    toy.run(design, Controls { handles: 0.5 }, 1)
+    for part in parts {
+      (start, end) = (toy.linkage(part).feet().onward(), toy.linkage(part).heads().onward())
+      expect (end.x * start.y - end.y * start.x).sign() == F64(notch).sign()
     }
   }
 }
