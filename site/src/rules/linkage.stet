@@ -1,12 +1,13 @@
 // Lays out a linkage, one cell on top of another. This is the only way to make a Linkage, so its
 // claims hold for every leg and leash that the page draws.
-import ./cell { Gap, Shift, rivet_place }
+import ./cell { Gap, Shift, is_allowed, limit_cosine }
+import ./cross { Cross }
+import ./cross_lemmas {
+  accurate_cell_has_angle, accurate_cell_keeps_limit, moving_keeps_shape, stays_near_feet,
+}
 import ./opening { Opening, Squeeze, open }
-import ./point { Point }
-import ./strip { Length, Strip }
-
-// A cell's two strips, which are named for the side that their feet are on.
-pub data Cross { from_left: Strip, from_right: Strip }
+import ./point { Direction, Point, direction_at }
+import ./strip { Length }
 
 pub type Linkage {
   pub readonly strip_length: Length,
@@ -17,26 +18,31 @@ pub type Linkage {
   claim @cells.size == @shifts.size and @opening.tightest < @cells.size
   // Every strip keeps its length.
   claim every cell in @cells {
-    cell.from_left.has_length(@strip_length) and cell.from_right.has_length(@strip_length)
+    cell.from_left.run().has_length(@strip_length, 1e-6)
+      and cell.from_right.run().has_length(@strip_length, 1e-6)
   }
   // No joint comes apart.
   claim every cell in @cells { identical(cell.from_left.middle, cell.from_right.middle) }
   claim every index in 1..@cells.size { @cells[index].stands_on(@cells[index - 1]) }
-
-spec fn Cross.stands_on(self, below: Cross) -> Bool {
-  identical(@from_left.foot, below.from_right.head)
-    and identical(@from_right.foot, below.from_left.head)
-}
-
-spec fn Cross.has_rivet_at(self, shift: Shift, length: Length) -> Bool {
-  rivet = @from_left.middle
-  [@from_left.foot, @from_right.head].all(
-    end => end.distance_to(rivet).is_near((0.5 + shift) * length, 1e-6)
-  )
-    and [@from_right.foot, @from_left.head].all(
-      end => end.distance_to(rivet).is_near((0.5 - shift) * length, 1e-6)
-    )
-}
+  // Each center rivet is on both of its strips, as far off center as it was asked to be.
+  claim every index, cell in @cells {
+    cell.from_left.has_rivet_at(0.5 + @shifts[index], 1e-6)
+      and cell.from_right.has_rivet_at(0.5 - @shifts[index], 1e-6)
+  }
+  // Every cell has the opening's gap, at its feet and at its heads.
+  claim every cell in @cells {
+    cell.across_feet().has_length(@opening.gap * @strip_length, 1e-6)
+      and cell.across_heads().has_length(@opening.gap * @strip_length, 1e-6)
+  }
+  // No two strips cross more sharply than the limit, or than those of the tightest cell.
+  claim every cell in @cells { cell.cosine(@strip_length) <= limit_cosine + 1e-7 }
+  claim every cell in @cells {
+    cell.cosine(@strip_length) <= @cells[@opening.tightest].cosine(@strip_length) + 1e-7
+  }
+  // A linkage that's stopped has the strips of that cell at the limit.
+  claim if @opening.is_stopped {
+    @cells[@opening.tightest].cosine(@strip_length).is_near(limit_cosine, 1e-7)
+  }
 
 // The first cell's feet are on either side of `base`. With a `turn` of 0, the linkage opens upward.
 pub fn Linkage.new(
@@ -46,44 +52,77 @@ pub fn Linkage.new(
   base: Point = Point {},
   turn: F64 = 0.0,
 ) -> Linkage {
-  require 1 <= shifts.size <= 100, base.is_within(1e4), turn.is_finite()
+  require 1 <= shifts.size <= 100, base.is_within(1e5)
 
   claim identical(result.opening, open(shifts, squeeze))
   claim identical(result.shifts, shifts) and result.strip_length == strip_length
 
-  // Each center rivet is on both of its strips, as far off center as it was asked to be.
-  tested claim every index, cell in result.cells { cell.has_rivet_at(shifts[index], strip_length) }
-
   opening = open(shifts, squeeze)
-  half_gap = Point { x: opening.gap * strip_length / 2.0 }.turned(turn)
-  var left = base - half_gap, right = base + half_gap
-  var cells = List<Cross>()
-  for shift in shifts {
-    invariant if cells.last() is some(top) {
-      identical(left, top.from_right.head) and identical(right, top.from_left.head)
-    }
+  stacked = stack(shifts, opening.gap, strip_length, turn)
+  cells = stacked.map(cell => cell.moved(base))
+  prove every index, cell in cells {
+    cell.is_accurate(shifts[index], opening.gap, strip_length, 1e-6)
+  } by {
+    moving_keeps_shape(stacked[index], base, shifts[index], opening.gap, strip_length)
+  }
 
-    cell = raise(left, right, shift, opening.gap, strip_length)
-    left = cell.from_right.head
-    right = cell.from_left.head
-    cells.push(cell)
+  spec (tightest, tightest_shift) = (cells[opening.tightest], shifts[opening.tightest])
+  proof accurate_cell_has_angle(tightest, tightest_shift, opening.gap, strip_length)
+  prove every index, cell in cells {
+    cell.cosine(strip_length) <= limit_cosine + 1e-7
+      and cell.cosine(strip_length) <= tightest.cosine(strip_length) + 1e-7
+  } by {
+    accurate_cell_keeps_limit(
+      cell,
+      shifts[index],
+      tightest,
+      tightest_shift,
+      opening.gap,
+      strip_length,
+    )
   }
 
   Linkage { strip_length, shifts, opening, cells }
 }
 
-fn raise(left: Point, right: Point, shift: Shift, gap: Gap, length: Length) -> Cross {
-  claim identical(result.from_left.foot, left) and identical(result.from_right.foot, right)
-  claim identical(result.from_left.middle, result.from_right.middle)
-  claim result.from_left.has_length(length) and result.from_right.has_length(length)
+// The cells of a linkage whose base is at zero.
+fn stack(shifts: [Shift], gap: Gap, length: Length, turn: F64) -> List<Cross> {
+  proved require shifts.size <= 100 and every shift in shifts { is_allowed(shift, gap) }
 
-  across = (right - left).direction()
-  (along, above) = rivet_place(shift, gap)
-  rivet = left + (across * along + across.turned_left() * above) * length
-  Cross {
-    from_left: Strip.through(left, rivet, length),
-    from_right: Strip.through(right, rivet, length),
+  claim result.size == shifts.size
+  claim every index, cell in result { cell.is_accurate(shifts[index], gap, length, 9e-7) }
+  claim every cell in result { cell.is_within(1.1e4) }
+  claim every cell in result { identical(cell.from_left.middle, cell.from_right.middle) }
+  claim every index in 1..result.size { result[index].stands_on(result[index - 1]) }
+
+  var (left, right) = first_feet(gap * length, direction_at(turn))
+  var cells = List<Cross>()
+  for index, shift in shifts {
+    invariant left.is_within(F64((index + 1) * 102)) and right.is_within(F64((index + 1) * 102))
+    invariant every cell in cells { cell.is_within(1.1e4) }
+    invariant (right - left).has_length(gap * length, 1e-8)
+    invariant if cells.last() is some(top) {
+      identical(left, top.from_right.head) and identical(right, top.from_left.head)
+    }
+
+    cell = Cross.raise(left, right, shift, gap, length)
+    proof stays_near_feet(cell, shift, gap, length, (index + 1) * 102)
+    left = cell.from_right.head
+    right = cell.from_left.head
+    cells.push(cell)
   }
+
+  cells
+}
+
+fn first_feet(apart: F64, across: Direction) -> (Point, Point) {
+  proved require 2.9 <= apart <= 100.0
+
+  claim result.0.is_within(51.0) and result.1.is_within(51.0)
+  claim (result.1 - result.0).has_length(apart, 1e-8)
+
+  right = across * (apart / 2.0)
+  (-right, right)
 }
 
 // The two ends that a linkage starts or finishes with, as seen from its handles.

@@ -50,4 +50,27 @@ test "any linkage holds together, with one gap all the way along" (
   linkage = Linkage(shifts, squeeze, length, turn: F64(degrees).to_radians())
   heads = linkage.heads()
   expect heads.left.distance_to(heads.right).is_near(linkage.opening.gap * length, 1e-6)
+  expect_arms(linkage)
+}
+
+// This measures with distances, where the claims use dot products.
+fn expect_arms(linkage: Linkage) {
+  for index, cell in linkage.cells {
+    left_arm = (0.5 + linkage.shifts[index]) * linkage.strip_length
+    right_arm = linkage.strip_length - left_arm
+    for end in [cell.from_left.foot, cell.from_right.head] {
+      expect end.distance_to(cell.from_left.middle).is_near(left_arm, 1e-6)
+    }
+
+    for end in [cell.from_right.foot, cell.from_left.head] {
+      expect end.distance_to(cell.from_left.middle).is_near(right_arm, 1e-6)
+    }
+  }
+}
+
+test "rounding doesn't build up along a hundred cells that all curl as far as they can" {
+  for shift in [Shift(-0.15), Shift(0.15)] {
+    base = Point { x: 9000.0, y: 9000.0 }
+    expect_arms(Linkage(List<Shift>.filled(100, shift), 1.0, 100.0, base: base, turn: 1.0))
+  }
 }

@@ -7,35 +7,38 @@ pub type Length = F64 where 10.0 <= it <= 100.0
 // where a rivet goes through, or could.
 pub data Strip { foot: Point, middle: Point, head: Point }
 
-pub fn Strip.has_length(self, length: Length) -> Bool { are_apart_by(@foot, @head, length) }
+pub fn Strip.run(self) -> Point { @head - @foot }
 
-// This allows for rounding, of less than a millionth of a millimeter.
-fn are_apart_by(from: Point, to: Point, length: Length) -> Bool {
-  (across, up) = (to.x - from.x, to.y - from.y)
-  (across * across + up * up - length * length).abs() <= 1e-6
+pub fn Strip.moved(self, offset: Point) -> Strip {
+  Strip { foot: @foot + offset, middle: @middle + offset, head: @head + offset }
 }
 
-// The strip that stands on `foot` and leans through `middle`.
-pub fn Strip.through(foot: Point, middle: Point, length: Length) -> Strip {
-  require foot.is_within(1e5), middle.is_within(2e5)
-
-  claim identical(result.foot, foot) and identical(result.middle, middle)
-  claim result.has_length(length)
-
-  Strip { foot, middle, head: step(foot, (middle - foot).direction(), length) }
+pub spec fn Strip.is_within(self, reach: F64) -> Bool {
+  @foot.is_within(reach) and @middle.is_within(reach) and @head.is_within(reach)
 }
 
-fn step(from: Point, direction: Point, length: Length) -> Point {
-  require from.is_within(1e5), direction.is_unit()
+// Whether the middle rivet is on the line from the foot to the head, and this share of the way.
+pub spec fn Strip.has_rivet_at(self, share: F64, slack: F64) -> Bool {
+  (@middle - @foot).is_near(@run() * share, slack / 10.0)
+}
 
-  claim are_apart_by(from, result, length)
+pub proof fn moving_keeps_rivet(strip: Strip, offset: Point, share: F64) {
+  require strip.is_within(1.1e4), offset.is_within(1e5), 0.3 <= share <= 0.7
+  require strip.has_rivet_at(share, 9e-7)
 
-  (across, up) = (direction.x * length, direction.y * length)
-  to = Point { x: from.x + across, y: from.y + up }
+  claim strip.moved(offset).has_rivet_at(share, 1e-6)
 
-  // Neither the product nor the sum rounds by enough to matter.
-  prove (across * across + up * up - length * length).abs() <= 1e-8
-  prove (to.x - from.x - across).abs() <= 1e-10
-  prove (to.y - from.y - up).abs() <= 1e-10
-  to
+  moved = strip.moved(offset)
+  prove moved.run().is_near(strip.run(), 1e-10)
+  prove (moved.middle - moved.foot).is_near(strip.middle - strip.foot, 1e-10)
+}
+
+pub proof fn stays_near_foot(strip: Strip, share: F64, length: Length, reach: Int) {
+  require strip.run().has_length(length, 9e-7), 0.3 <= share <= 0.7, strip.has_rivet_at(share, 9e-7)
+  require 0 <= reach <= 11000, strip.foot.is_within(F64(reach))
+
+  claim strip.is_within(F64(reach + 102))
+
+  prove strip.run().is_within(101.0)
+  prove (strip.middle - strip.foot).is_within(101.0)
 }

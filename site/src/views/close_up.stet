@@ -1,6 +1,7 @@
 // The tightest cell, enlarged and upright, with a wedge that shows how far it has left to close.
 import ../rules/cell { crossing_degrees, limit_cosine, turn_degrees }
-import ../rules/linkage { Cross, Linkage }
+import ../rules/cross { Cross }
+import ../rules/linkage { Linkage }
 import ../rules/point { Point }
 import ../rules/strip { Strip }
 import ./svg { path_through }
