@@ -29,9 +29,7 @@ task animate {
   var last_frame = await Window.next_frame()
   loop {
     now = await Window.next_frame()
-
-    // A hidden tab gets no frames, so a long gap counts as a short one.
-    @toy.advance(workshop.design, @controls, min(now - last_frame, 50.0) / 1000.0)
+    @toy.advance(workshop.design, @controls, (now - last_frame) / 1000.0)
     last_frame = now
     applaud()
   }

@@ -3,7 +3,7 @@ import ./camera { Camera }
 import ./design { Design, Part, Play, Pup }
 import ./dog { Dog, Urge }
 import ./linkage { Linkage }
-import ./motion { eased, toward }
+import ./motion { Step, eased, toward }
 import ./opening { Squeeze }
 import ./point { Point }
 import ./sway { Sway }
@@ -16,6 +16,9 @@ const squeeze_speed = 2.2
 const deepest_bow = 1.2
 const bow_speed = 2.0
 
+// In seconds. A hidden tab gets no frames, so a long gap counts as a short one.
+const shortest_frame = 1e-5
+const longest_frame = 0.05
 const longest_step = 0.02
 
 // A dog that's being pulled toward a point.
@@ -57,18 +60,20 @@ pub fn Toy.linkage(self, part: Part) -> read Linkage {
 
 // A slow frame is cut into steps, so that the toy moves the same way on any screen.
 pub fn Toy.advance(edit self, design: Design, controls: Controls, seconds: F64) {
-  steps = (seconds / longest_step).ceil().to_int_clamped(0)
+  if seconds.is_nan() or seconds < shortest_frame { return }
+  frame = min(seconds, longest_frame)
+  steps = (frame / longest_step).ceil().to_int_clamped(1, 3)
+  step: Step = frame / F64(steps)
   for _ in 0..steps {
-    step = seconds / F64(steps)
     @clock += step
     @move_walker(design, controls, step)
     @move_dogs(design, controls, step)
   }
 
-  @camera.follow(@walker.outline() + @dogs.map(dog => dog.ring), seconds)
+  @camera.follow(@walker.outline() + @dogs.map(dog => dog.ring), frame)
 }
 
-fn Toy.move_walker(edit self, design: Design, controls: Controls, seconds: F64) {
+fn Toy.move_walker(edit self, design: Design, controls: Controls, seconds: Step) {
   squeeze = toward(@squeeze, controls.handles, squeeze_speed * seconds)
 
   // No hand squeezes quite evenly, so working the handles sets loose rivets swinging too.
@@ -89,7 +94,7 @@ pub fn Toy.swayed_by(self) -> F64 {
   @walker.place_of(:head).distance_to(@walker_with(0).place_of(:head))
 }
 
-fn Toy.move_dogs(edit self, design: Design, controls: Controls, seconds: F64) {
+fn Toy.move_dogs(edit self, design: Design, controls: Controls, seconds: Step) {
   for edit dog in @dogs {
     urge = controls.urge_for(dog.pup, @clock)
     dog.advance(

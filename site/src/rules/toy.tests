@@ -56,8 +56,17 @@ test "the dogs keep loose legs swaying, until they're told to stay" {
 test "a frame that takes no time changes nothing" {
   var toy = Toy(Design {})
   before = toy.dogs
-  toy.advance(Design {}, Controls { handles: 1.0 }, 0.0)
-  expect toy.dogs == before
+  for seconds in [0.0, 5e-324, -1.0, F64.nan()] {
+    toy.advance(Design {}, Controls { handles: 1.0 }, seconds)
+    expect toy.dogs == before
+  }
+}
+
+test "a long gap between frames counts as a short one" {
+  var hidden = Toy(Design {}), shown = Toy(Design {})
+  hidden.advance(Design {}, Controls { handles: 1.0 }, 3600.0)
+  shown.advance(Design {}, Controls { handles: 1.0 }, 0.05)
+  expect hidden == shown and hidden != Toy(Design {})
 }
 
 test "every leash runs from his hand to its dog, and no dog goes under the pavement" (
