@@ -22,6 +22,10 @@ pub spec fn Cross.stands_on(self, below: Cross) -> Bool {
     and identical(@from_right.foot, below.from_left.head)
 }
 
+pub spec fn Cross.stands_at(self, height: F64) -> Bool {
+  @from_left.foot.y == height and @from_right.foot.y == height
+}
+
 pub spec fn Cross.is_within(self, reach: F64) -> Bool {
   @from_left.is_within(reach) and @from_right.is_within(reach)
 }
@@ -126,6 +130,9 @@ fn join(left: Point, right: Point, one: Point, other: Point, shift: Shift) -> Cr
     from_right: Strip { foot: right, middle: rivet, head: rivet + other * (0.5 + shift) },
   }
 }
+
+// The height of the lower of its two heads.
+pub fn Cross.lowest_head(self) -> F64 { min(@from_left.head.y, @from_right.head.y) }
 
 pub fn Cross.moved(self, offset: Point) -> Cross {
   Cross { from_left: @from_left.moved(offset), from_right: @from_right.moved(offset) }

@@ -89,6 +89,7 @@ pub proof fn moving_keeps_shape(
   require cross.is_within(1.1e4), offset.is_within(1e5), cross.is_accurate(shift, gap, length, 9e-7)
 
   claim cross.moved(offset).is_accurate(shift, gap, length, 1e-6)
+  claim if offset.is_within(100.0) { cross.moved(offset).is_within(1.2e4) }
 
   moved = cross.moved(offset)
   stay_crossed(
@@ -151,4 +152,17 @@ pub proof fn stays_near_feet(cross: Cross, shift: Shift, gap: Gap, length: Lengt
 
   stays_near_foot(cross.from_left, 0.5 + shift, length, reach)
   stays_near_foot(cross.from_right, 0.5 - shift, length, reach)
+}
+
+pub proof fn lifting_lifts_heads(cross: Cross, height: F64, lift: F64) {
+  require cross.is_within(1.1e4), 0.0 <= height <= 100.0, 0.0 <= lift <= 2e4
+
+  claim cross.moved(Point { y: height + lift }).lowest_head()
+    >= cross.moved(Point { y: height }).lowest_head() + lift - 1e-9
+}
+
+pub proof fn moving_keeps_feet_level(cross: Cross, offset: Point) {
+  require offset.is_within(1e5)
+
+  claim if cross.stands_at(0.0) { cross.moved(offset).stands_at(offset.y) }
 }

@@ -2,7 +2,7 @@
 import ./cell { Shift }
 import ./linkage { Linkage }
 import ./opening { Squeeze }
-import ./point { Point }
+import ./point { Point, direction_at }
 import ./strip { Length }
 
 const leash_strip_length: Length = 50.0
@@ -58,6 +58,6 @@ fn Trial.is_short(self) -> Bool { @excess < 0.0 }
 pub fn aim(shifts: [Shift], squeeze: Squeeze, hand: Point, dog: Point) -> Linkage {
   upright = Linkage(shifts, squeeze, leash_strip_length)
   knot = upright.bottom_knot()
-  turn = (dog - hand).angle() - (upright.top_knot() - knot).angle()
-  Linkage(shifts, squeeze, leash_strip_length, base: hand - knot.turned(turn), turn: turn)
+  across = direction_at((dog - hand).angle() - (upright.top_knot() - knot).angle())
+  Linkage(shifts, squeeze, leash_strip_length, base: hand - knot.turned_to(across), across: across)
 }

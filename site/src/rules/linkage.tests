@@ -1,4 +1,5 @@
 import ./cell { turn_degrees }
+import ./point { direction_at }
 
 fn is_at(point: Point, x: F64, y: F64) -> Bool { point.distance_to(Point { x, y }) < 0.001 }
 
@@ -36,7 +37,7 @@ test "opposite shifts undo each other's turn" {
 }
 
 test "a linkage can start anywhere, and point any way" {
-  linkage = Linkage([0.0], 1.0, 50.0, base: Point { x: 10.0, y: 20.0 }, turn: (-90.0).to_radians())
+  linkage = Linkage([0.0], 1.0, 50.0, base: Point { x: 10.0, y: 20.0 }, across: Point { y: -1.0 })
   expect is_at(linkage.feet().center(), 10.0, 20.0)
   expect is_at(linkage.heads().center(), 57.434, 20.0)
 }
@@ -47,7 +48,7 @@ test "any linkage holds together, with one gap all the way along" (
   length: Length,
   degrees: u8,
 ) {
-  linkage = Linkage(shifts, squeeze, length, turn: F64(degrees).to_radians())
+  linkage = Linkage(shifts, squeeze, length, across: direction_at(F64(degrees).to_radians()))
   heads = linkage.heads()
   expect heads.left.distance_to(heads.right).is_near(linkage.opening.gap * length, 1e-6)
   expect_arms(linkage)
@@ -71,6 +72,8 @@ fn expect_arms(linkage: Linkage) {
 test "rounding doesn't build up along a hundred cells that all curl as far as they can" {
   for shift in [Shift(-0.15), Shift(0.15)] {
     base = Point { x: 9000.0, y: 9000.0 }
-    expect_arms(Linkage(List<Shift>.filled(100, shift), 1.0, 100.0, base: base, turn: 1.0))
+    expect_arms(
+      Linkage(List<Shift>.filled(100, shift), 1.0, 100.0, base: base, across: direction_at(1.0))
+    )
   }
 }

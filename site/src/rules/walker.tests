@@ -15,7 +15,7 @@ test "a bow takes his head forward and down, and leaves his legs alone" {
 test "legs that curl into the pavement lift his shoes, and still open to their limit" {
   walker = Walker(List<Shift>.filled(6, 0.05), 1.0)
   expect walker.lift > 50.0 and walker.legs.opening.is_stopped
-  expect walker.lowest().is_near(0.0, 1e-9)
+  expect lowest(walker.legs, walker.hip, walker.tilt).is_near(0.0, 1e-9)
 }
 
 test "no part of him goes under the pavement" (
@@ -26,4 +26,15 @@ test "no part of him goes under the pavement" (
 ) {
   walker = Walker([first] + rest[..Int(count) % 14], squeeze)
   expect walker.outline().all(point => point.y > 0.0)
+}
+
+test "however he bows, his hip stays on his legs, and he's lifted no more than he needs" (
+  shifts: [Shift; 9],
+  squeeze: Squeeze,
+  degrees: u8,
+) {
+  walker = Walker(shifts, squeeze, bow: F64(degrees).to_radians())
+  expect walker.hip.distance_to(walker.legs.top_knot()) < 1e-6
+  expect walker.outline().all(point => point.y > 0.0)
+  expect walker.lift == 0.0 or lowest(walker.legs, walker.hip, walker.tilt).is_near(0.0, 1e-6)
 }
