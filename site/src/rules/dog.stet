@@ -3,10 +3,12 @@
 import ./design { Notches, Play, Pup }
 import ./leash
 import ./linkage { Linkage }
-import ./motion { toward }
+import ./motion { Step, toward }
 import ./opening { Squeeze }
 import ./point { Point }
-import ./sway { Sway }
+import ./sway { Load, Sway, keep_to }
+
+must not panic
 
 // The height of the ring on his harness, when his wheels are on the pavement.
 pub const ring_height = 56.0
@@ -28,7 +30,11 @@ table habit_of(pup: Pup) -> Habit {
   :bean  => Habit { near: 115.0, far: 190.0, period: 2.5 }
 }
 
-pub type Urge = stay | play(clock: F64) | follow(Point)
+// Where his leash is held, and where he can be led. Both are far beyond the street.
+pub type Hand = Point where it.is_within(4e4)
+pub type Goal = Point where it.is_within(1e6)
+
+pub type Urge = stay | play(clock: F64) | follow(Goal)
 
 pub type Dog {
   pub readonly pup: Pup,
@@ -41,8 +47,17 @@ pub type Dog {
   squeeze: Squeeze = 0.0,
   sway: Sway,
 }
+  // His wheels are never under the pavement.
+  claim @ring.y >= ring_height
+  claim @ring.is_within(1e5) and @velocity.is_within(2000.0)
+  claim @facing.abs() <= 1.0 and @lunge.abs() <= 1.0
 
-pub fn Dog.new(pup: Pup, notches: Notches, play: Play, hand: Point) -> Dog {
+pub spec fn Dog.is_seated_in(self, notches: Notches) -> Bool { @sway.is_seated_in(notches) }
+
+pub fn Dog.new(pup: Pup, notches: Notches, play: Play, hand: Hand) -> Dog {
+  claim result.pup == pup
+  claim result.is_seated_in(notches) and keep_to(result.leash.shifts, notches, play)
+
   sway = Sway(notches)
   ring = Point { x: habit_of(pup).near, y: ring_height }
   linkage = leash.aim(sway.shifts(play), 0.0, hand, ring)
@@ -58,17 +73,27 @@ pub fn Dog.new(pup: Pup, notches: Notches, play: Play, hand: Point) -> Dog {
 pub fn Dog.is_airborne(self) -> Bool { @ring.y > ring_height + 1.0 }
 
 // How hard he pulls the walker to the right, from -1 to 1.
-pub fn Dog.tug(self, hand: Point) -> F64 {
+pub fn Dog.tug(self, hand: Hand) -> F64 {
+  claim result.abs() <= 1.0
+
   slant = if @is_tugging or @is_airborne() { (@ring - hand).direction().x } else { 0.0 }
   (slant + @lunge).clamp(-1.0, 1.0)
 }
 
-pub fn Dog.advance(edit self, notches: Notches, play: Play, hand: Point, urge: Urge, seconds: F64) {
-  @obey(urge, seconds)
-  free = @ring + @velocity * seconds
-  wanted = Point { x: free.x, y: max(free.y, ring_height) }
+pub fn Dog.advance(edit self, notches: Notches, play: Play, hand: Hand, urge: Urge, seconds: Step) {
+  claim @pup == old @pup
 
-  @sway.advance(notches, (@velocity.x / top_speed).clamp(-0.3, 0.3), seconds)
+  // The leash has the rivets that were asked for, as loose as was asked.
+  claim @leash.shifts.size == notches.size and identical(@leash.shifts, @sway.shifts(play))
+  claim if old @is_seated_in(notches) {
+    @is_seated_in(notches) and keep_to(@leash.shifts, notches, play)
+  }
+
+  velocity = @obey(urge, seconds)
+  @turn(velocity.x, seconds)
+  wanted = rolled(@ring, velocity, seconds)
+
+  @sway.advance(notches, load_at(velocity.x), seconds)
   shifts = @sway.shifts(play)
   @squeeze =
     leash.pay_out(shifts, @squeeze, hand.distance_to(wanted), seconds, is_hanging: @is_airborne())
@@ -78,13 +103,39 @@ pub fn Dog.advance(edit self, notches: Notches, play: Play, hand: Point, urge: U
   span = leash.span(shifts, @squeeze)
   ring = tether(wanted, hand, span)
   is_shoved = span > hand.distance_to(wanted) and not @is_airborne()
-  moved = (if is_shoved { wanted } else { ring }) - @ring
-  @velocity = moved.direction() * min(moved.length() / seconds, top_speed)
+  @velocity = velocity_between(@ring, if is_shoved { wanted } else { ring }, seconds)
   @ring = ring
   @leash = leash.aim(shifts, @squeeze, hand, ring)
 }
 
-fn Dog.obey(edit self, urge: Urge, seconds: F64) {
+// Where he would get to without a leash.
+fn rolled(from: Point, velocity: Point, seconds: Step) -> Point {
+  proved require from.is_within(1e5), velocity.is_within(2e7)
+
+  claim result.is_within(2e6)
+
+  free = from + velocity * seconds
+  Point { x: free.x, y: max(free.y, ring_height) }
+}
+
+fn load_at(speed: F64) -> Load {
+  proved require speed.abs() <= 2e7
+
+  (speed / top_speed).clamp(-0.3, 0.3)
+}
+
+fn velocity_between(from: Point, to: Point, seconds: Step) -> Point {
+  proved require from.is_within(2e6), to.is_within(2e6)
+
+  claim result.is_within(2000.0)
+
+  (to - from).direction() * min(from.distance_to(to) / seconds, top_speed)
+}
+
+// Returns the velocity that he would have without a leash.
+fn Dog.obey(edit self, urge: Urge, seconds: Step) -> Point {
+  claim result.is_within(2e7)
+
   match urge {
     :stay => {
       (@is_tugging, @lunge) = (false, 0.0)
@@ -98,28 +149,40 @@ fn Dog.obey(edit self, urge: Urge, seconds: F64) {
     }
     :follow(pointer) => {
       (@is_tugging, @lunge) = (true, ((pointer.x - @ring.x) / 100.0).clamp(-1.0, 1.0))
-      @velocity = (pointer - @ring) * 12.0
+      (pointer - @ring) * 12.0
     }
   }
+}
 
-  // He only turns around for a real change of direction, and finishes a turn that he has begun.
-  heading = if @velocity.x.abs() > 60.0 { @velocity.x } else { @facing }
+// He only turns around for a real change of direction, and finishes a turn that he has begun.
+fn Dog.turn(edit self, speed: F64, seconds: Step) {
+  heading = if speed.abs() > 60.0 { speed } else { @facing }
   @facing = toward(@facing, if heading < 0.0 { -1.0 } else { 1.0 }, 16.0 * seconds)
 }
 
-fn Dog.head_for(edit self, goal: F64, seconds: F64) {
+fn Dog.head_for(self, goal: F64, seconds: Step) -> Point {
+  proved require goal.abs() <= 1e5
+
+  claim result.is_within(2e7)
+
   eagerness = ((goal - @ring.x) / 40.0).clamp(-1.0, 1.0)
   if @is_airborne() {
     kick = if @is_tugging { eagerness * wriggle } else { 0.0 }
-    @velocity = (@velocity + Point { x: kick, y: -gravity } * seconds) * (1.0 - 0.9 * seconds)
-  } else {
-    @velocity.x = toward(@velocity.x, eagerness * rolling_speed, wheel_grip * seconds)
-    @velocity.y -= gravity * seconds
+    return (@velocity + Point { x: kick, y: -gravity } * seconds) * (1.0 - 0.9 * seconds)
+  }
+
+  Point {
+    x: toward(@velocity.x, eagerness * rolling_speed, wheel_grip * seconds),
+    y: @velocity.y - gravity * seconds,
   }
 }
 
 // The place nearest to `wanted` that's `span` from the hand and isn't under the pavement.
-fn tether(wanted: Point, hand: Point, span: F64) -> Point {
+fn tether(wanted: Point, hand: Hand, span: F64) -> Point {
+  proved require wanted.is_within(2e6), 0.0 <= span <= 4e4
+
+  claim result.y >= ring_height and result.is_within(1e5)
+
   nearest = hand + (wanted - hand).direction() * span
   if nearest.y >= ring_height { return nearest }
   drop = hand.y - ring_height

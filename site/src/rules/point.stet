@@ -5,7 +5,13 @@ pub Point is vector
 pub type Direction = Point where it.is_unit()
 
 pub fn Point.length(self) -> F64 { (@x * @x + @y * @y).sqrt() }
-pub fn Point.distance_to(self, other: Point) -> F64 { (other - self).length() }
+
+pub fn Point.distance_to(self, other: Point) -> F64 {
+  claim if @is_within(2e6) and other.is_within(2e6) { 0.0 <= result <= 1e7 }
+
+  (other - self).length()
+}
+
 pub fn Point.halfway_to(self, other: Point) -> Point { (self + other) / 2.0 }
 pub fn Point.dot(self, other: Point) -> F64 { @x * other.x + @y * other.y }
 

@@ -1,11 +1,10 @@
 // The whole toy as it moves. It knows nothing about the page.
 import ./camera { Camera }
 import ./design { Design, Part, Play, Pup }
-import ./dog { Dog, Urge }
+import ./dog { Dog, Goal, Hand, Urge }
 import ./linkage { Linkage }
 import ./motion { Step, eased, toward }
 import ./opening { Squeeze }
-import ./point { Point }
 import ./sway { Sway }
 import ./walker { Walker }
 
@@ -22,7 +21,7 @@ const longest_frame = 0.05
 const longest_step = 0.02
 
 // A dog that's being pulled toward a point.
-pub data Lead { pup: Pup, to: Point } where to.is_within(1e6)
+pub data Lead { pup: Pup, to: Goal }
 
 // What the tinkerer is doing to the toy.
 pub data Controls {
@@ -112,6 +111,6 @@ fn Controls.urge_for(self, pup: Pup, clock: F64) -> Urge {
   if @are_dogs_staying { :stay } else { :play(clock) }
 }
 
-fn hand_for(pup: Pup, walker: Walker) -> Point {
+fn hand_for(pup: Pup, walker: Walker) -> Hand {
   walker.place_of(if pup == :fifi { :back_hand } else { :front_hand })
 }
