@@ -2,6 +2,8 @@
 import ./linkage { Linkage }
 import ./point { Point }
 
+must not panic
+
 type Side = from_left | from_right
 type Spot = foot | middle | head
 
@@ -71,6 +73,8 @@ fn rivets(cell_count: Size) -> List<Rivet> {
 }
 
 fn place_of(hole: Hole, linkage: Linkage) -> Point {
+  require hole.cell < linkage.cells.size
+
   cell = linkage.cells[hole.cell]
   strip = if hole.side == :from_left { cell.from_left } else { cell.from_right }
   match hole.spot {

@@ -1,6 +1,8 @@
 // Ready-made ways to set a linkage's rivets. Each suits any number of cells.
 import ./design { Notch, Notches }
 
+must not panic
+
 pub table Shape | title: Str {
   straight      | "Straight"
   crook         | "Crook"
@@ -17,7 +19,7 @@ pub fn Shape.applied_to(self, notches: Notches) -> Notches {
   List.filled_by(notches.size, cell => @notch_for(cell, notches.size - 1))
 }
 
-fn Shape.notch_for(self, cell: Int, last: Int) -> Notch {
+fn Shape.notch_for(self, cell: Size, last: Size) -> Notch {
   match self {
     :straight => 0
     :crook => if cell >= last - 1 { 6 } else { 0 }

@@ -3,6 +3,8 @@ import ./point { Point }
 import ./toy { Toy }
 import ./walker { Landmark, Walker }
 
+must not panic
+
 pub table Stunt | title: Str       | hint: Str {
   airlift       | "Airlift"        | "Leave all three dogs dangling."
   cat           | "Pet the cat"    | "Overreach to the roof on the right."

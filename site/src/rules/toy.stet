@@ -5,8 +5,10 @@ import ./dog { Dog, Goal, Hand, Urge }
 import ./linkage { Linkage }
 import ./motion { Step, eased, toward }
 import ./opening { Squeeze }
-import ./sway { Sway }
+import ./sway { Load, Sway, keep_to }
 import ./walker { Walker }
+
+must not panic
 
 // Full squeezes in a second. The legs trail the handles a little, so a jerk becomes a leap.
 const squeeze_speed = 2.2
@@ -40,9 +42,26 @@ pub type Toy {
   pub readonly dogs: List<Dog>,
   pub readonly camera: Camera,
 }
+  claim @dogs.size == Pup.all.size and every index, dog in @dogs { Int(dog.pup) == index }
+  claim 0.0 <= @bow <= 1.0
+
+// Whether every rivet has finished sliding to its notch.
+spec fn Toy.is_seated_in(self, design: Design) -> Bool {
+  @sway.is_seated_in(design.legs)
+    and every dog in @dogs { dog.is_seated_in(design.notches(:leash(dog.pup))) }
+}
+
+// Whether each linkage has the rivets of its own part of the design, give or take the play.
+spec fn Toy.keeps_to(self, design: Design) -> Bool {
+  every part: Part {
+    keep_to(@linkage(part).shifts, design.notches(part), design.play)
+  }
+}
 
 // He starts folded flat.
 pub fn Toy.new(design: Design) -> Toy {
+  claim result.is_seated_in(design) and result.keeps_to(design)
+
   sway = Sway(design.legs)
   walker = Walker(sway.shifts(design.play), 0.0)
   dogs =
@@ -59,11 +78,18 @@ pub fn Toy.linkage(self, part: Part) -> read Linkage {
 
 // A slow frame is cut into steps, so that the toy moves the same way on any screen.
 pub fn Toy.advance(edit self, design: Design, controls: Controls, seconds: F64) {
+  claim if old @is_seated_in(design) { @is_seated_in(design) }
+  claim if old @is_seated_in(design) and seconds >= shortest_frame { @keeps_to(design) }
+
   if seconds.is_nan() or seconds < shortest_frame { return }
   frame = min(seconds, longest_frame)
   steps = (frame / longest_step).ceil().to_int_clamped(1, 3)
   step: Step = frame / F64(steps)
-  for _ in 0..steps {
+  spec was_seated = @is_seated_in(design)
+  for done in 0..steps {
+    invariant if was_seated { @is_seated_in(design) }
+    invariant if was_seated and done > 0 { @keeps_to(design) }
+
     @clock += step
     @move_walker(design, controls, step)
     @move_dogs(design, controls, step)
@@ -73,15 +99,32 @@ pub fn Toy.advance(edit self, design: Design, controls: Controls, seconds: F64) 
 }
 
 fn Toy.move_walker(edit self, design: Design, controls: Controls, seconds: Step) {
+  claim identical(@dogs, old @dogs)
+  claim if old @sway.is_seated_in(design.legs) {
+    @sway.is_seated_in(design.legs) and keep_to(@walker.legs.shifts, design.legs, design.play)
+  }
+
   squeeze = toward(@squeeze, controls.handles, squeeze_speed * seconds)
 
   // No hand squeezes quite evenly, so working the handles sets loose rivets swinging too.
   jolt = if squeeze == @squeeze { 0.0 } else { (squeeze - @squeeze).sign() }
-  tugs = @dogs.sum(dog => dog.tug(hand_for(dog.pup, @walker)))
-  @sway.advance(design.legs, jolt + tugs + @bow, seconds)
+  @sway.advance(design.legs, @load_on_legs(jolt), seconds)
   @squeeze = squeeze
   @bow = toward(@bow, if controls.is_bowing { 1.0 } else { 0.0 }, bow_speed * seconds)
   @walker = @walker_with(design.play)
+}
+
+fn Toy.load_on_legs(self, jolt: F64) -> Load {
+  proved require jolt.abs() <= 1.0
+
+  var tugs = 0.0
+  for index, dog in @dogs {
+    invariant tugs.abs() <= F64(2 * index)
+
+    tugs += dog.tug(hand_for(dog.pup, @walker))
+  }
+
+  jolt + tugs + @bow
 }
 
 fn Toy.walker_with(self, play: Play) -> Walker {
@@ -94,6 +137,14 @@ pub fn Toy.swayed_by(self) -> F64 {
 }
 
 fn Toy.move_dogs(edit self, design: Design, controls: Controls, seconds: Step) {
+  claim identical(@sway, old @sway) and identical(@walker, old @walker)
+  claim every index, dog in @dogs {
+    notches = design.notches(:leash(dog.pup))
+    if old @dogs[index].is_seated_in(notches) {
+      dog.is_seated_in(notches) and keep_to(dog.leash.shifts, notches, design.play)
+    }
+  }
+
   for edit dog in @dogs {
     urge = controls.urge_for(dog.pup, @clock)
     dog.advance(
