@@ -7,6 +7,9 @@ import ./views/stunt_list { StuntList }
 import ./views/workbench { Workbench }
 import ./workshop
 
+// The rules say `must not panic`. This can only ask for less, since a toast has guards of its own.
+must only panic explicitly
+
 type Shortcut = undo | redo
 
 const commands = [

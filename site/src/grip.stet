@@ -1,7 +1,8 @@
 // Dragging on the stage. The camera moves during a drag, so handles and rivets follow how far the
 // pointer has come on the screen, and not where it is in the street.
-import ./play { Percent }
+import ./play
 import ./rules/design { Notch, Part, Pup, most_notches }
+import ./rules/opening { Percent }
 import ./rules/point { Point }
 import ./workshop
 
@@ -10,7 +11,7 @@ const pixels_per_notch = 7.0
 
 type Held =
   | handle(inward: F64, from: Percent)
-  | rivet(part: Part, cell: Int, across: Point, from: Notch)
+  | rivet(part: Part, cell: Size, across: Point, from: Notch)
   | dog(Pup)
 
 data Grip { held: Held, pointer: Int, start: Point }
@@ -20,7 +21,7 @@ var grip: Grip? = none
 pub fn grab_handle(inward: F64, event: PointerEvent) { grab(:handle(inward, play.handles), event) }
 
 // `across` is the direction from the cell's left foot to its right one.
-pub fn grab_rivet(part: Part, cell: Int, across: Point, event: PointerEvent) {
+pub fn grab_rivet(part: Part, cell: Size, across: Point, event: PointerEvent) {
   notch = workshop.design.notches(part).get(cell) else return
   workshop.select(part)
   grab(:rivet(part, cell, across, notch), event)

@@ -1,12 +1,11 @@
 // The toy in motion, and what the tinkerer's hands are doing to it.
 import widgets/toasts
 import ./rules/design { Pup }
+import ./rules/opening { Percent, squeeze_at }
 import ./rules/point { Point }
 import ./rules/stunts { Stunt }
 import ./rules/toy { Controls, Lead, Toy }
 import ./workshop
-
-pub type Percent = Int where 0 <= it <= 100
 
 pub var toy = Toy(workshop.design)
 
@@ -19,7 +18,7 @@ var lead: Lead? = none
 pub var stunts_done = Set<Stunt>()
 
 live controls = Controls {
-  handles: F64(@handles) / 100.0,
+  handles: squeeze_at(@handles),
   is_bowing: take_bow.running,
   are_dogs_staying: @are_dogs_staying,
   lead: @lead,
@@ -70,5 +69,10 @@ pub action put_on_show() {
 }
 
 pub fn tell_dogs_to_stay(should_stay: Bool) { @are_dogs_staying = should_stay }
-pub fn lead_dog(pup: Pup, to: Point) { @lead = Lead { pup, to } }
+
+// A pointer that's kilometers from the street, or on a stage with no size, leads nowhere.
+pub fn lead_dog(pup: Pup, to: Point) {
+  if to.is_within(1e6) { @lead = Lead { pup, to } }
+}
+
 pub fn release_dog() { @lead = none }

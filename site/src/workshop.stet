@@ -26,7 +26,7 @@ pub fn select(chosen: Part) { @part = chosen }
 pub fn set_play(play: Play) { change_to(Design { ..@design, play }, during: :looseness) }
 
 // The cell may have been undone, or removed in another tab, while its rivet was being held.
-pub fn set_notch(owner: Part, cell: Int, notch: Notch) {
+pub fn set_notch(owner: Part, cell: Size, notch: Notch) {
   var changed = copy @design
   if cell >= changed.notches(owner).size { return }
   changed.notches(owner)[cell] = notch
@@ -36,11 +36,13 @@ pub fn set_notch(owner: Part, cell: Int, notch: Notch) {
 pub fn end_slide() { @slide = none }
 
 pub fn add_cell() {
-  if @can_add_cell { rebuild(@notches + [0]) }
+  current = @notches
+  if current.size < most_cells { rebuild(current + [0]) }
 }
 
 pub fn remove_cell() {
-  if @can_remove_cell { rebuild(@notches[..@notches.size - 1]) }
+  current = @notches
+  if current.size > fewest_cells { rebuild(current[..current.size - 1]) }
 }
 
 pub fn apply(shape: Shape) { rebuild(shape.applied_to(@notches)) }

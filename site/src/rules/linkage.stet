@@ -187,6 +187,9 @@ fn Ends.beyond(self, distance: F64) -> Point {
   @center() + @onward() * distance
 }
 
+pub fn Linkage.tightest_cell(self) -> Cross { @cells[@opening.tightest] }
+pub fn Linkage.tightest_shift(self) -> Shift { @shifts[@opening.tightest] }
+
 pub fn Linkage.feet(self) -> Ends {
   Ends { left: @cells[0].from_left.foot, right: @cells[0].from_right.foot }
 }

@@ -6,12 +6,25 @@ must not panic
 // The handles are wide apart at 0. At 1 they would pass the limit of any cell.
 pub type Squeeze = F64 where 0.0 <= it <= 1.0
 
+// The handles' slider and grips move in hundredths of that.
+pub type Percent = Int where 0 <= it <= 100
+
+pub fn squeeze_at(percent: Percent) -> Squeeze {
+  claim (result == 0.0) == (percent == 0) and (result == 1.0) == (percent == 100)
+
+  squeeze = F64(percent) / 100.0
+  prove 0.0 <= squeeze <= 1.0
+  squeeze
+}
+
 const gap_at_full_squeeze = 0.31
 
 pub data Opening { gap: Gap, tightest: Size, is_stopped: Bool }
 
 // The gap that the handles ask for, whether or not the cells allow it.
 pub fn wanted_gap(squeeze: Squeeze) -> Gap {
+  claim result <= folded_gap
+
   gap = folded_gap - squeeze * (folded_gap - gap_at_full_squeeze)
   prove 0.3 <= gap <= 0.999
   gap

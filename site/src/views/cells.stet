@@ -1,7 +1,7 @@
 // A slider for each rivet of the linkage that's being worked on.
 import icons { Icon }
 import ../rules/cell { crossing_degrees }
-import ../rules/design { Notch, most_notches }
+import ../rules/design { Notch, Notches, Part, most_notches }
 import ../rules/linkage { Linkage }
 import ../workshop
 
@@ -42,18 +42,21 @@ pub view Cells(linkage: Linkage) {
       <span>"Shift"</span>
       <span>"Angle"</span>
     </div>
-
-    // The rows are in the order of the picture, where legs go up and leashes go down.
     <ol>
-      for row in 0..@count {
-        cell = if workshop.part == :legs { @count - 1 - row } else { row }
-        <Row cell={cell} notch={workshop.notches[cell]} linkage={linkage}/>
+      for row, (cell, notch) in rows(workshop.part, workshop.notches) key row {
+        <Row cell={cell} notch={notch} linkage={linkage}/>
       }
     </ol>
   </div>
 }
 
-view Row(cell: Int, notch: Notch, linkage: Linkage) {
+// The rows are in the order of the picture, where legs go up and leashes go down.
+fn rows(part: Part, notches: Notches) -> List<(Size, Notch)> {
+  from_handles = List.filled_by(notches.size, cell => (Size(cell), notches[cell]))
+  if part == :legs { from_handles.reversed() } else { from_handles }
+}
+
+view Row(cell: Size, notch: Notch, linkage: Linkage) {
   live is_tightest = cell == linkage.opening.tightest
 
   // A new cell joins the toy at the next frame, and has no angle until then.

@@ -8,13 +8,13 @@ import ./svg { path_through }
 
 pub view CloseUp(linkage: Linkage) {
   live opening = linkage.opening
-  live shift = linkage.shifts[@opening.tightest]
+  live shift = linkage.tightest_shift()
   live left_arm = (0.5 + @shift) * linkage.strip_length
   live right_arm = linkage.strip_length - @left_arm
   live angle = crossing_degrees(@shift, @opening.gap)
 
   <div class="close-up" class.stopped={@opening.is_stopped}>
-    <Enlargement cross={linkage.cells[@opening.tightest]}/>
+    <Enlargement cross={linkage.tightest_cell()}/>
     <div>
       <h2>"Tightest: cell {@opening.tightest + 1}"</h2>
       <dl>

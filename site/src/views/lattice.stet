@@ -7,34 +7,36 @@ import ../rules/strip { Strip }
 import ./svg { path_through, placement }
 
 pub view Lattice(linkage: Linkage) {
-  live tightest = linkage.opening.tightest
+  live tightest = linkage.tightest_cell()
   live size = linkage.strip_length / 100.0
   live dots = rivet_places(linkage).map(place => path_through([place]) + " h 0").join(" ")
 
   <g class="lattice" class.stopped={linkage.opening.is_stopped} style.--size="{@size}px">
-    <g class="halo" transform={placement(linkage.cells[@tightest].from_left.middle)}>
+    <g class="halo" transform={placement(@tightest.from_left.middle)}>
       <circle r={40.0 * @size}/>
     </g>
     <g class="back">
-      <Layer strips={linkage.cells.map(cell => cell.from_right)} tightest={@tightest}/>
+      <Layer strips={linkage.cells.map(cell => cell.from_right)} tightest={@tightest.from_right}/>
     </g>
     <g class="front">
-      <Layer strips={linkage.cells.map(cell => cell.from_left)} tightest={@tightest}/>
+      <Layer strips={linkage.cells.map(cell => cell.from_left)} tightest={@tightest.from_left}/>
     </g>
     <path class="rivets edge" d={@dots}/>
     <path class="rivets brass" d={@dots}/>
   </g>
 }
 
-view Layer(strips: List<Strip>, tightest: Int) {
-  live lines = strips.map(strip => path_through([strip.foot, strip.head]))
+view Layer(strips: List<Strip>, tightest: Strip) {
+  live lines = strips.map(line_along)
 
   <path class="edge" d={@lines.join(" ")}/>
   <path class="paint even" d={every_other(@lines, 0)}/>
   <path class="paint odd" d={every_other(@lines, 1)}/>
-  <path class="paint tightest" d={@lines[tightest]}/>
+  <path class="paint tightest" d={line_along(tightest)}/>
 }
 
+fn line_along(strip: Strip) -> Text { path_through([strip.foot, strip.head]) }
+
 fn every_other(lines: [Text], first: Int) -> Text {
-  lines[first..].chunks(2).map(pair => pair[0]).join(" ")
+  lines.chunks(2).filter_map(pair => pair.get(first)).join(" ")
 }

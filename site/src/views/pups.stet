@@ -17,7 +17,7 @@ pub view Leash(leash: Linkage) {
 }
 
 pub view ToyDog(dog: Dog) {
-  live axle = if dog.pup == :frank { 36 } else { 21 }
+  live axle = if dog.pup == :frank { 36.0 } else { 21.0 }
   live spin = -dog.ring.x / wheel_radius * dog.facing.sign()
 
   <g
@@ -38,7 +38,7 @@ pub view ToyDog(dog: Dog) {
         }
         <circle class="ring" cy="54" r="4.5"/>
         <rect class="harness" x="-5" y="22" width="10" height="29" rx="3"/>
-        for x in [-@axle, @axle] {
+        for wheel, x in [-@axle, @axle] key wheel {
           <g transform="translate({x} {wheel_radius}) rotate({@spin.to_degrees().to_fixed(0)})">
             <circle class="wheel" r={wheel_radius}/>
             <path class="spokes" d="M -5 0 H 5 M 0 -5 V 5"/>

@@ -1,7 +1,9 @@
 // The painted backdrop. It runs far past the camera's box, since a wide or tall stage shows more.
 const reach = 6000
 
-data House { left: Int, width: Int, floors: Int, paint: Literal, has_gable: Bool = false }
+type Width = Int where 100 <= it <= 300
+
+data House { left: Int, width: Width, floors: u8, paint: Literal, has_gable: Bool = false }
 
 const floor_height = 105
 
@@ -61,7 +63,7 @@ view Sky() {
 }
 
 view Facade(house: House) {
-  height = house.floors * floor_height + 20
+  height = Int(house.floors) * floor_height + 20
 
   <g transform="translate({house.left} 0)">
     <rect fill={house.paint} width={house.width} height={height}/>
@@ -80,7 +82,7 @@ view Facade(house: House) {
 
 fn windows(house: House) -> Text {
   var path = ""
-  for floor in 0..house.floors {
+  for floor in 0..Int(house.floors) {
     for column in 0..house.columns() {
       if floor == 0 and column == 1 { continue }  // The door is here.
       path.add("M {window_left(house, column)} {floor * floor_height + 36} h 32 v 50 h -32 Z ")
@@ -93,6 +95,8 @@ fn windows(house: House) -> Text {
 fn House.columns(self) -> Int { @width / 62 }
 
 fn window_left(house: House, column: Int) -> Int {
+  require 0 <= column < 5
+
   house.width * (2 * column + 1) / (2 * house.columns()) - 16
 }
 
