@@ -52,8 +52,6 @@ pub fn pay_out(
 
   // The answer lies between the two. Close in on it until a straight line is a good enough guess.
   for _ in 0..5 {
-    invariant near.is_short() != far.is_short()
-
     middle = Trial(shifts, (near.squeeze + far.squeeze) / 2.0, distance)
     if middle.is_short() == near.is_short() { near = middle } else { far = middle }
   }

@@ -47,6 +47,7 @@ pub type Linkage {
     @cells[@opening.tightest].cosine(@strip_length).is_near(limit_cosine, 1e-7)
   }
 
+// A hundred cells reach no further than this from their base. The bound keeps every number finite.
 pub spec fn Linkage.is_near_zero(self) -> Bool {
   every cell in @cells { cell.is_within(1.2e4) }
 }
@@ -142,8 +143,8 @@ fn stack(shifts: [Shift], gap: Gap, length: Length, across: Direction) -> List<C
     invariant left.is_within(F64((index + 1) * 102)) and right.is_within(F64((index + 1) * 102))
     invariant every cell in cells { cell.is_within(1.1e4) }
     invariant if across.y == 0.0 and index == 0 { left.y == 0.0 and right.y == 0.0 }
-    invariant if across.y == 0.0 and cells.first() is some(first) { first.stands_at(0.0) }
 
+    // Each cell stands on the last one's heads, and has the same slack in its gap as the first.
     invariant (right - left).has_length(gap * length, 1e-8)
     invariant if cells.last() is some(top) {
       identical(left, top.from_right.head) and identical(right, top.from_left.head)
@@ -183,7 +184,6 @@ fn Ends.beyond(self, distance: F64) -> Point {
 
   claim if @left.is_within(1.2e4) and @right.is_within(1.2e4) { result.is_within(1.3e4) }
 
-  prove (@onward() * distance).is_within(61.0)
   @center() + @onward() * distance
 }
 

@@ -12,9 +12,7 @@ pub type Percent = Int where 0 <= it <= 100
 pub fn squeeze_at(percent: Percent) -> Squeeze {
   claim (result == 0.0) == (percent == 0) and (result == 1.0) == (percent == 100)
 
-  squeeze = F64(percent) / 100.0
-  prove 0.0 <= squeeze <= 1.0
-  squeeze
+  F64(percent) / 100.0
 }
 
 const gap_at_full_squeeze = 0.31
@@ -25,9 +23,7 @@ pub data Opening { gap: Gap, tightest: Size, is_stopped: Bool }
 pub fn wanted_gap(squeeze: Squeeze) -> Gap {
   claim result <= folded_gap
 
-  gap = folded_gap - squeeze * (folded_gap - gap_at_full_squeeze)
-  prove 0.3 <= gap <= 0.999
-  gap
+  folded_gap - squeeze * (folded_gap - gap_at_full_squeeze)
 }
 
 pub fn open(shifts: [Shift], squeeze: Squeeze) -> Opening {

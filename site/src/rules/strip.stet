@@ -27,10 +27,6 @@ pub proof fn moving_keeps_rivet(strip: Strip, offset: Point, share: F64) {
   require strip.has_rivet_at(share, 9e-7)
 
   claim strip.moved(offset).has_rivet_at(share, 1e-6)
-
-  moved = strip.moved(offset)
-  prove moved.run().is_near(strip.run(), 1e-10)
-  prove (moved.middle - moved.foot).is_near(strip.middle - strip.foot, 1e-10)
 }
 
 pub proof fn stays_near_foot(strip: Strip, share: F64, length: Length, reach: Int) {

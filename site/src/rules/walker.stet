@@ -114,12 +114,7 @@ fn lowest_knee(legs: Linkage) -> F64 {
 
   prove every cell in legs.cells { cell.lowest_head().abs() <= 1.3e4 }
   var least = legs.cells[0].lowest_head()
-  for index, cell in legs.cells {
-    invariant least.abs() <= 1.3e4
-      and every seen in legs.cells[..index] { least <= seen.lowest_head() }
-
-    least = min(least, cell.lowest_head())
-  }
+  for cell in legs.cells { least = min(least, cell.lowest_head()) }
 
   least
 }
@@ -142,6 +137,7 @@ pub fn Walker.height(self) -> F64 {
 // How much closer together his ankles are than when he's folded flat.
 pub fn Walker.squeezed_by(self) -> F64 { (folded_gap - @legs.opening.gap) * leg_strip_length }
 
+// These show that a lift of as much as he has sunk puts all of him above the pavement.
 proof fn lift_clears_knees(shifts: [Shift], squeeze: Squeeze, lift: F64) {
   require 1 <= shifts.size <= 100, 0.0 <= lift <= 2e4
   require -lift <= lowest_knee(legs_at(shifts, squeeze, ankle_height)) - knee_clearance
