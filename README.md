@@ -14,6 +14,7 @@ The page is written in Stet, whose pages are experimental. It has only been trie
     stet run --watch    # serves it at http://127.0.0.1:8080
     stet prove          # proves the claims
     stet test           # runs the tests, some of them in Chromium
+    stet test --scripts # also looks at screenshots, which takes Python 3
     stet release        # writes the site to site/dist
 
 ## The rules that it keeps
@@ -34,24 +35,34 @@ The brief left the rest open, and this is how it was decided.
 
 ## What's proved
 
-`stet prove` proves these for every linkage that the code lays out, whatever its rivets and its squeeze.
+`stet prove` proves these for every linkage that the code lays out, whatever its rivets and its squeeze. They're about the points that are handed to the page to draw. For rounding, they allow a millionth of a millimeter, and a hundred-thousandth of a degree.
 
-- The two ends of every strip are its length apart, to within a millionth of a millimeter (`linkage.stet`, `strip.stet`).
-- Each rivet joins two different strips, and is at the very same point on both. Every hole has one rivet, apart from the four free ends, which have none (`rivets.stet`).
-- A linkage opens to the gap that its handles ask for, and stops exactly when that takes some cell to its limit. A full squeeze always gets there. The cell that's named as the tightest is then at its limit, no cell would have reached its own sooner, and none is past it (`opening.stet`, `cell.stet`). Here a cell's angle is worked out from its arms and the gap.
+- **Rule 1.** The two ends of every strip are its length apart (`linkage.stet`).
+- **Rule 2.** Each rivet joins two different strips, and is at the very same point on both. Every hole has one rivet, apart from the four free ends, which have none (`rivets.stet`). Each center rivet lies along both of its strips, as far off center as was asked (`linkage.stet`).
+- **Rule 3.** A linkage opens to the gap that its handles ask for, and stops exactly when that takes some cell to its limit. A full squeeze always gets there (`opening.stet`). Every cell is laid out with that gap. No cell's strips cross more sharply than the limit, or than those of the cell that's named as the tightest, and in a stopped linkage that cell's strips are at the limit (`linkage.stet`).
+
+These are proved of the toy in every frame, however it's handled.
+
+- **Play.** A rivet slips no further than its play from where it rests. It starts at rest in its notch, and only leaves when the design changes. It then never slides away from its new notch, or past it (`sway.stet`). Once the rivets are at rest, the legs and each leash have the rivets of their own part of the design, give or take the play (`toy.stet`, `dog.stet`).
+- **The pavement.** His shoes, the ends of the strips in his legs and his hip stay above it, and his belly, head, hat and hands each keep a set clearance (`walker.stet`). A dog's harness is never lower than when he stands on his wheels (`dog.stet`). These are points, and not the outlines that are drawn around them.
+- **No panics.** Nothing in rules/ can panic, given arguments in the ranges that it asks for. The page's own views and handlers keep to those ranges, and no index, sum or range check of theirs can fail. That takes Stet's experimental model of a page on trust, and leaves out Stet's own parts, such as the toasts.
 
 ## What's only tested
 
-- That each center rivet lies along its two strips, as far off center as was asked, and that the strips as they're laid out have the gap and the angles that the third proof speaks of.
-- That the picture shows what was laid out. Page tests read the strips, the rivets and the highlight back from the SVG, and measure all three rules there.
-- That a rivet slips no further than its play, that each leash runs from his hand to its dog, and that he and the dogs stay above the pavement.
+- That the picture shows what was laid out. Page tests read the strips, the rivets and the highlight back from the SVG, and measure all three rules there. They also check that each leash is drawn as its sliders say, and that the close-up draws the cell that it names.
+- That the highlight can be seen, in gold with room and in red at the limit. `test/highlight.py` reads the pixels of two screenshots, in which nothing is in front of it. At other times a leash's highlight can pass behind a dog, another leash or the walker.
+- That the limit is 37°, and that a positive notch curls a linkage clockwise.
+- That a rivet reaches a new notch within a second, and that loose rivets do slip, in the leashes too.
+- That each leash runs from his hand to its dog, that his hip stays on top of his legs, and that his shoes are lifted no further than they have to be. The prover can't follow a sine or an arctangent, so nothing is proved of which way a leash or his body points.
 - The figures on the page, dragging, undo, saving, the show, and that each stunt can be done.
+
+No rule is left to a check at run time.
 
 ## The code
 
 | In site/src | |
 |-|-|
-| rules/ | The geometry and the motion, with no page in them. Start with `cell.stet`, `opening.stet` and `linkage.stet`. |
+| rules/ | The geometry and the motion, with no page in them. Start with `cell.stet`, `opening.stet`, `cross.stet` and `linkage.stet`. `rounding.stet` and `cross_lemmas.stet` hold only proofs. |
 | workshop.stet, play.stet, grip.stet | The design with its history, the toy in motion, and dragging. |
 | views/ | The drawings and the controls, each with its style sheet. |
 
