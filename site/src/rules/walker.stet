@@ -31,7 +31,10 @@ pub type Walker {
   claim @hip.is_within(3e4) and @lift >= 0.0
   // He stays above the pavement: his shoes, the ends of every strip, his hip and his body.
   claim @legs.cells[0].stands_at(ankle_height + @lift)
-  claim has_knees_clear(@legs)
+  claim every cell in @legs.cells {
+    cell.from_left.head.y >= knee_clearance - 1e-6
+      and cell.from_right.head.y >= knee_clearance - 1e-6
+  }
   claim @hip.y >= -1e-6
   claim every landmark: Landmark { landmark.place(@hip, @tilt).y >= landmark.clearance - 1e-6 }
 
@@ -66,7 +69,7 @@ spec fn has_knees_clear(legs: Linkage) -> Bool {
 }
 
 pub fn Walker.place_of(self, landmark: Landmark) -> Point {
-  claim result.is_within(4e4)
+  claim result.is_within(4e4) and result.y >= landmark.clearance - 1e-6
 
   landmark.place(@hip, @tilt)
 }
