@@ -184,6 +184,15 @@ test "a change in another tab is shown, and can't be undone from this one" {
   expect shifts(tab) == "+6% +6% 0 0 0 0" and tab.is_disabled("Undo")
 }
 
+test "a tab that slept through another tab's change doesn't wipe it out" {
+  tab = open_snug()
+  tab.store(:local, "design", `{"frank":[5,5,5]}`, is_heard: false)
+  tab.click("Add a cell")
+  tab.reload()
+  tab.click("Frank")
+  expect shifts(tab) == "+5% +5% +5%"
+}
+
 test "the toy can still be changed when nothing can be saved" {
   tab = open_tab("/")
   tab.set_storage_full(true)
