@@ -1,3 +1,4 @@
+import json
 import test_tabs { BrowserTab, css, open_tab, wait }
 import ./drawing { drawn_notches, expect_close_up_of, expect_sound, place_of, strips }
 
@@ -191,6 +192,40 @@ test "a tab that slept through another tab's change doesn't wipe it out" {
   tab.reload()
   tab.click("Frank")
   expect shifts(tab) == "+5% +5% +5%"
+}
+
+// Every control that saves the design. A slider has the value that it's set to.
+const edits: List<(Text, Text?)> = [
+  ("Add a cell", none),
+  ("Remove a cell", none),
+  ("Snake", none),
+  ("Mirror", none),
+  ("Start over", none),
+  ("Undo", none),
+  ("Redo", none),
+  ("Rivet 2", "7"),
+  ("Loosen every rivet", "9"),
+]
+
+test "every edit saves the same design, whether or not its tab heard of the last change" {
+  (control, value) = edits[each(0..edits.size)]
+  coil: Notches = List<Notch>.filled(each(fewest_cells, most_cells), -4)
+  elsewhere = Design { legs: coil, frank: coil, fifi: coil, bean: coil, play: 1 }
+  outcomes = [true, false].map(is_heard => {
+    tab = open_tab("/", browser: "{is_heard}")
+    tab.set_frame_rate(1)
+    for step in ["Curl", "Crook", "Undo"] { tab.click(step) }
+    tab.store(:local, "design", json.encode(elsewhere), is_heard: is_heard)
+    if value is some(text) {
+      tab.type(control, text)
+    } else if tab.is_enabled(control) {
+      tab.click(control)
+    }
+
+    tab.stored(:local, "design")
+  })
+
+  expect outcomes[0] == outcomes[1]
 }
 
 test "the toy can still be changed when nothing can be saved" {
