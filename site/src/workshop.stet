@@ -23,39 +23,38 @@ pub live can_redo = @history.can_redo()
 
 pub fn select(chosen: Part) { @part = chosen }
 
-pub fn set_play(play: Play) { change_to(Design { ..@design, play }, during: :looseness) }
+pub fn set_play(play: Play) { change(it => it.play = play, during: :looseness) }
 
 // The cell may have been undone, or removed in another tab, while its rivet was being held.
 pub fn set_notch(owner: Part, cell: Size, notch: Notch) {
-  var changed = copy @design
-  if cell >= changed.notches(owner).size { return }
-  changed.notches(owner)[cell] = notch
-  change_to(changed, during: :rivet(owner, cell))
+  change(
+    it => if cell < it.notches(owner).size { it.notches(owner)[cell] = notch },
+    during: :rivet(owner, cell),
+  )
 }
 
 pub fn end_slide() { @slide = none }
 
 pub fn add_cell() {
-  current = @notches
-  if current.size < most_cells { rebuild(current + [0]) }
+  rebuild(it => if it.size < most_cells { it + [0] } else { it })
 }
 
 pub fn remove_cell() {
-  current = @notches
-  if current.size > fewest_cells { rebuild(current[..current.size - 1]) }
+  rebuild(it => if it.size > fewest_cells { it[..it.size - 1] } else { it })
 }
 
-pub fn apply(shape: Shape) { rebuild(shape.applied_to(@notches)) }
-pub fn mirror() { rebuild(mirrored(@notches)) }
-pub fn start_over() { change_to(Design {}) }
+pub fn apply(shape: Shape) { rebuild(it => shape.applied_to(it)) }
+pub fn mirror() { rebuild(mirrored) }
+pub fn start_over() { change(it => it = Design {}) }
 
-fn rebuild(take rebuilt: Notches) {
-  var changed = copy @design
-  changed.notches(@part) = rebuilt
-  change_to(changed)
+fn rebuild(rebuilt: fn(Notches) -> Notches) {
+  chosen = @part
+  change(it => it.notches(chosen) = rebuilt(it.notches(chosen)))
 }
 
-fn change_to(changed: Design, during: Slide? = none) {
+fn change(make_change: fn(edit Design), during: Slide? = none) {
+  var changed = newest_design()
+  make_change(edit changed)
   if changed == @design { return }
   if during is none or during != @slide { @history.record(@design) }
   @slide = during
@@ -63,15 +62,21 @@ fn change_to(changed: Design, during: Slide? = none) {
 }
 
 pub fn undo_change() {
-  var earlier = copy @design
+  var earlier = newest_design()
   if @history.undo(edit earlier) { @saved.set(earlier) }
   end_slide()
 }
 
 pub fn redo_change() {
-  var later = copy @design
+  var later = newest_design()
   if @history.redo(edit later) { @saved.set(later) }
   end_slide()
+}
+
+// A tab that the browser has frozen doesn't hear what other tabs save, so it has to look.
+fn newest_design() -> Design {
+  @saved.read_again()
+  @design
 }
 
 // Undo would otherwise wipe out what was just done in another tab.

@@ -233,4 +233,8 @@ test "the toy can still be changed when nothing can be saved" {
   tab.set_storage_full(true)
   tab.click("Crook")
   expect shifts(tab) == "+6% +6% 0 0 0 0"
+  tab.click("Mirror")
+  expect shifts(tab) == "−6% −6% 0 0 0 0"
+  tab.click("Undo")
+  expect shifts(tab) == "+6% +6% 0 0 0 0"
 }
