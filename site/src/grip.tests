@@ -59,6 +59,21 @@ test "a rivet is dragged across its cell, and each drag is one step to undo" {
   expect tab.value("Rivet 2") == "0" and tab.is_disabled("Undo")
 }
 
+test "a rivet that's dragged out and back changes nothing, so what was undone can still be redone" {
+  set_time_limit(120s)
+  tab = open_tab("/")
+  tab.set_frame_rate(20)
+  tab.click("Curl")
+  tab.click("Undo")
+  wait(1s)
+  start = center_of(tab, ".pin:nth-child(2) .head")
+  pull(tab, ".pin:nth-child(2) .head", 21.0)
+  expect tab.value("Rivet 2") == "3"
+  tab.point_at(css(".scene"), start.x, start.y)
+  tab.pointer_up()
+  expect tab.value("Rivet 2") == "0" and tab.is_disabled("Undo") and tab.is_enabled("Redo")
+}
+
 test "a rivet whose cell is undone in the middle of a drag changes nothing more" {
   set_time_limit(120s)
   tab = open_tab("/")
