@@ -1,4 +1,5 @@
 import json
+import random
 import test_tabs { BrowserTab, css, open_tab, wait }
 import ./drawing { drawn_notches, expect_close_up_of, expect_sound, place_of, strips }
 
@@ -160,6 +161,51 @@ test "each change is undone and redone, and one that changes nothing isn't a ste
   expect shifts(tab) == "+2% 0 0 −1% 0 0" and tab.is_disabled("Redo")
   tab.click("Undo")
   expect shifts(tab) == "+3% +3% +3% +3% +3% +3%"
+}
+
+// Drags a slider's thumb to one end and then to the other, without letting go in between.
+fn sweep(tab: BrowserTab, slider: Str, ends_high: Bool) {
+  (low, high) = (2.0, tab.bounding_box(slider).width - 2.0)
+  tab.point_at(slider, if ends_high { low } else { high }, 10.0)
+  tab.pointer_down()
+  tab.point_at(slider, if ends_high { high } else { low }, 10.0)
+  tab.pointer_up()
+}
+
+test "Undo and Redo go through just the designs that slides have ended in" {
+  set_time_limit(120s)
+  tab = open_tab("/")
+  tab.set_frame_rate(1)
+  sliders = ["Rivet 1", "Loosen every rivet"]
+  ends = [["-12", "12"], ["0", "15"]]
+
+  // Each version has the two sliders' values. About half of the sweeps end where they began.
+  var versions: List<List<Text>> = [["0", "3"]], at = 0, rng = random.new(1)
+  for _ in 0..50 {
+    match rng.below(4) {
+      0 => {
+        tab.press("ctrl+z")
+        at = max(at - 1, 0)
+      }
+      1 => {
+        tab.press("ctrl+shift+z")
+        at = min(at + 1, versions.size - 1)
+      }
+      else => {
+        (slider, end) = (rng.below(2), rng.below(2))
+        sweep(tab, sliders[slider], end == 1)
+        var version = copy versions[at]
+        version[slider] = ends[slider][end]
+        if version != versions[at] {
+          versions = versions[..=at] + [version]
+          at += 1
+        }
+      }
+    }
+
+    expect sliders.map(slider => tab.value(slider)) == versions[at]
+    expect tab.is_enabled("Undo") == (at > 0) and tab.is_enabled("Redo") == (at < versions.size - 1)
+  }
 }
 
 test "the design is still there after a reload" {
