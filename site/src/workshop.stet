@@ -4,8 +4,10 @@ import extra/undo
 import ./rules/design { Design, Notch, Notches, Part, Play, fewest_cells, most_cells }
 import ./rules/shapes { Shape, mirrored }
 
-// A slide is many small changes, which are undone together.
-type Slide = rivet(Part, Int) | looseness
+// A slide is many small changes. It becomes one step to undo when it ends, unless it ends where it
+// began.
+type Slider = rivet(Part, Int) | looseness
+data Slide { slider: Slider, before: Design }
 
 live saved = storage.slot("design", Design {}, on.outside_change: forget_history())
 var history = undo.History<Design>.new()
@@ -18,8 +20,9 @@ pub live design: Design = @saved.value
 pub live notches: Notches = @design.notches(@part)
 pub live can_add_cell = @notches.size < most_cells
 pub live can_remove_cell = @notches.size > fewest_cells
-pub live can_undo = @history.can_undo()
-pub live can_redo = @history.can_redo()
+live has_slid = @slide is some(current) and current.before != @design
+pub live can_undo = @has_slid or @history.can_undo()
+pub live can_redo = not @has_slid and @history.can_redo()
 
 pub fn select(chosen: Part) { @part = chosen }
 
@@ -33,7 +36,10 @@ pub fn set_notch(owner: Part, cell: Size, notch: Notch) {
   )
 }
 
-pub fn end_slide() { @slide = none }
+pub fn end_slide() {
+  if @slide is some(current) and @has_slid { @history.record(current.before) }
+  @slide = none
+}
 
 pub fn add_cell() {
   rebuild(it => if it.size < most_cells { it + [0] } else { it })
@@ -52,25 +58,29 @@ fn rebuild(rebuilt: fn(Notches) -> Notches) {
   change(it => it.notches(chosen) = rebuilt(it.notches(chosen)))
 }
 
-fn change(make_change: fn(edit Design), during: Slide? = none) {
+fn change(make_change: fn(edit Design), during: Slider? = none) {
   var changed = newest_design()
   make_change(edit changed)
   if changed == @design { return }
-  if during is none or during != @slide { @history.record(@design) }
-  @slide = during
+  if during != @slide?.slider { end_slide() }
+  match during {
+    none => @history.record(@design)
+    some(slider) => if @slide is none { @slide = Slide { slider, before: @design } }
+  }
+
   @saved.set(changed)
 }
 
 pub fn undo_change() {
   var earlier = newest_design()
-  if @history.undo(edit earlier) { @saved.set(earlier) }
   end_slide()
+  if @history.undo(edit earlier) { @saved.set(earlier) }
 }
 
 pub fn redo_change() {
   var later = newest_design()
-  if @history.redo(edit later) { @saved.set(later) }
   end_slide()
+  if @history.redo(edit later) { @saved.set(later) }
 }
 
 // A tab that the browser has frozen doesn't hear what other tabs save, so it has to look.
@@ -82,5 +92,5 @@ fn newest_design() -> Design {
 // Undo would otherwise wipe out what was just done in another tab.
 fn forget_history() {
   @history.clear()
-  end_slide()
+  @slide = none
 }
