@@ -163,6 +163,13 @@ test "each change is undone and redone, and one that changes nothing isn't a ste
   expect shifts(tab) == "+3% +3% +3% +3% +3% +3%"
 }
 
+test "undoing a cell leaves the keyboard on the rivet that it was on" {
+  tab = open_snug()
+  tab.click("Add a cell")
+  tab.press_in("Rivet 3", "ctrl+z")
+  expect tab.is_focused("Rivet 3")
+}
+
 // Drags a slider's thumb to one end and then to the other, without letting go in between.
 fn sweep(tab: BrowserTab, slider: Str, ends_high: Bool) {
   (low, high) = (2.0, tab.bounding_box(slider).width - 2.0)
