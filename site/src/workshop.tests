@@ -170,6 +170,19 @@ test "undoing a cell leaves the keyboard on the rivet that it was on" {
   expect tab.is_focused("Rivet 3")
 }
 
+test "a slider stays with its own cell, in any linkage, as cells come and go" {
+  tab = open_snug()
+  tab.click(each("Legs", "Frank", "Fifi", "Bean"))
+  for _ in 0..3 { tab.click("Remove a cell") }
+  for cell in 1..=3 {
+    tab.focus("Rivet {cell}")
+    for key in ["ctrl+z", "ctrl+z", "ctrl+shift+z", "ctrl+shift+z"] {
+      tab.press(key)
+      expect tab.is_focused("Rivet {cell}")
+    }
+  }
+}
+
 // Drags a slider's thumb to one end and then to the other, without letting go in between.
 fn sweep(tab: BrowserTab, slider: Str, ends_high: Bool) {
   (low, high) = (2.0, tab.bounding_box(slider).width - 2.0)
