@@ -43,7 +43,7 @@ pub view Cells(linkage: Linkage) {
       <span>"Angle"</span>
     </div>
     <ol>
-      for row, (cell, notch) in rows(workshop.part, workshop.notches) key row {
+      for (cell, notch) in rows(workshop.part, workshop.notches) key cell {
         <Row cell={cell} notch={notch} linkage={linkage}/>
       }
     </ol>
