@@ -87,6 +87,22 @@ test "a rivet whose cell is undone in the middle of a drag changes nothing more"
   expect tab.texts(css(".notch")) == ["+2%", "0", "0", "−1%", "0", "0"] and tab.is_enabled("Redo")
 }
 
+test "a rivet that's undone while it's held, and let go off the stage, doesn't follow the mouse" {
+  set_time_limit(120s)
+  tab = open_tab("/")
+  tab.set_frame_rate(20)
+  tab.click("Add a cell")
+  wait(1s)
+  pull(tab, ".pin:nth-child(7) .head", 0.0)
+  tab.press("ctrl+z")
+  wait(100ms)
+  tab.point_at(css(".scene"), 1000.0, 30.0)
+  tab.pointer_up()
+  tab.press("ctrl+shift+z")
+  tab.point_at(css(".scene"), 20.0, 300.0)
+  expect tab.value("Rivet 7") == "0"
+}
+
 test "a dog can be pulled until his leash stops, and drops when he's let go" {
   set_time_limit(120s)
   tab = open_tab("/")
