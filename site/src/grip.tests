@@ -103,6 +103,39 @@ test "a rivet that's undone while it's held, and let go off the stage, doesn't f
   expect tab.value("Rivet 7") == "0"
 }
 
+test "once the button is up nothing follows the mouse, whatever became of the piece meanwhile" {
+  set_time_limit(120s)
+  tab = open_tab("/")
+  tab.set_frame_rate(10)
+  tab.click("Dogs tug")
+  tab.click("Frank")
+  wait(1s)
+  (piece, mishap) = each(
+    (".pins:last-child .pin:nth-child(6) .head", "cells removed"),
+    (".pins:not(:last-child) .pin:nth-child(6) .head", "cells removed"),
+    (".pins:not(:last-child) .pin:nth-child(6) .head", "part changed"),
+    (".handle.left .target", "cells removed"),
+  )
+  pull(tab, piece, 0.0)
+  if each(false, true) { tab.point_at(css(".scene"), 1000.0, 40.0) }
+  if mishap == "part changed" {
+    tab.press_in("Frank", "right")
+  } else {
+    tab.store(:local, "design", `{"legs":[0,0],"frank":[0,0]}`)
+  }
+
+  wait(200ms)
+  tab.point_at(css(".scene"), 1000.0, 30.0)
+  tab.pointer_up()
+
+  tab.store(:local, "design", "\{}")
+  handles = tab.value("Squeeze the handles")
+  for (x, y) in [(20.0, 300.0), (800.0, 500.0)] {
+    tab.point_at(css(".scene"), x, y)
+    expect tab.stored(:local, "design") == "\{}" and tab.value("Squeeze the handles") == handles
+  }
+}
+
 test "a dog can be pulled until his leash stops, and drops when he's let go" {
   set_time_limit(120s)
   tab = open_tab("/")
