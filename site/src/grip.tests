@@ -18,6 +18,12 @@ test "either handle squeezes inward, and stays where it's let go" {
   expect tab.value("Squeeze the handles") == "45"
   tab.point_at(css(".scene"), 5.0, 300.0)
   expect tab.value("Squeeze the handles") == "100"
+
+  // The drag goes on beyond the edge of the stage.
+  tab.point_at(css(".scene"), 1000.0, 300.0)
+  expect tab.value("Squeeze the handles") == "0"
+  tab.point_at(css(".scene"), 5.0, 300.0)
+  expect tab.value("Squeeze the handles") == "100"
 }
 
 test "a touch that's interrupted lets go of the handle" {

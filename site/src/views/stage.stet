@@ -21,6 +21,8 @@ pub view Stage() {
     on.pointermove={grip.drag(event)}
     on.pointerup={grip.let_go(event)}
     on.pointercancel={grip.let_go(event)}
+    // A held piece keeps the pointer on the stage, so this is only heard once the piece has gone.
+    on.pointerleave={grip.let_go(event)}
   >
     <g transform="scale(1 -1)">
       <Street/>
