@@ -26,6 +26,17 @@ test "either handle squeezes inward, and stays where it's let go" {
   expect tab.value("Squeeze the handles") == "100"
 }
 
+test "the left handle can be squeezed when he's folded flat, and Fifi stands by it" {
+  set_time_limit(120s)
+  tab = open_tab("/")
+  tab.set_frame_rate(20)
+  tab.click("Dogs tug")
+  tab.click("Fold flat")
+  wait(2s)
+  pull(tab, ".handle.left .target", 60.0)
+  expect tab.value("Squeeze the handles") == "40"
+}
+
 test "a touch that's interrupted lets go of the handle" {
   set_time_limit(120s)
   tab = open_blank_tab()
