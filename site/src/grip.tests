@@ -37,6 +37,36 @@ test "the left handle can be squeezed when he's folded flat, and Fifi stands by 
   expect tab.value("Squeeze the handles") == "40"
 }
 
+test "a press on any side of either purple ring takes that handle, whichever dog is there" {
+  set_time_limit(120s)
+  pup = each("frank", "fifi", "bean")
+  (handle, inward) = each((".handle.left", 1.0), (".handle:not(.left)", -1.0))
+  tab = open_tab("/")
+  tab.set_frame_rate(10)
+  tab.click("Dogs tug")
+  tab.click("Fold flat")
+  wait(2s)
+  ring = "{handle} .ring:not(.outline)"
+  pull(tab, ".dog.{pup} .target", 0.0)
+  tab.point_at(css(".scene"), center_of(tab, ring).x, center_of(tab, ring).y)
+  wait(2s)
+  tab.pointer_up()
+  tab.click("Legs")
+  wait(1s)
+  expect tab.bounding_box(css(".dog.{pup}")).overlaps(tab.bounding_box(css(ring)))
+
+  for (right, down) in [(0.0, -18.0), (-24.0, 0.0), (24.0, 0.0), (0.0, 18.0)] {
+    center = center_of(tab, ring)
+    tab.point_at(css(".scene"), center.x + right, center.y + down)
+    tab.pointer_down()
+    tab.point_at(css(".scene"), center.x + right + 15.0 * inward, center.y + down)
+    tab.pointer_up()
+    expect tab.value("Squeeze the handles") == "10"
+    tab.click("Fold flat")
+    wait(200ms)
+  }
+}
+
 test "a touch that's interrupted lets go of the handle" {
   set_time_limit(120s)
   tab = open_blank_tab()
