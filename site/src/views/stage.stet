@@ -27,13 +27,14 @@ pub view Stage() {
     <g transform="scale(1 -1)">
       <Street/>
       <Prizes/>
-      <Handles legs={play.toy.walker.legs}/>
       for dog in play.toy.dogs key dog.pup {
         <g id={dog.pup.name} class="paint-{dog.pup.name}">
           <Leash leash={dog.leash}/>
           <ToyDog dog={dog}/>
         </g>
       }
+      // The handles are in front of the dogs, or one that stood there would take the press.
+      <Handles legs={play.toy.walker.legs}/>
       <Figure walker={play.toy.walker}/>
       if workshop.part != :legs {
         <Pins part={workshop.part} linkage={play.toy.linkage(workshop.part)}/>
