@@ -25,3 +25,12 @@ test "each stunt can be done by following its hint" {
   expect stunts_done(Design { legs: [0, 0, 0, 0, 0, 0, 0, 0, 0, 0, 0, 0, 0], play: 0 })
     == [Stunt.airlift, Stunt.moon]
 }
+
+test "a bow on short, straight legs leaves his shoes on the ground" {
+  design = Design { legs: [0, 0, 0] }
+  var toy = Toy(design)
+  for _ in 0..50 {
+    toy.advance(design, Controls { is_bowing: true }, 0.02)
+    expect not Stunt.heels.is_being_done(toy) and toy.walker.lift == 0.0
+  }
+}
