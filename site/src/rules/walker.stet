@@ -56,6 +56,13 @@ pub fn Walker.new(shifts: [Shift], squeeze: Squeeze, bow: F64 = 0.0) -> Walker {
   Walker { legs, hip: hip + Point { y: lift }, tilt, lift }
 }
 
+// Only his legs can push his shoes into the air.
+pub proof fn a_bow_never_lifts_him(shifts: [Shift], squeeze: Squeeze, bow: F64) {
+  require 1 <= shifts.size <= 100
+
+  claim Walker(shifts, squeeze, bow: bow).lift <= Walker(shifts, squeeze).lift
+}
+
 fn legs_at(shifts: [Shift], squeeze: Squeeze, height: F64) -> Linkage {
   require 1 <= shifts.size <= 100, height.abs() <= 1e5
 
