@@ -11,6 +11,10 @@ pub const leg_strip_length: Length = 100.0
 const ankle_height = 20.0
 const knee_clearance = 10.0
 
+// A bow is tried in steps of this many radians, which add up to more than a full turn.
+const bow_step = 0.005
+const most_bow_steps = 1300
+
 // Each of these is a place on his body, measured from his hip while he stands up straight.
 // It keeps its clearance from the pavement, which for a hand is the height of a dog.
 pub table Landmark | x: F64 | y: F64 | clearance: F64 {
@@ -48,8 +52,9 @@ pub fn Walker.new(shifts: [Shift], squeeze: Squeeze, bow: F64 = 0.0) -> Walker {
 
   standing = legs_at(shifts, squeeze, ankle_height)
   heads = standing.heads()
-  (hip, tilt) = (standing.top_knot(), (heads.right - heads.left).angle() - bow)
-  lift = max(-lowest(standing, hip, tilt), 0.0)
+  hip = standing.top_knot()
+  tilt = bent_over(standing, hip, (heads.right - heads.left).angle(), bow)
+  lift = lift_for(standing, hip, tilt)
   proof lift_clears_knees(shifts, squeeze, lift)
   proof lift_clears_body(hip, tilt, lift)
   legs = if lift > 0.0 { legs_at(shifts, squeeze, ankle_height + lift) } else { standing }
@@ -61,6 +66,32 @@ pub proof fn a_bow_never_lifts_him(shifts: [Shift], squeeze: Squeeze, bow: F64) 
   require 1 <= shifts.size <= 100
 
   claim Walker(shifts, squeeze, bow: bow).lift <= Walker(shifts, squeeze).lift
+}
+
+// His tilt when he has bowed as far as was asked, or as far as the pavement lets him.
+fn bent_over(legs: Linkage, hip: Point, upright: F64, bow: F64) -> F64 {
+  proved require legs.is_near_zero(), hip.is_within(1.3e4)
+
+  claim lift_for(legs, hip, result) <= lift_for(legs, hip, upright)
+  claim if bow == 0.0 { identical(result, upright) }
+
+  most_lift = lift_for(legs, hip, upright)
+  var tilt = upright
+  for step in 0..most_bow_steps {
+    bent = F64(step) * bow_step
+    if bent >= bow { break }
+    further = upright - min(bent + bow_step, bow)
+    if lift_for(legs, hip, further) > most_lift { break }
+    tilt = further
+  }
+
+  tilt
+}
+
+fn lift_for(legs: Linkage, hip: Point, tilt: F64) -> F64 {
+  proved require legs.is_near_zero(), hip.is_within(1.3e4)
+
+  max(-lowest(legs, hip, tilt), 0.0)
 }
 
 fn legs_at(shifts: [Shift], squeeze: Squeeze, height: F64) -> Linkage {

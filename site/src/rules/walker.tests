@@ -12,6 +12,11 @@ test "a bow takes his head forward and down, and leaves his legs alone" {
   expect (bowing.place_of(:head) - bowing.hip).distance_to(Point { x: 96.0, y: -4.0 }) < 1e-9
 }
 
+test "on low legs he bows until his hand is as low as it may go" {
+  walker = Walker([0.0, 0.0], 0.0, bow: 1.2)
+  expect walker.lift == 0.0 and walker.place_of(:front_hand).y.is_near(56.25, 0.25)
+}
+
 test "legs that curl into the pavement lift his shoes, and still open to their limit" {
   walker = Walker(List<Shift>.filled(6, 0.05), 1.0)
   expect walker.lift > 50.0 and walker.legs.opening.is_stopped
