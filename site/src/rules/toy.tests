@@ -161,3 +161,15 @@ test "the dogs stay attached when every linkage is as long, loose and coiled as 
     }
   }
 }
+
+test "the tightest cell of a leash that curls outward is in the picture" {
+  design = Design {
+    legs: [9, 0, 0, 0, 0, 0],
+    frank: [3, 3, 3, 3, 3, 3, 4, 3, 3, 3, 3, 3, 3, 3],
+    play: 0,
+  }
+
+  var toy = Toy(design)
+  toy.run(design, Controls { handles: 1.0 }, 8)
+  expect toy.dogs[0].leash.tightest_cell().from_left.middle.x < toy.camera.right
+}
