@@ -11,6 +11,10 @@ pub data Camera { left: F64, right: F64, bottom: F64, top: F64 }
 pub fn Camera.width(self) -> F64 { @right - @left }
 pub fn Camera.height(self) -> F64 { @top - @bottom }
 
+pub spec fn Camera.shows(self, point: Point) -> Bool {
+  not point.is_within(1e6) or (@left < point.x < @right and @bottom < point.y < @top)
+}
+
 pub fn Camera.around(points: [Point]) -> Camera {
   var camera = closest
   for point in points {

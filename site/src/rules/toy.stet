@@ -6,7 +6,7 @@ import ./linkage { Linkage }
 import ./motion { Step, eased, toward }
 import ./opening { Squeeze }
 import ./sway { Load, Sway, keep_to }
-import ./walker { Walker }
+import ./walker { Landmark, Walker }
 
 must not panic
 
@@ -58,9 +58,26 @@ spec fn Toy.keeps_to(self, design: Design) -> Bool {
   }
 }
 
+// Whether the picture has both ends of every strip, all of his landmarks, and each dog's harness.
+spec fn Toy.is_in_view(self) -> Bool {
+  are_in_view(@walker.legs, @camera)
+    and (every landmark: Landmark { @camera.shows(@walker.place_of(landmark)) })
+    and every dog in @dogs { @camera.shows(dog.ring) and are_in_view(dog.leash, @camera) }
+}
+
+spec fn are_in_view(linkage: Linkage, camera: Camera) -> Bool {
+  every cell in linkage.cells {
+    camera.shows(cell.from_left.foot)
+      and camera.shows(cell.from_left.head)
+      and camera.shows(cell.from_right.foot)
+      and camera.shows(cell.from_right.head)
+  }
+}
+
 // He starts folded flat.
 pub fn Toy.new(design: Design) -> Toy {
   claim result.is_seated_in(design) and result.keeps_to(design)
+  claim result.is_in_view()
 
   sway = Sway(design.legs)
   walker = Walker(sway.shifts(design.play), 0.0)
@@ -80,6 +97,7 @@ pub fn Toy.linkage(self, part: Part) -> read Linkage {
 pub fn Toy.advance(edit self, design: Design, controls: Controls, seconds: F64) {
   claim if old @is_seated_in(design) { @is_seated_in(design) }
   claim if old @is_seated_in(design) and seconds >= shortest_frame { @keeps_to(design) }
+  claim if old @is_in_view() or seconds >= shortest_frame { @is_in_view() }
 
   if seconds.is_nan() or seconds < shortest_frame { return }
   frame = min(seconds, longest_frame)
