@@ -18,7 +18,7 @@ pub type Linkage {
   pub readonly opening: Opening,
   pub readonly cells: List<Cross>,
 }
-  claim @cells.size == @shifts.size and @opening.tightest < @cells.size
+  claim @cells.size == @shifts.size and @opening.tightest < @cells.size <= 100
   // Every strip keeps its length.
   claim every cell in @cells {
     cell.from_left.run().has_length(@strip_length, 1e-6)
@@ -189,6 +189,13 @@ fn Ends.beyond(self, distance: F64) -> Point {
 
 pub fn Linkage.tightest_cell(self) -> Cross { @cells[@opening.tightest] }
 pub fn Linkage.tightest_shift(self) -> Shift { @shifts[@opening.tightest] }
+
+pub fn Linkage.strip_ends(self) -> List<Point> {
+  @cells.map(cell => cell.from_left.foot)
+    + @cells.map(cell => cell.from_left.head)
+    + @cells.map(cell => cell.from_right.foot)
+    + @cells.map(cell => cell.from_right.head)
+}
 
 pub fn Linkage.feet(self) -> Ends {
   Ends { left: @cells[0].from_left.foot, right: @cells[0].from_right.foot }

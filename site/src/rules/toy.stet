@@ -5,8 +5,9 @@ import ./dog { Dog, Goal, Hand, Urge }
 import ./linkage { Linkage }
 import ./motion { Step, eased, toward }
 import ./opening { Squeeze }
+import ./outline { are_all_in_view, outline, outline_has_everything }
 import ./sway { Load, Sway, keep_to }
-import ./walker { Landmark, Walker }
+import ./walker { Walker }
 
 must not panic
 
@@ -58,21 +59,7 @@ spec fn Toy.keeps_to(self, design: Design) -> Bool {
   }
 }
 
-// Whether the picture has both ends of every strip, all of his landmarks, and each dog's harness.
-spec fn Toy.is_in_view(self) -> Bool {
-  are_in_view(@walker.legs, @camera)
-    and (every landmark: Landmark { @camera.shows(@walker.place_of(landmark)) })
-    and every dog in @dogs { @camera.shows(dog.ring) and are_in_view(dog.leash, @camera) }
-}
-
-spec fn are_in_view(linkage: Linkage, camera: Camera) -> Bool {
-  every cell in linkage.cells {
-    camera.shows(cell.from_left.foot)
-      and camera.shows(cell.from_left.head)
-      and camera.shows(cell.from_right.foot)
-      and camera.shows(cell.from_right.head)
-  }
-}
+spec fn Toy.is_in_view(self) -> Bool { are_all_in_view(@walker, @dogs, @camera) }
 
 // He starts folded flat.
 pub fn Toy.new(design: Design) -> Toy {
@@ -83,7 +70,9 @@ pub fn Toy.new(design: Design) -> Toy {
   walker = Walker(sway.shifts(design.play), 0.0)
   dogs =
     Pup.all.map(pup => Dog(pup, design.notches(:leash(pup)), design.play, hand_for(pup, walker)))
-  Toy { sway, walker, dogs, camera: Camera.around(walker.outline()) }
+  camera = Camera.around(outline(walker, dogs))
+  proof outline_has_everything(walker, dogs, camera)
+  Toy { sway, walker, dogs, camera }
 }
 
 pub fn Toy.linkage(self, part: Part) -> read Linkage {
@@ -113,7 +102,8 @@ pub fn Toy.advance(edit self, design: Design, controls: Controls, seconds: F64) 
     @move_dogs(design, controls, step)
   }
 
-  @camera.follow(@walker.outline() + @dogs.map(dog => dog.ring), frame)
+  @camera.follow(outline(@walker, @dogs), frame)
+  proof outline_has_everything(@walker, @dogs, @camera)
 }
 
 fn Toy.move_walker(edit self, design: Design, controls: Controls, seconds: Step) {

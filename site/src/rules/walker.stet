@@ -160,13 +160,9 @@ fn lowest_knee(legs: Linkage) -> F64 {
   least
 }
 
-fn Walker.knees(self) -> List<Point> {
-  @legs.cells.flat_map(cell => [cell.from_left.head, cell.from_right.head])
-}
-
-// Points that he stays close to, from his knees to his hat.
+// Points that he stays close to, from his ankles to his hat.
 pub fn Walker.outline(self) -> List<Point> {
-  @knees() + Landmark.all.map(landmark => @place_of(landmark))
+  @legs.strip_ends() + Landmark.all.map(landmark => @place_of(landmark))
 }
 
 // From the pavement to the top of his hat, or to whatever is higher when he's bent over.
