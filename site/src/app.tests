@@ -118,6 +118,17 @@ test "the page fits a phone, and the scene stays in view while the workbench is 
   expect tab.bounding_box(css(".scene")).y.is_near(0.0, 1.0)
 }
 
+test "on a phone, he isn't behind the plaque when he leans to the left" {
+  set_time_limit(120s)
+  tab = open_tab("/")
+  tab.set_frame_rate(10)
+  tab.resize(390, 800)
+  tab.store(:local, "design", `{"legs":[-4,0,0,0,0,0,0,0,0,0,0,-5],"play":0}`)
+  tab.click("Shoot up")
+  wait(3s)
+  expect not tab.bounding_box(css("#body")).overlaps(tab.bounding_box(css(".plaque")))
+}
+
 test "nothing that someone does at random breaks the page or the legs" {
   set_time_limit(120s)
   tab = open_tab("/")
