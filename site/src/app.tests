@@ -1,4 +1,4 @@
-import test_tabs { BrowserTab, css, open_tab, wait }
+import test_tabs { BrowserTab, becomes_true, css, open_tab, wait }
 import ./drawing { crossing_angles, expect_sound, expect_tied, head_of, place_of, strips }
 
 with test_tabs
@@ -127,6 +127,22 @@ test "on a phone, he isn't behind the plaque when he leans to the left" {
   tab.click("Shoot up")
   wait(3s)
   expect not tab.bounding_box(css("#body")).overlaps(tab.bounding_box(css(".plaque")))
+}
+
+test "the toy may be anywhere on the stage, so nothing lies over that in any window" {
+  set_time_limit(120s)
+  (width, height) = each((360, 640), (700, 900), (900, 620), (1920, 1080))
+  tab = open_tab("/")
+  tab.set_frame_rate(10)
+  tab.resize(width, height)
+  tab.store(:local, "design", `{"legs":[0,0,0,0,0,0,0,0,0,0,0,0]}`)
+  stage = tab.bounding_box(css("#stage"))
+  tab.click("Shoot up")
+  expect becomes_true(3s, () => tab.count(css(".toast")) > 0)
+  wait(500ms)
+  expect tab.bounding_box(css("#stage")) == stage and not tab.overflows_horizontally(css(".plaque"))
+  others = ".toy > :is(header, .controls, .workbench, .stunts), .scene > :not(#stage), .toast"
+  for box in tab.bounding_boxes(css(others)) { expect not box.overlaps(stage) }
 }
 
 test "nothing that someone does at random breaks the page or the legs" {
