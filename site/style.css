@@ -37,10 +37,11 @@
 .toy > header h1 { margin: 0; font-size: 1.55rem; line-height: 1.15 }
 .toy > header p { margin: 4px 0 0; color: var(--muted-foreground) }
 
-.scene { grid-area: scene; position: relative; overflow: hidden; border-radius: 14px }
-#stage { position: absolute; inset: 0; width: 100%; height: 100%; touch-action: none; user-select: none }
+/* The toy can be anywhere on the stage, so the plaque is under it and the toasts are beside it. */
+.scene { grid-area: scene; display: grid; grid-template: minmax(0, 1fr) auto / minmax(0, 1fr); overflow: hidden; border-radius: 14px }
+#stage { contain: size; width: 100%; height: 100%; touch-action: none; user-select: none }
 
-.toasts { --toasts-inset: 24px 394px auto auto }
+.toasts { --toasts-inset: 14px 14px auto auto }
 
 /* On a narrow screen the scene stays in view while the workbench scrolls under it. */
 @media (max-width: 860px) {

@@ -6,22 +6,21 @@
 button, label { white-space: nowrap }
 
 .plaque {
-  position: absolute;
-  top: 12px;
-  left: 12px;
-  min-width: 13.5em;
-  padding: 0.6em 0.9em 0.75em;
-  border-radius: 10px;
-  background: #fffcf4;
+  display: grid;
+  grid-template-columns: auto 1fr auto;
+  gap: 0 0.9em;
+  align-items: baseline;
+  padding: 0.2em 0.9em 0.3em;
+  background: #f6e3b8;
   color: var(--ink);
   font-variant-numeric: tabular-nums;
   line-height: 1.3;
-  pointer-events: none;
+  white-space: nowrap;
 }
 
 .plaque p { margin: 0 }
 .plaque strong { font: bold 1.9em var(--font-heading) }
-#limit { margin-top: 0.45em; font-weight: 600 }
+#limit { font-weight: 600 }
 #limit.stopped { color: #b81f1a }
 #limit::before {
   content: "";
@@ -35,5 +34,7 @@ button, label { white-space: nowrap }
 #limit.stopped::before { background: var(--stopped) }
 
 @media (max-width: 1100px) {
-  .plaque { top: 8px; left: 8px; font-size: 11px }
+  .plaque { grid-template-columns: 1fr auto; align-items: center; font-size: 12px }
+  #height { grid-row: span 2 }
+  #travel, #limit { text-align: right }
 }

@@ -1,4 +1,4 @@
-// The bar under the stage, and the plaque on it.
+// The plaque under the stage, and the bar of controls under that.
 import icons { Icon }
 import ../play
 import ../rules/walker { Walker }
