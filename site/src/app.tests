@@ -118,6 +118,14 @@ test "the page fits a phone, and the scene stays in view while the workbench is 
   expect tab.bounding_box(css(".scene")).y.is_near(0.0, 1.0)
 }
 
+test "Shoot up is on the screen of a small phone" {
+  set_time_limit(120s)
+  tab = open_tab("/")
+  tab.resize(320, 640)
+  button = tab.bounding_box("Shoot up")
+  expect button.x + button.width <= 320.0
+}
+
 test "on a phone, he isn't behind the plaque when he leans to the left" {
   set_time_limit(120s)
   tab = open_tab("/")
