@@ -126,6 +126,19 @@ test "Shoot up is on the screen of a small phone" {
   expect button.x + button.width <= 320.0
 }
 
+test "from 320 pixels up, no control has to be scrolled to sideways" {
+  set_time_limit(120s)
+  tab = open_tab("/")
+  tab.set_frame_rate(4)
+  for width in [320, 340, 360, 390, 600, 860, 861, 1100, 1101] {
+    tab.resize(width, 700)
+    for part in ["Frank", "Legs"] {
+      tab.click(part)
+      expect not tab.overflows_horizontally(css("html, .part, .controls, .plaque, .stunts"))
+    }
+  }
+}
+
 test "on a phone, he isn't behind the plaque when he leans to the left" {
   set_time_limit(120s)
   tab = open_tab("/")
