@@ -130,7 +130,7 @@ test "from 320 pixels up, no control has to be scrolled to sideways" {
   set_time_limit(120s)
   tab = open_tab("/")
   tab.set_frame_rate(4)
-  for width in [320, 340, 360, 390, 600, 860, 861, 1100, 1101] {
+  for width in [320, 340, 360, 371, 600, 860, 861, 1100, 1101] {
     tab.resize(width, 700)
     for part in ["Frank", "Legs"] {
       tab.click(part)

@@ -1,7 +1,7 @@
 .controls { grid-area: controls; display: flex; flex-wrap: wrap; gap: 8px 12px; align-items: center }
-.squeezer { display: flex; flex: 1 1 340px; gap: 12px; align-items: center }
+.squeezer { display: flex; flex: 1 1 340px; min-width: 0; gap: 12px; align-items: center }
 .squeezer input { flex: 1; min-width: 0 }
-.extras { display: flex; flex: 0 1 auto; gap: 4px; align-items: center; margin: 0 auto }
+.extras { display: flex; flex: 0 1 auto; flex-wrap: wrap; justify-content: center; gap: 4px; align-items: center; margin: 0 auto }
 .extras label { margin-left: 8px }
 button, label { white-space: nowrap }
 

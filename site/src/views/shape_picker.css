@@ -5,3 +5,7 @@ button[aria-pressed="true"] { background: var(--muted); box-shadow: inset 0 0 0 
 
 .sketch { display: grid; place-items: center; width: 42px; height: 42px; font-size: 1.25rem; color: var(--primary-text) }
 path { stroke: currentColor; stroke-width: 13; stroke-linecap: round }
+
+@media (max-width: 370px) {
+  .shapes { grid-template-columns: repeat(3, 1fr) }
+}
