@@ -140,6 +140,17 @@ def faults_in(name, paint, design, steps):
             yield f"{name}: cell {index + 1} in #legs looks highlighted too"
 
 
+def hidden_in(name, design, steps):
+    """Finds highlights that are mostly out of sight. Rivets, edges and pins cover some of each."""
+    picture, drawings = look_at(name, design, steps)
+    for part in TIGHTEST:
+        offsets = [abs(notch) for notch in design[part]]
+        cell = drawings[part][offsets.index(max(offsets))]
+        paints = [picture.paint_at(a + (b - a) * step / 50) for a, b in cell for step in range(50)]
+        if paints.count("plain") > 60:
+            yield f"{name}: only {100 - paints.count('plain')}% of the highlight in #{part} shows"
+
+
 def design_with(**cell_counts):
     design = {part: [0] * count for part, count in cell_counts.items()}
     for part, tightest in TIGHTEST.items():
@@ -159,6 +170,11 @@ faults = [
         "red",
         design_with(legs=6, frank=12, fifi=9, bean=6),
         'tab.click("Dogs tug"); tab.click("Shoot up"); wait(8s)',
+    ),
+    *hidden_in(
+        "highlight-behind-him",
+        design_with(legs=6, frank=14, fifi=13, bean=8),
+        'tab.click("Dogs tug"); wait(1s); tab.click("Fold flat"); wait(2s)',
     ),
 ]
 sys.exit("\n".join(faults) + "\nThe pictures are in tmp/screenshots." if faults else 0)
