@@ -8,17 +8,19 @@ So this has `stet eval` set up each scene and take a screenshot, and then reads 
 import colorsys
 import json
 import math
+import random
 import statistics
 import struct
 import subprocess
 import sys
 import zlib
+from concurrent.futures import ProcessPoolExecutor
 from pathlib import Path
 
 PIXEL_RATIO = 2
 
-# The cell that's furthest off center in each linkage, counting from 0. In both scenes these cells
-# are in the clear, with no dog or other linkage in front of them.
+# The cell that's furthest off center in each linkage, counting from 0. In the first two scenes
+# these cells are in the clear, so that their halos can be measured too.
 TIGHTEST = {"legs": 2, "frank": 9, "fifi": 2, "bean": 4}
 
 
@@ -158,23 +160,50 @@ def design_with(**cell_counts):
     return design | {"play": 0}
 
 
-faults = [
-    *faults_in(
+def random_scene(seed):
+    """Four linkages that curl any way, each with one tightest cell, and a pose for him."""
+    rng, design = random.Random(seed), {"play": 0}
+    for part in TIGHTEST:
+        curl = rng.randint(-7, 7)
+        design[part] = [curl] * rng.randint(2, 10)
+        design[part][rng.randrange(len(design[part]))] = abs(curl) + 1
+    squeeze = f'tab.type("Squeeze the handles", "{rng.choice([0, 10, 40, 100])}")'
+    bow = rng.choice(["", 'tab.click("Bow");'])
+    steps = f"tab.set_frame_rate(10); {squeeze}; wait(2s); {bow} wait(1s)"
+    return hidden_in, f"highlight-random-{seed}", design, steps
+
+
+SCENES = [
+    (
+        faults_in,
         "highlight-with-room",
         "gold",
         design_with(legs=6, frank=14, fifi=13, bean=9),
         'tab.type("Squeeze the handles", "10"); wait(1.2s)',
     ),
-    *faults_in(
+    (
+        faults_in,
         "highlight-at-limit",
         "red",
         design_with(legs=6, frank=12, fifi=9, bean=6),
         'tab.click("Dogs tug"); tab.click("Shoot up"); wait(8s)',
     ),
-    *hidden_in(
+    (
+        hidden_in,
         "highlight-behind-him",
         design_with(legs=6, frank=14, fifi=13, bean=8),
         'tab.click("Dogs tug"); wait(1s); tab.click("Fold flat"); wait(2s)',
     ),
+    *map(random_scene, range(5)),
 ]
-sys.exit("\n".join(faults) + "\nThe pictures are in tmp/screenshots." if faults else 0)
+
+
+def check(scene):
+    find_faults, *arguments = scene
+    return list(find_faults(*arguments))
+
+
+if __name__ == "__main__":
+    with ProcessPoolExecutor(max_workers=4) as pool:
+        faults = [fault for found in pool.map(check, SCENES) for fault in found]
+    sys.exit("\n".join(faults) + "\nThe pictures are in tmp/screenshots." if faults else 0)
