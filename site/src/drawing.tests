@@ -40,6 +40,12 @@ pub fn strips(tab: BrowserTab, id: Str) -> List<Line> {
   lines_in(tab, "#{id} .back .edge") + lines_in(tab, "#{id} .front .edge")
 }
 
+// First the back strip, and then the front. Each has to be painted after its edge.
+fn highlighted_strips(tab: BrowserTab, id: Str) -> List<Line> {
+  expect tab.count(css("#highlight-{id} .tightest")) == 2
+  [2, 4].flat_map(position => lines_in(tab, "#highlight-{id} .tightest:nth-child({position})"))
+}
+
 // Each rivet is a line of no length, with a round cap.
 pub fn rivets(tab: BrowserTab, id: Str) -> List<Spot> {
   numbers_in(tab, "#{id} .brass", "d").chunks(3).map(dot => Spot { x: dot[0], y: dot[1] })
@@ -78,12 +84,14 @@ pub fn expect_sound(tab: BrowserTab, id: Str, strip_length: F64) {
   expect spots.size == lines.size / 2 * 3 - 2
   expect spots.all(spot => lines.count(line => line.passes_through(spot)) == 2)
 
-  [back] = lines_in(tab, "#{id} .back .tightest") else panic("one cell should be highlighted")
-  [front] = lines_in(tab, "#{id} .front .tightest") else panic("one cell should be highlighted")
-  expect back.passes_through(place_of(tab, "#{id} .halo"))
+  [back, front] = highlighted_strips(tab, id) else panic("one cell should be highlighted")
+  cell = lines.find(back) else panic("the highlight isn't on a strip")
+  expect front == lines[lines.size / 2 + cell] and back.passes_through(place_of(tab, "#{id} .halo"))
+  expect tab.count(css("#highlight-{id} .stopped")) == tab.count(css("#{id} .stopped"))
 
-  // Each layer paints its highlight last, or the plain strip would cover it.
-  expect tab.count(css("#{id} .tightest:last-child")) == 2
+  // The highlight is painted over the cell's rivets, so it has to show just those again.
+  expect rivets(tab, "highlight-{id}")
+    == spots.filter(spot => back.passes_through(spot) or front.passes_through(spot))
 
   sharpest = crossing_angles(lines).min() else panic("there are no cells")
   expect sharpest > 36.8 and angle_between(back, front).is_near(sharpest, 0.05)
@@ -104,7 +112,7 @@ pub fn close_up_strips(tab: BrowserTab) -> List<Line> {
 // The close-up has to name the cell that's highlighted on the stage, and draw that cell's shape.
 pub fn expect_close_up_of(tab: BrowserTab, id: Str) {
   (lines, enlarged) = (strips(tab, id), close_up_strips(tab))
-  cell = lines.find(lines_in(tab, "#{id} .back .tightest")[0]) else panic("no cell is highlighted")
+  cell = lines.find(highlighted_strips(tab, id)[0]) else panic("no cell is highlighted")
   expect tab.texts(css(".close-up h2")) == ["Tightest: cell {cell + 1}"]
   expect tab.texts(css("li.tightest .cell")) == ["{cell + 1}"]
   expect drawn_notches(enlarged)[0].is_near(drawn_notches(lines)[cell], 0.1)

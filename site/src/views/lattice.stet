@@ -2,37 +2,53 @@
 // move in every frame, so each color is one path, which costs the browser far less than a shape for
 // each.
 import ../rules/linkage { Linkage }
+import ../rules/point { Point }
 import ../rules/rivets { rivet_places }
 import ../rules/strip { Strip }
 import ./svg { path_through, placement }
 
 pub view Lattice(linkage: Linkage) {
-  live tightest = linkage.tightest_cell()
   live size = linkage.strip_length / 100.0
-  live dots = rivet_places(linkage).map(place => path_through([place]) + " h 0").join(" ")
 
   <g class="lattice" class.stopped={linkage.opening.is_stopped} style.--size="{@size}px">
-    <g class="halo" transform={placement(@tightest.from_left.middle)}>
+    <g class="halo" transform={placement(linkage.tightest_cell().from_left.middle)}>
       <circle r={40.0 * @size}/>
     </g>
-    <g class="back">
-      <Layer strips={linkage.cells.map(cell => cell.from_right)} tightest={@tightest.from_right}/>
-    </g>
-    <g class="front">
-      <Layer strips={linkage.cells.map(cell => cell.from_left)} tightest={@tightest.from_left}/>
-    </g>
-    <path class="rivets edge" d={@dots}/>
-    <path class="rivets brass" d={@dots}/>
+    <g class="back"><Layer strips={linkage.cells.map(cell => cell.from_right)}/></g>
+    <g class="front"><Layer strips={linkage.cells.map(cell => cell.from_left)}/></g>
+    <Rivets places={rivet_places(linkage)}/>
   </g>
 }
 
-view Layer(strips: List<Strip>, tightest: Strip) {
+// The tightest cell again, in gold or red. It's a view of its own so that the stage can put it in
+// front of the whole toy.
+pub view Highlight(linkage: Linkage) {
+  live size = linkage.strip_length / 100.0
+  live strips = [linkage.tightest_cell().from_right, linkage.tightest_cell().from_left]
+  live holes = @strips.flat_map(strip => [strip.foot, strip.middle, strip.head])
+
+  <g class="lattice" class.stopped={linkage.opening.is_stopped} style.--size="{@size}px">
+    for layer, strip in @strips key layer {
+      <path class="edge" d={line_along(strip)}/>
+      <path class="paint tightest" d={line_along(strip)}/>
+    }
+    <Rivets places={rivet_places(linkage).filter(place => @holes.has(place))}/>
+  </g>
+}
+
+view Layer(strips: List<Strip>) {
   live lines = strips.map(line_along)
 
   <path class="edge" d={@lines.join(" ")}/>
   <path class="paint even" d={every_other(@lines, 0)}/>
   <path class="paint odd" d={every_other(@lines, 1)}/>
-  <path class="paint tightest" d={line_along(tightest)}/>
+}
+
+view Rivets(places: List<Point>) {
+  live dots = places.map(place => path_through([place]) + " h 0").join(" ")
+
+  <path class="rivets edge" d={@dots}/>
+  <path class="rivets brass" d={@dots}/>
 }
 
 fn line_along(strip: Strip) -> Text { path_through([strip.foot, strip.head]) }

@@ -3,6 +3,7 @@ import ../play
 import ../workshop
 import ./figure { Figure }
 import ./handles { Handles }
+import ./lattice { Highlight }
 import ./pins { Pins }
 import ./prizes { Prizes }
 import ./pups { Leash, ToyDog }
@@ -36,6 +37,11 @@ pub view Stage() {
       // The handles are in front of the dogs, or one that stood there would take the press.
       <Handles legs={play.toy.walker.legs}/>
       <Figure walker={play.toy.walker}/>
+      // Only pins go in front of a highlight. The legs' is the largest, so it's behind the others.
+      <g id="highlight-legs"><Highlight linkage={play.toy.walker.legs}/></g>
+      for dog in play.toy.dogs key dog.pup {
+        <g id="highlight-{dog.pup.name}"><Highlight linkage={dog.leash}/></g>
+      }
       if workshop.part != :legs {
         <Pins part={workshop.part} linkage={play.toy.linkage(workshop.part)}/>
       }
