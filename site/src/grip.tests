@@ -202,3 +202,20 @@ test "a dog can be pulled until his leash stops, and drops when he's let go" {
   wait(2s)
   expect place_of(tab, ".dog.bean").y == 56.0
 }
+
+test "a dog can be lifted with the keyboard, and drops when he's let go" {
+  tab = open_tab("/")
+  tab.set_frame_rate(20)
+  tab.click("Dogs tug")
+  tab.focus(css(".dog.frank"))
+  for _ in 0..5 {
+    tab.press("up")
+    wait(200ms)
+  }
+
+  wait(1s)
+  expect place_of(tab, ".dog.frank").y > 150.0
+  tab.press("escape")
+  wait(2s)
+  expect place_of(tab, ".dog.frank").y == 56.0
+}
