@@ -1,4 +1,4 @@
-import test_tabs { css, open_blank_tab, open_tab, wait }
+import test_tabs { BrowserTab, css, open_blank_tab, open_tab, wait }
 import ./drawing { center_of, expect_sound, place_of, pull }
 
 with test_tabs
@@ -218,4 +218,54 @@ test "a dog can be lifted with the keyboard, and drops when he's let go" {
   tab.press("escape")
   wait(2s)
   expect place_of(tab, ".dog.frank").y == 56.0
+}
+
+test "Tab reaches a control for everything that can be dragged, and the arrow keys move it" {
+  set_time_limit(120s)
+  tab = open_tab("/")
+  tab.set_frame_rate(10)
+  tab.click("Dogs tug")
+  tab.type("Loosen every rivet", "0")
+  tab.click("Fold flat")
+  wait(2s)
+  expect tab.count(css("#stage .target")) == tab.count(css(".handle, .pin, .dog"))
+
+  sliders =
+    ["Squeeze the handles"] + List.filled_by(tab.count(css(".pin")), cell => "Rivet {cell + 1}")
+  for slider in sliders {
+    tab_to(tab, slider)
+    before = tab.value(slider)
+    tab.press("right")
+    expect tab.value(slider) != before
+  }
+
+  for pup in Pup.all {
+    dog = ".dog.{pup.name}"
+    tab_to(tab, css(dog))
+    for (key, x, y) in [
+      ("up", 0.0, 1.0), ("left", -1.0, 0.0), ("right", 1.0, 0.0), ("down", 0.0, -1.0),
+    ] {
+      before = place_of(tab, dog)
+      tab.press(key)
+      wait(500ms)
+      after = place_of(tab, dog)
+      expect (after.x - before.x) * x + (after.y - before.y) * y > 20.0
+    }
+
+    // He's let go when the focus moves on.
+    tab.press("up")
+    wait(500ms)
+    tab.press("tab")
+    wait(1s)
+    expect place_of(tab, dog).y == 56.0
+  }
+}
+
+fn tab_to(tab: BrowserTab, target: Str) {
+  for _ in 0..50 {
+    if tab.is_focused(target) { return }
+    tab.press("tab")
+  }
+
+  panic("Tab never reaches {target}")
 }
