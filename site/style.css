@@ -36,6 +36,7 @@
 .toy > header { grid-area: title }
 .toy > header h1 { margin: 0; font-size: 1.55rem; line-height: 1.15 }
 .toy > header p { margin: 4px 0 0; color: var(--muted-foreground) }
+@media (hover: none) { .keys { display: none } }
 
 /* The toy can be anywhere on the stage, so the plaque is under it and the toasts are beside it. */
 .scene { grid-area: scene; display: grid; grid-template: minmax(0, 1fr) auto / minmax(0, 1fr); overflow: hidden; border-radius: 14px }

@@ -33,6 +33,7 @@ view Page() {
       <h1>"Dog Walker on Scissor Legs"</h1>
       <p>
         "Drag the purple handles together to shoot him skyward. Then drag his rivets, or a dog."
+        <span class="keys">" Tab to a dog to lead it with the arrow keys."</span>
       </p>
     </header>
     <div class="scene">

@@ -8,6 +8,7 @@ import ./workshop
 
 const pixels_per_percent = 1.5
 const pixels_per_notch = 7.0
+const millimeters_per_key = 40.0
 
 type Held =
   | handle(inward: F64, from: Percent)
@@ -30,6 +31,23 @@ pub fn grab_rivet(part: Part, cell: Size, across: Point, event: PointerEvent) {
 pub fn grab_dog(pup: Pup, event: PointerEvent) {
   workshop.select(:leash(pup))
   grab(:dog(pup), event)
+}
+
+// The arrow keys lead a dog from where he is, and he's held there until Escape.
+pub fn steer_dog(pup: Pup, event: KeyEvent) {
+  if event.key == "Escape" { play.release_dog() }
+  if event.alt or event.ctrl or event.meta { return }
+  way = match event.key {
+    "ArrowLeft" => Point { x: -1.0 }
+    "ArrowRight" => Point { x: 1.0 }
+    "ArrowUp" => Point { y: 1.0 }
+    "ArrowDown" => Point { y: -1.0 }
+    else => return
+  }
+
+  event.prevent_default()
+  workshop.select(:leash(pup))
+  play.lead_dog(pup, play.toy.dogs[Int(pup)].ring + way * millimeters_per_key)
 }
 
 // A second finger takes over from the first.

@@ -4,6 +4,8 @@
 .dog { cursor: grab }
 .dog:active { cursor: grabbing }
 .target { fill: none; stroke: none; pointer-events: all }
+.dog:focus { outline: none }
+.dog:focus-visible .target { stroke: #6d4bc4; stroke-width: 3px; vector-effect: non-scaling-stroke }
 .frank { --fur: #c9733c; --patch: #8a4522 }
 .fifi { --fur: #f7dfe4; --patch: #fffafb }
 .bean { --fur: #ecd0a0; --patch: #6a5550 }

@@ -1,5 +1,6 @@
 // Draws the dogs. Each faces right, stands on y = 0, and has its harness at x = 0.
 import ../grip
+import ../play
 import ../rules/dog { Dog, ring_height }
 import ../rules/linkage { Linkage }
 import ./lattice { Lattice }
@@ -27,6 +28,11 @@ pub view ToyDog(dog: Dog) {
     transform={placement(dog.ring)}
     on.pointerdown={grip.grab_dog(dog.pup, event)}
     on.pointermove={}
+    tabindex="0"
+    role="application"
+    aria-label="{dog.pup.title}. The arrow keys lead, and Escape lets go."
+    on.keydown={grip.steer_dog(dog.pup, event)}
+    on.blur={play.release_dog()}
   >
     <circle class="target" cy="-18" r="52"/>
     <g class="dangle">

@@ -17,7 +17,7 @@ pub view Stage() {
     id="stage"
     viewBox="{@camera.left} {-@camera.top} {@camera.width()} {@camera.height()}"
     preserveAspectRatio="xMidYMax meet"
-    role="img"
+    role="group"
     aria-label="A toy dog walker on scissor legs, with three dogs on scissor leashes"
     on.pointermove={grip.drag(event)}
     on.pointerup={grip.let_go(event)}
