@@ -7,6 +7,11 @@ pub fn toward(value: F64, goal: F64, most: F64) -> F64 {
     is_between(result, value, goal)
   }
 
+  // It gets there if it can, and otherwise goes as far as it may.
+  claim if value.is_finite() and goal.is_finite() and 0.0 <= most <= 1e9 {
+    result == goal or result == value + most or result == value - most
+  }
+
   goal.clamp(value - most, value + most)
 }
 

@@ -26,6 +26,15 @@ pub fn wanted_gap(squeeze: Squeeze) -> Gap {
   folded_gap - squeeze * (folded_gap - gap_at_full_squeeze)
 }
 
+// Each hundredth of a squeeze opens a linkage further, unless a cell has already stopped it.
+pub proof fn squeezing_opens(shifts: [Shift], percent: Percent) {
+  require shifts.size > 0, percent < 100
+
+  spec (before, after) = (open(shifts, squeeze_at(percent)), open(shifts, squeeze_at(percent + 1)))
+  claim if before.is_stopped { after == before } else { after.gap < before.gap }
+  claim before.gap - after.gap < 0.01
+}
+
 pub fn open(shifts: [Shift], squeeze: Squeeze) -> Opening {
   require shifts.size > 0
 

@@ -3,8 +3,8 @@ import ./camera { Camera }
 import ./design { Design, Part, Play, Pup }
 import ./dog { Dog, Goal, Hand, Urge }
 import ./linkage { Linkage }
-import ./motion { Step, eased, toward }
-import ./opening { Squeeze }
+import ./motion { Step, eased, is_between, toward }
+import ./opening { Squeeze, open }
 import ./outline { are_all_in_view, outline, outline_has_everything }
 import ./sway { Load, Sway, keep_to }
 import ./walker { Walker }
@@ -86,6 +86,11 @@ pub fn Toy.linkage(self, part: Part) -> read Linkage {
 pub fn Toy.advance(edit self, design: Design, controls: Controls, seconds: F64) {
   claim if old @is_seated_in(design) { @is_seated_in(design) }
   claim if old @is_seated_in(design) and seconds >= shortest_frame { @keeps_to(design) }
+  claim is_between(@squeeze, old @squeeze, controls.handles)
+  claim if seconds >= shortest_frame {
+    identical(@walker.legs.opening, open(@walker.legs.shifts, @squeeze))
+  }
+
   claim if old @is_in_view() or seconds >= shortest_frame { @is_in_view() }
 
   if seconds.is_nan() or seconds < shortest_frame { return }
@@ -108,6 +113,11 @@ pub fn Toy.advance(edit self, design: Design, controls: Controls, seconds: F64) 
 
 fn Toy.move_walker(edit self, design: Design, controls: Controls, seconds: Step) {
   claim identical(@dogs, old @dogs)
+
+  // The legs open by the toy's own squeeze, which heads for the handles and never passes them.
+  claim identical(@walker.legs.opening, open(@walker.legs.shifts, @squeeze))
+  claim is_between(@squeeze, old @squeeze, controls.handles)
+  claim @squeeze == controls.handles or @squeeze != old @squeeze
   claim if old @sway.is_seated_in(design.legs) {
     @sway.is_seated_in(design.legs) and keep_to(@walker.legs.shifts, design.legs, design.play)
   }
