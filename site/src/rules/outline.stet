@@ -50,7 +50,6 @@ proof fn shows_dogs(dogs: [Dog], camera: Camera) {
   if dogs.size > 0 {
     shows_both(outline_of_dog(dogs[0]), dogs[1..].flat_map(outline_of_dog), camera)
     shows_both(dogs[0].leash.strip_ends(), [dogs[0].ring], camera)
-    shows_strips(dogs[0].leash, camera)
     shows_dogs(dogs[1..], camera)
   }
 }
@@ -59,23 +58,12 @@ proof fn shows_strips(linkage: Linkage, camera: Camera) {
   require shows_all(linkage.strip_ends(), camera)
 
   claim are_in_view(linkage, camera)
-
-  spec (ends, count) = (linkage.strip_ends(), linkage.cells.size)
-  prove every index, cell in linkage.cells {
-    identical(ends[index], cell.from_left.foot)
-      and identical(ends[count + index], cell.from_left.head)
-      and identical(ends[2 * count + index], cell.from_right.foot)
-      and identical(ends[3 * count + index], cell.from_right.head)
-  }
 }
 
 proof fn shows_both(first: [Point], second: [Point], camera: Camera) {
   require shows_all(first + second, camera)
 
   claim shows_all(first, camera) and shows_all(second, camera)
-
-  prove every index, point in first { identical((first + second)[index], point) }
-  prove every index, point in second { identical((first + second)[first.size + index], point) }
 }
 
 spec fn shows_all(points: [Point], camera: Camera) -> Bool {
