@@ -4,10 +4,10 @@ A toy dog walker whose legs and three leashes are scissor linkages, like the arm
 
 - **Work the handles.** Drag the purple handles together, or use the slider under the stage. He can also bow, or put on a whole show by himself.
 - **Shift a rivet.** Drag one on the stage, or use its slider on the workbench. Its cell then curves as it opens. Each linkage can have from 2 to 14 cells.
-- **Loosen the rivets,** and the dogs' tugs add up to a sway. You can drag a dog too.
+- **Loosen the rivets,** and the dogs' tugs add up to a sway. You can drag a dog too, or tab to it and lead it with the arrow keys until you press Escape.
 - **Try the six stunts,** from petting the cat to touching the moon.
 
-The design is saved in your browser, and Ctrl+Z or ⌘Z undoes a change. Stunts start afresh with each visit.
+The design is saved in your browser, and Ctrl+Z or ⌘Z undoes a change. A change in another tab is kept, and clears this tab's undo. Stunts start afresh with each visit.
 
 The page is written in Stet, whose pages are experimental. It has only been tried in Chromium.
 
@@ -16,6 +16,15 @@ The page is written in Stet, whose pages are experimental. It has only been trie
     stet test           # runs the tests, some of them in Chromium
     stet test --scripts # also looks at screenshots, which takes Python 3
     stet release        # writes the site to site/dist
+
+## Questions for the owner
+
+The brief doesn't settle these.
+
+- **Should he rest on what he lands on?** His hands stay at a dog's height. So when curled legs bring a hand down first, as four cells at +5% do, he hovers with nothing on the pavement. A corner of his hat can sink about a centimeter into it. The alternative is to measure from his outline.
+- **Should the dogs come to a dead stop when their tugging is off?** On a few coiled or very loose designs, a dangling dog goes on bobbing or swinging. The alternative is more damping, which would also shrink the sway.
+- **Should every cell that ties be highlighted?** On straight, snug legs all of them reach the limit together, and only the one nearest the handles is shown.
+- **Should stunts be saved,** as the design is?
 
 ## The rules that it keeps
 
@@ -28,33 +37,36 @@ These hold for the legs and for each leash, in every frame.
 The brief left the rest open, and this is how it was decided.
 
 - A cell's limit is a crossing angle of about 37°. The tightest cell is the one whose rivet is furthest off center. Where cells tie, just one of them is highlighted.
+- A highlighted cell is painted in front of the whole toy, even where the rest of its linkage is behind something. Only another highlight or a rivet's drag ring can cross it. The camera keeps every linkage in the picture.
 - A rivet runs in a slot in each of its strips, and a loose one slips along them. That slip counts, so the highlight can move among cells that are set alike as he sways.
 - The four free ends of a linkage have no rivets. They take shoes, trouser legs or cords.
-- Only a cell stops a linkage. Legs that curl into the pavement go on opening and lift his shoes, and a leash that's too short hoists its dog. Strips, dogs and scenery pass through each other, and a curled leash can hang over the curb.
+- Only a cell stops a linkage. Legs that curl into the pavement go on opening and lift his shoes, and a leash that's too short hoists its dog. A bow stops where the pavement is in its way. Strips, dogs and scenery pass through each other, and a curled leash can hang over the curb.
 - The linkages follow real geometry. The sway and the dogs are tuned to be fun, and aren't a model of real forces.
 
 ## What's proved
 
-`stet prove` proves these for every linkage that the code lays out, whatever its rivets and its squeeze. They're about the points that are handed to the page to draw. For rounding, they allow a millionth of a millimeter, and a hundred-thousandth of a degree.
+`stet prove` proves these for every linkage that the code lays out, whatever its rivets and its squeeze. They're about the points that are handed to the page to draw. For rounding, they allow a millionth of a millimeter, and a ten-thousandth of a degree.
 
 - **Rule 1.** The two ends of every strip are its length apart (`linkage.stet`).
 - **Rule 2.** Each rivet joins two different strips, and is at the very same point on both. Every hole has one rivet, apart from the four free ends, which have none (`rivets.stet`). Each center rivet lies along both of its strips, as far off center as was asked (`linkage.stet`).
-- **Rule 3.** A linkage opens to the gap that its handles ask for, and stops exactly when that takes some cell to its limit. A full squeeze always gets there (`opening.stet`). Every cell is laid out with that gap. No cell's strips cross more sharply than the limit, or than those of the cell that's named as the tightest, and in a stopped linkage that cell's strips are at the limit (`linkage.stet`).
+- **Rule 3.** A linkage opens to the gap that its handles ask for, and stops exactly when that takes some cell to its limit. Until then each hundredth of a squeeze opens it further, and a full squeeze always gets there (`opening.stet`). Every cell is laid out with that gap. No cell's strips cross more sharply than the limit, or than those of the cell that's named as the tightest, and in a stopped linkage that cell's strips are at the limit (`linkage.stet`).
 
 These are proved of the toy in every frame, however it's handled.
 
+- **The handles.** The legs are opened by a squeeze that moves toward the handles at every step until it gets there, and never passes them (`toy.stet`). How soon it gets there is only tested.
+- **The picture.** The camera's box holds both ends of every strip, his belly, head, hat and hands, and each dog's harness (`toy.stet`, `outline.stet`). The claim leaves out any point that's over a kilometer away, and doesn't say how close the camera comes.
 - **Play.** A rivet slips no further than its play from where it rests. It starts at rest in its notch, and only leaves when the design changes. It then never slides away from its new notch, or past it (`sway.stet`). Once the rivets are at rest, the legs and each leash have the rivets of their own part of the design, give or take the play (`toy.stet`, `dog.stet`).
-- **The pavement.** His shoes, the ends of the strips in his legs and his hip stay above it, and his belly, head, hat and hands each keep a set clearance (`walker.stet`). A dog's harness is never lower than when he stands on his wheels (`dog.stet`). These are points, and not the outlines that are drawn around them.
+- **The pavement.** His shoes, the ends of the strips in his legs and his hip stay above it, and his belly, head, hat and hands each keep a set clearance. His shoes are never higher in a bow than without it (`walker.stet`). A dog's harness is never lower than when he stands on his wheels (`dog.stet`). These are points, and not the outlines that are drawn around them.
 - **No panics.** Nothing in rules/ can panic, given arguments in the ranges that it asks for. The page's own views and handlers keep to those ranges, and no index, sum or range check of theirs can fail. That takes Stet's experimental model of a page on trust, and leaves out Stet's own parts, such as the toasts.
 
 ## What's only tested
 
 - That the picture shows what was laid out. Page tests read the strips, the rivets and the highlight back from the SVG, and measure all three rules there. They also check that each leash is drawn as its sliders say, and that the close-up draws the cell that it names.
-- That the highlight can be seen, in gold with room and in red at the limit. `test/highlight.py` reads the pixels of two screenshots, in which nothing is in front of it. At other times a leash's highlight can pass behind a dog, another leash or the walker.
-- That the limit is 37°, and that a positive notch curls a linkage clockwise.
+- That the highlight can be seen, in gold with room and in red at the limit. `test/highlight.py` reads its colors in two screenshots, and checks that it isn't hidden in six more, five of them drawn at random.
+- That the limit is 37°, that each cell opens onward and not back over the one before it, and that a positive notch curls a linkage clockwise.
 - That a rivet reaches a new notch within a second, and that loose rivets do slip, in the leashes too.
-- That each leash runs from his hand to its dog, that his hip stays on top of his legs, and that his shoes are lifted no further than they have to be. The prover can't follow a sine or an arctangent, so nothing is proved of which way a leash or his body points.
-- The figures on the page, dragging, undo, saving, the show, and that each stunt can be done.
+- That each leash runs from his hand to its dog, that his hip stays on top of his legs, that he bows as far as there's room, and that his shoes are lifted no further than they have to be. The prover can't follow a sine or an arctangent, so nothing is proved of which way a leash or his body points.
+- The figures on the page, dragging, the keys, undo, saving from two tabs, the show, the layout from 320 pixels up, and that each stunt can be done.
 
 No rule is left to a check at run time.
 
@@ -63,7 +75,7 @@ No rule is left to a check at run time.
 | In site/src | |
 |-|-|
 | rules/ | The geometry and the motion, with no page in them. Start with `cell.stet`, `opening.stet`, `cross.stet` and `linkage.stet`. `rounding.stet` and `cross_lemmas.stet` hold only proofs. |
-| workshop.stet, play.stet, grip.stet | The design with its history, the toy in motion, and dragging. |
+| workshop.stet, play.stet, grip.stet | The design with its history, the toy in motion, and moving its pieces by pointer or key. |
 | views/ | The drawings and the controls, each with its style sheet. |
 
 The page uses Stet's look, icons, tabs, toasts, shortcuts and undo. It leaves out three parts that might have fitted. extra/zoomable and extra/gestures pan and zoom a picture, but here the camera follows the walker by itself and a drag moves one piece. extra/data_table sorts and filters records, but the rivets are a bank of sliders that has to stay in the order of the cells.

@@ -136,7 +136,7 @@ def faults_in(name, paint, design, steps):
         if paint == "gold" and not has_glow(picture, cells, tightest):
             yield f"{name}: the tightest cell in #{part} has no halo"
 
-    # One leash can cross another's highlight, but nothing is in front of the legs.
+    # A leash's highlight can cross another leash, but none crosses the legs in these scenes.
     for index, cell in enumerate(drawings["legs"]):
         if index != TIGHTEST["legs"] and paints_of(picture, cell) != ["plain"] * 4:
             yield f"{name}: cell {index + 1} in #legs looks highlighted too"

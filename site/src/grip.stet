@@ -1,5 +1,5 @@
-// Dragging on the stage. The camera moves during a drag, so handles and rivets follow how far the
-// pointer has come on the screen, and not where it is in the street.
+// Taking hold of things on the stage. The camera moves during a drag, so handles and rivets follow
+// how far the pointer has come on the screen, and not where it is in the street.
 import ./play
 import ./rules/design { Notch, Part, Pup, most_notches }
 import ./rules/opening { Percent }

@@ -42,8 +42,9 @@ pub type Walker {
   claim @hip.y >= -1e-6
   claim every landmark: Landmark { landmark.place(@hip, @tilt).y >= landmark.clearance - 1e-6 }
 
-// `bow` is how far he bends forward from the hip, in radians. Only a cell may stop a linkage, so if
-// his legs curl down as far as the pavement, they go on opening and push his shoes into the air.
+// `bow` is how far he tries to bend forward from the hip, in radians. Only a cell may stop a
+// linkage, so if his legs curl down as far as the pavement, they go on opening and push his shoes
+// into the air.
 pub fn Walker.new(shifts: [Shift], squeeze: Squeeze, bow: F64 = 0.0) -> Walker {
   require 1 <= shifts.size <= 100
 
