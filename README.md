@@ -7,7 +7,7 @@ A toy dog walker whose legs and three leashes are scissor linkages, like the arm
 - **Loosen the rivets,** and the dogs' tugs add up to a sway. You can drag a dog too, or tab to it and lead it with the arrow keys until you press Escape.
 - **Try the six stunts,** from petting the cat to touching the moon.
 
-The design is saved in your browser, and Ctrl+Z or ⌘Z undoes a change. A change in another tab is kept, and clears this tab's undo. Stunts start afresh with each visit.
+The design is saved in your browser, and Ctrl+Z or ⌘Z undoes a change. A change in another tab is kept, and clears this tab's undo. The stunts that you win are saved too, until you press Reset stunts.
 
 The page is written in Stet, whose pages are experimental. It has only been tried in Chromium.
 
@@ -17,15 +17,6 @@ The page is written in Stet, whose pages are experimental. It has only been trie
     stet test --scripts # also looks at screenshots, which takes Python 3
     stet release        # writes the site to site/dist
 
-## Questions for the owner
-
-The brief doesn't settle these.
-
-- **Should he rest on what he lands on?** His hands stay at a dog's height. So when curled legs bring a hand down first, as four cells at +5% do, he hovers with nothing on the pavement. A corner of his hat can sink about a centimeter into it. The alternative is to measure from his outline.
-- **Should the dogs come to a dead stop when their tugging is off?** On a few coiled or very loose designs, a dangling dog goes on bobbing or swinging. The alternative is more damping, which would also shrink the sway.
-- **Should every cell that ties be highlighted?** On straight, snug legs all of them reach the limit together, and only the one nearest the handles is shown.
-- **Should stunts be saved,** as the design is?
-
 ## The rules that it keeps
 
 These hold for the legs and for each leash, in every frame.
@@ -34,13 +25,21 @@ These hold for the legs and for each leash, in every frame.
 2. Every rivet joins exactly two strips.
 3. A linkage stops opening when its tightest cell reaches its limit, and that cell is the one highlighted. It's gold while it has room, and red at its limit.
 
-The brief left the rest open, and this is how it was decided.
+The owner has added these.
 
-- A cell's limit is a crossing angle of about 37°. The tightest cell is the one whose rivet is furthest off center. Where cells tie, just one of them is highlighted.
+- **He rests on the pavement,** in every frame. The lowest drawn part of him is within 3 mm of it, whether that's a shoe, a strip, his shorts, coat, scarf, hand, head or hat. The handles, the leashes and his hat's hop at the limit don't count. A bow goes on until it's complete or some part of him touches, and never lifts him. When a hand is lower than a dog's harness, the leash still runs from that hand to the dog, whose wheels stay out of the pavement.
+- **Left alone with Dogs tug off, every design comes to rest** within 20 seconds, and then no part of it moves by more than 1 mm. It dies down, so a dangling dog ends up under the hand that holds him. The handles, a bow or a dragged dog still set it swinging. None of this takes from the sway while the dogs tug.
+- **Where cells tie, just one is highlighted.** At 1366×768, every cell's row and the whole close-up are in sight without scrolling.
+- **A stunt that's won stays won** in this browser, with its cat, kite or moon, and gets no toast on a later visit. Undo, Redo and Start over leave the stunts alone, and winning clears no tab's Undo. Wins from several tabs add up.
+- **Reset stunts** clears them all, leaves the design alone, and is disabled when none is won. A stunt that he's doing at that moment may be won again at once, but no tab brings an old win back. Saved stunts that can't be read count as none, and don't affect the design.
+
+The rest was left open, and this is how it was decided.
+
+- A cell's limit is a crossing angle of about 37°. The tightest cell is the one whose rivet is furthest off center.
 - A highlighted cell is painted in front of the whole toy, even where the rest of its linkage is behind something. Only another highlight or a rivet's drag ring can cross it. The camera keeps every linkage in the picture.
 - A rivet runs in a slot in each of its strips, and a loose one slips along them. That slip counts, so the highlight can move among cells that are set alike as he sways.
 - The four free ends of a linkage have no rivets. They take shoes, trouser legs or cords.
-- Only a cell stops a linkage. Legs that curl into the pavement go on opening and lift his shoes, and a leash that's too short hoists its dog. A bow stops where the pavement is in its way. Strips, dogs and scenery pass through each other, and a curled leash can hang over the curb.
+- Only a cell stops a linkage. Legs that curl into the pavement go on opening and lift his shoes, and a leash that's too short hoists its dog. Strips, dogs and scenery pass through each other, and a curled leash can hang over the curb.
 - The linkages follow real geometry. The sway and the dogs are tuned to be fun, and aren't a model of real forces.
 
 ## What's proved
