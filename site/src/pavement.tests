@@ -1,0 +1,165 @@
+// How he meets the pavement, measured from the shapes that the page draws.
+import test_tabs { BrowserTab, css, open_tab, wait }
+import ./drawing { Spot, numbers_in, place_of, strips }
+
+with test_tabs
+
+// These are half of the stroke widths in figure.css and lattice.css.
+const half_line = 1.0
+const half_sleeve = 8.5
+const half_shorts = 11.5
+const half_strip = 6.0
+
+// All that's within `radius` of the spot is painted.
+data Dab { part: Text, spot: Spot, radius: F64 }
+
+fn number(tab: BrowserTab, shape: Str, name: Str) -> F64 { numbers_in(tab, shape, name)[0] }
+
+// The ends of a path's lines, and ten spots along each of its curves.
+fn trace_path(path: Str) -> List<Spot> {
+  var spots = List<Spot>(), command = "", numbers = List<F64>()
+  for word in path.words() {
+    if word.to_float() is some(value) { numbers.push(value) } else { command = word }
+    from = spots.last() else Spot { x: 0.0, y: 0.0 }
+    spots += match (command[..], numbers[..]) {
+      ("M" | "L", [x, y]) => [Spot { x, y }]
+      ("H", [x]) => [Spot { x, y: from.y }]
+      ("Q", [bend_x, bend_y, x, y]) => List.filled_by(10, step => {
+        share = F64(step + 1) / 10.0
+        Spot { x: curve(from.x, bend_x, x, share), y: curve(from.y, bend_y, y, share) }
+      })
+      ("M" | "L" | "H" | "Q" | "Z", _) => continue
+      else => panic("can't trace {command}")
+    }
+
+    numbers.clear()
+  }
+
+  spots
+}
+
+fn curve(from: F64, bend: F64, to: F64, share: F64) -> F64 {
+  (1.0 - share) * (from + share * (2.0 * bend - from)) + share * share * to
+}
+
+fn dabs_of(tab: BrowserTab, part: Str, shape: Str) -> List<Dab> {
+  if tab.attribute(css(shape), "d") is some(path) {
+    radius = if tab.count(css("{shape}.sleeve")) == 1 { half_sleeve } else { half_line }
+    return trace_path(path).map(spot => Dab { part, spot, radius })
+  }
+
+  if tab.count(css("{shape}:is(rect)")) == 1 {
+    [x, y, width, height, round] =
+      ["x", "y", "width", "height", "rx"].map(name => number(tab, shape, name)) else panic("five")
+    return [x + round, x + width - round].flat_map(
+      across => [y + round, y + height - round].map(up => Dab {
+        part,
+        spot: Spot { x: across, y: up },
+        radius: round + half_line,
+      })
+    )
+  }
+
+  // The ellipses are all small ones on his face, so a circle is near enough.
+  radius = number(tab, shape, if tab.count(css("{shape}:is(circle)")) == 1 { "r" } else { "rx" })
+  spot = Spot { x: number(tab, shape, "cx"), y: number(tab, shape, "cy") }
+  [Dab { part, spot, radius: radius + half_line }]
+}
+
+// Every shape from his hip up, as it's drawn before his body is placed.
+fn read_body(tab: BrowserTab) -> List<Dab> {
+  var dabs = List<Dab>(), shapes = 0
+  for group in ["#body", "#body > .hat"] {
+    for position in 1..=tab.count(css("{group} > *")) {
+      shape = "{group} > :nth-child({position})"
+      class = tab.attribute(css(shape), "class") else ""
+      part = if group != "#body" { "hat" } else if class == "cream" { "hand" } else { class }
+      if class != "hat" { dabs += dabs_of(tab, part, shape) }
+      shapes += 1
+    }
+  }
+
+  expect shapes == tab.count(css("#body *"))
+  dabs
+}
+
+fn shoe_height(tab: BrowserTab) -> F64 {
+  shoe = ".walker > :nth-child(2)"
+  sole = trace_path(tab.attribute(css("{shoe} .cream"), "d") else "").map(spot => spot.y).min()
+  place_of(tab, shoe).y + (sole else panic("his shoe has no sole"))
+}
+
+// Which part of him is lowest, and how far that is above the pavement.
+fn lowest_part(tab: BrowserTab, body: [Dab]) -> (Text, F64) {
+  [_, hip, degrees] = numbers_in(tab, "#body", "transform") else panic("he isn't placed")
+  (cos, sin) = (degrees.to_radians().cos(), degrees.to_radians().sin())
+  var parts: List<(Text, F64)> = [("shoe", shoe_height(tab) - half_line)]
+  for dab in body {
+    parts.push((dab.part, hip + dab.spot.x * sin + dab.spot.y * cos - dab.radius))
+  }
+
+  for line in strips(tab, "legs") {
+    parts.push(("strip", min(line.from.y, line.to.y) - half_strip))
+  }
+
+  for pair in numbers_in(tab, ".shorts.outline", "d").chunks(2) {
+    parts.push(("shorts", pair[1] - half_shorts))
+  }
+
+  parts.min_by(part => part.1) else panic("he has no parts")
+}
+
+// Opens the page on snug, straight legs of so many cells.
+fn open_with_cells(count: Int) -> BrowserTab {
+  tab = open_tab("/")
+  tab.set_frame_rate(20)
+  for _ in 6..count { tab.click("Add a cell") }
+  for _ in count..6 { tab.click("Remove a cell") }
+  tab.click("Straight")
+  tab.type("Loosen every rivet", "0")
+  tab
+}
+
+fn expect_resting_on(tab: BrowserTab, part: Str, shoes: F64) {
+  (lowest, height) = lowest_part(tab, read_body(tab))
+  expect height.abs() <= 3.0
+  expect lowest == part and shoe_height(tab).is_near(shoes, 3.0)
+}
+
+test "on curled legs he lands on a hand, or on a corner of his hat" {
+  (cells, part, shoes) = each((12, "hand", 336.0), (10, "hat", 288.0))
+  tab = open_with_cells(cells)
+  tab.click("Curl")
+  tab.click("Shoot up")
+  wait(2s)
+  expect_resting_on(tab, part, shoes)
+  expect tab.texts(css(".stunts .done .title")).has("Heels up")
+}
+
+test "four cells at 5% bring his hat down, whichever way they curl" {
+  tab = open_with_cells(4)
+  for cell in 1..=4 { tab.type("Rivet {cell}", "5") }
+  tab.click("Shoot up")
+  wait(2s)
+  expect_resting_on(tab, "hat", 23.0)
+  tab.click("Mirror")
+  wait(2s)
+  expect_resting_on(tab, "hat", 20.0)
+}
+
+test "folded flat on three cells, he makes a whole bow with his shoes on the pavement" {
+  tab = open_with_cells(3)
+  tab.click("Fold flat")
+  wait(1s)
+  body = read_body(tab)
+  tab.click("Bow")
+  var deepest = 0.0
+  for _ in 0..50 {
+    wait(50ms)
+    expect shoe_height(tab) == 0.0 and lowest_part(tab, body).1 >= -3.0
+    deepest = min(deepest, numbers_in(tab, "#body", "transform")[2])
+  }
+
+  // There's room for the whole bow of 1.2 radians.
+  expect deepest.is_near(-68.75, 0.01) and tab.count(css(".stunts .done")) == 0
+}
