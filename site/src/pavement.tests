@@ -1,6 +1,9 @@
 // How he meets the pavement, measured from the shapes that the page draws.
+import json
+import random
 import test_tabs { BrowserTab, css, open_tab, wait }
 import ./drawing { Spot, numbers_in, place_of, strips }
+import ./rules/design { Design, Notch, Notches, Play }
 
 with test_tabs
 
@@ -89,15 +92,19 @@ fn shoe_height(tab: BrowserTab) -> F64 {
   place_of(tab, shoe).y + (sole else panic("his shoe has no sole"))
 }
 
-// Which part of him is lowest, and how far that is above the pavement.
-fn lowest_part(tab: BrowserTab, body: [Dab]) -> (Text, F64) {
-  [_, hip, degrees] = numbers_in(tab, "#body", "transform") else panic("he isn't placed")
-  (cos, sin) = (degrees.to_radians().cos(), degrees.to_radians().sin())
-  var parts: List<(Text, F64)> = [("shoe", shoe_height(tab) - half_line)]
-  for dab in body {
-    parts.push((dab.part, hip + dab.spot.x * sin + dab.spot.y * cos - dab.radius))
-  }
+fn tilt_of(tab: BrowserTab) -> F64 { numbers_in(tab, "#body", "transform")[2].to_radians() }
 
+// The part that each dab belongs to, and how far it is above the pavement.
+fn heights_of(tab: BrowserTab, body: [Dab]) -> List<(Text, F64)> {
+  (hip, tilt) = (place_of(tab, "#body"), tilt_of(tab))
+  body.map(
+    dab => (dab.part, hip.y + dab.spot.x * tilt.sin() + dab.spot.y * tilt.cos() - dab.radius)
+  )
+}
+
+fn lowest_part(tab: BrowserTab, body: [Dab]) -> (Text, F64) {
+  var parts = heights_of(tab, body)
+  parts.push(("shoe", shoe_height(tab) - half_line))
   for line in strips(tab, "legs") {
     parts.push(("strip", min(line.from.y, line.to.y) - half_strip))
   }
@@ -157,9 +164,56 @@ test "folded flat on three cells, he makes a whole bow with his shoes on the pav
   for _ in 0..50 {
     wait(50ms)
     expect shoe_height(tab) == 0.0 and lowest_part(tab, body).1 >= -3.0
-    deepest = min(deepest, numbers_in(tab, "#body", "transform")[2])
+    deepest = min(deepest, tilt_of(tab))
   }
 
   // There's room for the whole bow of 1.2 radians.
-  expect deepest.is_near(-68.75, 0.01) and tab.count(css(".stunts .done")) == 0
+  expect deepest.is_near(-1.2, 0.001) and tab.count(css(".stunts .done")) == 0
+}
+
+// Legs that curl one way, more or less evenly, since those are the ones that bring him down.
+fn curled_legs(edit rng: random.Rng) -> Notches {
+  (curl, unevenness) = (rng.between(-8, 8), rng.below(5))
+  List.filled_by(rng.between(2, 14), _ => Notch(curl + rng.between(-unevenness, unevenness)))
+}
+
+test "in every frame he's on the pavement, whatever his legs and however he's handled" (seed: u8) {
+  set_time_limit(120s)
+  tab = open_tab("/")
+  tab.set_frame_rate(10)
+  body = read_body(tab)
+  var rng = random.new(seed)
+  for _ in 0..6 {
+    design = Design { legs: curled_legs(edit rng), play: Play(rng.below(16)) }
+    tab.store(:local, "design", json.encode(design))
+    tab.type("Squeeze the handles", "{rng.below(101)}")
+    if rng.chance(0.5) { tab.click("Bow") }
+    for _ in 0..10 {
+      wait(100ms)
+      expect lowest_part(tab, body).1.abs() <= 3.0
+    }
+  }
+}
+
+test "a bow never raises his shoes, and goes on until it's complete or his body touches" (
+  seed: u8,
+) {
+  set_time_limit(120s)
+  tab = open_tab("/")
+  tab.set_frame_rate(20)
+  body = read_body(tab)
+  var rng = random.new(seed)
+  tab.store(:local, "design", json.encode(Design { legs: curled_legs(edit rng), play: 0 }))
+  tab.type("Squeeze the handles", "{rng.below(101)}")
+  wait(1s)
+  upright = tilt_of(tab)
+  tab.click("Bow")
+  for _ in 0..12 {
+    before = shoe_height(tab)
+    wait(50ms)
+    expect shoe_height(tab) <= before + 1.0 and lowest_part(tab, body).1.abs() <= 3.0
+  }
+
+  expect (upright - tilt_of(tab)).is_near(1.2, 0.001)
+    or heights_of(tab, body).any(part => part.1 <= 3.0)
 }
