@@ -2,7 +2,7 @@
 import json
 import random
 import test_tabs { BrowserTab, css, open_tab, wait }
-import ./drawing { Spot, numbers_in, place_of, strips }
+import ./drawing { Spot, expect_tied, numbers_in, place_of, strips }
 import ./rules/design { Design, Notch, Notches, Play }
 
 with test_tabs
@@ -141,6 +141,10 @@ test "on curled legs he lands on a hand, or on a corner of his hat" {
   wait(2s)
   expect_resting_on(tab, part, shoes)
   expect tab.texts(css(".stunts .done .title")).has("Heels up")
+  for pup in ["frank", "fifi", "bean"] {
+    expect_tied(tab, pup)
+    expect place_of(tab, ".dog.{pup}").y >= 56.0
+  }
 }
 
 test "four cells at 5% bring his hat down, whichever way they curl" {
@@ -177,12 +181,12 @@ fn curled_legs(edit rng: random.Rng) -> Notches {
   List.filled_by(rng.between(2, 14), _ => Notch(curl + rng.between(-unevenness, unevenness)))
 }
 
-test "in every frame he's on the pavement, whatever his legs and however he's handled" (seed: u8) {
+test "in every frame he's on the pavement, whatever his legs and however he's handled" {
   set_time_limit(120s)
   tab = open_tab("/")
   tab.set_frame_rate(10)
   body = read_body(tab)
-  var rng = random.new(seed)
+  var rng = random.new(each(0..8))
   for _ in 0..6 {
     design = Design { legs: curled_legs(edit rng), play: Play(rng.below(16)) }
     tab.store(:local, "design", json.encode(design))
@@ -195,14 +199,12 @@ test "in every frame he's on the pavement, whatever his legs and however he's ha
   }
 }
 
-test "a bow never raises his shoes, and goes on until it's complete or his body touches" (
-  seed: u8,
-) {
+test "a bow never raises his shoes, and goes on until it's complete or his body touches" {
   set_time_limit(120s)
   tab = open_tab("/")
   tab.set_frame_rate(20)
   body = read_body(tab)
-  var rng = random.new(seed)
+  var rng = random.new(each(0..16))
   tab.store(:local, "design", json.encode(Design { legs: curled_legs(edit rng), play: 0 }))
   tab.type("Squeeze the handles", "{rng.below(101)}")
   wait(1s)

@@ -157,8 +157,9 @@ pub proof fn stays_near_feet(cross: Cross, shift: Shift, gap: Gap, length: Lengt
 pub proof fn lifting_lifts_heads(cross: Cross, height: F64, lift: F64) {
   require cross.is_within(1.1e4), 0.0 <= height <= 100.0, 0.0 <= lift <= 2e4
 
-  claim cross.moved(Point { y: height + lift }).lowest_head()
-    >= cross.moved(Point { y: height }).lowest_head() + lift - 1e-9
+  claim cross.moved(Point { y: height + lift })
+    .lowest_head()
+    .is_near(cross.moved(Point { y: height }).lowest_head() + lift, 1e-9)
 }
 
 pub proof fn moving_keeps_feet_level(cross: Cross, offset: Point) {

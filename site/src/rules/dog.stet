@@ -95,8 +95,13 @@ pub fn Dog.advance(edit self, notches: Notches, play: Play, hand: Hand, urge: Ur
 
   @sway.advance(notches, load_at(velocity.x), seconds)
   shifts = @sway.shifts(play)
-  @squeeze =
+  paid_out =
     leash.pay_out(shifts, @squeeze, hand.distance_to(wanted), seconds, is_hanging: @is_airborne())
+
+  // A hand on the pavement is below his harness, and the leash can't pull him any closer than that.
+  rise = ring_height - hand.y
+  is_too_short = rise > 0.0 and leash.span(shifts, paid_out) < rise
+  @squeeze = if is_too_short { leash.nearest_spanning(shifts, @squeeze, rise) } else { paid_out }
 
   // The strips are stiff, so the dog goes where the leash ends. A pull gives him speed, but a shove
   // doesn't, or a leash that uncurls would throw him hard enough to curl itself up again.

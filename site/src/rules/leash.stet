@@ -60,6 +60,22 @@ pub fn pay_out(
   (near.squeeze + (far.squeeze - near.squeeze) * share).clamp(0.0, 1.0)
 }
 
+// The squeeze nearest to this one at which a leash spans `distance`. Every leash can span the
+// height of a dog somewhere in its travel, but a short one can't when it's folded, nor a coil when
+// it has closed on itself.
+pub fn nearest_spanning(shifts: [Shift], squeeze: Squeeze, distance: F64) -> Squeeze {
+  require 1 <= shifts.size <= 100
+
+  for step in 0..=1000 {
+    change = F64(step) / 1000.0
+    for tried in [max(squeeze - change, 0.0), min(squeeze + change, 1.0)] {
+      if span(shifts, tried) >= distance { return tried }
+    }
+  }
+
+  squeeze
+}
+
 // How far along a straight line from one excess to the other it reaches zero.
 fn share_to_zero(near: Excess, far: Excess) -> F64 {
   proved require (near < 0.0) != (far < 0.0)

@@ -115,7 +115,7 @@ pub proof fn higher_base_lifts_heads(
   spec low = Linkage(shifts, squeeze, length, base: Point { y: height })
   spec high = Linkage(shifts, squeeze, length, base: Point { y: height + lift })
   claim every index, cell in high.cells {
-    cell.lowest_head() >= low.cells[index].lowest_head() + lift - 1e-9
+    cell.lowest_head().is_near(low.cells[index].lowest_head() + lift, 1e-9)
   } by {
     lifting_lifts_heads(
       stack(shifts, low.opening.gap, length, Point { x: 1.0 })[index],

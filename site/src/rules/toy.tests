@@ -1,5 +1,6 @@
 import ./design { Notch, Notches }
 import ./dog { ring_height }
+import ./point { Point }
 
 fn Toy.run(edit self, design: Design, controls: Controls, seconds: Int) {
   for _ in 0..seconds * 25 { @advance(design, controls, 0.04) }
@@ -158,6 +159,20 @@ test "the dogs stay attached when every linkage is as long, loose and coiled as 
     for frame in 0..300 {
       toy.advance(design, Controls { handles: F64(frame / 50 % 2), is_bowing: frame > 150 }, 0.05)
       toy.expect_dogs_attached()
+    }
+  }
+}
+
+test "any leash reaches its dog from a hand that's on the pavement" (notches: Notches, play: Play) {
+  hand = Point { x: 300.0, y: 10.0 }
+  var dog = Dog(:frank, notches, play, hand)
+
+  // He's led onto the hand, which folds the leash, and then far off, which opens it all the way.
+  for goal in [hand, Point { x: 2000.0 }] {
+    for _ in 0..25 {
+      dog.advance(notches, play, hand, :follow(goal), 0.02)
+      expect dog.leash.bottom_knot().distance_to(hand) < 0.001
+      expect dog.leash.top_knot().distance_to(dog.ring) < 0.001
     }
   }
 }

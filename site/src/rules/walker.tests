@@ -1,3 +1,5 @@
+fn Walker.lowest(self) -> F64 { min(lowest_knee(@legs), @hip.y + body.underside(@tilt)) }
+
 test "six straight cells take him from 26 cm to 80 cm" {
   shifts = List<Shift>.filled(6, 0.0)
 
@@ -12,15 +14,15 @@ test "a bow takes his head forward and down, and leaves his legs alone" {
   expect (bowing.place_of(:head) - bowing.hip).distance_to(Point { x: 96.0, y: -4.0 }) < 1e-9
 }
 
-test "on low legs he bows until his hand is as low as it may go" {
-  walker = Walker([0.0, 0.0], 0.0, bow: 1.2)
-  expect walker.lift == 0.0 and walker.place_of(:front_hand).y.is_near(56.25, 0.25)
+test "on low legs he bows until his hand is on the pavement" {
+  walker = Walker([0.0, 0.0], 0.0, bow: 1.5)
+  expect walker.lift == 0.0 and walker.place_of(:front_hand).y.is_near(10.25, 0.25)
 }
 
 test "legs that curl into the pavement lift his shoes, and still open to their limit" {
   walker = Walker(List<Shift>.filled(6, 0.05), 1.0)
   expect walker.lift > 50.0 and walker.legs.opening.is_stopped
-  expect lowest(walker.legs, walker.hip, walker.tilt).is_near(0.0, 1e-9)
+  expect walker.lowest().is_near(0.0, 1e-9)
 }
 
 test "no part of him goes under the pavement" (
@@ -41,5 +43,5 @@ test "however he bows, his hip stays on his legs, and he's lifted no more than h
   walker = Walker(shifts, squeeze, bow: F64(degrees).to_radians())
   expect walker.hip.distance_to(walker.legs.top_knot()) < 1e-6
   expect walker.outline().all(point => point.y > 0.0)
-  expect walker.lift == 0.0 or lowest(walker.legs, walker.hip, walker.tilt).is_near(0.0, 1e-6)
+  expect walker.lift == 0.0 or walker.lowest().is_near(0.0, 1e-6)
 }
