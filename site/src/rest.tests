@@ -1,0 +1,47 @@
+// How the toy comes to rest when Dogs tug is off, measured from what the page draws.
+import test_tabs { BrowserTab, css, open_tab, wait }
+import ./drawing { Spot, head_of, place_of, strips }
+
+with test_tabs
+
+// His head, each dog's harness, and each linkage's strips and highlight.
+fn spots_of(tab: BrowserTab) -> List<Spot> {
+  linkages = ["legs", "frank", "fifi", "bean"].flat_map(
+    id => strips(tab, id).flat_map(line => [line.from, line.to]) + [place_of(tab, "#{id} .halo")]
+  )
+
+  [head_of(tab)] + ["frank", "fifi", "bean"].map(pup => place_of(tab, ".dog.{pup}")) + linkages
+}
+
+// The furthest that anything strays from where it is now, in so many seconds.
+fn movement(tab: BrowserTab, seconds: Int) -> F64 {
+  start = spots_of(tab)
+  var furthest = 0.0
+  for _ in 0..seconds {
+    wait(1s)
+    for index, spot in spots_of(tab) { furthest = max(furthest, spot.distance_to(start[index])) }
+  }
+
+  furthest
+}
+
+test "he and Frank are still 20 seconds after Dogs tug goes off, and move when it's on again" {
+  set_time_limit(120s)
+  tab = open_tab("/")
+  tab.set_frame_rate(20)
+  tab.store(
+    :local,
+    "design",
+    each(
+      `{"legs":[3,3,3,3,3,3,3,3,3,3,3,3,3,3],"play":15}`,
+      `{"frank":[12,12,12,12,12,12,12],"play":0}`,
+    ),
+  )
+  tab.click("Shoot up")
+  wait(3s)
+  tab.click("Dogs tug")
+  wait(20s)
+  expect movement(tab, 40) <= 1.0
+  tab.click("Dogs tug")
+  expect movement(tab, 4) > 20.0
+}
