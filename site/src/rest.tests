@@ -45,3 +45,20 @@ test "he and Frank are still 20 seconds after Dogs tug goes off, and move when i
   tab.click("Dogs tug")
   expect movement(tab, 4) > 20.0
 }
+
+const view_files = embed "views/"
+
+// A page test doesn't play CSS animations, so this looks for what they would be playing on.
+test "no endless animation plays on a toy that's at rest, even with a dog dangling" {
+  lines = view_files.flat_map(((_, bytes)) => bytes.utf8_lossy().lines().map(line => Text(line)))
+  selectors = lines.filter(line => line.contains("infinite")).map(line => Text(line.cut('{').0))
+  tab = open_tab("/")
+  tab.set_frame_rate(20)
+  tab.click("Shoot up")
+  wait(3s)
+  expect selectors.size > 0 and selectors.all(selector => tab.count(css(selector)) > 0)
+  tab.click("Dogs tug")
+  wait(20s)
+  expect tab.count(css(".bean.airborne")) == 1
+  expect selectors.filter(selector => tab.count(css(selector)) > 0) == []
+}

@@ -1,3 +1,4 @@
+import random
 import ./design { Notch, Notches }
 import ./dog { ring_height }
 import ./point { Point }
@@ -187,4 +188,87 @@ test "the tightest cell of a leash that curls outward is in the picture" {
   var toy = Toy(design)
   toy.run(design, Controls { handles: 1.0 }, 8)
   expect toy.dogs[0].leash.tightest_cell().from_left.middle.x < toy.camera.right
+}
+
+// Leaves the toy alone, at an uneven frame rate. After 20 seconds nothing may move, no highlight
+// may change cells, and each dog that's off the pavement has to be under his hand.
+fn Toy.expect_to_settle(edit self, design: Design, handles: Squeeze, edit rng: random.Rng) {
+  controls = Controls { handles, are_dogs_staying: true }
+  var time = 0.0, resting = self
+  while time < 24.0 {
+    seconds = 0.004 + 0.046 * rng.float()
+    @advance(design, controls, seconds)
+    time += seconds
+    if time < 20.0 {
+      resting = self
+      continue
+    }
+
+    start = outline(resting.walker, resting.dogs)
+    for index, point in outline(@walker, @dogs) { expect point.distance_to(start[index]) <= 1.0 }
+    for part in parts {
+      expect @linkage(part).opening.tightest == resting.linkage(part).opening.tightest
+    }
+  }
+
+  @expect_dogs_attached()
+  for dog in @dogs.filter(it => it.is_airborne()) {
+    hand = hand_for(dog.pup, @walker)
+    expect dog.ring.x.is_near(hand.x, 1.0) and dog.ring.y < hand.y
+  }
+}
+
+test "left alone, any design comes to rest, whatever was being done to it" (
+  first: Design,
+  controls: Controls,
+  design: Design,
+  handles: Squeeze,
+  seed: Int,
+) {
+  var toy = Toy(first), rng = random.new(seed)
+  toy.run(first, controls, 1)
+  toy.expect_to_settle(design, handles, edit rng)
+}
+
+// Generated designs seldom curl evenly, and it's coils that can feed their own motion.
+fn coil(edit rng: random.Rng) -> Notches {
+  List.filled(rng.between(2, 14), Notch(rng.between(-12, 12)))
+}
+
+test "left alone, a toy whose legs and leashes are all coils comes to rest" {
+  var rng = random.new(each(0..24))
+  design = Design {
+    legs: coil(edit rng),
+    frank: coil(edit rng),
+    fifi: coil(edit rng),
+    bean: coil(edit rng),
+    play: if rng.chance(0.7) { 15 } else { 0 },
+  }
+
+  handles: Squeeze = min(2.0 * rng.float(), 1.0)
+  var toy = Toy(design)
+  toy.run(design, Controls { handles }, 3)
+  toy.expect_to_settle(design, handles, edit rng)
+}
+
+test "with the dogs staying, the handles, a bow and a dragged dog each set him swinging" {
+  design = Design { play: 10 }
+  left_alone = Controls { handles: 1.0, are_dogs_staying: true }
+  touch = each(
+    Controls { ..left_alone, handles: 0.0 },
+    Controls { ..left_alone, is_bowing: true },
+    Controls { ..left_alone, lead: Lead { pup: :frank, to: Point { x: 900.0, y: 56.0 } } },
+  )
+
+  var toy = Toy(design)
+  toy.run(design, left_alone, 20)
+  rest = toy.walker.hip.x
+  toy.run(design, touch, 1)
+  toy.run(design, left_alone, 1)
+  places = List.filled_by(100, _ => {
+    toy.advance(design, left_alone, 0.04)
+    toy.walker.hip.x - rest
+  })
+
+  expect places.any(x => x > 10.0) and places.any(x => x < -10.0)
 }
