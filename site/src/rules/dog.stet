@@ -20,6 +20,10 @@ const rolling_speed = 190.0
 const wheel_grip = 1100.0
 const wriggle = 420.0
 
+// How quickly a dangling dog loses his speed, when he's playing and when he's staying.
+const playful_drag = 0.9
+const limp_drag = 2.0
+
 // A dog lunges out to `far` and then rolls back to `near`. The three periods differ, so that their
 // tugs sometimes add up and sometimes cancel.
 data Habit { near: F64, far: F64, period: F64 }
@@ -42,6 +46,7 @@ pub type Dog {
   pub readonly leash: Linkage,
   pub readonly facing: F64,  // This goes from -1 to 1 as he turns from left to right.
   pub readonly is_tugging: Bool = false,
+  is_staying: Bool = false,
   lunge: F64 = 0.0,  // The way that he throws his weight, which is felt even while he dangles.
   velocity: Point = Point {},
   squeeze: Squeeze = 0.0,
@@ -72,11 +77,14 @@ pub fn Dog.new(pup: Pup, notches: Notches, play: Play, hand: Hand) -> Dog {
 
 pub fn Dog.is_airborne(self) -> Bool { @ring.y > ring_height + 1.0 }
 
-// How hard he pulls the walker to the right, from -1 to 1.
+pub fn Dog.is_wriggling(self) -> Bool { @is_airborne() and not @is_staying }
+
+// How hard he pulls the walker to the right, from -1 to 1. A dog that's staying doesn't, even as
+// he swings, since on curled legs each swing would drive the next.
 pub fn Dog.tug(self, hand: Hand) -> F64 {
   claim result.abs() <= 1.0
 
-  slant = if @is_tugging or @is_airborne() { (@ring - hand).direction().x } else { 0.0 }
+  slant = if @is_tugging or @is_wriggling() { (@ring - hand).direction().x } else { 0.0 }
   (slant + @lunge).clamp(-1.0, 1.0)
 }
 
@@ -93,7 +101,8 @@ pub fn Dog.advance(edit self, notches: Notches, play: Play, hand: Hand, urge: Ur
   @turn(velocity.x, seconds)
   wanted = rolled(@ring, velocity, seconds)
 
-  @sway.advance(notches, load_at(velocity.x), seconds)
+  @sway.advance(notches, if @is_staying { 0.0 } else { load_at(velocity.x) }, seconds)
+  if @is_staying { @sway.settle(seconds) }
   shifts = @sway.shifts(play)
   paid_out =
     leash.pay_out(shifts, @squeeze, hand.distance_to(wanted), seconds, is_hanging: @is_airborne())
@@ -108,7 +117,11 @@ pub fn Dog.advance(edit self, notches: Notches, play: Play, hand: Hand, urge: Ur
   span = leash.span(shifts, @squeeze)
   ring = tether(wanted, hand, span)
   is_shoved = span > hand.distance_to(wanted) and not @is_airborne()
-  @velocity = velocity_between(@ring, if is_shoved { wanted } else { ring }, seconds)
+
+  // A dog that's staying gets no speed from a pull either. A coil could otherwise toss him up, fold
+  // as he rose, and toss him again.
+  fastest = if @is_staying { min(velocity.length(), top_speed) } else { top_speed }
+  @velocity = velocity_between(@ring, if is_shoved { wanted } else { ring }, seconds, fastest)
   @ring = ring
   @leash = leash.aim(shifts, @squeeze, hand, ring)
 }
@@ -129,22 +142,23 @@ fn load_at(speed: F64) -> Load {
   (speed / top_speed).clamp(-0.3, 0.3)
 }
 
-fn velocity_between(from: Point, to: Point, seconds: Step) -> Point {
-  proved require from.is_within(2e6), to.is_within(2e6)
+fn velocity_between(from: Point, to: Point, seconds: Step, fastest: F64) -> Point {
+  proved require from.is_within(2e6), to.is_within(2e6), 0.0 <= fastest <= top_speed
 
   claim result.is_within(2000.0)
 
-  (to - from).direction() * min(from.distance_to(to) / seconds, top_speed)
+  (to - from).direction() * min(from.distance_to(to) / seconds, fastest)
 }
 
 // Returns the velocity that he would have without a leash.
 fn Dog.obey(edit self, urge: Urge, seconds: Step) -> Point {
   claim result.is_within(2e7)
 
+  @is_staying = urge is :stay
   match urge {
     :stay => {
       (@is_tugging, @lunge) = (false, 0.0)
-      @head_for(@ring.x, seconds)
+      @coast(seconds)
     }
     :play(clock) => {
       habit = habit_of(@pup)
@@ -165,6 +179,15 @@ fn Dog.turn(edit self, speed: F64, seconds: Step) {
   @facing = toward(@facing, if heading < 0.0 { -1.0 } else { 1.0 }, 16.0 * seconds)
 }
 
+// His wheels only brake if they're right on the pavement. Braking just above it would have him
+// creep toward the bottom of his swing for minutes.
+fn Dog.coast(self, seconds: Step) -> Point {
+  claim result.is_within(2e7)
+
+  if @ring.y <= ring_height { return @head_for(@ring.x, seconds) }
+  (@velocity + Point { y: -gravity } * seconds) * (1.0 - limp_drag * seconds)
+}
+
 fn Dog.head_for(self, goal: F64, seconds: Step) -> Point {
   proved require goal.abs() <= 1e5
 
@@ -173,7 +196,7 @@ fn Dog.head_for(self, goal: F64, seconds: Step) -> Point {
   eagerness = ((goal - @ring.x) / 40.0).clamp(-1.0, 1.0)
   if @is_airborne() {
     kick = if @is_tugging { eagerness * wriggle } else { 0.0 }
-    return (@velocity + Point { x: kick, y: -gravity } * seconds) * (1.0 - 0.9 * seconds)
+    return (@velocity + Point { x: kick, y: -gravity } * seconds) * (1.0 - playful_drag * seconds)
   }
 
   Point {

@@ -43,6 +43,9 @@ pub fn pay_out(
   require 1 <= shifts.size <= 100, 0.0 <= distance <= 1e8, 0.0 <= seconds <= 1.0
 
   var near = Trial(shifts, squeeze, distance)
+
+  // A coil gets shorter as it opens, so a mere error of rounding would set it off.
+  if near.excess.abs() < 1e-9 { return squeeze }
   speed = if near.is_short() { opening_speed } else { -folding_speed }
   var far = Trial(shifts, (squeeze + speed * seconds).clamp(0.0, 1.0), distance)
 

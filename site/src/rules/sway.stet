@@ -13,6 +13,9 @@ const damping = 1.1
 
 const notches_a_second = 30.0
 
+// How much of its slip and its speed a settling rivet loses in a second, on top of the damping.
+const friction = 0.03
+
 // A steady load of 1 is about enough to take up all of the play, clockwise.
 pub type Load = F64 where -128.0 <= it <= 128.0
 
@@ -90,6 +93,18 @@ pub fn Sway.advance(edit self, notches: Notches, load: Load, seconds: Step) {
     edit slide = @slides[index]
     slide.seat = toward(slide.seat, F64(notch), notches_a_second * seconds)
     slide.rattle(push, seconds)
+  }
+}
+
+// Damping alone never quite stops a rivet, and the least slip moves the highlight among cells that
+// tie. This is too slight to notice in a swing, but ends one with every rivet right in its notch.
+pub fn Sway.settle(edit self, seconds: Step) {
+  claim @slides.size == old @slides.size
+  claim every index, slide in @slides { slide.seat == old @slides[index].seat }
+
+  for edit slide in @slides {
+    slide.slip = toward(slide.slip, 0.0, friction * seconds)
+    slide.speed = toward(slide.speed, 0.0, friction * seconds)
   }
 }
 

@@ -127,6 +127,7 @@ fn Toy.move_walker(edit self, design: Design, controls: Controls, seconds: Step)
   // No hand squeezes quite evenly, so working the handles sets loose rivets swinging too.
   jolt = if squeeze == @squeeze { 0.0 } else { (squeeze - @squeeze).sign() }
   @sway.advance(design.legs, @load_on_legs(jolt), seconds)
+  if controls.are_dogs_staying { @sway.settle(seconds) }
   @squeeze = squeeze
   @bow = toward(@bow, if controls.is_bowing { 1.0 } else { 0.0 }, bow_speed * seconds)
   @walker = @walker_with(design.play)

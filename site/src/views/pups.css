@@ -23,8 +23,8 @@
 @media (prefers-reduced-motion: no-preference) {
   .ear { transition: rotate 0.3s }
   .airborne .ear { rotate: -75deg }
-  .tugging .tail, .airborne .tail { animation: wag 0.16s ease-in-out infinite alternate }
-  .airborne .dangle { animation: rock 0.55s ease-in-out infinite alternate }
+  .tugging .tail, .wriggling .tail { animation: wag 0.16s ease-in-out infinite alternate }
+  .wriggling .dangle { animation: rock 0.55s ease-in-out infinite alternate }
 }
 
 @keyframes wag { from { rotate: -14deg } to { rotate: 14deg } }

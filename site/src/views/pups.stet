@@ -25,6 +25,7 @@ pub view ToyDog(dog: Dog) {
     class="dog {dog.pup.name}"
     class.tugging={dog.is_tugging}
     class.airborne={dog.is_airborne()}
+    class.wriggling={dog.is_wriggling()}
     transform={placement(dog.ring)}
     on.pointerdown={grip.grab_dog(dog.pup, event)}
     on.pointermove={}
