@@ -174,3 +174,27 @@ test "nothing that someone does at random breaks the page or the legs" {
   wait(500ms)
   expect_sound(tab, "legs", 100.0)
 }
+
+// Whether each match is whole inside the window, and inside the workbench's scrolling panel.
+fn is_in_sight(tab: BrowserTab, selector: Str, window_height: F64) -> Bool {
+  panel = tab.bounding_box(css(".part"))
+  bottom = min(panel.y + panel.height, window_height)
+  tab.bounding_boxes(css(selector))
+    .all(box => box.y >= max(panel.y, 0.0) and box.y + box.height <= bottom)
+}
+
+test "at 1366 by 768, all of fourteen rows and the whole close-up are in sight" {
+  set_time_limit(120s)
+  tab = open_tab("/")
+  tab.set_frame_rate(10)
+  tab.resize(1366, 768)
+  tab.store(:local, "design", `{"legs":[12,12,12,12,12,12,12,12,12,12,12,12,12,12],"play":0}`)
+  tab.click("Shoot up")
+  wait(2s)
+  expect tab.count(css(".cells li")) == 14 and tab.texts(css("li.stopped .cell")) == ["1"]
+  expect is_in_sight(tab, ".cells li", 768.0) and is_in_sight(tab, ".close-up", 768.0)
+
+  // These legs win a stunt, whose toast mustn't be in the way.
+  toast = tab.bounding_box(css(".toast"))
+  expect not tab.bounding_boxes(css(".cells li, .close-up")).any(box => box.overlaps(toast))
+}
