@@ -198,3 +198,32 @@ test "at 1366 by 768, all of fourteen rows and the whole close-up are in sight" 
   toast = tab.bounding_box(css(".toast"))
   expect not tab.bounding_boxes(css(".cells li, .close-up")).any(box => box.overlaps(toast))
 }
+
+test "from 1366 by 768 up, the workbench of any linkage fits, with rows that don't overlap" {
+  set_time_limit(120s)
+  tab = open_tab("/")
+  tab.set_frame_rate(4)
+  tab.click("Shoot up")
+  for count in [2, 9, 14] {
+    // These have the longest words in the close-up.
+    coil = "[{List.filled(count, "-12").join(",")}]"
+    tab.store(
+      :local,
+      "design",
+      "\{\"legs\":{coil},\"frank\":{coil},\"fifi\":{coil},\"bean\":{coil}}",
+    )
+    for (width, height) in [(1366, 768), (1440, 900), (1440, 941), (1920, 1080)] {
+      tab.resize(width, height)
+      for part in ["Frank", "Fifi", "Bean", "Legs"] {
+        tab.click(part)
+        wait(250ms)
+        expect is_in_sight(tab, ".shapes, .cells li, .close-up", F64(height))
+        sliders = tab.bounding_boxes(css(".cells input"))
+        expect sliders.size == count and sliders.all(box => box.height >= 18.0)
+        for row in 1..count {
+          expect sliders[row].y >= sliders[row - 1].y + sliders[row].height - 0.1
+        }
+      }
+    }
+  }
+}
