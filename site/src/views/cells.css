@@ -48,3 +48,12 @@ input::-moz-range-thumb { width: 12px; height: 12px; border: 2px solid var(--ink
 @media (pointer: coarse) {
   input { height: 36px }
 }
+
+/* On a laptop, the rows share the height that there is. The panel only scrolls once they're 18px. */
+@media (min-width: 1200px) and (max-height: 940px) {
+  .cells { display: flex; flex-direction: column; min-height: calc(44px + var(--rows) * 18px) }
+  header { margin-bottom: 0 }
+  ol { display: flex; flex-direction: column; min-height: 0 }
+  li { grid-template-rows: minmax(0, 1fr); min-height: 0 }
+  input { max-height: 100% }
+}

@@ -8,7 +8,7 @@ import ../workshop
 pub view Cells(linkage: Linkage) {
   live count = workshop.notches.size
 
-  <div class="cells">
+  <div class="cells" style.--rows={@count}>
     <header>
       <h2>
         match workshop.part {

@@ -27,3 +27,8 @@ path { fill: none; stroke-linecap: round }
 .stopped .paint { stroke: var(--stopped) }
 .slot { stroke: var(--ink); stroke-width: 3.5 }
 circle { fill: #fff3cf; stroke: var(--ink); stroke-width: 1.5 }
+
+@media (min-width: 1200px) and (max-height: 940px) {
+  .close-up { grid-template-columns: 82px 1fr; padding: 4px 6px; line-height: 1.3 }
+  dl { margin-top: 2px }
+}

@@ -9,3 +9,8 @@ path { stroke: currentColor; stroke-width: 13; stroke-linecap: round }
 @media (max-width: 370px) {
   .shapes { grid-template-columns: repeat(3, 1fr) }
 }
+
+@media (min-width: 1200px) and (max-height: 940px) {
+  button { padding-block: 2px 1px }
+  .sketch { height: 32px }
+}

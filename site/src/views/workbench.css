@@ -33,3 +33,9 @@ small { color: var(--muted-foreground); font-variant-numeric: tabular-nums }
 .looseness input { grid-column: 1 / -1 }
 
 footer { display: flex; gap: 2px; margin: -4px -6px -6px }
+
+/* On a laptop, all that's around the rows of rivets gives way a little, and then the rows do. */
+@media (min-width: 1200px) and (max-height: 940px) {
+  .workbench { gap: 6px }
+  .part { display: flex; flex-direction: column; gap: 6px }
+}
