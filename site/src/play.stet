@@ -5,6 +5,7 @@ import ./rules/opening { Percent, squeeze_at }
 import ./rules/point { Point }
 import ./rules/stunts { Stunt }
 import ./rules/toy { Controls, Lead, Toy }
+import ./trophies
 import ./workshop
 
 pub var toy = Toy(workshop.design)
@@ -14,8 +15,6 @@ pub var handles: Percent = 25
 
 pub var are_dogs_staying = Window.matches_media("(prefers-reduced-motion: reduce)")
 var lead: Lead? = none
-
-pub var stunts_done = Set<Stunt>()
 
 live controls = Controls {
   handles: squeeze_at(@handles),
@@ -36,10 +35,10 @@ task animate {
 
 fn applaud() {
   for stunt in Stunt.all {
-    if @stunts_done.has(stunt) or not stunt.is_being_done(@toy) { continue }
-    @stunts_done.add(stunt)
-    tally = "That's {@stunts_done.size} of {Stunt.all.size} stunts."
-    toasts.show("{stunt.title}! {tally}", kind: :success, duration: 3s)
+    if not (stunt.is_being_done(@toy) and trophies.win(stunt)) { continue }
+    tally = "That's {trophies.won.size} of {Stunt.all.size} stunts."
+    warning = if trophies.is_saved(stunt) { "" } else { " This browser wouldn't save it." }
+    toasts.show("{stunt.title}! {tally}{warning}", kind: :success, duration: 3s)
   }
 }
 

@@ -1,13 +1,13 @@
 // The things on the street that he can reach for. Each changes once he has.
-import ../play
 import ../rules/stunts { cat_place, kite_place, moon_place }
+import ../trophies
 import ./svg { placement }
 
 pub view Prizes() {
   <g class="prizes">
-    <g transform={placement(cat_place)}><Cat is_petted={play.stunts_done.has(:cat)}/></g>
-    <g transform={placement(kite_place)}><Kite is_free={play.stunts_done.has(:kite)}/></g>
-    <g transform={placement(moon_place)}><Moon is_awake={play.stunts_done.has(:moon)}/></g>
+    <g transform={placement(cat_place)}><Cat is_petted={trophies.won.has(:cat)}/></g>
+    <g transform={placement(kite_place)}><Kite is_free={trophies.won.has(:kite)}/></g>
+    <g transform={placement(moon_place)}><Moon is_awake={trophies.won.has(:moon)}/></g>
   </g>
 }
 

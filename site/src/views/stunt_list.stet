@@ -1,11 +1,11 @@
 import icons { Icon }
-import ../play
 import ../rules/stunts { Stunt }
+import ../trophies
 
 pub view StuntList() {
   <ul class="stunts" aria-label="Stunts to try">
     for stunt in Stunt.all {
-      is_done = play.stunts_done.has(stunt)
+      is_done = trophies.won.has(stunt)
       <li class.done={is_done}>
         <strong>
           if is_done {
