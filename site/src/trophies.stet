@@ -29,6 +29,12 @@ pub fn win(stunt: Stunt) -> Bool {
   true
 }
 
+pub fn reset() {
+  for stunt in Stunt.all { _ = Storage.set(:local, key_of(stunt), none) }
+  @saved = read_saved()
+  @unsaved.clear()
+}
+
 pub fn is_saved(stunt: Stunt) -> Bool { @saved.has(stunt) }
 
 fn read_saved() -> List<Stunt> {

@@ -117,3 +117,79 @@ test "a win that can't be saved is ticked for this visit, and its one toast says
   wait(4s)
   expect ticked(tab) == ["Airlift"] and tab.count(css(".toast")) == 0
 }
+
+test "Reset stunts clears them for good, and leaves the design and its Undo alone" {
+  tab = open_slowly()
+  expect tab.is_disabled("Reset stunts")
+  pet_the_cat(tab)
+  design = tab.stored(:local, "design")
+  tab.click("Reset stunts")
+  expect ticked(tab) == [] and tab.count(css(".heart")) == 0 and tab.is_disabled("Reset stunts")
+  expect tab.stored(:local, "design") == design and tab.is_enabled("Undo")
+  tab.click("Start over")
+  tab.reload()
+  expect ticked(tab) == [] and tab.is_disabled("Reset stunts")
+}
+
+test "a stunt that he's doing as they're reset is won again" {
+  tab = open_slowly()
+  tab.store(:local, "stunt/moon", "won")
+  tab.store(:local, "design", `{"legs":[0,0,0,0,0,0,0,0],"play":0}`)
+  tab.click("Shoot up")
+  wait(6s)
+  tab.click("Reset stunts")
+  wait(1s)
+  expect ticked(tab) == ["Airlift"] and tab.is_visible("Airlift! That's 1 of 6 stunts.")
+}
+
+// These legs curl away from the cat.
+fn kick_up_heels(tab: BrowserTab) {
+  tab.click("Straight")
+  for cell in 1..=6 { tab.type("Rivet {cell}", "-7") }
+  wait(1s)
+  tab.click("Shoot up")
+  wait(2s)
+  tab.click("Fold flat")
+  wait(1s)
+}
+
+test "wins from two tabs add up, and a reset in one holds in both" {
+  (first, second) = (open_slowly(), open_slowly())
+  pet_the_cat(first)
+  kick_up_heels(second)
+  for tab in [first, second] {
+    tab.reload()
+    expect ticked(tab) == ["Pet the cat", "Heels up"]
+  }
+
+  first.click("Reset stunts")
+  wait(100ms)
+  expect ticked(second) == []
+  kick_up_heels(second)
+  for tab in [first, second] {
+    tab.reload()
+    expect ticked(tab) == ["Heels up"]
+  }
+}
+
+test "a tab that slept through a reset brings no old win back, and can win one afresh" {
+  tab = open_slowly()
+  for name in ["cat", "heels"] { tab.store(:local, "stunt/{name}", "won") }
+  expect ticked(tab) == ["Pet the cat", "Heels up"]
+  for name in ["cat", "heels"] { tab.store(:local, "stunt/{name}", none, is_heard: false) }
+  kick_up_heels(tab)
+  tab.reload()
+  expect ticked(tab) == ["Heels up"]
+}
+
+test "Reset stunts also clears wins that its tab never heard of, or couldn't save" {
+  tab = open_slowly()
+  tab.set_storage_full(true)
+  kick_up_heels(tab)
+  tab.set_storage_full(false)
+  tab.store(:local, "stunt/moon", "won", is_heard: false)
+  tab.click("Reset stunts")
+  expect ticked(tab) == []
+  tab.reload()
+  expect ticked(tab) == []
+}
