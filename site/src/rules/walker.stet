@@ -29,14 +29,16 @@ pub table Landmark | x: F64 | y: F64 {
   back_hand        | -68.0  | 44.0
 }
 
-// `lift` is how far his shoes are off the pavement.
+// How far his shoes are off the pavement.
+pub type Lift = F64 where 0.0 <= it <= 1.5e4
+
 pub type Walker {
   pub readonly legs: Linkage,
   pub readonly hip: Point,
   pub readonly tilt: F64,
-  pub readonly lift: F64,
+  pub readonly lift: Lift,
 }
-  claim @hip.is_within(3e4) and @lift >= 0.0
+  claim @hip.is_within(3e4)
   claim @legs.cells[0].stands_at(ankle_height + @lift)
   // No part of him is in the pavement, and if his shoes are off it then some other part is on it.
   claim is_above(@legs, @hip, @tilt, -1e-6)
@@ -57,14 +59,16 @@ pub fn Walker.new(shifts: [Shift], squeeze: Squeeze, bow: F64 = 0.0) -> Walker {
   claim identical(result.legs.shifts, shifts)
     and identical(result.legs.opening, open(shifts, squeeze))
 
-  standing = legs_at(shifts, squeeze, ankle_height)
+  standing = legs_at(shifts, squeeze, 0.0)
   heads = standing.heads()
   hip = standing.top_knot()
   knee = lowest_knee(standing)
   tilt = bent_over(knee, hip, (heads.right - heads.left).angle(), bow)
   lift = lift_for(knee, hip, tilt)
+  spec unlifted = standing
+  legs = if lift > 0.0 { legs_at(shifts, squeeze, lift) } else { standing }
   proof lifting_lifts_knees(shifts, squeeze, lift)
-  legs = if lift > 0.0 { legs_at(shifts, squeeze, ankle_height + lift) } else { standing }
+  proof lift_lands_him(unlifted, legs, hip, tilt, lift)
   Walker { legs, hip: hip + Point { y: lift }, tilt, lift }
 }
 
@@ -84,6 +88,8 @@ fn bent_over(knee: F64, hip: Point, upright: F64, bow: F64) -> F64 {
 
   var tilt = upright
   for step in 0..most_bow_steps {
+    invariant lift_for(knee, hip, tilt) <= lift_for(knee, hip, upright)
+
     bent = F64(step) * bow_step
     if bent >= bow { break }
     further = upright - min(bent + bow_step, bow)
@@ -95,18 +101,18 @@ fn bent_over(knee: F64, hip: Point, upright: F64, bow: F64) -> F64 {
 }
 
 // How far he would be sunk in the pavement if his shoes stayed on it.
-fn lift_for(knee: F64, hip: Point, tilt: F64) -> F64 {
+fn lift_for(knee: F64, hip: Point, tilt: F64) -> Lift {
   proved require knee.abs() <= 1.4e4, hip.is_within(1.3e4)
 
   max(-min(knee, hip.y + body.underside(tilt)), 0.0)
 }
 
-fn legs_at(shifts: [Shift], squeeze: Squeeze, height: F64) -> Linkage {
-  require 1 <= shifts.size <= 100, height.abs() <= 1e5
+fn legs_at(shifts: [Shift], squeeze: Squeeze, lift: Lift) -> Linkage {
+  require 1 <= shifts.size <= 100
 
-  claim result.cells[0].stands_at(height)
+  claim result.cells[0].stands_at(ankle_height + lift)
 
-  Linkage(shifts, squeeze, leg_strip_length, base: Point { y: height })
+  Linkage(shifts, squeeze, leg_strip_length, base: Point { y: ankle_height + lift })
 }
 
 pub fn Walker.place_of(self, landmark: Landmark) -> Point {
@@ -133,7 +139,7 @@ fn lowest_knee(legs: Linkage) -> F64 {
   proved require legs.is_near_zero()
 
   claim result.abs() <= 1.4e4
-  claim every index in 0..legs.cells.size { result <= knee_height(legs, index) }
+  claim every index in 0..legs.cells.size { result <= knee_height(legs, index) <= 1.4e4 }
   claim any index in 0..legs.cells.size { result == knee_height(legs, index) }
 
   var least = knee_height(legs, 0)
@@ -156,14 +162,76 @@ pub fn Walker.height(self) -> F64 {
 // How much closer together his ankles are than when he's folded flat.
 pub fn Walker.squeezed_by(self) -> F64 { (folded_gap - @legs.opening.gap) * leg_strip_length }
 
-proof fn lifting_lifts_knees(shifts: [Shift], squeeze: Squeeze, lift: F64) {
-  require 1 <= shifts.size <= 100, 0.0 <= lift <= 2e4
+// These show that a lift of as much as he has sunk leaves him resting on the pavement.
+proof fn lift_lands_him(standing: Linkage, lifted: Linkage, hip: Point, tilt: F64, lift: F64) {
+  require standing.is_near_zero(), hip.is_within(1.3e4), are_knees_lifted(standing, lifted, lift)
+  require lift == lift_for(lowest_knee(standing), hip, tilt)
 
-  spec standing = legs_at(shifts, squeeze, ankle_height)
-  spec lifted = legs_at(shifts, squeeze, ankle_height + lift)
-  claim every index in 0..shifts.size {
-    knee_height(lifted, index).is_near(knee_height(standing, index) + lift, 1e-8)
+  spec raised = hip + Point { y: lift }
+  claim raised.is_within(3e4) and is_above(lifted, raised, tilt, -1e-6)
+  claim lift == 0.0 or not is_above(lifted, raised, tilt, 1e-6)
+
+  lift_lands_body(hip.y, body.underside(tilt), lift)
+  prove every index in 0..lifted.cells.size {
+    knee_height(lifted, index) > -1e-6
+      and (knee_height(standing, index) != -lift or knee_height(lifted, index) <= 1e-6)
+  } by {
+    lift_lands_knee(knee_height(standing, index), knee_height(lifted, index), lift)
   }
+}
+
+proof fn lift_lands_body(hip: F64, underside: F64, lift: F64) {
+  require hip.abs() <= 1.3e4, underside.abs() <= 400.0, 0.0 <= lift <= 1.5e4
+  require -lift <= hip + underside
+
+  claim hip + lift + underside > -1e-6
+  claim if hip + underside == -lift { hip + lift + underside <= 1e-6 }
+}
+
+proof fn lift_lands_knee(low: F64, high: F64, lift: F64) {
+  require -lift <= low <= 1.4e4, 0.0 <= lift <= 1.5e4, high.is_near(low + lift, 1e-8)
+
+  claim high > -1e-6 and (low != -lift or high <= 1e-6)
+}
+
+proof fn lifting_lifts_knees(shifts: [Shift], squeeze: Squeeze, lift: Lift) {
+  require 1 <= shifts.size <= 100
+
+  spec (standing, lifted) = (legs_at(shifts, squeeze, 0.0), legs_at(shifts, squeeze, lift))
+  claim are_knees_lifted(standing, lifted, lift)
 
   higher_base_lifts_heads(shifts, squeeze, leg_strip_length, ankle_height, lift)
+  knees_follow_heads(standing, lifted, lift)
+}
+
+proof fn knees_follow_heads(standing: Linkage, lifted: Linkage, lift: Lift) {
+  require standing.is_near_zero(), lifted.cells.size == standing.cells.size
+  require every index, cell in lifted.cells {
+    cell.lowest_head().is_near(standing.cells[index].lowest_head() + lift, 1e-9)
+  }
+
+  claim are_knees_lifted(standing, lifted, lift)
+
+  prove every index in 0..lifted.cells.size {
+    knee_height(lifted, index).is_near(knee_height(standing, index) + lift, 1e-8)
+  } by {
+    lifting_keeps_radius(
+      standing.cells[index].lowest_head(),
+      lifted.cells[index].lowest_head(),
+      lift,
+    )
+  }
+}
+
+proof fn lifting_keeps_radius(low: F64, high: F64, lift: F64) {
+  require low.abs() <= 1.3e4, 0.0 <= lift <= 2e4, high.is_near(low + lift, 1e-9)
+
+  claim (high - strip_radius).is_near(low - strip_radius + lift, 1e-8)
+  claim (high - shorts_radius).is_near(low - shorts_radius + lift, 1e-8)
+}
+
+spec fn are_knees_lifted(standing: Linkage, lifted: Linkage, lift: F64) -> Bool {
+  lifted.cells.size == standing.cells.size and every index in 0..lifted.cells.size {
+    knee_height(lifted, index).is_near(knee_height(standing, index) + lift, 1e-8)
+  }
 }
