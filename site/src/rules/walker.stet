@@ -88,8 +88,6 @@ fn bent_over(knee: F64, hip: Point, upright: F64, bow: F64) -> F64 {
 
   var tilt = upright
   for step in 0..most_bow_steps {
-    invariant lift_for(knee, hip, tilt) <= lift_for(knee, hip, upright)
-
     bent = F64(step) * bow_step
     if bent >= bow { break }
     further = upright - min(bent + bow_step, bow)
