@@ -123,6 +123,7 @@ fn Toy.move_walker(edit self, design: Design, controls: Controls, seconds: Step)
   }
 
   squeeze = toward(@squeeze, controls.handles, squeeze_speed * seconds)
+  prove squeeze == controls.handles or squeeze != @squeeze
 
   // No hand squeezes quite evenly, so working the handles sets loose rivets swinging too.
   jolt = if squeeze == @squeeze { 0.0 } else { (squeeze - @squeeze).sign() }
