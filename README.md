@@ -39,8 +39,10 @@ The rest was left open, and this is how it was decided.
 - A highlighted cell is painted in front of the whole toy, even where the rest of its linkage is behind something. Only another highlight or a rivet's drag ring can cross it. The camera keeps every linkage in the picture.
 - A rivet runs in a slot in each of its strips, and a loose one slips along them. That slip counts, so the highlight can move among cells that are set alike as he sways.
 - The four free ends of a linkage have no rivets. They take shoes, trouser legs or cords.
-- Only a cell stops a linkage. Legs that curl into the pavement go on opening and lift his shoes, and a leash that's too short hoists its dog. Strips, dogs and scenery pass through each other, and a curled leash can hang over the curb.
-- The linkages follow real geometry. The sway and the dogs are tuned to be fun, and aren't a model of real forces.
+- Only a cell stops a linkage. Legs that curl into the pavement go on opening and lift his shoes, and a leash that's too short hoists its dog. The one exception is a coiled leash on a hand that's lower than the harness, which stops short of pulling its dog into the pavement. Strips, dogs and scenery pass through each other, and a leash can hang over the curb.
+- The linkages follow real geometry. The sway and the dogs are tuned to be fun, and aren't a model of real forces. With Dogs tug off, a dog that isn't held goes limp: he stops wriggling, and his swinging doesn't shake the legs.
+- Below 20 frames a second the toy runs in slow motion, so it also takes longer to come to rest.
+- A win that the browser won't save is ticked until the page is closed, and its toast says so.
 
 ## What's proved
 
@@ -55,7 +57,7 @@ These are proved of the toy in every frame, however it's handled.
 - **The handles.** The legs are opened by a squeeze that moves toward the handles at every step until it gets there, and never passes them (`toy.stet`). How soon it gets there is only tested.
 - **The picture.** The camera's box holds both ends of every strip, his belly, head, hat and hands, and each dog's harness (`toy.stet`, `outline.stet`). The claim leaves out any point that's over a kilometer away, and doesn't say how close the camera comes.
 - **Play.** A rivet slips no further than its play from where it rests. It starts at rest in its notch, and only leaves when the design changes. It then never slides away from its new notch, or past it (`sway.stet`). Once the rivets are at rest, the legs and each leash have the rivets of their own part of the design, give or take the play (`toy.stet`, `dog.stet`).
-- **The pavement.** His shoes, the ends of the strips in his legs and his hip stay above it, and his belly, head, hat and hands each keep a set clearance. His shoes are never higher in a bow than without it (`walker.stet`). A dog's harness is never lower than when he stands on his wheels (`dog.stet`). These are points, and not the outlines that are drawn around them.
+- **The pavement.** Nothing of him is in it, and whenever his shoes are off it some other part is on it. For this he's made of circles: one at each end of a strip, wider in his shorts, and eight around his body (`walker.stet`, `body.stet`). That those match the drawing is only tested. His shoes are never higher in a bow than without it. A dog's harness is never lower than when he stands on his wheels (`dog.stet`).
 - **No panics.** Nothing in rules/ can panic, given arguments in the ranges that it asks for. The page's own views and handlers keep to those ranges, and no index, sum or range check of theirs can fail. That takes Stet's experimental model of a page on trust, and leaves out Stet's own parts, such as the toasts.
 
 ## What's only tested
@@ -64,8 +66,10 @@ These are proved of the toy in every frame, however it's handled.
 - That the highlight can be seen, in gold with room and in red at the limit. `test/highlight.py` reads its colors in two screenshots, and checks that it isn't hidden in six more, five of them drawn at random.
 - That the limit is 37°, that each cell opens onward and not back over the one before it, and that a positive notch curls a linkage clockwise.
 - That a rivet reaches a new notch within a second, and that loose rivets do slip, in the leashes too.
-- That each leash runs from his hand to its dog, that his hip stays on top of his legs, that he bows as far as there's room, and that his shoes are lifted no further than they have to be. The prover can't follow a sine or an arctangent, so nothing is proved of which way a leash or his body points.
-- The figures on the page, dragging, the keys, undo, saving from two tabs, the show, the layout from 320 pixels up, and that each stunt can be done.
+- That his drawn outline is within 3 mm of the pavement. `pavement.tests` traces his shapes from the SVG, with stroke widths that are copied from the style sheets.
+- That every design comes to rest, with each dangling dog under his hand and no highlight changing cells, and that a touch still sets it swinging. Generated designs and coils are tried at uneven frame rates.
+- That each leash runs from his hand to its dog, even from a hand on the pavement, that his hip stays on top of his legs, and that a bow goes on until his body touches. The prover can't follow a sine or an arctangent, so nothing is proved of which way a leash or his body points.
+- The figures on the page, dragging, the keys, undo, saving the design and the stunts from several tabs, the show, the layout from 320 pixels up and at 1366×768, and that each stunt can be done.
 
 No rule is left to a check at run time.
 
@@ -74,7 +78,7 @@ No rule is left to a check at run time.
 | In site/src | |
 |-|-|
 | rules/ | The geometry and the motion, with no page in them. Start with `cell.stet`, `opening.stet`, `cross.stet` and `linkage.stet`. `rounding.stet` and `cross_lemmas.stet` hold only proofs. |
-| workshop.stet, play.stet, grip.stet | The design with its history, the toy in motion, and moving its pieces by pointer or key. |
+| workshop.stet, trophies.stet, play.stet, grip.stet | The design with its history, the stunts that are won, the toy in motion, and moving its pieces by pointer or key. |
 | views/ | The drawings and the controls, each with its style sheet. |
 
 The page uses Stet's look, icons, tabs, toasts, shortcuts and undo. It leaves out three parts that might have fitted. extra/zoomable and extra/gestures pan and zoom a picture, but here the camera follows the walker by itself and a drag moves one piece. extra/data_table sorts and filters records, but the rivets are a bank of sliders that has to stay in the order of the cells.
