@@ -1,6 +1,7 @@
 import random
 import ./design { Notch, Notches }
 import ./dog { ring_height }
+import ./leash
 import ./point { Point }
 
 fn Toy.run(edit self, design: Design, controls: Controls, seconds: Int) {
@@ -271,4 +272,50 @@ test "with the dogs staying, the handles, a bow and a dragged dog each set him s
   })
 
   expect places.any(x => x > 10.0) and places.any(x => x < -10.0)
+}
+
+// One coil in a few thousand can bounce its dog, and only at an even frame rate.
+test "a staying dog doesn't bounce on a leash that's longest just before its limit" {
+  notches: Notches = each(
+    [12, 2, 5, -8, 5, -7, 12, -11, 0, -7, 8],
+    [-1, 11, 0, -4, 4, -11, -6, 11, -3, 0, 3],
+    [1, -4, 0, -1, -3, 3, 2, 3, 3, 0, -1],
+  )
+  hand = Point { y: 1000.0 }
+  for drop in 0..20 {
+    var dog = Dog(:bean, notches, 0, hand)
+    for _ in 0..60 {
+      dog.advance(notches, 0, hand, :follow(hand - Point { y: 30.0 * F64(drop) }), 1.0 / 60.0)
+    }
+
+    for _ in 0..900 { dog.advance(notches, 0, hand, :stay, 1.0 / 60.0) }
+    expect dog.leash.opening.is_stopped and dog.ring.x.abs() < 1.0
+    resting = copy dog.ring
+    for _ in 0..60 {
+      dog.advance(notches, 0, hand, :stay, 1.0 / 60.0)
+      expect dog.ring.distance_to(resting) < 0.1
+    }
+  }
+}
+
+test "a staying dog whose wheels only just clear the pavement doesn't creep" {
+  notches: Notches = [0, 0, 0, 0]
+  gap = each(0.001, 0.01, 0.5, 1.01, 2.0)
+  hand = Point { y: ring_height + gap + leash.span([0.0; 4], 1.0) }
+  var dog = Dog(:bean, notches, 0, hand)
+  for _ in 0..500 { dog.advance(notches, 0, hand, :stay, 0.02) }
+  resting = copy dog.ring
+  for _ in 0..500 { dog.advance(notches, 0, hand, :stay, 0.02) }
+  expect dog.ring.distance_to(resting) < 0.01
+}
+
+test "a leash from a low hand rolls its dog along the pavement, and never vaults him off it" (
+  notches: Notches,
+) {
+  hand = Point { x: 300.0, y: 10.0 }
+  var dog = Dog(:frank, notches, 0, hand)
+  for step in 0..160 {
+    dog.advance(notches, 0, hand, :play(F64(step) * 0.02), 0.02)
+    expect dog.ring.y == ring_height
+  }
 }
