@@ -117,11 +117,13 @@ pub fn Dog.advance(edit self, notches: Notches, play: Play, hand: Hand, urge: Ur
   span = leash.span(shifts, @squeeze)
   ring = tether(wanted, hand, span)
   is_shoved = span > hand.distance_to(wanted) and not @is_airborne()
+  carried_to = if is_shoved { wanted } else { ring }
 
-  // A dog that's staying gets no speed from a pull either. A coil could otherwise toss him up, fold
-  // as he rose, and toss him again.
-  fastest = if @is_staying { min(velocity.length(), top_speed) } else { top_speed }
-  @velocity = velocity_between(@ring, if is_shoved { wanted } else { ring }, seconds, fastest)
+  // A dog that's staying only keeps the part of his own speed that's in the way he went. A coil
+  // could otherwise toss him up, fold as he rose, and toss him again.
+  own_speed = velocity.dot((carried_to - @ring).direction())
+  fastest = if @is_staying { own_speed.clamp(0.0, top_speed) } else { top_speed }
+  @velocity = velocity_between(@ring, carried_to, seconds, fastest)
   @ring = ring
   @leash = leash.aim(shifts, @squeeze, hand, ring)
 }
@@ -179,13 +181,19 @@ fn Dog.turn(edit self, speed: F64, seconds: Step) {
   @facing = toward(@facing, if heading < 0.0 { -1.0 } else { 1.0 }, 16.0 * seconds)
 }
 
-// His wheels only brake if they're right on the pavement. Braking just above it would have him
-// creep toward the bottom of his swing for minutes.
+// Once he's down, the pavement takes all of his weight. If his leash took any, he would creep
+// toward the bottom of its swing.
 fn Dog.coast(self, seconds: Step) -> Point {
   claim result.is_within(2e7)
 
-  if @ring.y <= ring_height { return @head_for(@ring.x, seconds) }
-  (@velocity + Point { y: -gravity } * seconds) * (1.0 - limp_drag * seconds)
+  if @is_airborne() {
+    return (@velocity + Point { y: -gravity } * seconds) * (1.0 - limp_drag * seconds)
+  }
+
+  Point {
+    x: toward(@velocity.x, 0.0, wheel_grip * seconds),
+    y: toward(@velocity.y, 0.0, gravity * seconds),
+  }
 }
 
 fn Dog.head_for(self, goal: F64, seconds: Step) -> Point {
@@ -205,14 +213,16 @@ fn Dog.head_for(self, goal: F64, seconds: Step) -> Point {
   }
 }
 
-// The place nearest to `wanted` that's `span` from the hand and isn't under the pavement.
+// The place nearest to `wanted` that's `span` from the hand and isn't under the pavement. A hand
+// that's below his harness rolls him along the pavement, since it would otherwise vault him off it.
 fn tether(wanted: Point, hand: Hand, span: F64) -> Point {
   proved require wanted.is_within(2e6), 0.0 <= span <= 4e4
 
   claim result.y >= ring_height and result.is_within(1e5)
 
   nearest = hand + (wanted - hand).direction() * span
-  if nearest.y >= ring_height { return nearest }
+  is_rolled = hand.y < ring_height and wanted.y <= ring_height
+  if nearest.y >= ring_height and not is_rolled { return nearest }
   drop = hand.y - ring_height
   along = max(span * span - drop * drop, 0.0).sqrt()
   Point { x: hand.x + along.copysign(wanted.x - hand.x), y: ring_height }
