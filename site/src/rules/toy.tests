@@ -319,3 +319,19 @@ test "a leash from a low hand rolls its dog along the pavement, and never vaults
     expect dog.ring.y == ring_height
   }
 }
+
+test "a coil doesn't hoist a staying dog over and over as his swing brushes the pavement" {
+  notches: Notches = [-1, -3, -2, -3, -3, -4, -2, -5, -5, -4, -4, -1, -5, -2]
+  for tenths in 1080..1095 {
+    hand = Point { y: F64(tenths) / 10.0 }
+    var dog = Dog(:fifi, notches, 0, hand)
+    aside = Point { x: 900.0, y: hand.y - 200.0 }
+    for _ in 0..60 { dog.advance(notches, 0, hand, :follow(aside), 1.0 / 60.0) }
+    for _ in 0..900 { dog.advance(notches, 0, hand, :stay, 1.0 / 60.0) }
+    resting = copy dog.ring
+    for _ in 0..60 {
+      dog.advance(notches, 0, hand, :stay, 1.0 / 60.0)
+      expect dog.ring.distance_to(resting) < 0.1
+    }
+  }
+}
