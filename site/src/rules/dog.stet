@@ -5,7 +5,7 @@ import ./leash
 import ./linkage { Linkage }
 import ./motion { Step, toward }
 import ./opening { Squeeze }
-import ./point { Point }
+import ./point { Direction, Point }
 import ./sway { Load, Sway, keep_to }
 
 must not panic
@@ -119,10 +119,12 @@ pub fn Dog.advance(edit self, notches: Notches, play: Play, hand: Hand, urge: Ur
   is_shoved = span > hand.distance_to(wanted) and not @is_airborne()
   carried_to = if is_shoved { wanted } else { ring }
 
-  // A dog that's staying only keeps the part of his own speed that's in the way he went. A coil
-  // could otherwise toss him up, fold as he rose, and toss him again.
-  own_speed = velocity.dot((carried_to - @ring).direction())
-  fastest = if @is_staying { own_speed.clamp(0.0, top_speed) } else { top_speed }
+  // A dog that's staying only keeps the part of his own speed that's in the way he went, and none
+  // if an uncurling leash has flung him onward. A coil could otherwise toss him up, fold, and toss
+  // him again.
+  is_flung = is_shoved and (ring.x - wanted.x) * velocity.x.sign() > 1.0
+  own_speed = if is_flung { 0.0 } else { speed_along(velocity, (carried_to - @ring).direction()) }
+  fastest = if @is_staying { own_speed } else { top_speed }
   @velocity = velocity_between(@ring, carried_to, seconds, fastest)
   @ring = ring
   @leash = leash.aim(shifts, @squeeze, hand, ring)
@@ -142,6 +144,14 @@ fn load_at(speed: F64) -> Load {
   proved require speed.abs() <= 2e7
 
   (speed / top_speed).clamp(-0.3, 0.3)
+}
+
+fn speed_along(velocity: Point, way: Direction) -> F64 {
+  proved require velocity.is_within(2e7)
+
+  claim 0.0 <= result <= top_speed
+
+  velocity.dot(way).clamp(0.0, top_speed)
 }
 
 fn velocity_between(from: Point, to: Point, seconds: Step, fastest: F64) -> Point {

@@ -149,7 +149,7 @@ test "a dog on a leash that curls up comes to rest, with the leash at its limit"
     expect toy.dogs[1].leash.opening.is_stopped and toy.dogs[1].ring.distance_to(resting) < 10.0
   }
 
-  toy.run(design, Controls { handles: 0.0 }, 3)
+  toy.run(design, Controls { handles: 0.0, are_dogs_staying: each(false, true) }, 3)
   expect toy.airborne() == [] and not toy.dogs[1].leash.opening.is_stopped
 }
 
