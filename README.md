@@ -67,7 +67,7 @@ These are proved of the toy in every frame, however it's handled.
 - That the limit is 37°, that each cell opens onward and not back over the one before it, and that a positive notch curls a linkage clockwise.
 - That a rivet reaches a new notch within a second, and that loose rivets do slip, in the leashes too.
 - That his drawn outline is within 3 mm of the pavement. `pavement.tests` traces his shapes from the SVG, with stroke widths that are copied from the style sheets.
-- That every design comes to rest, with each dangling dog under his hand and no highlight changing cells, and that a touch still sets it swinging. Generated designs and coils are tried at uneven frame rates. Faults here can be as rare as one design in 100,000, so after changing how a dog or a leash moves, run `stet test --optimized --for 10m site/src/rules/toy.tests`.
+- That every design comes to rest, with each dangling dog under his hand and no highlight changing cells, and that a touch still sets it swinging. Generated designs and coils are tried at uneven frame rates. Faults here can be as rare as one design in 100,000, so after changing how a dog or a leash moves, run `stet test --for 10m site/src/rules/toy.tests`.
 - That each leash runs from his hand to its dog, even from a hand on the pavement, that his hip stays on top of his legs, and that a bow goes on until his body touches. The prover can't follow a sine or an arctangent, so nothing is proved of which way a leash or his body points.
 - The figures on the page, dragging, the keys, undo, saving the design and the stunts from several tabs, the show, the layout from 320 pixels up and at 1366×768, and that each stunt can be done.
 
