@@ -5,7 +5,9 @@ A toy dog walker whose legs and three leashes are scissor linkages, like the arm
 - **Work the handles.** Drag the purple handles together, or use the slider under the stage. He can also bow, or put on a whole show by himself.
 - **Shift a rivet.** Drag one on the stage, or use its slider on the workbench. Its cell then curves as it opens. Each linkage can have from 2 to 14 cells.
 - **Loosen the rivets,** and the dogs' tugs add up to a sway. You can drag a dog too, or tab to it and lead it with the arrow keys until you press Escape.
+- **Show his reach,** and a trail shows where his front hand will go before you squeeze.
 - **Try the six stunts,** from petting the cat to touching the moon.
+- **Send him on twenty errands.** Set his rivets so that one squeeze fetches every tennis ball, and keeps clear of the wasps.
 
 The design is saved in your browser, and Ctrl+Z or ⌘Z undoes a change. A change in another tab is kept, and clears this tab's undo. The stunts that you win are saved too, until you press Reset stunts.
 
@@ -32,6 +34,15 @@ The owner has added these.
 - **Where cells tie, just one is highlighted.** At 1366×768, every cell's row and the whole close-up are in sight without scrolling.
 - **A stunt that's won stays won** in this browser, with its cat, kite or moon, and gets no toast on a later visit. Undo, Redo and Start over leave the stunts alone, and winning clears no tab's Undo. Wins from several tabs add up.
 - **Reset stunts** clears them all, leaves the design alone, and is disabled when none is won. A stunt that he's doing at that moment may be won again at once, but no tab brings an old win back. Saved stunts that can't be read count as none, and don't affect the design.
+- **The trail** is the path of the middle of his front hand, from folded flat to the limit, with snug rivets and no bow. It allows for his shoes lifting, follows each change at once, lies behind the toy, and is wholly in the picture. Show his reach is off at first.
+- **An errand** has a fixed number of leg cells, one to three balls, up to two nests, and a par, which is how many rivets are off center in a known answer. Every errand can be won at par. No ready-made shape wins any, mirrored or not, and the last ten can't be won with one rivet.
+- **On an errand** he starts folded flat, on legs that are straight at first and are saved for that errand. Only their rivets can be changed, every linkage is snug, and he can't bow. The trail, balls and nests are always in the picture, with marks on the balls that a full squeeze would fetch and the nest that would sting. Hint puts right the lowest rivet that differs from the known answer, as one step of Undo.
+- **No errand changes your own design,** and all of these rules hold on errands too. Undo, Redo and Start over affect only the errand's legs. Leaving brings back your design and its Undo, and a visit starts on your design.
+- **A run** starts whenever he's folded flat with every rivet in its notch, which puts the balls back. His hand fetches a ball within 30 mm of its center, and is stung within 50 mm of a nest's. The last ball wins. A sting before that ends the run, and so does moving a rivet, and the page then says why and to fold him flat. Put on a show makes a run, without its bow.
+- **The trail tells the truth.** A run fetches and is stung just as it shows, however fast the squeeze and however slow the screen.
+- **An errand's best** is the fewest rivets off center in a win, and has a star at par or under. Tabs never wipe out each other's bests, or their legs for other errands. Whatever can't be read counts as not tried, and costs nothing else. Stunts can be won on errands, and Reset stunts leaves errands alone.
+- **Outside errands, a marker** at the stage's edge points to each unwon cat, kite or moon that's off it.
+- **At 800×390** the street is at least 240 pixels high, with the squeeze slider in sight.
 
 The rest was left open, and this is how it was decided.
 
@@ -42,7 +53,7 @@ The rest was left open, and this is how it was decided.
 - Only a cell stops a linkage. Legs that curl into the pavement go on opening and lift his shoes, and a leash that's too short hoists its dog. The one exception is a coiled leash on a hand that's lower than the harness, which stops short of pulling its dog into the pavement. Strips, dogs and scenery pass through each other, and a leash can hang over the curb.
 - The linkages follow real geometry. The sway and the dogs are tuned to be fun, and aren't a model of real forces. With Dogs tug off, a dog that isn't held goes limp: he stops wriggling, and his swinging doesn't shake the legs.
 - Below 20 frames a second the toy runs in slow motion, so it also takes longer to come to rest.
-- A win that the browser won't save is ticked until the page is closed, and its toast says so.
+- A win that the browser won't save is ticked until the page is closed, and its toast says so. That goes for an errand's win too.
 
 ## What's proved
 
