@@ -36,7 +36,7 @@ pub data Controls {
 
 pub type Toy {
   clock: F64 = 0.0,
-  squeeze: Squeeze = 0.0,
+  pub readonly squeeze: Squeeze = 0.0,
   bow: F64 = 0.0,
   sway: Sway,
   pub readonly walker: Walker,

@@ -1,0 +1,53 @@
+// The path of the middle of his front hand, from folded flat to the limit, on snug rivets and with
+// no bow.
+import ./cell { Shift }
+import ./design { Notches }
+import ./opening { Squeeze, squeeze_at }
+import ./point { Point }
+import ./walker { Walker }
+
+must not panic
+
+// A stretch is halved until his hand, halfway through its squeeze, is this near its middle. That's
+// in millimeters, and takes the most halvings at a corner, such as where his hat lands.
+const tolerance = 0.05
+const most_halvings = 12
+
+// Where his hand is at one squeeze.
+pub data Waypoint { squeeze: Squeeze, place: Point }
+
+// His hand goes straight from each waypoint to the next, as near as can be seen.
+pub type Trail { pub readonly legs: Notches, pub readonly waypoints: List<Waypoint> }
+
+// There's a waypoint wherever the handles can be left, and more where the path bends.
+pub fn Trail.new(legs: Notches) -> Trail {
+  var from = waypoint_at(legs, 0.0)
+  var waypoints: List<Waypoint> = [from]
+  for percent in 1..=100 {
+    to = waypoint_at(legs, squeeze_at(percent))
+    waypoints += bends_between(legs, from, to, most_halvings)
+    waypoints.push(to)
+    from = to
+  }
+
+  Trail { legs, waypoints }
+}
+
+pub fn Trail.places(self) -> List<Point> { @waypoints.map(waypoint => waypoint.place) }
+
+fn waypoint_at(legs: Notches, squeeze: Squeeze) -> Waypoint {
+  shifts = legs.map(notch => Shift(F64(notch) / 100.0))
+  Waypoint { squeeze, place: Walker(shifts, squeeze).place_of(:front_hand) }
+}
+
+fn bends_between(legs: Notches, from: Waypoint, to: Waypoint, halvings: Size) -> List<Waypoint> {
+  proved require halvings <= most_halvings
+  decreases halvings
+
+  middle = waypoint_at(legs, (from.squeeze + to.squeeze) / 2.0)
+  is_straight = middle.place.distance_to(from.place.halfway_to(to.place)) <= tolerance
+  if is_straight or halvings == 0 { return [] }
+  bends_between(legs, from, middle, halvings - 1)
+    + [middle]
+    + bends_between(legs, middle, to, halvings - 1)
+}
