@@ -151,6 +151,17 @@ pub fn pull(tab: BrowserTab, selector: Str, right: F64, down: F64 = 0.0) {
 }
 
 pub fn head_of(tab: BrowserTab) -> Spot { on_body(tab, 4.0, 96.0) }
+pub fn front_hand_of(tab: BrowserTab) -> Spot { on_body(tab, 72.0, 48.0) }
+
+pub fn trail_of(tab: BrowserTab) -> List<Spot> {
+  numbers_in(tab, "#trail", "d").chunks(2).map(pair => Spot { x: pair[0], y: pair[1] })
+}
+
+// Whether the camera's box has all of these spots, with so much room around each.
+pub fn are_in_picture(tab: BrowserTab, spots: [Spot], room: F64 = 0.0) -> Bool {
+  [left, top, width, height] = numbers_in(tab, "#stage", "viewBox") else panic("it has no box")
+  spots.all(spot => left + room < spot.x < left + width - room and top + room < -spot.y < top + height - room)
+}
 
 // Where something is that's drawn so far ahead of his hip and above it, and turns with his body.
 fn on_body(tab: BrowserTab, ahead: F64, above: F64) -> Spot {

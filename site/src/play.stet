@@ -5,6 +5,7 @@ import ./rules/opening { Percent, squeeze_at }
 import ./rules/point { Point }
 import ./rules/stunts { Stunt }
 import ./rules/toy { Controls, Lead, Toy }
+import ./rules/trail { Trail }
 import ./trophies
 import ./workshop
 
@@ -15,6 +16,11 @@ pub var handles: Percent = 25
 
 pub var are_dogs_staying = Window.matches_media("(prefers-reduced-motion: reduce)")
 var lead: Lead? = none
+
+pub var is_showing_reach = false
+live legs = workshop.design.legs
+pub live trail: Trail? = if @is_showing_reach { Trail(@legs) } else { none }
+live sights: List<Point> = @trail?.places() else []
 
 live controls = Controls {
   handles: squeeze_at(@handles),
@@ -27,7 +33,7 @@ task animate {
   var last_frame = await Window.next_frame()
   loop {
     now = await Window.next_frame()
-    @toy.advance(workshop.design, @controls, (now - last_frame) / 1000.0)
+    @toy.advance(workshop.design, @controls, (now - last_frame) / 1000.0, sights: @sights)
     last_frame = now
     applaud()
   }
@@ -67,6 +73,7 @@ pub action put_on_show() {
   @handles = 0
 }
 
+pub fn show_reach(should_show: Bool) { @is_showing_reach = should_show }
 pub fn tell_dogs_to_stay(should_stay: Bool) { @are_dogs_staying = should_stay }
 
 // A pointer that's kilometers from the street, or on a stage with no size, leads nowhere.

@@ -1,4 +1,4 @@
-// The points of the toy that the camera keeps in view.
+// The points that the camera keeps in view, which are the toy's and any other sights.
 import ./camera { Camera }
 import ./dog { Dog }
 import ./linkage { Linkage }
@@ -7,8 +7,8 @@ import ./walker { Landmark, Walker }
 
 must not panic
 
-pub fn outline(walker: Walker, dogs: [Dog]) -> List<Point> {
-  walker.outline() + dogs.flat_map(outline_of_dog)
+pub fn outline(walker: Walker, dogs: [Dog], sights: [Point] = []) -> List<Point> {
+  walker.outline() + dogs.flat_map(outline_of_dog) + sights
 }
 
 fn outline_of_dog(dog: Dog) -> List<Point> { dog.leash.strip_ends() + [dog.ring] }
@@ -29,12 +29,13 @@ spec fn are_in_view(linkage: Linkage, camera: Camera) -> Bool {
   }
 }
 
-pub proof fn outline_has_everything(walker: Walker, dogs: [Dog], camera: Camera) {
-  require shows_all(outline(walker, dogs), camera)
+pub proof fn outline_has_everything(walker: Walker, dogs: [Dog], sights: [Point], camera: Camera) {
+  require shows_all(outline(walker, dogs, sights), camera)
 
-  claim are_all_in_view(walker, dogs, camera)
+  claim are_all_in_view(walker, dogs, camera) and shows_all(sights, camera)
 
   spec landmarks = Landmark.all.map(landmark => walker.place_of(landmark))
+  shows_both(walker.outline() + dogs.flat_map(outline_of_dog), sights, camera)
   shows_both(walker.outline(), dogs.flat_map(outline_of_dog), camera)
   shows_both(walker.legs.strip_ends(), landmarks, camera)
   shows_strips(walker.legs, camera)
@@ -66,6 +67,6 @@ proof fn shows_both(first: [Point], second: [Point], camera: Camera) {
   claim shows_all(first, camera) and shows_all(second, camera)
 }
 
-spec fn shows_all(points: [Point], camera: Camera) -> Bool {
+pub spec fn shows_all(points: [Point], camera: Camera) -> Bool {
   every point in points { camera.shows(point) }
 }

@@ -5,7 +5,8 @@ import ./dog { Dog, Goal, Hand, Urge }
 import ./linkage { Linkage }
 import ./motion { Step, eased, is_between, toward }
 import ./opening { Squeeze, open }
-import ./outline { are_all_in_view, outline, outline_has_everything }
+import ./outline { are_all_in_view, outline, outline_has_everything, shows_all }
+import ./point { Point }
 import ./sway { Load, Sway, keep_to }
 import ./walker { Walker }
 
@@ -61,17 +62,17 @@ spec fn Toy.keeps_to(self, design: Design) -> Bool {
 
 spec fn Toy.is_in_view(self) -> Bool { are_all_in_view(@walker, @dogs, @camera) }
 
-// He starts folded flat.
-pub fn Toy.new(design: Design) -> Toy {
+// He starts folded flat. `sights` are other points that the camera has to keep in view.
+pub fn Toy.new(design: Design, sights: [Point] = []) -> Toy {
   claim result.is_seated_in(design) and result.keeps_to(design)
-  claim result.is_in_view()
+  claim result.is_in_view() and shows_all(sights, result.camera)
 
   sway = Sway(design.legs)
   walker = Walker(sway.shifts(design.play), 0.0)
   dogs =
     Pup.all.map(pup => Dog(pup, design.notches(:leash(pup)), design.play, hand_for(pup, walker)))
-  camera = Camera.around(outline(walker, dogs))
-  proof outline_has_everything(walker, dogs, camera)
+  camera = Camera.around(outline(walker, dogs, sights))
+  proof outline_has_everything(walker, dogs, sights, camera)
   Toy { sway, walker, dogs, camera }
 }
 
@@ -83,7 +84,7 @@ pub fn Toy.linkage(self, part: Part) -> read Linkage {
 }
 
 // A slow frame is cut into steps, so that the toy moves the same way on any screen.
-pub fn Toy.advance(edit self, design: Design, controls: Controls, seconds: F64) {
+pub fn Toy.advance(edit self, design: Design, controls: Controls, seconds: F64, sights: [Point] = []) {
   claim if old @is_seated_in(design) { @is_seated_in(design) }
   claim if old @is_seated_in(design) and seconds >= shortest_frame { @keeps_to(design) }
   claim is_between(@squeeze, old @squeeze, controls.handles)
@@ -92,6 +93,7 @@ pub fn Toy.advance(edit self, design: Design, controls: Controls, seconds: F64) 
   }
 
   claim if old @is_in_view() or seconds >= shortest_frame { @is_in_view() }
+  claim if seconds >= shortest_frame { shows_all(sights, @camera) }
 
   if seconds.is_nan() or seconds < shortest_frame { return }
   frame = min(seconds, longest_frame)
@@ -107,8 +109,8 @@ pub fn Toy.advance(edit self, design: Design, controls: Controls, seconds: F64) 
     @move_dogs(design, controls, step)
   }
 
-  @camera.follow(outline(@walker, @dogs), frame)
-  proof outline_has_everything(@walker, @dogs, @camera)
+  @camera.follow(outline(@walker, @dogs, sights), frame)
+  proof outline_has_everything(@walker, @dogs, sights, @camera)
 }
 
 fn Toy.move_walker(edit self, design: Design, controls: Controls, seconds: Step) {

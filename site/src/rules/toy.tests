@@ -2,7 +2,6 @@ import random
 import ./design { Notch, Notches }
 import ./dog { ring_height }
 import ./leash
-import ./point { Point }
 
 fn Toy.run(edit self, design: Design, controls: Controls, seconds: Int) {
   for _ in 0..seconds * 25 { @advance(design, controls, 0.04) }

@@ -41,7 +41,7 @@ fn waypoint_at(legs: Notches, squeeze: Squeeze) -> Waypoint {
 }
 
 fn bends_between(legs: Notches, from: Waypoint, to: Waypoint, halvings: Size) -> List<Waypoint> {
-  proved require halvings <= most_halvings
+  require halvings <= most_halvings
   decreases halvings
 
   middle = waypoint_at(legs, (from.squeeze + to.squeeze) / 2.0)

@@ -35,6 +35,15 @@ pub view Controls() {
         />
         "Dogs tug"
       </label>
+      <label>
+        <input
+          type="checkbox"
+          role="switch"
+          checked={play.is_showing_reach}
+          on.change={play.show_reach(checked)}
+        />
+        "Show his reach"
+      </label>
     </div>
   </div>
 }

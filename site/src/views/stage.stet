@@ -7,6 +7,7 @@ import ./lattice { Highlight }
 import ./pins { Pins }
 import ./prizes { Prizes }
 import ./pups { Leash, ToyDog }
+import ./reach { Reach }
 import ./street { Street }
 
 pub view Stage() {
@@ -28,6 +29,7 @@ pub view Stage() {
     <g transform="scale(1 -1)">
       <Street/>
       <Prizes/>
+      if play.trail is some(trail) { <Reach trail={trail}/> }
       for dog in play.toy.dogs key dog.pup {
         <g id={dog.pup.name} class="paint-{dog.pup.name}">
           <Leash leash={dog.leash}/>
