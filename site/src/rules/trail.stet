@@ -35,6 +35,30 @@ pub fn Trail.new(legs: Notches) -> Trail {
 
 pub fn Trail.places(self) -> List<Point> { @waypoints.map(waypoint => waypoint.place) }
 
+// The least squeeze at which the trail is within this distance of a point.
+pub fn Trail.first_within(self, distance: F64, center: Point) -> Squeeze? {
+  var first: Squeeze? = none
+  for index, to in @waypoints {
+    entry = entry_between(@waypoints[max(index - 1, 0)], to, distance, center) else continue
+    first = min(entry, first else entry)
+  }
+
+  first
+}
+
+// Where a stretch enters the circle about a point. It may leave again before its end.
+fn entry_between(from: Waypoint, to: Waypoint, radius: F64, center: Point) -> Squeeze? {
+  (run, offset) = (to.place - from.place, center - from.place)
+  along = offset.dot(run.direction())
+  aside = offset.dot(run.direction().turned_left())
+
+  // This isn't finite if the stretch's line misses the circle, or if it has no length.
+  share = (along - (radius * radius - aside * aside).sqrt()) / run.length()
+  crossing = from.squeeze + (to.squeeze - from.squeeze) * share
+  if from.squeeze <= crossing < to.squeeze { return crossing }
+  if to.place.distance_to(center) <= radius { to.squeeze } else { none }
+}
+
 fn waypoint_at(legs: Notches, squeeze: Squeeze) -> Waypoint {
   shifts = legs.map(notch => Shift(F64(notch) / 100.0))
   Waypoint { squeeze, place: Walker(shifts, squeeze).place_of(:front_hand) }

@@ -45,3 +45,21 @@ test "on any snug legs, his hand is on the trail in every frame" (legs: Notches,
 test "his hand is on the trail of the longest coils, which roll him over and over" {
   expect_hand_on_trail(List.filled(14, Notch(each(-12, -7, -3, 2, 5, 9, 12))), 0.0007)
 }
+
+test "a trail comes within a distance where it enters the circle, even between its waypoints" {
+  waypoints: List<Waypoint> = [
+    Waypoint { squeeze: 0.0, place: Point {} },
+    Waypoint { squeeze: 0.5, place: Point { x: 400.0 } },
+    Waypoint { squeeze: 0.75, place: Point { x: 400.0, y: 100.0 } },
+    Waypoint { squeeze: 1.0, place: Point { x: 400.0, y: 100.0 } },
+  ]
+
+  trail = Trail { legs: [0, 0], waypoints }
+  expect trail.first_within(50.0, Point { x: 240.0, y: -30.0 }) == 0.25
+  expect trail.first_within(50.0, Point { x: 200.0, y: 50.0 }) == 0.25
+  expect trail.first_within(50.0, Point { x: 200.0, y: 50.1 }) is none
+  expect trail.first_within(50.0, Point { x: -49.0 }) == 0.0
+  expect trail.first_within(50.0, Point { x: -51.0 }) is none
+  expect trail.first_within(50.0, Point { x: 400.0, y: 150.0 }) == 0.75
+  expect trail.first_within(50.0, Point { x: 400.0, y: 150.1 }) is none
+}
