@@ -1,6 +1,6 @@
 // The whole toy as it moves. It knows nothing about the page.
 import ./camera { Camera }
-import ./design { Design, Part, Play, Pup }
+import ./design { Design, Notches, Part, Play, Pup }
 import ./dog { Dog, Goal, Hand, Urge }
 import ./linkage { Linkage }
 import ./motion { Step, eased, is_between, toward }
@@ -82,6 +82,9 @@ pub fn Toy.linkage(self, part: Part) -> read Linkage {
     :leash(pup) => @dogs[Int(pup)].leash
   }
 }
+
+// Puts the legs' rivets straight into these notches, without waiting for them to slide there.
+pub fn Toy.seat_legs(edit self, legs: Notches) { @sway = Sway(legs) }
 
 // A slow frame is cut into steps, so that the toy moves the same way on any screen.
 pub fn Toy.advance(edit self, design: Design, controls: Controls, seconds: F64, sights: [Point] = []) {

@@ -1,5 +1,5 @@
 import random
-import ./design { Notch, Notches }
+import ./design { Notch }
 import ./dog { ring_height }
 import ./leash
 
