@@ -32,8 +32,13 @@ view Page() {
     <header>
       <h1>"Dog Walker on Scissor Legs"</h1>
       <p>
-        "Drag the purple handles together to shoot him skyward. Then drag his rivets, or a dog."
-        <span class="keys">" Tab to a dog to lead it with the arrow keys."</span>
+        if workshop.is_on_errand {
+          "Shift his rivets until the trail passes every tennis ball before any wasps’ nest. "
+          "Then shoot him up from flat."
+        } else {
+          "Drag the purple handles together to shoot him skyward. Then drag his rivets, or a dog."
+          <span class="keys">" Tab to a dog to lead it with the arrow keys."</span>
+        }
       </p>
     </header>
     <div class="scene">

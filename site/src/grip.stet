@@ -88,7 +88,7 @@ task let_go_on_blur {
   }
 }
 
-fn release() {
+pub fn release() {
   @grip = none
   workshop.end_slide()
   play.release_dog()

@@ -1,6 +1,7 @@
 // The toy in motion, and what the tinkerer's hands are doing to it.
 import widgets/toasts
 import ./rules/design { Pup }
+import ./rules/errands { Errand }
 import ./rules/opening { Percent, squeeze_at }
 import ./rules/point { Point }
 import ./rules/stunts { Stunt }
@@ -19,12 +20,12 @@ var lead: Lead? = none
 
 pub var is_showing_reach = false
 live legs = workshop.design.legs
-pub live trail: Trail? = if @is_showing_reach { Trail(@legs) } else { none }
+pub live trail: Trail? = if @is_showing_reach or workshop.is_on_errand { Trail(@legs) } else { none }
 live sights: List<Point> = @trail?.places() else []
 
 live controls = Controls {
   handles: squeeze_at(@handles),
-  is_bowing: take_bow.running,
+  is_bowing: take_bow.running and not workshop.is_on_errand,
   are_dogs_staying: @are_dogs_staying,
   lead: @lead,
 }
@@ -46,6 +47,14 @@ fn applaud() {
     warning = if trophies.is_saved(stunt) { "" } else { " This browser wouldn't save it." }
     toasts.show("{stunt.title}! {tally}{warning}", kind: :success, duration: 3s)
   }
+}
+
+// He starts an errand folded flat, and comes back from one that way too.
+pub fn switch_to(errand: Errand?) {
+  workshop.switch_to(errand)
+  take_bow.stop()
+  set_handles(0)
+  @toy = Toy(workshop.design, sights: @sights)
 }
 
 // Taking hold of the handles ends a show.

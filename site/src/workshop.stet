@@ -1,7 +1,10 @@
-// The design that's on the workbench. It's saved in the browser, and each change can be undone.
+// The design that's on the workbench, which is the tinkerer's own or an errand's. It's saved in the
+// browser, and each change can be undone.
 import storage
 import extra/undo
+import ./rules/attempt { Attempt }
 import ./rules/design { Design, Notch, Notches, Part, Play, fewest_cells, most_cells }
+import ./rules/errands { Errand }
 import ./rules/shapes { Shape, mirrored }
 
 // A slide is many small changes. It becomes one step to undo when it ends, unless it ends where it
@@ -9,22 +12,40 @@ import ./rules/shapes { Shape, mirrored }
 type Slider = rivet(Part, Int) | looseness
 data Slide { slider: Slider, before: Design }
 
-live saved = storage.slot("design", Design {}, on.outside_change: forget_history())
+live saved = storage.slot("design", Design {}, on.outside_change: forget_own_history())
 var history = undo.History<Design>.new()
 var slide: Slide? = none
+
+// On an errand, the history of the tinkerer's own design waits on the shelf.
+var attempt: Attempt? = none
+var shelved_history = undo.History<Design>.new()
+pub live errand: Errand? = @attempt?.errand
+pub live is_on_errand = @attempt is not none
 
 // The linkage that's being worked on.
 pub var part = Part.legs
 
-pub live design: Design = @saved.value
+pub live design: Design = @attempt?.design() else @saved.value
 pub live notches: Notches = @design.notches(@part)
-pub live can_add_cell = @notches.size < most_cells
-pub live can_remove_cell = @notches.size > fewest_cells
+pub live can_add_cell = not @is_on_errand and @notches.size < most_cells
+pub live can_remove_cell = not @is_on_errand and @notches.size > fewest_cells
 live has_slid = @slide is some(current) and current.before != @design
 pub live can_undo = @has_slid or @history.can_undo()
 pub live can_redo = not @has_slid and @history.can_redo()
 
-pub fn select(chosen: Part) { @part = chosen }
+pub fn select(chosen: Part) {
+  if not @is_on_errand { @part = chosen }
+}
+
+// With no errand, this brings back the tinkerer's own design.
+pub fn switch_to(chosen: Errand?) {
+  if chosen == @errand { return }
+  end_slide()
+  if not @is_on_errand { @shelved_history = @history }
+  @history = if chosen is none { @shelved_history } else { undo.History<Design>.new() }
+  @attempt = chosen.map(it => Attempt(it))
+  @part = :legs
+}
 
 pub fn set_play(play: Play) { change(it => it.play = play, during: :looseness) }
 
@@ -51,7 +72,16 @@ pub fn remove_cell() {
 
 pub fn apply(shape: Shape) { rebuild(it => shape.applied_to(it)) }
 pub fn mirror() { rebuild(mirrored) }
-pub fn start_over() { change(it => it = Design {}) }
+
+pub fn start_over() {
+  fresh = @errand.map(it => Attempt(it).design()) else Design {}
+  change(it => it = fresh)
+}
+
+pub fn take_hint() {
+  current = @attempt else return
+  rebuild(it => current.with_legs(it).hinted())
+}
 
 fn rebuild(rebuilt: fn(Notches) -> Notches) {
   chosen = @part
@@ -62,25 +92,33 @@ fn change(make_change: fn(edit Design), during: Slider? = none) {
   var changed = newest_design()
   make_change(edit changed)
   if changed == @design { return }
+  if @attempt is some(current) and not current.allows(changed) { return }
   if during != @slide?.slider { end_slide() }
   match during {
     none => @history.record(@design)
     some(slider) => if @slide is none { @slide = Slide { slider, before: @design } }
   }
 
-  @saved.set(changed)
+  keep(changed)
+}
+
+fn keep(changed: Design) {
+  match @attempt {
+    none => @saved.set(changed)
+    some(current) => @attempt = current.with_legs(changed.legs)
+  }
 }
 
 pub fn undo_change() {
   var earlier = newest_design()
   end_slide()
-  if @history.undo(edit earlier) { @saved.set(earlier) }
+  if @history.undo(edit earlier) { keep(earlier) }
 }
 
 pub fn redo_change() {
   var later = newest_design()
   end_slide()
-  if @history.redo(edit later) { @saved.set(later) }
+  if @history.redo(edit later) { keep(later) }
 }
 
 // A tab that the browser has frozen doesn't hear what other tabs save, so it has to look.
@@ -93,4 +131,8 @@ fn newest_design() -> Design {
 fn forget_history() {
   @history.clear()
   @slide = none
+}
+
+fn forget_own_history() {
+  if @is_on_errand { @shelved_history.clear() } else { forget_history() }
 }

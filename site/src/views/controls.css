@@ -2,7 +2,7 @@
 .squeezer { display: flex; flex: 1 1 340px; min-width: 0; gap: 12px; align-items: center }
 .squeezer input { flex: 1; min-width: 0 }
 .extras { display: flex; flex: 0 1 auto; flex-wrap: wrap; justify-content: center; gap: 4px; align-items: center; margin: 0 auto }
-.extras label { margin-left: 8px }
+.extras label { margin-inline: 4px }
 button, label { white-space: nowrap }
 
 .plaque {

@@ -2,6 +2,8 @@
 import icons { Icon }
 import ../play
 import ../rules/walker { Walker }
+import ../workshop
+import ./errand_list { ErrandList }
 
 pub view Controls() {
   <div class="controls">
@@ -22,7 +24,7 @@ pub view Controls() {
       </button>
     </div>
     <div class="extras">
-      <button class="ghost" on.click={play.take_bow()}>"Bow"</button>
+      <button class="ghost" disabled={workshop.is_on_errand} on.click={play.take_bow()}>"Bow"</button>
       <button class="ghost" disabled={play.put_on_show.running} on.click={play.put_on_show()}>
         <Icon name={icons.drama}/>"Put on a show"
       </button>
@@ -39,11 +41,13 @@ pub view Controls() {
         <input
           type="checkbox"
           role="switch"
-          checked={play.is_showing_reach}
+          checked={play.trail is not none}
+          disabled={workshop.is_on_errand}
           on.change={play.show_reach(checked)}
         />
         "Show his reach"
       </label>
+      <ErrandList/>
     </div>
   </div>
 }

@@ -6,12 +6,14 @@ import ../rules/design { Part, most_play }
 import ../workshop
 import ./cells { Cells }
 import ./close_up { CloseUp }
+import ./errand_card { ErrandCard }
 import ./shape_picker { ShapePicker }
 
 const parts: List<Part> = [:legs, :leash(:frank), :leash(:fifi), :leash(:bean)]
 
 pub view Workbench() {
   live linkage = play.toy.linkage(workshop.part)
+  live locked_tabs: List<Int> = if workshop.is_on_errand { [1, 2, 3] } else { [] }
 
   <section class="workbench" aria-label="Workbench">
     <tabs.Tabs
@@ -19,6 +21,7 @@ pub view Workbench() {
       aria-label="Legs and leashes"
       items={parts}
       selected={workshop.part}
+      disabled={@locked_tabs}
       on.select={workshop.select(value)}
     >
       view label(part) {
@@ -33,7 +36,7 @@ pub view Workbench() {
       <Cells linkage={@linkage}/>
       <CloseUp linkage={@linkage}/>
     </tabs.Panel>
-    <Looseness/>
+    if workshop.errand is some(errand) { <ErrandCard errand={errand}/> } else { <Looseness/> }
     <footer>
       <button
         class="ghost small"

@@ -1,0 +1,126 @@
+// The workbench on an errand.
+import test_tabs { css, open_tab, wait }
+import ./drawing { expect_sound, head_of, place_of, pull, strips }
+import ./outings { open_errand, pick, shifts }
+
+with test_tabs
+
+test "an errand has its own legs and Undo, and leaving brings back mine" {
+  tab = open_tab("/")
+  tab.set_frame_rate(20)
+  for _ in 6..9 { tab.click("Add a cell") }
+  tab.type("Loosen every rivet", "15")
+  mine = tab.stored(:local, "design")
+  pick(tab, 1)
+  expect shifts(tab) == "0 0 0 0 0 0" and strips(tab, "legs").size == 12
+  expect tab.texts(css("#off-center")) == ["Snug, 0 off center"] and tab.is_disabled("Undo")
+
+  tab.type("Rivet 2", "-3")
+  tab.click("Leave errand")
+  expect strips(tab, "legs").size == 18 and tab.texts(css("#play")) == ["±1.5%"]
+  expect tab.stored(:local, "design") == mine
+  tab.click("Undo")
+  expect tab.texts(css("#cell-count")) == ["9 cells"] and tab.texts(css("#play")) == ["±0.3%"]
+}
+
+test "my Undo and Redo wait for me through several errands" {
+  tab = open_tab("/")
+  for control in ["Curl", "Crook", "Undo"] { tab.click(control) }
+  for number in [1, 2] {
+    pick(tab, number)
+    expect tab.is_disabled("Undo") and tab.is_disabled("Redo")
+    tab.click("Snake")
+  }
+
+  tab.click("Leave errand")
+  tab.click("Redo")
+  expect shifts(tab) == "+6% +6% 0 0 0 0"
+}
+
+test "he starts an errand folded flat and upright, even from the middle of a show" {
+  tab = open_tab("/")
+  tab.set_frame_rate(20)
+  tab.click("Put on a show")
+  wait(3.5s)
+  pick(tab, 1)
+  for _ in 0..6 {
+    expect tab.texts(css("#travel")) == ["from a 0.0 cm squeeze"] and head_of(tab).x == 4.0
+    wait(500ms)
+  }
+}
+
+test "on an errand only the legs' rivets can be changed, nothing sways, and he can't bow" {
+  tab = open_tab("/")
+  tab.set_frame_rate(20)
+  tab.type("Loosen every rivet", "15")
+  tab.click("Frank")
+  pick(tab, 1)
+  for control in ["Add a cell", "Remove a cell", "Frank", "Fifi", "Bean", "Bow", "Show his reach"] {
+    expect tab.is_disabled(control)
+  }
+
+  tab.press_in(css(".dog.frank"), "right")
+  expect tab.is_visible("Rivets in his legs") and tab.count(css(".pins")) == 1
+  expect tab.count(css(".looseness")) == 0 and tab.count(css("#trail")) == 1
+  tab.click("Shoot up")
+  wait(2s)
+  expect place_of(tab, "#body").x == 0.0
+  expect_sound(tab, "legs", 100.0)
+
+  tab.click("Leave errand")
+  expect tab.count(css("#trail")) == 0 and tab.is_enabled("Bow")
+}
+
+test "Undo, Redo and Start over change only the errand's legs" {
+  tab = open_errand(1)
+  tab.click("Crook")
+  tab.click("Start over")
+  expect shifts(tab) == "0 0 0 0 0 0"
+  tab.press("ctrl+z")
+  expect shifts(tab) == "+6% +6% 0 0 0 0"
+  tab.click("Undo")
+  expect tab.is_disabled("Undo")
+  tab.click("Redo")
+  expect shifts(tab) == "+6% +6% 0 0 0 0" and tab.stored(:local, "design") is none
+}
+
+test "Hint puts right the lowest rivet that differs from the answer, as one step of Undo" {
+  tab = open_errand(1)
+  tab.type("Rivet 5", "4")
+  tab.type("Rivet 1", "9")
+  for hinted in ["0 +4% 0 0 0 0", "0 +4% 0 0 −6% 0", "0 0 0 0 −6% 0"] {
+    tab.click("Hint")
+    expect shifts(tab) == hinted
+  }
+
+  expect tab.is_disabled("Hint") and tab.texts(css("#par")) == ["Par 1"]
+  tab.click("Undo")
+  expect shifts(tab) == "0 +4% 0 0 −6% 0" and tab.is_enabled("Hint")
+}
+
+test "another tab's change to my design clears its Undo, and not the errand's" {
+  tab = open_tab("/")
+  tab.click("Curl")
+  pick(tab, 1)
+  tab.click("Crook")
+  tab.store(:local, "design", `{"legs":[1,2,3]}`, is_heard: each(true, false))
+  tab.click("Mirror")
+  expect shifts(tab) == "−6% −6% 0 0 0 0"
+  tab.click("Undo")
+  expect tab.is_enabled("Undo")
+  tab.click("Leave errand")
+  expect shifts(tab) == "+3% +2% +1%" and tab.is_disabled("Undo")
+}
+
+test "an errand's rivet that's still held as I leave doesn't move one of mine" {
+  set_time_limit(120s)
+  tab = open_errand(1)
+  tab.type("Squeeze the handles", "25")
+  wait(1s)
+  pull(tab, ".pin:nth-child(2) .head", 21.0)
+  expect tab.value("Rivet 2") == "3"
+  tab.press_in("Leave errand", "enter")
+  tab.point_at(css(".scene"), 20.0, 300.0)
+  tab.pointer_up()
+  expect shifts(tab) == "+2% 0 0 −1% 0 0" and tab.stored(:local, "design") is none
+}
