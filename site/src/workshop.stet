@@ -2,6 +2,7 @@
 // browser, and each change can be undone.
 import storage
 import extra/undo
+import ./errand_legs
 import ./rules/attempt { Attempt }
 import ./rules/design { Design, Notch, Notches, Part, Play, fewest_cells, most_cells }
 import ./rules/errands { Errand }
@@ -19,6 +20,7 @@ var slide: Slide? = none
 // On an errand, the history of the tinkerer's own design waits on the shelf.
 var attempt: Attempt? = none
 var shelved_history = undo.History<Design>.new()
+live other_tabs = storage.watch(errand_legs.prefix, on.outside_change: read_attempt_again())
 pub live errand: Errand? = @attempt?.errand
 pub live is_on_errand = @attempt is not none
 
@@ -43,7 +45,7 @@ pub fn switch_to(chosen: Errand?) {
   end_slide()
   if not @is_on_errand { @shelved_history = @history }
   @history = if chosen is none { @shelved_history } else { undo.History<Design>.new() }
-  @attempt = chosen.map(it => Attempt(it))
+  @attempt = chosen.map(it => errand_legs.load(it))
   @part = :legs
 }
 
@@ -105,7 +107,11 @@ fn change(make_change: fn(edit Design), during: Slider? = none) {
 fn keep(changed: Design) {
   match @attempt {
     none => @saved.set(changed)
-    some(current) => @attempt = current.with_legs(changed.legs)
+    some(current) => {
+      rebuilt = current.with_legs(changed.legs)
+      errand_legs.save(rebuilt)
+      @attempt = rebuilt
+    }
   }
 }
 
@@ -124,7 +130,15 @@ pub fn redo_change() {
 // A tab that the browser has frozen doesn't hear what other tabs save, so it has to look.
 fn newest_design() -> Design {
   @saved.read_again()
+  read_attempt_again()
   @design
+}
+
+fn read_attempt_again() {
+  newest = @errand.map(it => errand_legs.load(it))
+  if newest == @attempt { return }
+  @attempt = newest
+  forget_history()
 }
 
 // Undo would otherwise wipe out what was just done in another tab.
