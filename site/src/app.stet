@@ -1,7 +1,7 @@
 import widgets/shortcuts
 import widgets/toasts
 import ./play
-import ./views/controls { Controls, Plaque }
+import ./views/controls { Commentary, Controls, Plaque }
 import ./views/stage { Stage }
 import ./views/stunt_list { StuntList }
 import ./views/workbench { Workbench }
@@ -44,6 +44,7 @@ view Page() {
     <div class="scene">
       <Stage/>
       <Plaque walker={play.toy.walker}/>
+      if play.current_run is some(run) { <Commentary run={run}/> }
     </div>
     <Controls/>
     <Workbench/>

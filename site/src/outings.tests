@@ -1,5 +1,5 @@
 // Helpers for the tests of errands.
-import test_tabs { BrowserTab, css, open_tab }
+import test_tabs { BrowserTab, css, open_tab, wait }
 
 pub fn pick(tab: BrowserTab, number: Int) {
   tab.click("Errands")
@@ -15,3 +15,16 @@ pub fn open_errand(number: Int) -> BrowserTab {
 
 // The rivets of the linkage that's on the workbench, from the top down.
 pub fn shifts(tab: BrowserTab) -> Text { tab.texts(css(".notch")).join(" ") }
+
+pub fn shoot_up(tab: BrowserTab) {
+  tab.click("Shoot up")
+  wait(1s)
+}
+
+pub fn fold_flat(tab: BrowserTab) {
+  tab.click("Fold flat")
+  wait(1s)
+}
+
+pub fn commentary(tab: BrowserTab) -> Text { tab.texts(css("#run")).join("") }
+pub fn is_won(tab: BrowserTab) -> Bool { commentary(tab) == "Won! Fold him flat to go again." }

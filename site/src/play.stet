@@ -1,9 +1,11 @@
 // The toy in motion, and what the tinkerer's hands are doing to it.
 import widgets/toasts
+import ./rules/course { Course }
 import ./rules/design { Pup }
 import ./rules/errands { Errand }
 import ./rules/opening { Percent, squeeze_at }
 import ./rules/point { Point }
+import ./rules/run { Run }
 import ./rules/stunts { Stunt }
 import ./rules/toy { Controls, Lead, Toy }
 import ./rules/trail { Trail }
@@ -21,7 +23,11 @@ var lead: Lead? = none
 pub var is_showing_reach = false
 live legs = workshop.design.legs
 pub live trail: Trail? = if @is_showing_reach or workshop.is_on_errand { Trail(@legs) } else { none }
-live sights: List<Point> = @trail?.places() else []
+live sights: List<Point> = (@trail?.places() else []) + (workshop.errand?.outline() else [])
+
+// These two are none outside an errand.
+pub live course: Course? = Course(try workshop.errand, try @trail)
+pub var current_run: Run? = none
 
 live controls = Controls {
   handles: squeeze_at(@handles),
@@ -36,8 +42,25 @@ task animate {
     now = await Window.next_frame()
     @toy.advance(workshop.design, @controls, (now - last_frame) / 1000.0, sights: @sights)
     last_frame = now
+    follow_run()
     applaud()
   }
+}
+
+// A run has to hear of a moved rivet before the next frame, however long that is in coming.
+task watch_rivets {
+  restart on @course
+
+  follow_run()
+}
+
+fn follow_run() {
+  if @course is some(course) and edit @current_run is some(run) and run.follow(course, edit @toy) { celebrate() }
+}
+
+fn celebrate() {
+  errand = workshop.errand else return
+  toasts.show("Errand {errand.number} is won!", kind: :success, duration: 3s)
 }
 
 fn applaud() {
@@ -55,6 +78,7 @@ pub fn switch_to(errand: Errand?) {
   take_bow.stop()
   set_handles(0)
   @toy = Toy(workshop.design, sights: @sights)
+  @current_run = @course.map(it => Run(it))
 }
 
 // Taking hold of the handles ends a show.
@@ -75,10 +99,18 @@ pub action put_on_show() {
 
   @handles = 0
   await sleep(1s)
+
+  // On a slow screen he moves in slow motion, and a run still has to go from flat to the limit.
+  await until @toy.squeeze == 0.0 or not workshop.is_on_errand
   @handles = 100
   await sleep(2s)
-  take_bow()
-  await sleep(2.5s)
+  if workshop.is_on_errand {
+    await until @toy.squeeze == 1.0
+  } else {
+    take_bow()
+    await sleep(2.5s)
+  }
+
   @handles = 0
 }
 

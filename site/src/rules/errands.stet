@@ -31,3 +31,9 @@ pub fn count_off_center(legs: Notches) -> Size { legs.count(notch => notch != 0)
 
 pub fn Errand.cells(self) -> Size { @answer.size }
 pub fn Errand.par(self) -> Size { count_off_center(@answer) }
+
+// The corners of a box about each ball and nest, for the camera to keep in view.
+pub fn Errand.outline(self) -> List<Point> {
+  corner = Point { x: stinging_distance, y: stinging_distance }
+  (@balls + @nests).flat_map(place => [place - corner, place + corner])
+}

@@ -33,7 +33,12 @@ button, label { white-space: nowrap }
 }
 #limit.stopped::before { background: var(--stopped) }
 
+#run { margin: 0; padding: 0.2em 0.9em; background: #ecd297; color: var(--ink); font-weight: 600; line-height: 1.3 }
+#run.won { background: #17733a; color: #fff }
+#run.stung, #run.rivet_moved { background: #a5390a; color: #fff }
+
 @media (max-width: 1100px) {
+  #run { font-size: 12px }
   .plaque { grid-template-columns: 1fr auto; align-items: center; font-size: 12px }
   #height { grid-row: span 2 }
   #travel, #limit { text-align: right }

@@ -1,6 +1,7 @@
 // The plaque under the stage, and the bar of controls under that.
 import icons { Icon }
 import ../play
+import ../rules/run { Run }
 import ../rules/walker { Walker }
 import ../workshop
 import ./errand_list { ErrandList }
@@ -66,4 +67,16 @@ pub view Plaque(walker: Walker) {
       }
     </p>
   </div>
+}
+
+// The line under the plaque that says how a run is going.
+pub view Commentary(run: Run) {
+  <p id="run" class={run.outcome().name} role="status">
+    match run.outcome() {
+      :under_way => "{run.count_fetched()} of {run.course.fetches.size.with_noun("ball", "balls")} fetched"
+      :won => "Won! Fold him flat to go again."
+      :stung => "Stung by wasps! Fold him flat to try again."
+      :rivet_moved => "A rivet was moved. Fold him flat to try again."
+    }
+  </p>
 }

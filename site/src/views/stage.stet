@@ -9,6 +9,7 @@ import ./prizes { Prizes }
 import ./pups { Leash, ToyDog }
 import ./reach { Reach }
 import ./street { Street }
+import ./targets { Targets }
 
 pub view Stage() {
   live camera = play.toy.camera
@@ -39,6 +40,9 @@ pub view Stage() {
       // The handles are in front of the dogs, or one that stood there would take the press.
       <Handles legs={play.toy.walker.legs}/>
       <Figure walker={play.toy.walker}/>
+      if (workshop.errand, play.course, play.current_run) is (some(errand), some(course), some(run)) {
+        <Targets errand={errand} course={course} run={run} key={errand.number}/>
+      }
       // Only pins go in front of a highlight. The legs' is the largest, so it's behind the others.
       <g id="highlight-legs"><Highlight linkage={play.toy.walker.legs}/></g>
       for dog in play.toy.dogs key dog.pup {
