@@ -28,3 +28,12 @@ pub fn fold_flat(tab: BrowserTab) {
 
 pub fn commentary(tab: BrowserTab) -> Text { tab.texts(css("#run")).join("") }
 pub fn is_won(tab: BrowserTab) -> Bool { commentary(tab) == "Won! Fold him flat to go again." }
+
+// What the list of errands says of one's best.
+pub fn listed_best(tab: BrowserTab, number: Int) -> Text {
+  tab.click("Errands")
+  best = tab.texts(css("#facts-{number} .best")).join("")
+  expect tab.count(css("#facts-{number} .star")) == if best.ends_with("with a star") { 1 } else { 0 }
+  tab.click("Close")
+  best
+}

@@ -1,8 +1,9 @@
 // The toy in motion, and what the tinkerer's hands are doing to it.
 import widgets/toasts
+import ./bests
 import ./rules/course { Course }
 import ./rules/design { Pup }
-import ./rules/errands { Errand }
+import ./rules/errands { Errand, count_off_center }
 import ./rules/opening { Percent, squeeze_at }
 import ./rules/point { Point }
 import ./rules/run { Run }
@@ -60,16 +61,23 @@ fn follow_run() {
 
 fn celebrate() {
   errand = workshop.errand else return
-  toasts.show("Errand {errand.number} is won!", kind: :success, duration: 3s)
+  off_center = count_off_center(@legs)
+  score = "Errand {errand.number} won, with {off_center.with_noun("rivet", "rivets")} off center!"
+  verdict = if errand.earns_star(off_center) { "That's a star." } else { "Par is {errand.par()}." }
+  cheer("{score} {verdict}", bests.record(errand, off_center))
 }
 
 fn applaud() {
   for stunt in Stunt.all {
     if not (stunt.is_being_done(@toy) and trophies.win(stunt)) { continue }
     tally = "That's {trophies.won.size} of {Stunt.all.size} stunts."
-    warning = if trophies.is_saved(stunt) { "" } else { " This browser wouldn't save it." }
-    toasts.show("{stunt.title}! {tally}{warning}", kind: :success, duration: 3s)
+    cheer("{stunt.title}! {tally}", trophies.is_saved(stunt))
   }
+}
+
+fn cheer(news: Str, is_saved: Bool) {
+  warning = if is_saved { "" } else { " This browser wouldn't save it." }
+  toasts.show("{news}{warning}", kind: :success, duration: 3s)
 }
 
 // He starts an errand folded flat, and comes back from one that way too.

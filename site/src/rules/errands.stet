@@ -31,6 +31,7 @@ pub fn count_off_center(legs: Notches) -> Size { legs.count(notch => notch != 0)
 
 pub fn Errand.cells(self) -> Size { @answer.size }
 pub fn Errand.par(self) -> Size { count_off_center(@answer) }
+pub fn Errand.earns_star(self, off_center: Int) -> Bool { off_center <= @par() }
 
 // The corners of a box about each ball and nest, for the camera to keep in view.
 pub fn Errand.outline(self) -> List<Point> {

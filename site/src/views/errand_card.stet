@@ -2,6 +2,7 @@
 import icons { Icon }
 import ../rules/errands { Errand, count_off_center }
 import ../workshop
+import ./best { Best }
 import ./errand_list { go_to }
 
 pub view ErrandCard(errand: Errand) {
@@ -11,6 +12,7 @@ pub view ErrandCard(errand: Errand) {
     <div class="row">
       <h2>"Errand {errand.number}"</h2>
       <span id="par">"Par {errand.par()}"</span>
+      <span class="end"><Best errand={errand}/></span>
     </div>
     <div class="row">
       <small id="off-center">"Snug, {count_off_center(@legs)} off center"</small>

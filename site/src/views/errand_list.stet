@@ -5,6 +5,7 @@ import ../grip
 import ../play
 import ../rules/errands { Errand, errands }
 import ../workshop
+import ./best { Best }
 
 pub view ErrandList() {
   var is_open = false
@@ -25,7 +26,7 @@ pub view ErrandList() {
           <Icon name={icons.x}/>
         </button>
       </header>
-      <p>"Fetch every tennis ball in one squeeze. Par is how many rivets that takes off center."</p>
+      <p>"Fetch every tennis ball in one run. For a star, have no more rivets off center than par."</p>
       <ol>
         for errand in errands {
           <li><Tile errand={errand} on.pick={pick(errand)}/></li>
@@ -46,6 +47,7 @@ view Tile(errand: Errand, on.pick) {
     <strong>{errand.number}</strong>
     <span id="facts-{errand.number}" class="facts">
       <small>"{errand.cells()} cells, par {errand.par()}"</small>
+      <Best errand={errand}/>
     </span>
   </button>
 }
