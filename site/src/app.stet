@@ -1,6 +1,7 @@
 import widgets/shortcuts
 import widgets/toasts
 import ./play
+import ./ruler { PageRuler, Ruler }
 import ./views/controls { Commentary, Controls, Plaque }
 import ./views/stage { Stage }
 import ./views/stunt_list { StuntList }
@@ -9,6 +10,8 @@ import ./workshop
 
 // The rules say `must not panic`. This can only ask for less, since a toast has guards of its own.
 must only panic explicitly
+
+with Ruler = PageRuler {}
 
 type Shortcut = undo | redo
 

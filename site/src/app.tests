@@ -1,7 +1,8 @@
 import test_tabs { BrowserTab, becomes_true, css, open_tab, wait }
 import ./drawing { crossing_angles, expect_sound, expect_tied, head_of, place_of, strips }
+import ./ruler { FakeRuler }
 
-with test_tabs
+with test_tabs, Ruler = FakeRuler {}
 
 test "squeezing the handles raises him until his tightest cell stops him" {
   tab = open_tab("/")

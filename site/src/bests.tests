@@ -1,7 +1,8 @@
 import test_tabs { BrowserTab, css, open_tab, wait }
 import ./outings { fold_flat, is_won, listed_best, open_errand, pick, shifts, shoot_up }
+import ./ruler { FakeRuler, Ruler }
 
-with test_tabs
+with test_tabs, Ruler = FakeRuler {}
 
 const untried = "Not won yet"
 const starred = "Best 1 with a star"

@@ -2,8 +2,9 @@
 import test_tabs { css, open_tab, wait }
 import ./drawing { expect_sound, head_of, place_of, pull, strips }
 import ./outings { open_errand, pick, shifts }
+import ./ruler { FakeRuler, Ruler }
 
-with test_tabs
+with test_tabs, Ruler = FakeRuler {}
 
 test "an errand has its own legs and Undo, and leaving brings back mine" {
   tab = open_tab("/")

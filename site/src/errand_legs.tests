@@ -1,7 +1,8 @@
 import test_tabs { css, open_tab, wait }
 import ./outings { open_errand, pick, shifts }
+import ./ruler { FakeRuler, Ruler }
 
-with test_tabs
+with test_tabs, Ruler = FakeRuler {}
 
 test "a visit starts on my own design, and an errand still has its moved rivet" {
   tab = open_errand(1)

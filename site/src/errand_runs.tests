@@ -2,8 +2,9 @@
 import test_tabs { BrowserTab, becomes_true, css, wait }
 import ./drawing { Spot, are_in_picture, front_hand_of, head_of, place_of, trail_of }
 import ./outings { commentary, fold_flat, is_won, open_errand, pick, shoot_up }
+import ./ruler { FakeRuler, Ruler }
 
-with test_tabs
+with test_tabs, Ruler = FakeRuler {}
 
 // The places of the balls or nests that match, such as ".ball.marked".
 fn places(tab: BrowserTab, selector: Str) -> List<Spot> {

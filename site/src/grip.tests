@@ -1,7 +1,8 @@
 import test_tabs { BrowserTab, css, open_blank_tab, open_tab, wait }
 import ./drawing { center_of, expect_sound, place_of, pull }
+import ./ruler { FakeRuler, Ruler }
 
-with test_tabs
+with test_tabs, Ruler = FakeRuler {}
 
 test "either handle squeezes inward, and stays where it's let go" {
   set_time_limit(120s)

@@ -3,9 +3,10 @@ import json
 import random
 import test_tabs { BrowserTab, css, open_tab, wait }
 import ./drawing { Spot, expect_tied, numbers_in, place_of, strips }
+import ./ruler { FakeRuler, Ruler }
 import ./rules/design { Design, Notch, Notches, Play }
 
-with test_tabs
+with test_tabs, Ruler = FakeRuler {}
 
 // These are half of the stroke widths in figure.css and lattice.css.
 const half_line = 1.0

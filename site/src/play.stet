@@ -23,7 +23,13 @@ var lead: Lead? = none
 
 pub var is_showing_reach = false
 live legs = workshop.design.legs
-pub live trail: Trail? = if @is_showing_reach or workshop.is_on_errand { Trail(@legs) } else { none }
+
+pub live trail: Trail? = if @is_showing_reach or workshop.is_on_errand {
+  Trail(@legs)
+} else {
+  none
+}
+
 live sights: List<Point> = (@trail?.places() else []) + (workshop.errand?.outline() else [])
 
 // These two are none outside an errand.
@@ -56,7 +62,9 @@ task watch_rivets {
 }
 
 fn follow_run() {
-  if @course is some(course) and edit @current_run is some(run) and run.follow(course, edit @toy) { celebrate() }
+  if @course is some(course) and edit @current_run is some(run) and run.follow(course, edit @toy) {
+    celebrate()
+  }
 }
 
 fn celebrate() {

@@ -1,8 +1,9 @@
 // The trail, as the page draws it.
 import test_tabs { BrowserTab, css, open_tab, wait }
 import ./drawing { Spot, are_in_picture, front_hand_of, trail_of }
+import ./ruler { FakeRuler, Ruler }
 
-with test_tabs
+with test_tabs, Ruler = FakeRuler {}
 
 fn open_with_trail() -> BrowserTab {
   tab = open_tab("/")

@@ -1,8 +1,9 @@
 // How the toy comes to rest when Dogs tug is off, measured from what the page draws.
 import test_tabs { BrowserTab, css, open_tab, wait }
 import ./drawing { Spot, head_of, place_of, strips }
+import ./ruler { FakeRuler, Ruler }
 
-with test_tabs
+with test_tabs, Ruler = FakeRuler {}
 
 // His head, each dog's harness, and each linkage's strips and highlight.
 fn spots_of(tab: BrowserTab) -> List<Spot> {

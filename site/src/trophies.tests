@@ -1,6 +1,7 @@
 import test_tabs { BrowserTab, css, open_blank_tab, open_tab, wait }
+import ./ruler { FakeRuler, Ruler }
 
-with test_tabs
+with test_tabs, Ruler = FakeRuler {}
 
 fn open_slowly() -> BrowserTab {
   tab = open_tab("/")

@@ -2,8 +2,9 @@ import json
 import random
 import test_tabs { BrowserTab, css, open_tab, wait }
 import ./drawing { drawn_notches, expect_close_up_of, expect_sound, place_of, strips }
+import ./ruler { FakeRuler, Ruler }
 
-with test_tabs
+with test_tabs, Ruler = FakeRuler {}
 
 // On snug rivets, every figure can be worked out by hand.
 fn open_snug() -> BrowserTab {

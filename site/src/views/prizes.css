@@ -17,6 +17,9 @@
 .crater { stroke: #f0dd9c; stroke-width: 20 }
 .face { fill: none; stroke: #8a7440; stroke-width: 6 }
 
+.markers { pointer-events: none }
+.pointer { fill: #8494d0; stroke: #fff; stroke-width: 1.5; stroke-linejoin: round }
+
 @media (prefers-reduced-motion: no-preference) {
   .kite, .moon { transition: 2s ease-out }
 }

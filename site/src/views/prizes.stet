@@ -1,5 +1,8 @@
 // The things on the street that he can reach for. Each changes once he has.
-import ../rules/stunts { cat_place, kite_place, moon_place }
+import ../ruler { Ruler }
+import ../rules/camera { Camera }
+import ../rules/marker { marker_for }
+import ../rules/stunts { Stunt, cat_place, kite_place, moon_place }
 import ../trophies
 import ./svg { placement }
 
@@ -8,6 +11,45 @@ pub view Prizes() {
     <g transform={placement(cat_place)}><Cat is_petted={trophies.won.has(:cat)}/></g>
     <g transform={placement(kite_place)}><Kite is_free={trophies.won.has(:kite)}/></g>
     <g transform={placement(moon_place)}><Moon is_awake={trophies.won.has(:moon)}/></g>
+  </g>
+}
+
+const prizes = [(Stunt.cat, cat_place), (Stunt.kite, kite_place), (Stunt.moon, moon_place)]
+
+// A marker at the stage's edge for each of those that's off it, until he has reached it.
+pub view Markers(camera: Camera) {
+  // The stage shows more than the camera's box, by as much as their shapes differ.
+  var size = (0.0, 0.0)
+
+  task measure {
+    loop {
+      _ = await Window.next_frame()
+      @size = Ruler.stage_size()
+    }
+  }
+
+  <g class="markers">
+    for (stunt, target) in prizes key stunt {
+      if trophies.won.has(stunt) { continue }
+      marker = marker_for(target, camera, @size.0, @size.1) else continue
+      <g
+        id="to-{stunt.name}"
+        transform="{placement(marker.place)} scale({marker.scale.to_fixed(3)})"
+        role="img"
+        aria-label="This way to the {stunt.name}"
+      >
+        <path
+          class="pointer"
+          transform="rotate({marker.angle.to_degrees().to_fixed(0)})"
+          d="M 21 0 L 9.3 10.4 A 14 14 0 1 1 9.3 -10.4 Z"
+        />
+        match stunt {
+          :cat => <g transform="scale(0.24) translate(-6 -4)"><Cat is_petted={false}/></g>
+          :kite => <g transform="scale(0.26)"><KiteSail/></g>
+          else => <g transform="scale(0.13)"><MoonFace is_awake={false}/></g>
+        }
+      </g>
+    }
   </g>
 }
 
@@ -26,16 +68,22 @@ view Cat(is_petted: Bool) {
 view Kite(is_free: Bool) {
   <g class="kite" class.free={is_free}>
     <path class="string" d="M 0 -42 q -20 -20 -2 -38 t -8 -44"/>
-    <path class="sail" d="M 0 44 L 30 12 L 0 -42 L -30 12 Z"/>
-    <path
-      class="panel"
-      d="M 0 44 V -42 L -30 12 H 30 Z M -10 -66 l -12 8 v -16 Z M -10 -66 l 12 8 v -16 Z"
-    />
+    <KiteSail/>
+    <path class="panel" d="M -10 -66 l -12 8 v -16 Z M -10 -66 l 12 8 v -16 Z"/>
   </g>
+}
+
+view KiteSail() {
+  <path class="sail" d="M 0 44 L 30 12 L 0 -42 L -30 12 Z"/>
+  <path class="panel" d="M 0 44 V -42 L -30 12 H 30 Z"/>
 }
 
 view Moon(is_awake: Bool) {
   <path class="thread" d="M 0 70 V 6000"/>
+  <MoonFace is_awake={is_awake}/>
+}
+
+view MoonFace(is_awake: Bool) {
   <circle class="moon" class.awake={is_awake} r="76"/>
   <path class="crater" d="M -40 42 h 0 M 50 -28 h 0 M 22 54 h 0"/>
   if is_awake {

@@ -5,7 +5,7 @@ import ./figure { Figure }
 import ./handles { Handles }
 import ./lattice { Highlight }
 import ./pins { Pins }
-import ./prizes { Prizes }
+import ./prizes { Markers, Prizes }
 import ./pups { Leash, ToyDog }
 import ./reach { Reach }
 import ./street { Street }
@@ -30,6 +30,7 @@ pub view Stage() {
     <g transform="scale(1 -1)">
       <Street/>
       <Prizes/>
+      if not workshop.is_on_errand { <Markers camera={@camera}/> }
       if play.trail is some(trail) { <Reach trail={trail}/> }
       for dog in play.toy.dogs key dog.pup {
         <g id={dog.pup.name} class="paint-{dog.pup.name}">
