@@ -51,3 +51,10 @@
   .toasts { --toasts-inset: auto 12px 12px auto }
   :root { scroll-padding-top: 54svh }
 }
+
+/* A phone on its side has no height to share, so there the rest scrolls beside the scene. */
+@media (min-width: 660px) and (max-width: 860px) and (max-height: 480px) {
+  .toy { --scene-width: calc(100% - 374px); padding-left: calc(var(--scene-width) + 12px) }
+  .scene { position: fixed; inset: 0 auto 48px 0; width: var(--scene-width); height: auto; margin: 0 }
+  :root { scroll-padding-top: 0 }
+}

@@ -1,5 +1,6 @@
 import test_tabs { BrowserTab, becomes_true, css, open_tab, wait }
 import ./drawing { crossing_angles, expect_sound, expect_tied, head_of, place_of, strips }
+import ./outings { pick }
 import ./ruler { FakeRuler }
 
 with test_tabs, Ruler = FakeRuler {}
@@ -226,5 +227,24 @@ test "from 1366 by 768 up, the workbench of any linkage fits, with rows that don
         }
       }
     }
+  }
+}
+
+test "at 800 by 390 the street is 240 pixels high, with the slider in sight, on an errand too" {
+  set_time_limit(120s)
+  tab = open_tab("/")
+  tab.set_frame_rate(4)
+  tab.resize(800, 390)
+  if each(false, true) { pick(tab, 2) }
+
+  // The second look is from the far end of the workbench.
+  for _ in 0..2 {
+    (stage, slider) = (tab.bounding_box(css("#stage")), tab.bounding_box("Squeeze the handles"))
+    expect stage.height >= 240.0 and stage.y >= 0.0 and slider.width > 100.0
+    expect stage.y + stage.height <= slider.y and slider.y + slider.height <= 390.0
+    others = tab.bounding_boxes(css(".toy > :is(header, .workbench, .stunts), .extras"))
+    expect not others.any(box => box.overlaps(stage) or box.overlaps(slider))
+    expect not tab.overflows_horizontally(css("html, .part, .squeezer, .plaque, .stunts"))
+    tab.click("Start over")
   }
 }

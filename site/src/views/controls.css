@@ -43,3 +43,8 @@ button, label { white-space: nowrap }
   #height { grid-row: span 2 }
   #travel, #limit { text-align: right }
 }
+
+/* This goes with the same query in style.css, which leaves room for the slider under the scene. */
+@media (min-width: 660px) and (max-width: 860px) and (max-height: 480px) {
+  .squeezer { position: fixed; inset: auto auto 0 0; width: var(--scene-width); height: 48px; gap: 8px; padding-left: 8px }
+}

@@ -20,7 +20,7 @@ small { display: block; color: var(--muted-foreground); font-size: 0.75rem; line
 .done strong { color: var(--primary-text) }
 
 @media (max-width: 1180px) { ul { grid-template-columns: repeat(3, 1fr) } }
-@media (max-width: 600px) {
+@media (max-width: 600px), (min-width: 660px) and (max-width: 860px) and (max-height: 480px) {
   .stunts { flex-direction: column }
   ul { grid-template-columns: repeat(2, 1fr) }
   button { width: auto; padding-block: 8px }
