@@ -248,3 +248,39 @@ test "at 800 by 390 the street is 240 pixels high, with the slider in sight, on 
     tab.click("Start over")
   }
 }
+
+test "at 1366 by 768, an errand's fourteen rows, close-up, Hint and par are all in sight" {
+  set_time_limit(120s)
+  tab = open_tab("/")
+  tab.set_frame_rate(10)
+  tab.resize(1366, 768)
+  pick(tab, 2)
+  tab.click("Hint")
+  tab.click("Shoot up")
+  wait(2s)
+  expect tab.count(css(".cells li")) == 14 and tab.count(css(".errand .star")) == 1
+  expect is_in_sight(tab, ".shapes, .cells li, .close-up", 768.0)
+  panel = tab.bounding_box(css(".part"))
+  for box in [tab.bounding_box("Hint"), tab.bounding_box(css("#par"))] {
+    expect panel.y + panel.height <= box.y and box.y + box.height <= 768.0
+  }
+
+  expect tab.bounding_box(css(".toy > header")).y >= 0.0
+}
+
+test "the list of errands, and an errand's card and commentary, fit a small phone" {
+  set_time_limit(120s)
+  tab = open_tab("/")
+  tab.set_frame_rate(4)
+  tab.resize(320, 640)
+  tab.click("Errands")
+  expect tab.count(css(".tile")) == 20 and not tab.overflows_horizontally(css("dialog"))
+  tab.click("Errand 20")
+  stage = tab.bounding_box(css("#stage"))
+  tab.click("Shoot up")
+  wait(1s)
+  tab.click("Hint")
+  expect tab.count(css("#run.rivet_moved")) == 1
+  expect tab.bounding_box(css("#stage")).height == stage.height
+  expect not tab.overflows_horizontally(css("html, .part, .controls, .errand, #run"))
+}

@@ -1,7 +1,7 @@
 // Runs, as the page shows them.
 import test_tabs { BrowserTab, becomes_true, css, wait }
-import ./drawing { Spot, are_in_picture, front_hand_of, head_of, place_of, trail_of }
-import ./outings { commentary, fold_flat, is_won, open_errand, pick, shoot_up }
+import ./drawing { Spot, are_in_picture, expect_sound, front_hand_of, head_of, place_of, trail_of }
+import ./outings { commentary, fold_flat, is_won, listed_best, open_errand, pick, shoot_up }
 import ./ruler { FakeRuler, Ruler }
 
 with test_tabs, Ruler = FakeRuler {}
@@ -127,4 +127,21 @@ test "the trail, balls and nests are in the picture from the start, and as he mo
     tab.click(control)
     wait(2s)
   }
+}
+
+test "on every errand, the hints lead to legs that win at par" {
+  set_time_limit(120s)
+  number = each(1..=20)
+  tab = open_errand(number)
+  for _ in 0..14 {
+    if tab.is_enabled("Hint") { tab.click("Hint") }
+  }
+
+  par = tab.texts(css(".notch")).count(notch => notch != "0")
+  expect tab.is_disabled("Hint") and tab.texts(css("#par")) == ["Par {par}"]
+  expect tab.count(css(".ball:not(.marked), .nest.marked")) == 0
+  shoot_up(tab)
+  expect is_won(tab) and listed_best(tab, number) == "Best {par} with a star"
+  expect are_in_picture(tab, places(tab, ":is(.ball, .nest)"), room: 50.0)
+  expect_sound(tab, "legs", 100.0)
 }
