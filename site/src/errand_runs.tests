@@ -100,6 +100,14 @@ test "a show makes a run with no bow, from wherever he is and on the slowest scr
   expect becomes_true(30s, () => commentary(tab) == "0 of 1 ball fetched")
 }
 
+test "a show keeps him up for long enough to read why its run ended" {
+  tab = open_errand(2)
+  tab.type("Rivet 1", "5")
+  tab.click("Put on a show")
+  wait(5s)
+  expect commentary(tab) == "Stung by wasps! Fold him flat to try again."
+}
+
 test "in a show his hand never leaves the trail" {
   tab = open_errand(1)
   tab.click("Put on a show")

@@ -103,7 +103,7 @@ pub fn set_handles(percent: Percent) {
   @handles = percent
 }
 
-// He bends over for as long as this runs.
+// He bends over for as long as this runs, except on an errand.
 pub action take_bow() {
   restart if running
 
@@ -120,13 +120,9 @@ pub action put_on_show() {
   await until @toy.squeeze == 0.0 or not workshop.is_on_errand
   @handles = 100
   await sleep(2s)
-  if workshop.is_on_errand {
-    await until @toy.squeeze == 1.0
-  } else {
-    take_bow()
-    await sleep(2.5s)
-  }
-
+  take_bow()
+  await sleep(2.5s)
+  await until @toy.squeeze == 1.0 or not workshop.is_on_errand
   @handles = 0
 }
 
