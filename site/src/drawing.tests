@@ -160,7 +160,10 @@ pub fn trail_of(tab: BrowserTab) -> List<Spot> {
 // Whether the camera's box has all of these spots, with so much room around each.
 pub fn are_in_picture(tab: BrowserTab, spots: [Spot], room: F64 = 0.0) -> Bool {
   [left, top, width, height] = numbers_in(tab, "#stage", "viewBox") else panic("it has no box")
-  spots.all(spot => left + room < spot.x < left + width - room and top + room < -spot.y < top + height - room)
+  spots.all(
+    spot => left + room < spot.x < left + width - room
+      and top + room < -spot.y < top + height - room
+  )
 }
 
 // Where something is that's drawn so far ahead of his hip and above it, and turns with his body.

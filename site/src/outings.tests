@@ -33,7 +33,8 @@ pub fn is_won(tab: BrowserTab) -> Bool { commentary(tab) == "Won! Fold him flat 
 pub fn listed_best(tab: BrowserTab, number: Int) -> Text {
   tab.click("Errands")
   best = tab.texts(css("#facts-{number} .best")).join("")
-  expect tab.count(css("#facts-{number} .star")) == if best.ends_with("with a star") { 1 } else { 0 }
+  expect tab.count(css("#facts-{number} .star"))
+    == if best.ends_with("with a star") { 1 } else { 0 }
   tab.click("Close")
   best
 }

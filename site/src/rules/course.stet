@@ -18,8 +18,42 @@ pub type Course {
   // The first nest that he comes to, unless he has won by then.
   pub readonly sting: Sting?,
 }
+  // Nothing is fetched after a sting, and a course that stings can't be won.
+  claim if @sting is some(sting) {
+    @fetches.has(none) and every fetch in @fetches {
+      if fetch is some(squeeze) { squeeze <= sting.squeeze }
+    }
+  }
+
+// Whether the trail comes within 50 mm of a nest before this squeeze.
+spec fn is_stung_before(squeeze: Squeeze, errand: Errand, trail: Trail) -> Bool {
+  any nest in errand.nests {
+    trail.first_within(50.0, nest) is some(stung) and stung < squeeze
+  }
+}
 
 pub fn Course.new(errand: Errand, trail: Trail) -> Course {
+  claim identical(result.legs, trail.legs) and result.fetches.size == errand.balls.size
+
+  // A ball is fetched where the trail first comes within 30 mm of it, unless a sting comes sooner.
+  claim every index, ball in errand.balls {
+    match trail.first_within(30.0, ball) {
+      some(squeeze) if not is_stung_before(squeeze, errand, trail) =>
+        result.fetches[index] == squeeze
+      else => result.fetches[index] is none
+    }
+  }
+
+  // Unless he gets every ball, he's stung by the first nest that the trail comes within 50 mm of.
+  claim (result.sting is not none)
+    == (result.fetches.has(none)
+      and any nest in errand.nests { trail.first_within(50.0, nest) is not none })
+  claim if result.sting is some(sting) {
+    sting.nest < errand.nests.size
+      and trail.first_within(50.0, errand.nests[sting.nest]) == sting.squeeze
+      and not is_stung_before(sting.squeeze, errand, trail)
+  }
+
   sting = first_sting(errand, trail)
   fetches =
     errand.balls.map(ball => unless_stung(trail.first_within(fetching_distance, ball), sting))

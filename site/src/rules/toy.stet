@@ -47,6 +47,8 @@ pub type Toy {
   claim @dogs.size == Pup.all.size and every index, dog in @dogs { Int(dog.pup) == index }
   claim 0.0 <= @bow <= 1.0
 
+pub spec fn Toy.has_legs_seated_in(self, legs: Notches) -> Bool { @sway.is_seated_in(legs) }
+
 // Whether every rivet has finished sliding to its notch.
 spec fn Toy.is_seated_in(self, design: Design) -> Bool {
   @sway.is_seated_in(design.legs)
@@ -84,10 +86,20 @@ pub fn Toy.linkage(self, part: Part) -> read Linkage {
 }
 
 // Puts the legs' rivets straight into these notches, without waiting for them to slide there.
-pub fn Toy.seat_legs(edit self, legs: Notches) { @sway = Sway(legs) }
+pub fn Toy.seat_legs(edit self, legs: Notches) {
+  claim @has_legs_seated_in(legs) and identical(self, Toy { ..old self, sway: @sway })
+
+  @sway = Sway(legs)
+}
 
 // A slow frame is cut into steps, so that the toy moves the same way on any screen.
-pub fn Toy.advance(edit self, design: Design, controls: Controls, seconds: F64, sights: [Point] = []) {
+pub fn Toy.advance(
+  edit self,
+  design: Design,
+  controls: Controls,
+  seconds: F64,
+  sights: [Point] = [],
+) {
   claim if old @is_seated_in(design) { @is_seated_in(design) }
   claim if old @is_seated_in(design) and seconds >= shortest_frame { @keeps_to(design) }
   claim is_between(@squeeze, old @squeeze, controls.handles)

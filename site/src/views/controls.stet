@@ -25,7 +25,9 @@ pub view Controls() {
       </button>
     </div>
     <div class="extras">
-      <button class="ghost" disabled={workshop.is_on_errand} on.click={play.take_bow()}>"Bow"</button>
+      <button class="ghost" disabled={workshop.is_on_errand} on.click={play.take_bow()}>
+        "Bow"
+      </button>
       <button class="ghost" disabled={play.put_on_show.running} on.click={play.put_on_show()}>
         <Icon name={icons.drama}/>"Put on a show"
       </button>

@@ -10,7 +10,7 @@ import ./best { Best }
 pub view ErrandList() {
   var is_open = false
 
-  fn pick(errand: Errand) {
+  fn pick(take errand: Errand) {
     @is_open = false
     go_to(errand)
   }
@@ -26,7 +26,9 @@ pub view ErrandList() {
           <Icon name={icons.x}/>
         </button>
       </header>
-      <p>"Fetch every tennis ball in one run. For a star, have no more rivets off center than par."</p>
+      <p>
+        "Fetch every tennis ball in one run. For a star, have no more rivets off center than par."
+      </p>
       <ol>
         for errand in errands {
           <li><Tile errand={errand} on.pick={pick(errand)}/></li>

@@ -41,7 +41,8 @@ pub view Stage() {
       // The handles are in front of the dogs, or one that stood there would take the press.
       <Handles legs={play.toy.walker.legs}/>
       <Figure walker={play.toy.walker}/>
-      if (workshop.errand, play.course, play.current_run) is (some(errand), some(course), some(run)) {
+      if (workshop.errand, play.course, play.current_run)
+          is (some(errand), some(course), some(run)) {
         <Targets errand={errand} course={course} run={run} key={errand.number}/>
       }
       // Only pins go in front of a highlight. The legs' is the largest, so it's behind the others.

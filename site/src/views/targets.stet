@@ -43,7 +43,9 @@ view Ball(is_marked: Bool, is_fetched: Bool) {
       <circle r="19"/>
       <path d="M -13 13 Q -1 0 -13 -13 M 13 13 Q 1 0 13 -13"/>
     </g>
-    if is_marked { <Badge at={fetching_distance} sign="M -7 0 L -2 -5 L 7 6"/> }
+    if is_marked {
+      <Badge at={fetching_distance} sign="M -7 0 L -2 -5 L 7 6"/>
+    }
   </g>
 }
 
@@ -53,7 +55,9 @@ view Nest(is_marked: Bool, has_stung: Bool) {
     class.marked={is_marked}
     class.angry={has_stung}
     role="img"
-    aria-label={if is_marked { "A nest that would sting him" } else { "A nest that wouldn't sting him" }}
+    aria-label={
+      if is_marked { "A nest that would sting him" } else { "A nest that wouldn't sting him" }
+    }
   >
     <circle class="range" r={stinging_distance}/>
     <path class="paper" d="M 0 34 Q 30 32 29 4 Q 26 -24 0 -35 Q -26 -24 -29 4 Q -30 32 0 34 Z"/>
@@ -68,7 +72,9 @@ view Nest(is_marked: Bool, has_stung: Bool) {
         </g>
       </g>
     }
-    if is_marked { <Badge at={stinging_distance} sign="M 0 7 V 0 M 0 -7 h 0"/> }
+    if is_marked {
+      <Badge at={stinging_distance} sign="M 0 7 V 0 M 0 -7 h 0"/>
+    }
   </g>
 }
 
