@@ -85,6 +85,36 @@ test "Undo, Redo and Start over change only the errand's legs" {
   expect shifts(tab) == "+6% +6% 0 0 0 0" and tab.stored(:local, "design") is none
 }
 
+type Control = Int where 0 <= it < 9
+type Controls = List<Control> where it.size <= 12
+
+test "nothing that's done on an errand changes my design, or its Undo" (controls: Controls) {
+  set_time_limit(120s)
+  tab = open_tab("/")
+  tab.set_frame_rate(1)
+  tab.click("Curl")
+  mine = tab.stored(:local, "design")
+  pick(tab, 1)
+  for control in controls {
+    match control {
+      0 => tab.type("Rivet 3", "7")
+      1 => tab.press("ctrl+z")
+      2 => tab.press("ctrl+shift+z")
+      3 => pick(tab, 3)
+      4 => tab.press_in(css(".dog.bean"), "left")
+      5 => if tab.is_enabled("Hint") { tab.click("Hint") }
+      else => tab.click(["Snake", "Mirror", "Start over"][control - 6])
+    }
+
+    expect tab.stored(:local, "design") == mine
+  }
+
+  tab.click("Leave errand")
+  expect shifts(tab) == "+3% +3% +3% +3% +3% +3%" and tab.is_disabled("Redo")
+  tab.click("Undo")
+  expect shifts(tab) == "+2% 0 0 −1% 0 0" and tab.is_disabled("Undo")
+}
+
 test "Hint puts right the lowest rivet that differs from the answer, as one step of Undo" {
   tab = open_errand(1)
   tab.type("Rivet 5", "4")
