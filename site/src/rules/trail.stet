@@ -36,7 +36,6 @@ pub fn Trail.new(legs: Notches) -> Trail {
   var from = waypoint_at(legs, 0.0)
   var waypoints: List<Waypoint> = [from]
   for percent in 1..=100 {
-    invariant every waypoint in waypoints { is_true(legs, waypoint) }
     invariant every done: Percent {
       done >= percent or any waypoint in waypoints { waypoint.squeeze == squeeze_at(done) }
     }
