@@ -9,7 +9,7 @@ A toy dog walker whose legs and three leashes are scissor linkages, like the arm
 - **Try the six stunts,** from petting the cat to touching the moon.
 - **Send him on twenty errands.** Set his rivets so that one squeeze fetches every tennis ball, and keeps clear of the wasps.
 
-The design is saved in your browser, and Ctrl+Z or ⌘Z undoes a change. A change in another tab is kept, and clears this tab's undo. The stunts that you win are saved too, until you press Reset stunts.
+The design is saved in your browser, and Ctrl+Z or ⌘Z undoes a change. A change in another tab is kept, and clears this tab's undo. The stunts that you win are saved too, until you press Reset stunts, and so are each errand's legs and best.
 
 The page is written in Stet, whose pages are experimental. It has only been tried in Chromium.
 
@@ -53,7 +53,13 @@ The rest was left open, and this is how it was decided.
 - Only a cell stops a linkage. Legs that curl into the pavement go on opening and lift his shoes, and a leash that's too short hoists its dog. The one exception is a coiled leash on a hand that's lower than the harness, which stops short of pulling its dog into the pavement. Strips, dogs and scenery pass through each other, and a leash can hang over the curb.
 - The linkages follow real geometry. The sway and the dogs are tuned to be fun, and aren't a model of real forces. With Dogs tug off, a dog that isn't held goes limp: he stops wriggling, and his swinging doesn't shake the legs.
 - Below 20 frames a second the toy runs in slow motion, so it also takes longer to come to rest.
-- A win that the browser won't save is ticked until the page is closed, and its toast says so. That goes for an errand's win too.
+- A win that the browser won't save is ticked until the page is closed, and its toast says so. That goes for an errand's win too. An errand's legs that can't be saved last as long, and one toast says so.
+- Errands use the leashes that the toy comes with. The ready-made shapes and Mirror work there, since they only move rivets. An errand's Undo starts empty each time that you come to it, and leaving folds him flat.
+- While he's folded flat on an errand, a rivet goes straight to its notch without sliding. So a squeeze is a run however soon it follows a change.
+- A nest that comes after the last ball doesn't sting, and isn't marked. If he reaches a ball and a nest at the very same squeeze, the ball comes first.
+- On an errand, a show waits for him to get flat and to reach the limit, so it makes a run in slow motion too.
+- A cat, kite or moon is off the stage when its middle is. Its marker is behind the toy.
+- In a window from 660 to 860 pixels wide and up to 480 high, the street and the squeeze slider stay on the left, and the rest scrolls beside them.
 
 ## What's proved
 
@@ -66,13 +72,23 @@ The rest was left open, and this is how it was decided.
 These are proved of the toy in every frame, however it's handled.
 
 - **The handles.** The legs are opened by a squeeze that moves toward the handles at every step until it gets there, and never passes them (`toy.stet`). How soon it gets there is only tested.
-- **The picture.** The camera's box holds both ends of every strip, his belly, head, hat and hands, and each dog's harness (`toy.stet`, `outline.stet`). The claim leaves out any point that's over a kilometer away, and doesn't say how close the camera comes.
+- **The picture.** The camera's box holds both ends of every strip, his belly, head, hat and hands, each dog's harness, and any other points that it's handed (`toy.stet`, `outline.stet`). That the page hands it the trail, balls and nests is only tested. The claim leaves out any point that's over a kilometer away, and doesn't say how close the camera comes.
 - **Play.** A rivet slips no further than its play from where it rests. It starts at rest in its notch, and only leaves when the design changes. It then never slides away from its new notch, or past it (`sway.stet`). Once the rivets are at rest, the legs and each leash have the rivets of their own part of the design, give or take the play (`toy.stet`, `dog.stet`).
 - **The pavement.** Nothing of him is in it, and whenever his shoes are off it some other part is on it. For this he's made of circles: one at each end of a strip, wider in his shorts, and eight around his body (`walker.stet`, `body.stet`). That those match the drawing is only tested. His shoes are never higher in a bow than without it. A dog's harness is never lower than when he stands on his wheels (`dog.stet`).
 - **No panics.** Nothing in rules/ can panic, given arguments in the ranges that it asks for. The page's own views and handlers keep to those ranges, and no index, sum or range check of theirs can fail. That takes Stet's experimental model of a page on trust, and leaves out Stet's own parts, such as the toasts.
 
+These are proved of the trail and the errands, for any legs, balls and nests.
+
+- **The trail.** Each of its points is where his front hand is at some squeeze, on snug rivets with no bow, and it has one for every hundredth of a squeeze. If one of them is within reach of a ball or a nest, that's found by then (`trail.stet`). Between its points the trail is only tested, and so is finding nothing that's out of reach.
+- **The marks.** A ball is marked just when the trail is found to come within 30 mm of it, and not within 50 mm of a nest sooner. Unless every ball is marked, the first such nest is (`course.stet`).
+- **A run** starts afresh whenever he's flat, with every rivet of his legs in its notch. What it has done depends only on the furthest squeeze that it has seen, and stops changing once a rivet is moved. It does nothing that wasn't marked as it started, has done all of that at a full squeeze, and is never won with a ball missing or after a sting (`run.stet`). That the page shows it every frame and every change is only tested.
+- **The workbench.** An errand's legs have its number of cells, and start straight. It accepts a design just when that differs in nothing but the legs' rivets. A hint changes the lowest rivet that differs from the answer, and no other (`attempt.stet`).
+
 ## What's only tested
 
+- That his hand is within half a millimeter of the trail in every frame, on generated legs and the longest coils. A hurried run is compared with a slow model that watches the hand itself, give or take 1.5 mm.
+- That every errand is won at par, with 3 mm to spare, that no ready-made shape wins one, and that no one rivet wins any of the last ten. These try every case.
+- That no errand changes your own design, and how errands' legs and bests are saved, from several tabs too.
 - That the picture shows what was laid out. Page tests read the strips, the rivets and the highlight back from the SVG, and measure all three rules there. They also check that each leash is drawn as its sliders say, and that the close-up draws the cell that it names.
 - That the highlight can be seen, in gold with room and in red at the limit. `test/highlight.py` reads its colors in two screenshots, and checks that it isn't hidden in six more, five of them drawn at random.
 - That the limit is 37°, that each cell opens onward and not back over the one before it, and that a positive notch curls a linkage clockwise.
@@ -80,7 +96,7 @@ These are proved of the toy in every frame, however it's handled.
 - That his drawn outline is within 3 mm of the pavement. `pavement.tests` traces his shapes from the SVG, with stroke widths that are copied from the style sheets.
 - That every design comes to rest, with each dangling dog under his hand and no highlight changing cells, and that a touch still sets it swinging. Generated designs and coils are tried at uneven frame rates. Faults here can be as rare as one design in 100,000, so after changing how a dog or a leash moves, run `stet test --for 10m site/src/rules/toy.tests`.
 - That each leash runs from his hand to its dog, even from a hand on the pavement, that his hip stays on top of his legs, and that a bow goes on until his body touches. The prover can't follow a sine or an arctangent, so nothing is proved of which way a leash or his body points.
-- The figures on the page, dragging, the keys, undo, saving the design and the stunts from several tabs, the show, the layout from 320 pixels up and at 1366×768, and that each stunt can be done.
+- The figures on the page, dragging, the keys, undo, saving the design and the stunts from several tabs, the show, the markers, the layout from 320 pixels up, at 800×390 and at 1366×768, and that each stunt can be done.
 
 No rule is left to a check at run time.
 
@@ -88,8 +104,10 @@ No rule is left to a check at run time.
 
 | In site/src | |
 |-|-|
-| rules/ | The geometry and the motion, with no page in them. Start with `cell.stet`, `opening.stet`, `cross.stet` and `linkage.stet`. `rounding.stet` and `cross_lemmas.stet` hold only proofs. |
+| rules/ | The geometry and the motion, with no page in them. Start with `cell.stet`, `opening.stet`, `cross.stet` and `linkage.stet`. `rounding.stet` and `cross_lemmas.stet` hold only proofs. Errands go from `errands.stet` and `trail.stet` through `course.stet` to `run.stet`. |
 | workshop.stet, trophies.stet, play.stet, grip.stet | The design with its history, the stunts that are won, the toy in motion, and moving its pieces by pointer or key. |
+| errand_legs.stet, bests.stet | What's saved of each errand. |
+| ruler.stet | Measures the stage, for the markers. A page test needs `Ruler = FakeRuler {}`, or it moves to Chromium. |
 | views/ | The drawings and the controls, each with its style sheet. |
 
-The page uses Stet's look, icons, tabs, toasts, shortcuts and undo. It leaves out three parts that might have fitted. extra/zoomable and extra/gestures pan and zoom a picture, but here the camera follows the walker by itself and a drag moves one piece. extra/data_table sorts and filters records, but the rivets are a bank of sliders that has to stay in the order of the cells.
+The page uses Stet's look, icons, tabs, dialog, toasts, shortcuts and undo. It leaves out three parts that might have fitted. extra/zoomable and extra/gestures pan and zoom a picture, but here the camera follows the walker by itself and a drag moves one piece. extra/data_table sorts and filters records, but the rivets are a bank of sliders that has to stay in the order of the cells, and the errands are twenty buttons in a fixed order.
