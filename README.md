@@ -4,6 +4,7 @@ A toy dog walker whose legs and three leashes are scissor linkages, like the arm
 
 - **Work the handles.** Drag the purple handles together, or use the slider under the stage. He can also bow, or put on a whole show by himself.
 - **Shift a rivet.** Drag one on the stage, or use its slider on the workbench. Its cell then curves as it opens. Each linkage can have from 2 to 14 cells.
+- **Pick a cell out** by pointing at its row or its rivet, or by tabbing to its slider. It turns pink, with its number beside it, and fills the close-up.
 - **Loosen the rivets,** and the dogs' tugs add up to a sway. You can drag a dog too, or tab to it and lead it with the arrow keys until you press Escape.
 - **Show his reach,** and a trail shows where his front hand will go before you squeeze.
 - **Try the six stunts,** from petting the cat to touching the moon.
@@ -43,11 +44,14 @@ The owner has added these.
 - **An errand's best** is the fewest rivets off center in a win, and has a star at par or under. Tabs never wipe out each other's bests, or their legs for other errands. Whatever can't be read counts as not tried, and costs nothing else. Stunts can be won on errands, and Reset stunts leaves errands alone.
 - **Outside errands, a marker** at the stage's edge points to each unwon cat, kite or moon that's off it.
 - **At 800×390** the street is at least 240 pixels high, with the squeeze slider in sight.
+- **A cell is picked** while its slider or its rivet is dragged, while the pointer is over its row or that rivet, or while its slider has the focus, in that order. Just one is picked, and only of the linkage that's on the workbench. It stops being picked when it's removed, or when its linkage leaves.
+- **The stage, the row and the close-up always agree** on which cell is picked, and give it one color. On the stage it's in front, with its number beside it, and the close-up has its own arms, curl and angle.
+- **Picking changes only what's shown.** It moves no part of the toy, ends no run, saves nothing, and is no step of Undo. Nothing on the page shifts or changes size, and the paint and the number never take a press.
 
 The rest was left open, and this is how it was decided.
 
 - A cell's limit is a crossing angle of about 37°. The tightest cell is the one whose rivet is furthest off center.
-- A highlighted cell is painted in front of the whole toy, even where the rest of its linkage is behind something. Only another highlight or a rivet's drag ring can cross it. The camera keeps every linkage in the picture.
+- A highlighted cell is painted in front of the whole toy, even where the rest of its linkage is behind something. Only another highlight, the picked cell or a rivet's drag ring can cross it. The camera keeps every linkage in the picture.
 - A rivet runs in a slot in each of its strips, and a loose one slips along them. That slip counts, so the highlight can move among cells that are set alike as he sways.
 - The four free ends of a linkage have no rivets. They take shoes, trouser legs or cords.
 - Only a cell stops a linkage. Legs that curl into the pavement go on opening and lift his shoes, and a leash that's too short hoists its dog. The one exception is a coiled leash on a hand that's lower than the harness, which stops short of pulling its dog into the pavement. Strips, dogs and scenery pass through each other, and a leash can hang over the curb.
@@ -60,6 +64,10 @@ The rest was left open, and this is how it was decided.
 - On an errand, a show waits for him to get flat and to reach the limit, so it makes a run in slow motion too.
 - A cat, kite or moon is off the stage when its middle is. Its marker is behind the toy.
 - In a window from 660 to 860 pixels wide and up to 480 high, the street and the squeeze slider stay on the left, and the rest scrolls beside them.
+- Rule 3 holds while a cell is picked. Where the picked cell is a tightest one, or lies right over one, its pink strips have a gold or red rim. The tightest cell's row keeps a rim too.
+- A picked cell's number is the same size however far away the camera is. It stays on the stage, and moves aside rather than cover a highlight.
+- A slider that was clicked or tapped keeps the focus, so its cell stays picked until the focus moves on. Of two fingers on two rows, the later one counts.
+- The close-up says that a picked cell is at its limit whenever it is, even if it ties with the one that's highlighted.
 
 ## What's proved
 
