@@ -11,6 +11,7 @@
   --ink: #2b2438;
   --tight: #ffc325;
   --stopped: #e8332c;
+  --picked: #ff33cc;
   --deep-strip: #1d7f8c;
   --pale-strip: #8fd6d2;
 }

@@ -22,6 +22,10 @@ ol { margin: 0; padding: 0; list-style: none }
 .tightest { background: color-mix(in srgb, var(--tight) 35%, transparent); font-weight: 700 }
 .stopped { background: color-mix(in srgb, var(--stopped) 28%, transparent) }
 
+.picked { --muted-foreground: var(--ink); --slot: #fff9; background: var(--picked); color: var(--ink) }
+.picked.tightest { box-shadow: inset 0 0 0 2px var(--tight), inset 0 0 0 3px var(--ink) }
+.picked.stopped { box-shadow: inset 0 0 0 2px var(--stopped), inset 0 0 0 3px var(--ink) }
+
 /* Each slider is drawn as a slot with a rivet in it, and a tick at its center. */
 input {
   appearance: none;

@@ -1,8 +1,10 @@
 // A slider for each rivet of the linkage that's being worked on.
 import icons { Icon }
+import ../picking
 import ../rules/cell { crossing_degrees }
 import ../rules/design { Notch, Notches, Part, most_notches }
 import ../rules/linkage { Linkage }
+import ../rules/pick { Cue, Way }
 import ../workshop
 
 pub view Cells(linkage: Linkage) {
@@ -62,7 +64,15 @@ view Row(cell: Size, notch: Notch, linkage: Linkage) {
   // A new cell joins the toy at the next frame, and has no angle until then.
   live angle = linkage.shifts.get(cell).map(shift => crossing_degrees(shift, linkage.opening.gap))
 
-  <li class.tightest={@is_tightest} class.stopped={@is_tightest and linkage.opening.is_stopped}>
+  fn cue(way: Way, pointer: Int = 0) -> Cue { Cue { way, place: :row, cell, pointer } }
+
+  <li
+    class.tightest={@is_tightest}
+    class.stopped={@is_tightest and linkage.opening.is_stopped}
+    class.picked={picking.cell == cell}
+    on.pointerenter={picking.begin(cue(:pointer, pointer: event.id))}
+    on.pointerleave={picking.end(cue(:pointer, pointer: event.id))}
+  >
     <span class="cell">{cell + 1}</span>
     <input
       type="range"
@@ -72,6 +82,8 @@ view Row(cell: Size, notch: Notch, linkage: Linkage) {
       value={notch}
       on.input={workshop.set_notch(workshop.part, cell, value)}
       on.change={workshop.end_slide()}
+      on.focus={picking.begin(cue(:focus))}
+      on.blur={picking.end(cue(:focus))}
     />
     <span class="notch">
       if notch > 0 { "+{notch}%" } else if notch < 0 { "−{-notch}%" } else { "0" }

@@ -1,35 +1,51 @@
-// The tightest cell, enlarged and upright, with a wedge that shows how far it has left to close.
-import ../rules/cell { crossing_degrees, limit_cosine, turn_degrees }
+// The picked cell, or else the tightest, enlarged and upright. A wedge shows how far it has left to
+// close.
+import ../rules/cell { Shift, crossing_degrees, limit_cosine, turn_degrees }
 import ../rules/cross { Cross }
 import ../rules/linkage { Linkage }
 import ../rules/point { Point }
 import ../rules/strip { Strip }
 import ./svg { path_through }
 
-pub view CloseUp(linkage: Linkage) {
+pub view CloseUp(linkage: Linkage, picked: Size?) {
   live opening = linkage.opening
-  live shift = linkage.tightest_shift()
-  live left_arm = (0.5 + @shift) * linkage.strip_length
-  live right_arm = linkage.strip_length - @left_arm
-  live angle = crossing_degrees(@shift, @opening.gap)
 
-  <div class="close-up" class.stopped={@opening.is_stopped}>
-    <Enlargement cross={linkage.tightest_cell()}/>
-    <div>
-      <h2>"Tightest: cell {@opening.tightest + 1}"</h2>
-      <dl>
-        <dt>"Arms"</dt>
-        <dd>"{@left_arm.to_fixed(1)} and {@right_arm.to_fixed(1)} mm"</dd>
-        <dt>"Curl"</dt>
-        <dd>{describe_turn(turn_degrees(@shift, @opening.gap))}</dd>
-        <dt>"Angle"</dt>
-        <dd>
-          "{@angle.to_fixed(0)}°, "
-          if @opening.is_stopped { "at its limit" } else { "stops at 37°" }
-        </dd>
-      </dl>
+  <div class="close-up" class.stopped={@opening.is_stopped} class.picked={picked is not none}>
+    <Enlargement cross={linkage.cells[picked else @opening.tightest]}/>
+    <div class="caption">
+      if picked is some(cell) {
+        <div class="over">
+          <h2>"Cell {cell + 1}"</h2>
+          <Facts linkage={linkage} shift={linkage.shifts[cell]}/>
+        </div>
+      }
+      // These keep their room while a cell is picked, since other words might wrap differently.
+      <div class="usual">
+        <h2>"Tightest: cell {@opening.tightest + 1}"</h2>
+        <Facts linkage={linkage} shift={linkage.tightest_shift()}/>
+      </div>
     </div>
   </div>
+}
+
+// The figures of the cell whose rivet has this shift.
+view Facts(linkage: Linkage, shift: Shift) {
+  live opening = linkage.opening
+  live left_arm = (0.5 + shift) * linkage.strip_length
+  live right_arm = linkage.strip_length - @left_arm
+  live is_at_limit = @opening.is_stopped and shift.abs() >= linkage.tightest_shift().abs()
+
+  <dl>
+    <dt>"Arms"</dt>
+    <dd>"{@left_arm.to_fixed(1)} and {@right_arm.to_fixed(1)} mm"</dd>
+    <dt>"Curl"</dt>
+    <dd>{describe_turn(turn_degrees(shift, @opening.gap))}</dd>
+    <dt>"Angle"</dt>
+    <dd>
+      "{crossing_degrees(shift, @opening.gap).to_fixed(0)}°, "
+      if @is_at_limit { "at its limit" } else { "stops at 37°" }
+    </dd>
+  </dl>
 }
 
 fn describe_turn(degrees: F64) -> Text {

@@ -1,6 +1,7 @@
 // The panel beside the stage, where linkages are built.
 import icons { Icon }
 import widgets/tabs
+import ../picking
 import ../play
 import ../rules/design { Part, most_play }
 import ../workshop
@@ -34,7 +35,7 @@ pub view Workbench() {
     <tabs.Panel id="parts" class="part">
       <ShapePicker/>
       <Cells linkage={@linkage}/>
-      <CloseUp linkage={@linkage}/>
+      <CloseUp linkage={@linkage} picked={picking.cell}/>
     </tabs.Panel>
     if workshop.errand is some(errand) { <ErrandCard errand={errand}/> } else { <Looseness/> }
     <footer>

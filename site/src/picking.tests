@@ -1,0 +1,187 @@
+// Picking a cell by its row, its slider or its rivet.
+import test_tabs { BoundingBox, BrowserTab, css, open_tab, wait }
+import ./drawing { close_up_strips, crossing_angles, drawn_notches, strips }
+import ./outings { commentary, open_errand, shifts, shoot_up }
+import ./ruler { FakeRuler, Ruler }
+
+with test_tabs, Ruler = FakeRuler {}
+
+// The start of the ticket's first five cases.
+fn open_bent_errand() -> BrowserTab {
+  tab = open_errand(2)
+  tab.type("Rivet 4", "-5")
+  tab.type("Rivet 11", "10")
+  tab.focus("Squeeze the handles")
+  point_away(tab)
+  tab
+}
+
+fn row(number: Int) -> Text { css(".cells .cell", text: "{number}") }
+fn point_away(tab: BrowserTab) { tab.hover(css("h1")) }
+fn close_up(tab: BrowserTab) -> Text { tab.texts(css(".close-up :is(h2, dd)")).join(" | ") }
+
+// The rows and the close-up have to show just this cell of the linkage with this id.
+fn expect_picked(tab: BrowserTab, number: Int, id: Str = "legs") {
+  expect tab.texts(css("li.picked .cell")) == ["{number}"]
+  expect tab.texts(css(".close-up.picked h2")) == ["Cell {number}"]
+  (lines, enlarged) = (strips(tab, id), close_up_strips(tab))
+  expect drawn_notches(enlarged)[0].is_near(drawn_notches(lines)[number - 1], 0.3)
+  expect crossing_angles(enlarged)[0].is_near(crossing_angles(lines)[number - 1], 0.1)
+}
+
+fn expect_none_picked(tab: BrowserTab) {
+  expect tab.count(css(".picked")) == 0 and close_up(tab).starts_with("Tightest: cell")
+}
+
+test "pointing at a row picks its cell, and pointing away leaves the page as it was" {
+  tab = open_bent_errand()
+  shoot_up(tab)
+  wait(5s)
+  before = tab.screen()
+  tab.hover(row(4))
+  expect_picked(tab, 4)
+  expect close_up(tab) == "Cell 4 | 45.0 and 55.0 mm | 29° counterclockwise | 42°, stops at 37°"
+  point_away(tab)
+  expect_none_picked(tab)
+  expect tab.screen() == before
+}
+
+test "the picked cell's close-up follows the squeeze" {
+  tab = open_bent_errand()
+  shoot_up(tab)
+  tab.hover(row(4))
+  for _ in 0..50 { tab.press_in("Squeeze the handles", "left") }
+  wait(1s)
+  expect_picked(tab, 4)
+  expect close_up(tab) == "Cell 4 | 45.0 and 55.0 mm | 13° counterclockwise | 81°, stops at 37°"
+  tab.press("home")
+  wait(1s)
+  expect_picked(tab, 4)
+  expect close_up(tab) == "Cell 4 | 45.0 and 55.0 mm | 1° counterclockwise | 168°, stops at 37°"
+}
+
+test "the picked cell's close-up follows the sway" {
+  tab = open_tab("/")
+  tab.set_frame_rate(20)
+  tab.type("Loosen every rivet", "15")
+  shoot_up(tab)
+  tab.hover(row(2))
+  var seen = Set<Text>()
+  for _ in 0..8 {
+    wait(250ms)
+    expect_picked(tab, 2)
+    seen.add(close_up(tab))
+  }
+
+  expect seen.size > 3
+}
+
+test "a picked cell that ties with the tightest is at its limit too" {
+  tab = open_bent_errand()
+  tab.type("Rivet 4", "-10")
+  shoot_up(tab)
+  for number in [4, 11] {
+    tab.hover(row(number))
+    expect_picked(tab, number)
+    expect close_up(tab).ends_with("37°, at its limit") and tab.count(css("li.stopped")) == 1
+  }
+}
+
+test "the focus picks a cell unless the pointer is on another row" {
+  tab = open_bent_errand()
+  shoot_up(tab)
+  tab.press_in("Rivet 8", "tab")
+  expect_picked(tab, 7)
+  expect close_up(tab) == "Cell 7 | 50.0 and 50.0 mm | none | 43°, stops at 37°"
+  tab.hover(row(4))
+  tab.press("tab")
+  expect_picked(tab, 4)
+  point_away(tab)
+  expect_picked(tab, 6)
+  tab.focus("Shoot up")
+  expect_none_picked(tab)
+}
+
+fn everything_saved(tab: BrowserTab) -> List<(Text, Text?)> {
+  tab.stored_keys(:local).map(key => (key, tab.stored(:local, key)))
+}
+
+test "picking ends no run, saves nothing, and is no step of Undo" {
+  tab = open_bent_errand()
+  tab.type("Squeeze the handles", "50")
+  wait(3s)
+  (saved, legs) = (everything_saved(tab), strips(tab, "legs"))
+  for number in [2, 4, 7] {
+    tab.hover(row(number))
+    tab.focus("Rivet {number + 1}")
+    wait(200ms)
+    expect_picked(tab, number)
+    expect commentary(tab) == "1 of 2 balls fetched" and everything_saved(tab) == saved
+    expect strips(tab, "legs") == legs
+  }
+
+  tab.click("Undo")
+  expect shifts(tab) == "0 0 0 0 0 0 0 0 0 0 −5% 0 0 0"
+}
+
+test "a row picks a cell of each leash, counting from the hand" {
+  tab = open_tab("/")
+  tab.set_frame_rate(20)
+  tab.type("Loosen every rivet", "0")
+  (title, id) = each(("Frank", "frank"), ("Fifi", "fifi"), ("Bean", "bean"))
+  tab.click(title)
+  wait(1s)
+  tab.hover(row(5))
+  expect_picked(tab, 5, id: id)
+  expect close_up(tab).starts_with("Cell 5 | 25.0 and 25.0 mm | none | ")
+}
+
+test "a cell that's removed stops being picked, and isn't picked again when it comes back" {
+  tab = open_tab("/")
+  tab.set_frame_rate(20)
+  tab.click("Add a cell")
+  point_away(tab)
+  tab.press("tab")
+
+  // The toy only gets the cell at the next frame.
+  expect tab.is_focused("Rivet 7")
+  expect_none_picked(tab)
+  wait(100ms)
+  expect_picked(tab, 7)
+
+  tab.press("ctrl+z")
+  expect tab.texts(css("#cell-count")) == ["6 cells"]
+  expect_none_picked(tab)
+  wait(100ms)
+  tab.press("ctrl+shift+z")
+  wait(100ms)
+  expect tab.texts(css("#cell-count")) == ["7 cells"]
+  expect_none_picked(tab)
+}
+
+// Pointing may scroll the page, so places are measured from the title.
+fn layout(tab: BrowserTab) -> List<BoundingBox> {
+  title = tab.bounding_box(css("h1"))
+  parts = ".toy, .extras, .stunts, .part, footer, .cells li > *, .close-up, .close-up > *"
+  tab.bounding_boxes(css(parts)).map(box => BoundingBox { ..box, y: box.y - title.y })
+}
+
+test "nothing shifts or changes size when a cell is picked, in any window" {
+  set_time_limit(120s)
+  tab = open_bent_errand()
+  shoot_up(tab)
+  tab.set_frame_rate(4)
+  for (width, height) in [(1366, 768), (800, 390), (390, 800), (340, 640), (320, 640)] {
+    tab.resize(width, height)
+    point_away(tab)
+    expect_none_picked(tab)
+    before = layout(tab)
+    for number in [4, 7, 11] {
+      tab.hover(row(number))
+      expect_picked(tab, number)
+      expect layout(tab) == before and not tab.overflows_horizontally(css("html, .part, .close-up"))
+      (words, frame) = (tab.bounding_box(css(".over")), tab.bounding_box(css(".close-up")))
+      expect frame.y <= words.y and words.y + words.height <= frame.y + frame.height
+    }
+  }
+}

@@ -1,0 +1,21 @@
+test "a drag comes first, then the pointer, then the focus, whichever began last" {
+  focus = Cue { way: :focus, place: :row, cell: 6 }
+  pointer = Cue { way: :pointer, place: :rivet(:legs), cell: 3 }
+  drag = Cue { way: :drag, place: :row, cell: 0 }
+  expect picked_cell([], :legs, 7) is none
+  expect picked_cell([focus], :legs, 7) == 6
+  expect picked_cell([focus, pointer], :legs, 7) == 3
+  expect picked_cell([pointer, focus], :legs, 7) == 3
+  expect picked_cell([focus, pointer, drag], :legs, 7) == 0
+  expect picked_cell([drag, pointer, focus], :legs, 7) == 0
+  expect picked_cell([pointer, Cue { ..pointer, cell: 1, pointer: 2 }], :legs, 7) == 1
+}
+
+test "a cue for another linkage, or for a cell that has gone, gives way to a weaker one" {
+  focus = Cue { way: :focus, place: :row, cell: 1 }
+  drag = Cue { way: :drag, place: :rivet(:leash(:frank)), cell: 6 }
+  expect picked_cell([focus, drag], :leash(:frank), 7) == 6
+  expect picked_cell([focus, drag], :leash(:frank), 6) == 1
+  expect picked_cell([focus, drag], :leash(:bean), 7) == 1
+  expect picked_cell([drag], :legs, 7) is none
+}
