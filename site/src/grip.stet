@@ -3,6 +3,7 @@
 import ./play
 import ./rules/design { Notch, Part, Pup, most_notches }
 import ./rules/opening { Percent }
+import ./rules/pick { Cue }
 import ./rules/point { Point }
 import ./workshop
 
@@ -18,6 +19,12 @@ type Held =
 data Grip { held: Held, pointer: Int, start: Point }
 
 var grip: Grip? = none
+
+// A rivet that's held picks its cell.
+pub live cues: List<Cue> = match @grip?.held {
+  some(:rivet(part, cell, _, _)) => [Cue { way: :drag, place: :rivet, part, cell }]
+  else => []
+}
 
 pub fn grab_handle(inward: F64, event: PointerEvent) { grab(:handle(inward, play.handles), event) }
 

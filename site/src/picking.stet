@@ -1,4 +1,5 @@
 // The cell that's picked. The stage, the rows and the close-up all read it from here.
+import ./grip
 import ./play
 import ./rules/pick { Cue, picked_cell }
 import ./workshop
@@ -7,7 +8,7 @@ var cues: List<Cue> = []
 
 // The toy gains or loses a cell a frame after the workbench does, and both have to have this one.
 live cell_count = min(workshop.notches.size, play.toy.linkage(workshop.part).cells.size)
-pub live cell: Size? = picked_cell(@cues, workshop.part, @cell_count)
+pub live cell: Size? = picked_cell(@cues + grip.cues, workshop.part, @cell_count)
 
 pub fn begin(cue: Cue) {
   if not @cues.has(cue) { @cues.push(cue) }
@@ -15,10 +16,29 @@ pub fn begin(cue: Cue) {
 
 pub fn end(cue: Cue) { @cues.retain(other => other != cue) }
 
-// A row that's removed never hears that the pointer or the focus has left it. Its cell would
-// otherwise be picked again when it came back.
-task forget_what_has_gone {
-  run while not @cues.all(cue => cue.cell < workshop.notches.size)
+// A slider's drag ends wherever its pointer is let go.
+pub fn let_go(event: PointerEvent) {
+  @cues.retain(cue => cue.way != :drag or cue.pointer != event.id)
+}
 
-  @cues.retain(cue => cue.cell < workshop.notches.size)
+// A button that's let go in another window may never be reported.
+task let_go_on_blur {
+  loop {
+    await Window.wait_for(["blur"])
+    @cues.retain(cue => cue.way != :drag)
+  }
+}
+
+// A row or a rivet that's removed never hears that the pointer or the focus has left it. Its cell
+// would otherwise be picked again when it came back.
+task forget_what_has_gone {
+  run while not @cues.all(cue => is_on_page(cue))
+
+  @cues = @cues.filter(cue => is_on_page(cue))
+}
+
+// The legs' rivets are on the stage whichever linkage is on the workbench.
+fn is_on_page(cue: Cue) -> Bool {
+  is_drawn = cue.part == workshop.part or (cue.part == :legs and cue.place == :rivet)
+  is_drawn and cue.cell < workshop.design.notches(cue.part).size
 }

@@ -1,7 +1,7 @@
 // Picking a cell by its row, its slider or its rivet.
-import test_tabs { BoundingBox, BrowserTab, css, open_tab, wait }
-import ./drawing { close_up_strips, crossing_angles, drawn_notches, strips }
-import ./outings { commentary, open_errand, shifts, shoot_up }
+import test_tabs { BoundingBox, BrowserTab, css, open_blank_tab, open_tab, wait }
+import ./drawing { center_of, close_up_strips, crossing_angles, drawn_notches, pull, strips }
+import ./outings { commentary, fold_flat, open_errand, shifts, shoot_up }
 import ./ruler { FakeRuler, Ruler }
 
 with test_tabs, Ruler = FakeRuler {}
@@ -156,6 +156,202 @@ test "a cell that's removed stops being picked, and isn't picked again when it c
   tab.press("ctrl+shift+z")
   wait(100ms)
   expect tab.texts(css("#cell-count")) == ["7 cells"]
+  expect_none_picked(tab)
+}
+
+fn leg_rivet(number: Int) -> Text { ".pins:last-child .pin:nth-child({number}) .head" }
+fn leash_rivet(number: Int) -> Text { ".pins:not(:last-child) .pin:nth-child({number}) .head" }
+
+fn point_to(tab: BrowserTab, selector: Str) {
+  spot = center_of(tab, selector)
+  tab.point_at(css(".scene"), spot.x, spot.y)
+}
+
+// On his own design, with nothing moving.
+fn open_still() -> BrowserTab {
+  tab = open_tab("/")
+  tab.set_frame_rate(10)
+  tab.click("Dogs tug")
+  tab.type("Loosen every rivet", "0")
+  tab
+}
+
+test "pointing at a rivet comes before the focus" {
+  set_time_limit(120s)
+  tab = open_bent_errand()
+  shoot_up(tab)
+  point_away(tab)
+  tab.press_in("Rivet 8", "tab")
+  expect_picked(tab, 7)
+  point_to(tab, leg_rivet(4))
+  expect_picked(tab, 4)
+  point_away(tab)
+  expect_picked(tab, 7)
+}
+
+test "a rivet that moves from under the pointer stops being picked" {
+  set_time_limit(120s)
+  tab = open_bent_errand()
+  shoot_up(tab)
+  point_to(tab, leg_rivet(9))
+  expect_picked(tab, 9)
+  tab.press_in("Squeeze the handles", "home")
+  wait(1s)
+  expect_none_picked(tab)
+}
+
+test "a slider's cell stays picked while it's dragged over other rows, which is one step of Undo" {
+  set_time_limit(120s)
+  tab = open_bent_errand()
+  shoot_up(tab)
+
+  // The thumb is 16 pixels wide, and has 24 notches to go.
+  slider = tab.bounding_box("Rivet 4")
+  notch = (slider.width - 16.0) / 24.0
+  tab.point_at("Rivet 4", 8.0 + 7.0 * notch, slider.height / 2.0)
+  tab.pointer_down()
+  tab.point_at("Rivet 6", 8.0 + 8.0 * notch, slider.height / 2.0)
+  expect_picked(tab, 4)
+  tab.point_at("Rivet 6", 8.0 + 9.0 * notch, slider.height / 2.0)
+  expect tab.value("Rivet 4") == "-3" and tab.value("Rivet 6") == "0"
+
+  // It's the drag that keeps it picked, and not the focus.
+  tab.fire_event("Rivet 4", "blur")
+  wait(200ms)
+  expect_picked(tab, 4)
+  tab.pointer_up()
+  wait(100ms)
+  expect_picked(tab, 6)
+  tab.click("Undo")
+  expect tab.value("Rivet 4") == "-5"
+}
+
+test "a rivet's cell stays picked while it's dragged, wherever the pointer and the focus go" {
+  set_time_limit(120s)
+  tab = open_bent_errand()
+  shoot_up(tab)
+  pull(tab, leg_rivet(4), 14.0)
+  tab.focus("Rivet 9")
+  tab.point_at("Rivet 6", 20.0, 8.0)
+  wait(200ms)
+  expect_picked(tab, 4)
+  tab.pointer_up()
+  wait(100ms)
+  expect_picked(tab, 6)
+  point_away(tab)
+  expect_picked(tab, 9)
+}
+
+test "only a rivet of the linkage that's on the workbench picks a cell" {
+  set_time_limit(120s)
+  tab = open_still()
+  tab.click("Frank")
+  wait(2s)
+  point_to(tab, leash_rivet(5))
+  expect_picked(tab, 5, id: "frank")
+  point_to(tab, leg_rivet(3))
+  expect_none_picked(tab)
+  tab.press_in("Frank", "left")
+  expect_picked(tab, 3)
+  tab.press("right")
+  expect_none_picked(tab)
+}
+
+test "a leash's cell stops being picked when it leaves the workbench, even if its rivet is held" {
+  set_time_limit(120s)
+  tab = open_still()
+  tab.click("Frank")
+  wait(2s)
+  point_to(tab, leash_rivet(5))
+  if each(false, true) { tab.pointer_down() }
+  expect_picked(tab, 5, id: "frank")
+  tab.press_in("Frank", each("left", "right"))
+  expect_none_picked(tab)
+}
+
+test "a rivet that was removed from under the pointer isn't picked when it comes back" {
+  set_time_limit(120s)
+  tab = open_still()
+  tab.click("Add a cell")
+  wait(2s)
+  point_to(tab, leg_rivet(7))
+  expect_picked(tab, 7)
+  tab.press("ctrl+z")
+  expect_none_picked(tab)
+  wait(200ms)
+  point_away(tab)
+  tab.press("ctrl+shift+z")
+  wait(200ms)
+  expect_none_picked(tab)
+}
+
+// The legs' rows run the other way from a leash's, and a new leg cell's row goes on top.
+test "when the rows change places under the pointer, it picks the one that it's now over" {
+  set_time_limit(120s)
+  tab = open_still()
+  (control, number, key) = each(
+    ("Frank", 1, "left"),
+    ("Frank", 6, "left"),
+    ("Frank", 9, "left"),
+    ("Frank", 2, "right"),
+    ("Add a cell", 3, "enter"),
+    ("Add a cell", 7, "ctrl+z"),
+  )
+  tab.click(control)
+  wait(200ms)
+  tab.hover(row(number))
+  expect tab.bounding_box(css("li.picked")).height > 0.0
+  tab.press(key)
+  wait(200ms)
+  expect tab.texts(css("li.picked .cell")) == tab.texts(css("li:hover .cell"))
+  point_away(tab)
+  expect_none_picked(tab)
+}
+
+test "when a finger brings another linkage, a cell is picked only if its slider has the focus" {
+  set_time_limit(120s)
+  tab = open_still()
+  tab.click("Frank")
+  point_away(tab)
+  wait(1s)
+  tab.focus("Rivet {each(1, 6, 9)}")
+  rivet = center_of(tab, leg_rivet(4))
+  tab.finger_down(css(".scene"), rivet.x, rivet.y)
+  tab.finger_move(css(".scene"), rivet.x + 30.0, rivet.y)
+  expect_picked(tab, 4)
+  tab.finger_up()
+  wait(200ms)
+  expect tab.texts(css("li.picked .cell")) == tab.texts(css("li:focus-within .cell"))
+  tab.focus("Shoot up")
+  expect_none_picked(tab)
+}
+
+test "of several fingers, one that drags comes first, and each that lifts leaves the rest" {
+  set_time_limit(120s)
+  tab = open_blank_tab()
+  tab.add_touch_screen()
+  tab.visit("/")
+  tab.set_frame_rate(10)
+  tab.type("Loosen every rivet", "0")
+  wait(2s)
+  tab.finger_down(row(2), 5.0, 5.0, finger: 1)
+  expect_picked(tab, 2)
+  rivet = center_of(tab, leg_rivet(5))
+  tab.finger_down(css(".scene"), rivet.x, rivet.y, finger: 2)
+  tab.finger_down(row(3), 5.0, 5.0, finger: 3)
+  expect_picked(tab, 5)
+  tab.finger_up(finger: 2)
+  expect_picked(tab, 3)
+  tab.finger_up(finger: 3)
+  expect_picked(tab, 2)
+
+  slider = tab.bounding_box("Rivet 4")
+  tab.finger_down("Rivet 4", slider.width / 2.0, slider.height / 2.0, finger: 2)
+  tab.finger_down(row(3), 5.0, 5.0, finger: 3)
+  tab.finger_up(finger: 1)
+  expect_picked(tab, 4)
+  tab.cancel_touch()
+  tab.focus("Shoot up")
   expect_none_picked(tab)
 }
 

@@ -6,15 +6,13 @@ must not panic
 // From the weakest to the strongest.
 pub type Way = focus | pointer | drag
 
-// The rows are those of whichever linkage is on the workbench. A rivet is one on the stage.
-pub type Place = row | rivet(Part)
+// A cell's row on the workbench, or its rivet on the stage.
+pub type Place = row | rivet
 
 // One sign of interest in a cell. `pointer` tells a mouse and several fingers apart.
-pub data Cue { way: Way, place: Place, cell: Size, pointer: Int = 0 }
+pub data Cue { way: Way, place: Place, part: Part, cell: Size, pointer: Int = 0 }
 
-fn Cue.is_for(self, part: Part, cell_count: Size) -> Bool {
-  @cell < cell_count and (@place == :row or @place == :rivet(part))
-}
+fn Cue.is_for(self, part: Part, cell_count: Size) -> Bool { @part == part and @cell < cell_count }
 
 // `part` is on the workbench, and has this many cells. The cues are in the order that they began,
 // and of two that are as strong, the later one counts.
@@ -27,9 +25,9 @@ pub fn picked_cell(cues: [Cue], part: Part, cell_count: Size) -> Size? {
     }
   }
 
-  // No cue picks a cell that has gone, and no rivet picks a cell of some other linkage.
+  // No cue picks a cell that has gone, and none picks a cell of some other linkage.
   claim if result is some(cell) { cell < cell_count }
-  claim if every cue in cues { cue.place is :rivet(owner) and owner != part } { result is none }
+  claim if every cue in cues { cue.part != part } { result is none }
 
   var best: Cue? = none
   for cue in cues {

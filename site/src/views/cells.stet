@@ -44,7 +44,8 @@ pub view Cells(linkage: Linkage) {
       <span>"Shift"</span>
       <span>"Angle"</span>
     </div>
-    <ol>
+    // Each linkage gets new rows, since one that's moved never hears that the pointer has left it.
+    <ol key={workshop.part}>
       for (cell, notch) in rows(workshop.part, workshop.notches) key cell {
         <Row cell={cell} notch={notch} linkage={linkage}/>
       }
@@ -64,7 +65,7 @@ view Row(cell: Size, notch: Notch, linkage: Linkage) {
   // A new cell joins the toy at the next frame, and has no angle until then.
   live angle = linkage.shifts.get(cell).map(shift => crossing_degrees(shift, linkage.opening.gap))
 
-  fn cue(way: Way, pointer: Int = 0) -> Cue { Cue { way, place: :row, cell, pointer } }
+  fn cue(way: Way, pointer: Int = 0) -> Cue { Cue { way, place: :row, part: workshop.part, cell, pointer } }
 
   <li
     class.tightest={@is_tightest}
@@ -82,6 +83,7 @@ view Row(cell: Size, notch: Notch, linkage: Linkage) {
       value={notch}
       on.input={workshop.set_notch(workshop.part, cell, value)}
       on.change={workshop.end_slide()}
+      on.pointerdown={if event.button == 0 { picking.begin(cue(:drag, pointer: event.id)) }}
       on.focus={picking.begin(cue(:focus))}
       on.blur={picking.end(cue(:focus))}
     />
