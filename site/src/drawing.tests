@@ -46,6 +46,12 @@ fn highlighted_strips(tab: BrowserTab, id: Str) -> List<Line> {
   [2, 4].flat_map(position => lines_in(tab, "#highlight-{id} .tightest:nth-child({position})"))
 }
 
+// First the back strip, and then the front.
+pub fn picked_strips(tab: BrowserTab) -> List<Line> {
+  expect tab.count(css("#stage .picked")) == 2
+  [2, 4].flat_map(position => lines_in(tab, "#picked .picked:nth-child({position})"))
+}
+
 // Each rivet is a line of no length, with a round cap.
 pub fn rivets(tab: BrowserTab, id: Str) -> List<Spot> {
   numbers_in(tab, "#{id} .brass", "d").chunks(3).map(dot => Spot { x: dot[0], y: dot[1] })

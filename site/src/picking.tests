@@ -1,6 +1,9 @@
 // Picking a cell by its row, its slider or its rivet.
 import test_tabs { BoundingBox, BrowserTab, css, open_blank_tab, open_tab, wait }
-import ./drawing { center_of, close_up_strips, crossing_angles, drawn_notches, pull, strips }
+import ./drawing {
+  center_of, close_up_strips, crossing_angles, drawn_notches, expect_sound, picked_strips, pull,
+  strips,
+}
 import ./outings { commentary, fold_flat, open_errand, shifts, shoot_up }
 import ./ruler { FakeRuler, Ruler }
 
@@ -20,11 +23,12 @@ fn row(number: Int) -> Text { css(".cells .cell", text: "{number}") }
 fn point_away(tab: BrowserTab) { tab.hover(css("h1")) }
 fn close_up(tab: BrowserTab) -> Text { tab.texts(css(".close-up :is(h2, dd)")).join(" | ") }
 
-// The rows and the close-up have to show just this cell of the linkage with this id.
+// The stage, the rows and the close-up have to show just this cell of the linkage with this id.
 fn expect_picked(tab: BrowserTab, number: Int, id: Str = "legs") {
   expect tab.texts(css("li.picked .cell")) == ["{number}"]
   expect tab.texts(css(".close-up.picked h2")) == ["Cell {number}"]
   (lines, enlarged) = (strips(tab, id), close_up_strips(tab))
+  expect picked_strips(tab) == [lines[number - 1], lines[lines.size / 2 + number - 1]]
   expect drawn_notches(enlarged)[0].is_near(drawn_notches(lines)[number - 1], 0.3)
   expect crossing_angles(enlarged)[0].is_near(crossing_angles(lines)[number - 1], 0.1)
 }
@@ -70,6 +74,7 @@ test "the picked cell's close-up follows the sway" {
   for _ in 0..8 {
     wait(250ms)
     expect_picked(tab, 2)
+    expect_sound(tab, "legs", 100.0)
     seen.add(close_up(tab))
   }
 
@@ -85,6 +90,33 @@ test "a picked cell that ties with the tightest is at its limit too" {
     expect_picked(tab, number)
     expect close_up(tab).ends_with("37°, at its limit") and tab.count(css("li.stopped")) == 1
   }
+}
+
+test "the tightest cell keeps a rim while it's picked, in gold or in red" {
+  tab = open_bent_errand()
+  shoot_up(tab)
+  tab.hover(row(11))
+  expect tab.count(css(".rim")) == 1 and tab.count(css(".rim.stopped, li.picked.stopped")) == 2
+  fold_flat(tab)
+  tab.hover(row(11))
+  expect tab.count(css(".rim, li.picked.tightest")) == 2 and tab.count(css(".stopped")) == 0
+  tab.hover(row(10))
+  expect tab.count(css(".rim, li.picked.tightest")) == 0
+}
+
+test "a highlight keeps a rim when the picked cell of another leash hangs right over it" {
+  set_time_limit(120s)
+  tab = open_tab("/")
+  tab.set_frame_rate(20)
+  tab.store(:local, "design", `{"frank":[0,0,0,1],"bean":[0,0,0,0],"play":0}`)
+  tab.click("Dogs tug")
+  tab.click("Frank")
+  tab.click("Shoot up")
+  wait(20s)
+  tab.hover(row(2))
+  expect tab.count(css(".rim")) == 0
+  tab.hover(row(1))
+  expect tab.count(css(".rim.stopped")) == 1
 }
 
 test "the focus picks a cell unless the pointer is on another row" {

@@ -12,6 +12,9 @@ path { fill: none; stroke-linecap: round }
 
 .tightest { stroke: var(--tight) }
 .stopped .tightest { stroke: var(--stopped) }
+.picked { stroke: var(--picked) }
+.rim .edge { stroke-width: calc(var(--size) * 24 + 1px) }
+.rim .paint { stroke-width: calc(var(--size) * 23 - 0.5px) }
 .halo circle { fill: var(--tight); stroke: none; opacity: 0.22; transition: scale 0.2s, opacity 0.2s }
 .stopped .halo circle {
   fill: #fff;

@@ -1,9 +1,10 @@
 import ../grip
+import ../picking
 import ../play
 import ../workshop
 import ./figure { Figure }
 import ./handles { Handles }
-import ./lattice { Highlight }
+import ./lattice { Highlight, PickedCell }
 import ./pins { Pins }
 import ./prizes { Markers, Prizes }
 import ./pups { Leash, ToyDog }
@@ -13,6 +14,7 @@ import ./targets { Targets }
 
 pub view Stage() {
   live camera = play.toy.camera
+  live linkage = play.toy.linkage(workshop.part)
 
   // The browser fits the camera's box to the stage, and fills what's left with more of the street.
   <svg
@@ -45,14 +47,17 @@ pub view Stage() {
           is (some(errand), some(course), some(run)) {
         <Targets errand={errand} course={course} run={run} key={errand.number}/>
       }
-      // Only pins go in front of a highlight. The legs' is the largest, so it's behind the others.
+      // Only the picked cell and pins go in front of a highlight. The legs' is the largest, so it's
+      // behind the others.
       <g id="highlight-legs"><Highlight linkage={play.toy.walker.legs}/></g>
       for dog in play.toy.dogs key dog.pup {
         <g id="highlight-{dog.pup.name}"><Highlight linkage={dog.leash}/></g>
       }
-      if workshop.part != :legs {
-        <Pins part={workshop.part} linkage={play.toy.linkage(workshop.part)}/>
+      if picking.cell is some(cell) {
+        all = [play.toy.walker.legs] + play.toy.dogs.map(dog => dog.leash)
+        <g id="picked"><PickedCell linkage={@linkage} cross={@linkage.cells[cell]} all={all}/></g>
       }
+      if workshop.part != :legs { <Pins part={workshop.part} linkage={@linkage}/> }
       <Pins part={:legs} linkage={play.toy.walker.legs}/>
     </g>
   </svg>
