@@ -65,7 +65,7 @@ The rest was left open, and this is how it was decided.
 - A cat, kite or moon is off the stage when its middle is. Its marker is behind the toy.
 - In a window from 660 to 860 pixels wide and up to 480 high, the street and the squeeze slider stay on the left, and the rest scrolls beside them.
 - Rule 3 holds while a cell is picked. Where the picked cell is a tightest one, or lies right over one, its pink strips have a gold or red rim. The tightest cell's row keeps a rim too.
-- A picked cell's number is the same size however far away the camera is. It stays on the stage, and moves aside rather than cover a highlight.
+- A picked cell's number is the same size however far away the camera is. It stays on the stage, and moves aside rather than cover a highlight, a ball or a nest.
 - A slider that was clicked or tapped keeps the focus, so its cell stays picked until the focus moves on. Of two fingers on two rows, the later one counts.
 - The close-up says that a picked cell is at its limit whenever it is, even if it ties with the one that's highlighted.
 

@@ -10,7 +10,7 @@ import ./ruler { FakeRuler, Ruler }
 with test_tabs, Ruler = FakeRuler {}
 
 // The start of the ticket's first five cases.
-fn open_bent_errand() -> BrowserTab {
+pub fn open_bent_errand() -> BrowserTab {
   tab = open_errand(2)
   tab.type("Rivet 4", "-5")
   tab.type("Rivet 11", "10")
@@ -19,7 +19,7 @@ fn open_bent_errand() -> BrowserTab {
   tab
 }
 
-fn row(number: Int) -> Text { css(".cells .cell", text: "{number}") }
+pub fn row(number: Int) -> Text { css(".cells .cell", text: "{number}") }
 fn point_away(tab: BrowserTab) { tab.hover(css("h1")) }
 fn close_up(tab: BrowserTab) -> Text { tab.texts(css(".close-up :is(h2, dd)")).join(" | ") }
 
@@ -29,12 +29,13 @@ fn expect_picked(tab: BrowserTab, number: Int, id: Str = "legs") {
   expect tab.texts(css(".close-up.picked h2")) == ["Cell {number}"]
   (lines, enlarged) = (strips(tab, id), close_up_strips(tab))
   expect picked_strips(tab) == [lines[number - 1], lines[lines.size / 2 + number - 1]]
+  expect tab.texts(css("#number")) == ["{number}"]
   expect drawn_notches(enlarged)[0].is_near(drawn_notches(lines)[number - 1], 0.3)
   expect crossing_angles(enlarged)[0].is_near(crossing_angles(lines)[number - 1], 0.1)
 }
 
 fn expect_none_picked(tab: BrowserTab) {
-  expect tab.count(css(".picked")) == 0 and close_up(tab).starts_with("Tightest: cell")
+  expect tab.count(css(".picked, .rim, .tag")) == 0 and close_up(tab).starts_with("Tightest: cell")
 }
 
 test "pointing at a row picks its cell, and pointing away leaves the page as it was" {
@@ -385,6 +386,33 @@ test "of several fingers, one that drags comes first, and each that lifts leaves
   tab.cancel_touch()
   tab.focus("Shoot up")
   expect_none_picked(tab)
+}
+
+test "a press goes through the number and the paint, to a dog, a handle or a rivet" {
+  set_time_limit(120s)
+  tab = open_still()
+  tab.click("Frank")
+  point_away(tab)
+  wait(2s)
+
+  // The end of his leash is over his back.
+  tab.focus("Rivet 14")
+  over = picked_strips(tab)[0].to
+  tab.point_at(css("#stage"), over.x, -over.y)
+  expect tab.count(css(".dog.frank:hover")) == 1 and tab.count(css("#picked:hover")) == 0
+  tab.click("Legs")
+  tab.click("Fold flat")
+  wait(2s)
+  for number in 1..=6 {
+    tab.focus("Rivet {number}")
+    point_to(tab, "#number circle")
+    expect tab.count(css("#stage:hover")) == 1 and tab.count(css(".tag:hover")) == 0
+    expect_picked(tab, number)
+  }
+
+  tab.focus("Rivet 2")
+  pull(tab, leg_rivet(2), 21.0)
+  expect tab.value("Rivet 2") == "3"
 }
 
 // Pointing may scroll the page, so places are measured from the title.

@@ -5,6 +5,7 @@ import ../workshop
 import ./figure { Figure }
 import ./handles { Handles }
 import ./lattice { Highlight, PickedCell }
+import ./number_tag { NumberTag }
 import ./pins { Pins }
 import ./prizes { Markers, Prizes }
 import ./pups { Leash, ToyDog }
@@ -15,6 +16,7 @@ import ./targets { Targets }
 pub view Stage() {
   live camera = play.toy.camera
   live linkage = play.toy.linkage(workshop.part)
+  live all = [play.toy.walker.legs] + play.toy.dogs.map(dog => dog.leash)
 
   // The browser fits the camera's box to the stage, and fills what's left with more of the street.
   <svg
@@ -54,11 +56,19 @@ pub view Stage() {
         <g id="highlight-{dog.pup.name}"><Highlight linkage={dog.leash}/></g>
       }
       if picking.cell is some(cell) {
-        all = [play.toy.walker.legs] + play.toy.dogs.map(dog => dog.leash)
-        <g id="picked"><PickedCell linkage={@linkage} cross={@linkage.cells[cell]} all={all}/></g>
+        <g id="picked"><PickedCell linkage={@linkage} cross={@linkage.cells[cell]} all={@all}/></g>
       }
       if workshop.part != :legs { <Pins part={workshop.part} linkage={@linkage}/> }
       <Pins part={:legs} linkage={play.toy.walker.legs}/>
     </g>
+    if picking.cell is some(cell) {
+      <NumberTag
+        number={cell + 1}
+        cross={@linkage.cells[cell]}
+        highlights={@all.map(it => it.tightest_cell())}
+        camera={@camera}
+        key={cell}
+      />
+    }
   </svg>
 }
