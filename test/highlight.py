@@ -1,5 +1,6 @@
 #!/usr/bin/env python3
 """Looks at pictures of the page, to check that the highlight can be seen, and in the right color.
+The same goes for a picked cell, which mustn't hide a highlight.
 
 A page test can read the SVG, but not what the style sheets and the order of painting make of it.
 So this has `stet eval` set up each scene and take a screenshot, and then reads the pixels.
@@ -65,6 +66,8 @@ class Picture:
         is_vivid = saturation > 0.6 and value > 180
         if is_vivid and 38 <= hue * 360 <= 54:
             return "gold"
+        if is_vivid and value > 235 and 305 <= hue * 360 <= 325:
+            return "pink"
         return "red" if is_vivid and not 12 < hue * 360 < 348 else "plain"
 
 
@@ -153,6 +156,33 @@ def hidden_in(name, design, steps):
             yield f"{name}: only {100 - paints.count('plain')}% of the highlight in #{part} shows"
 
 
+def faults_in_pick(name, part, index, rim, design, steps):
+    """`rim` is the color that's to show around the picked cell, if that's the tightest one."""
+    picture, drawings = look_at(name, design, f'{steps}; tab.focus("Rivet {index + 1}")')
+    for drawing, cell in (("close-up", drawings["close-up"][0]), (part, drawings[part][index])):
+        # Rivets, pins and the other strip's edge cover some of each.
+        if any(share_of(picture, [strip], "pink", [-0.03, 0, 0.03]) < 0.4 for strip in cell):
+            yield f"{name}: a picked strip in the {drawing} drawing isn't pink"
+
+    offsets = [abs(notch) for notch in design[part]]
+    tightest = drawings[part][offsets.index(max(offsets))]
+    if rim:
+        showing = share_of(picture, tightest, rim, [-0.085, 0.085])
+    else:
+        showing = sum(share_of(picture, tightest, paint, [0]) for paint in ("gold", "red"))
+    if showing < 0.4:
+        yield f"{name}: only {showing:.0%} of the highlight shows"
+
+
+def share_of(picture, strips, paint, offsets):
+    """How much of the strips' length has this paint, at any of these offsets to the side."""
+    return statistics.mean(
+        any(picture.paint_at(a + (b - a) * complex(step / 50, aside)) == paint for aside in offsets)
+        for a, b in strips
+        for step in range(50)
+    )
+
+
 def design_with(**cell_counts):
     design = {part: [0] * count for part, count in cell_counts.items()}
     for part, tightest in TIGHTEST.items():
@@ -172,6 +202,10 @@ def random_scene(seed):
     steps = f"tab.set_frame_rate(10); {squeeze}; wait(2s); {bow} wait(1s)"
     return hidden_in, f"highlight-random-{seed}", design, steps
 
+
+STOCK = design_with(legs=14, frank=14, fifi=13, bean=8)
+FLAT = 'tab.set_frame_rate(10); tab.click("Dogs tug"); tab.click("Fold flat"); wait(2s)'
+UP = 'tab.set_frame_rate(10); tab.click("Shoot up"); wait(2s)'
 
 SCENES = [
     (
@@ -195,6 +229,11 @@ SCENES = [
         'tab.click("Dogs tug"); wait(1s); tab.click("Fold flat"); wait(2s)',
     ),
     *map(random_scene, range(5)),
+    (faults_in_pick, "picked-in-stack", "legs", 3, None, STOCK, FLAT),
+    (faults_in_pick, "picked-with-room", "legs", 2, "gold", STOCK, FLAT),
+    (faults_in_pick, "picked-at-limit", "legs", 2, "red", STOCK | {"legs": [0, 0, 1, 0]}, UP),
+    (faults_in_pick, "picked-in-coil", "legs", 1, None, STOCK | {"legs": [11] * 13 + [12]}, UP),
+    (faults_in_pick, "picked-behind-dog", "frank", 13, None, STOCK, f'{FLAT}; tab.click("Frank")'),
 ]
 
 

@@ -192,6 +192,33 @@ test "a cell that's removed stops being picked, and isn't picked again when it c
   expect_none_picked(tab)
 }
 
+type Move = point(Number) | focus(Number) | away | lengthen | shorten | next_part | frame
+type Number = Int where 1 <= it <= 8
+type Moves = List<Move> where it.size <= 10
+
+test "after any move or frame, the stage, the row and the close-up agree" (moves: Moves) {
+  set_time_limit(120s)
+  tab = open_tab("/")
+  tab.set_frame_rate(1)
+  for move in moves {
+    match move {
+      :point(number) => if tab.count(row(number)) == 1 { tab.hover(row(number)) }
+      :focus(number) => if tab.count(row(number)) == 1 { tab.focus("Rivet {number}") }
+      :away => point_away(tab)
+      :lengthen => tab.store(:local, "design", `{"legs":[0,1,2,3,4,5,6,7]}`)
+      :shorten => tab.store(:local, "design", `{"legs":[0,3],"frank":[1,2,3]}`)
+      :next_part => tab.press_in(css("[aria-selected=true]"), "right")
+      :frame => wait(1s)
+    }
+
+    part = tab.texts(css("[aria-selected=true]"))[0].lower_ascii()
+    match tab.texts(css("#number")).first().map(it => it.to_int()) {
+      some(some(number)) => expect_picked(tab, number, id: part)
+      else => expect_none_picked(tab)
+    }
+  }
+}
+
 fn leg_rivet(number: Int) -> Text { ".pins:last-child .pin:nth-child({number}) .head" }
 fn leash_rivet(number: Int) -> Text { ".pins:not(:last-child) .pin:nth-child({number}) .head" }
 
@@ -420,6 +447,22 @@ fn layout(tab: BrowserTab) -> List<BoundingBox> {
   title = tab.bounding_box(css("h1"))
   parts = ".toy, .extras, .stunts, .part, footer, .cells li > *, .close-up, .close-up > *"
   tab.bounding_boxes(css(parts)).map(box => BoundingBox { ..box, y: box.y - title.y })
+}
+
+test "at 1366 by 768, no row moves while a cell is picked and he folds flat" {
+  set_time_limit(120s)
+  tab = open_bent_errand()
+  tab.resize(1366, 768)
+  shoot_up(tab)
+  before = tab.bounding_boxes(css(".part, .cells li, .close-up"))
+  tab.hover(row(4))
+  tab.press_in("Squeeze the handles", "home")
+  wait(1s)
+  expect_picked(tab, 4)
+  expect tab.bounding_boxes(css(".part, .cells li, .close-up")) == before
+  (panel, boxes) = (before[0], before[1..])
+  expect boxes.size == 15 and panel.y + panel.height <= 768.0
+  expect boxes.all(box => panel.y <= box.y and box.y + box.height <= panel.y + panel.height)
 }
 
 test "nothing shifts or changes size when a cell is picked, in any window" {
