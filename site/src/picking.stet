@@ -1,14 +1,15 @@
 // The cell that's picked. The stage, the rows and the close-up all read it from here.
 import ./grip
 import ./play
-import ./rules/pick { Cue, picked_cell }
+import ./rules/pick { Cue, Picked, pick }
 import ./workshop
 
 var cues: List<Cue> = []
 
-// The toy gains or loses a cell a frame after the workbench does, and both have to have this one.
-live cell_count = min(workshop.notches.size, play.toy.linkage(workshop.part).cells.size)
-pub live cell: Size? = picked_cell(@cues + grip.cues, workshop.part, @cell_count)
+pub live picked: Picked? =
+  pick(@cues + grip.cues, workshop.part, workshop.notches.size, play.toy.linkage(workshop.part))
+
+pub live cell: Size? = @picked?.cell
 
 pub fn begin(cue: Cue) {
   if not @cues.has(cue) { @cues.push(cue) }

@@ -3,20 +3,21 @@
 import ../rules/cell { Shift, crossing_degrees, limit_cosine, turn_degrees }
 import ../rules/cross { Cross }
 import ../rules/linkage { Linkage }
+import ../rules/pick { Picked }
 import ../rules/point { Point }
 import ../rules/strip { Strip }
 import ./svg { path_through }
 
-pub view CloseUp(linkage: Linkage, picked: Size?) {
+pub view CloseUp(linkage: Linkage, picked: Picked?) {
   live opening = linkage.opening
 
   <div class="close-up" class.stopped={@opening.is_stopped} class.picked={picked is not none}>
-    <Enlargement cross={linkage.cells[picked else @opening.tightest]}/>
+    <Enlargement cross={picked?.cross else linkage.tightest_cell()}/>
     <div class="caption">
-      if picked is some(cell) {
+      if picked is some(shown) {
         <div class="over">
-          <h2>"Cell {cell + 1}"</h2>
-          <Facts linkage={linkage} shift={linkage.shifts[cell]}/>
+          <h2>"Cell {shown.cell + 1}"</h2>
+          <Facts linkage={linkage} shift={shown.shift}/>
         </div>
       }
       // These keep their room while a cell is picked, since other words might wrap differently.

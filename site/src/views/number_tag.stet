@@ -12,7 +12,8 @@ pub view NumberTag(number: Int, cross: Cross, highlights: List<Cross>, camera: C
   var size = Ruler.stage_size()
   var last_spot: Int? = none
   live targets: List<Point> = workshop.errand.map(it => it.balls + it.nests) else []
-  live tag = tag_for(cross, highlights, camera, @size.0, @size.1, targets: @targets, last_spot: @last_spot)
+  live tag =
+    tag_for(cross, highlights, camera, @size.0, @size.1, targets: @targets, last_spot: @last_spot)
 
   task follow {
     loop {

@@ -55,19 +55,19 @@ pub view Stage() {
       for dog in play.toy.dogs key dog.pup {
         <g id="highlight-{dog.pup.name}"><Highlight linkage={dog.leash}/></g>
       }
-      if picking.cell is some(cell) {
-        <g id="picked"><PickedCell linkage={@linkage} cross={@linkage.cells[cell]} all={@all}/></g>
+      if picking.picked is some(picked) {
+        <g id="picked"><PickedCell linkage={@linkage} cross={picked.cross} all={@all}/></g>
       }
       if workshop.part != :legs { <Pins part={workshop.part} linkage={@linkage}/> }
       <Pins part={:legs} linkage={play.toy.walker.legs}/>
     </g>
-    if picking.cell is some(cell) {
+    if picking.picked is some(picked) {
       <NumberTag
-        number={cell + 1}
-        cross={@linkage.cells[cell]}
+        number={picked.cell + 1}
+        cross={picked.cross}
         highlights={@all.map(it => it.tightest_cell())}
         camera={@camera}
-        key={cell}
+        key={picked.cell}
       />
     }
   </svg>

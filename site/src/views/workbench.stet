@@ -35,7 +35,7 @@ pub view Workbench() {
     <tabs.Panel id="parts" class="part">
       <ShapePicker/>
       <Cells linkage={@linkage}/>
-      <CloseUp linkage={@linkage} picked={picking.cell}/>
+      <CloseUp linkage={@linkage} picked={picking.picked}/>
     </tabs.Panel>
     if workshop.errand is some(errand) { <ErrandCard errand={errand}/> } else { <Looseness/> }
     <footer>
