@@ -92,6 +92,10 @@ These are proved of the trail and the errands, for any legs, balls and nests.
 - **A run** starts afresh whenever he's flat, with every rivet of his legs in its notch. What it has done depends only on the furthest squeeze that it has seen, and stops changing once a rivet is moved. It does nothing that wasn't marked as it started, has done all of that at a full squeeze, and is never won with a ball missing or after a sting (`run.stet`). That the page shows it every frame and every change is only tested.
 - **The workbench.** An errand's legs have its number of cells, and start straight. It accepts a design just when that differs in nothing but the legs' rivets. A hint changes the lowest rivet that differs from the answer, and no other (`attempt.stet`).
 
+This is proved of picking.
+
+- **The picked cell** is one that the workbench's linkage has, both in its rows and on the stage, and the strips and the rivet that are handed to the page are that cell's. A cell is picked just when a drag, a pointer or the focus is on one of those, and a drag comes first, then the pointer, then the focus (`pick.stet`). That the page keeps track of what each of them is on is only tested.
+
 ## What's only tested
 
 - That his hand is within half a millimeter of the trail in every frame, on generated legs and the longest coils. A hurried run is compared with a slow model that watches the hand itself, give or take 1.5 mm.
@@ -99,6 +103,7 @@ These are proved of the trail and the errands, for any legs, balls and nests.
 - That no errand changes your own design, and how errands' legs and bests are saved, from several tabs too.
 - That the picture shows what was laid out. Page tests read the strips, the rivets and the highlight back from the SVG, and measure all three rules there. They also check that each leash is drawn as its sliders say, and that the close-up draws the cell that it names.
 - That the highlight can be seen, in gold with room and in red at the limit. `test/highlight.py` reads its colors in two screenshots, and checks that it isn't hidden in six more, five of them drawn at random.
+- That the stage, the row and the close-up show the same picked cell, with a mouse, keys or several fingers, and that picking shifts, saves and undoes nothing and takes no press. `test/highlight.py` checks in five screenshots that the cell is pink and that its linkage's highlight still shows. Where the number goes is tried on generated designs.
 - That the limit is 37°, that each cell opens onward and not back over the one before it, and that a positive notch curls a linkage clockwise.
 - That a rivet reaches a new notch within a second, and that loose rivets do slip, in the leashes too.
 - That his drawn outline is within 3 mm of the pavement. `pavement.tests` traces his shapes from the SVG, with stroke widths that are copied from the style sheets.
@@ -114,8 +119,9 @@ No rule is left to a check at run time.
 |-|-|
 | rules/ | The geometry and the motion, with no page in them. Start with `cell.stet`, `opening.stet`, `cross.stet` and `linkage.stet`. `rounding.stet` and `cross_lemmas.stet` hold only proofs. Errands go from `errands.stet` and `trail.stet` through `course.stet` to `run.stet`. |
 | workshop.stet, trophies.stet, play.stet, grip.stet | The design with its history, the stunts that are won, the toy in motion, and moving its pieces by pointer or key. |
+| picking.stet | What the pointers and the focus are on, and the cell that this picks. |
 | errand_legs.stet, bests.stet | What's saved of each errand. |
-| ruler.stet | Measures the stage, for the markers. A page test needs `Ruler = FakeRuler {}`, or it moves to Chromium. |
+| ruler.stet | Measures the stage, for the markers and a picked cell's number. A page test needs `Ruler = FakeRuler {}`, or it moves to Chromium. |
 | views/ | The drawings and the controls, each with its style sheet. |
 
-The page uses Stet's look, icons, tabs, dialog, toasts, shortcuts and undo. It leaves out three parts that might have fitted. extra/zoomable and extra/gestures pan and zoom a picture, but here the camera follows the walker by itself and a drag moves one piece. extra/data_table sorts and filters records, but the rivets are a bank of sliders that has to stay in the order of the cells, and the errands are twenty buttons in a fixed order.
+The page uses Stet's look, icons, tabs, dialog, toasts, shortcuts and undo. It leaves out four parts that might have fitted. extra/zoomable and extra/gestures pan and zoom a picture, but here the camera follows the walker by itself and a drag moves one piece. extra/data_table sorts and filters records, but the rivets are a bank of sliders that has to stay in the order of the cells, and the errands are twenty buttons in a fixed order. widgets/tooltips shows words beside the element that's pointed at, but a picked cell's number goes beside its strips, wherever the pointer is.
