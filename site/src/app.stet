@@ -1,6 +1,5 @@
 import widgets/shortcuts
 import widgets/toasts
-import ./picking
 import ./play
 import ./ruler { PageRuler, Ruler }
 import ./views/controls { Commentary, Controls, Plaque }
@@ -32,12 +31,7 @@ fn press(event: KeyEvent) {
 }
 
 view Page() {
-  <main
-    class="toy"
-    on.keydown={press(event)}
-    on.pointerup={picking.let_go(event)}
-    on.pointercancel={picking.let_go(event)}
-  >
+  <main class="toy" on.keydown={press(event)}>
     <header>
       <h1>"Dog Walker on Scissor Legs"</h1>
       <p>

@@ -17,11 +17,6 @@ pub fn begin(cue: Cue) {
 
 pub fn end(cue: Cue) { @cues.retain(other => other != cue) }
 
-// A slider's drag ends wherever its pointer is let go.
-pub fn let_go(event: PointerEvent) {
-  @cues.retain(cue => cue.way != :drag or cue.pointer != event.id)
-}
-
 // A button that's let go in another window may never be reported.
 task let_go_on_blur {
   loop {

@@ -286,6 +286,19 @@ test "a slider's cell stays picked while it's dragged over other rows, which is 
   expect tab.value("Rivet 4") == "-5"
 }
 
+test "a slider's drag ends wherever it's let go, even if it began on the slot" {
+  set_time_limit(120s)
+  tab = open_bent_errand()
+  wait(100ms)
+  tab.point_at("Rivet 4", 150.0, 9.0)
+  tab.pointer_down()
+  tab.point_at(css(".scene"), 20.0, 20.0)
+  expect_picked(tab, 4)
+  tab.pointer_up()
+  tab.focus("Shoot up")
+  expect_none_picked(tab)
+}
+
 test "a rivet's cell stays picked while it's dragged, wherever the pointer and the focus go" {
   set_time_limit(120s)
   tab = open_bent_errand()

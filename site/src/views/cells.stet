@@ -86,6 +86,8 @@ view Row(cell: Size, notch: Notch, linkage: Linkage) {
       on.input={workshop.set_notch(workshop.part, cell, value)}
       on.change={workshop.end_slide()}
       on.pointerdown={if event.button == 0 { picking.begin(cue(:drag, pointer: event.id)) }}
+      on.pointerup={picking.end(cue(:drag, pointer: event.id))}
+      on.pointercancel={picking.end(cue(:drag, pointer: event.id))}
       on.focus={picking.begin(cue(:focus))}
       on.blur={picking.end(cue(:focus))}
     />
