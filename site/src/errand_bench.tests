@@ -1,7 +1,7 @@
 // The workbench on an errand.
 import test_tabs { css, open_tab, wait }
 import ./drawing { expect_sound, head_of, place_of, pull, strips }
-import ./outings { open_errand, pick, shifts }
+import ./outings { leave_rows, open_errand, pick, shifts }
 import ./ruler { FakeRuler, Ruler }
 
 with test_tabs, Ruler = FakeRuler {}
@@ -96,6 +96,7 @@ test "nothing that's done on an errand changes my design, or its Undo" (controls
   mine = tab.stored(:local, "design")
   pick(tab, 1)
   for control in controls {
+    if control >= 5 { leave_rows(tab) }
     match control {
       0 => tab.type("Rivet 3", "7")
       1 => tab.press("ctrl+z")
@@ -109,6 +110,7 @@ test "nothing that's done on an errand changes my design, or its Undo" (controls
     expect tab.stored(:local, "design") == mine
   }
 
+  leave_rows(tab)
   tab.click("Leave errand")
   expect shifts(tab) == "+3% +3% +3% +3% +3% +3%" and tab.is_disabled("Redo")
   tab.click("Undo")

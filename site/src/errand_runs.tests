@@ -1,7 +1,9 @@
 // Runs, as the page shows them.
 import test_tabs { BrowserTab, becomes_true, css, wait }
 import ./drawing { Spot, are_in_picture, expect_sound, front_hand_of, head_of, place_of, trail_of }
-import ./outings { commentary, fold_flat, is_won, listed_best, open_errand, pick, shoot_up }
+import ./outings {
+  leave_rows, commentary, fold_flat, is_won, listed_best, open_errand, pick, shoot_up,
+}
 import ./ruler { FakeRuler, Ruler }
 
 with test_tabs, Ruler = FakeRuler {}
@@ -95,6 +97,7 @@ test "a show makes a run with no bow, from wherever he is and on the slowest scr
   shoot_up(tab)
   tab.set_frame_rate(each(1, 20))
   tab.type("Rivet 2", "-6")
+  leave_rows(tab)
   tab.click("Put on a show")
   expect becomes_true(30s, () => is_won(tab))
   expect becomes_true(30s, () => commentary(tab) == "0 of 1 ball fetched")
@@ -103,6 +106,7 @@ test "a show makes a run with no bow, from wherever he is and on the slowest scr
 test "a show keeps him up for long enough to read why its run ended" {
   tab = open_errand(2)
   tab.type("Rivet 1", "5")
+  leave_rows(tab)
   tab.click("Put on a show")
   wait(5s)
   expect commentary(tab) == "Stung by wasps! Fold him flat to try again."

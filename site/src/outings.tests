@@ -2,6 +2,7 @@
 import test_tabs { BrowserTab, css, open_tab, wait }
 
 pub fn pick(tab: BrowserTab, number: Int) {
+  leave_rows(tab)
   tab.click("Errands")
   tab.click("Errand {number}")
 }
@@ -16,12 +17,18 @@ pub fn open_errand(number: Int) -> BrowserTab {
 // The rivets of the linkage that's on the workbench, from the top down.
 pub fn shifts(tab: BrowserTab) -> Text { tab.texts(css(".notch")).join(" ") }
 
+// A click that takes the focus from a rivet's slider unpicks its cell as the button goes down. That
+// moves a test to Chromium, which is far slower, so a long test does this before it clicks.
+pub fn leave_rows(tab: BrowserTab) { tab.focus("Squeeze the handles") }
+
 pub fn shoot_up(tab: BrowserTab) {
+  leave_rows(tab)
   tab.click("Shoot up")
   wait(1s)
 }
 
 pub fn fold_flat(tab: BrowserTab) {
+  leave_rows(tab)
   tab.click("Fold flat")
   wait(1s)
 }

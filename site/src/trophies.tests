@@ -1,4 +1,5 @@
 import test_tabs { BrowserTab, css, open_blank_tab, open_tab, wait }
+import ./outings { leave_rows }
 import ./ruler { FakeRuler, Ruler }
 
 with test_tabs, Ruler = FakeRuler {}
@@ -70,6 +71,7 @@ test "a win shows in another tab, and clears neither tab's Undo" {
   second.click("Add a cell")
   second.type("Rivet 1", "-7")
   second.type("Rivet 6", "0")
+  leave_rows(second)
   second.click("Shoot up")
   wait(3s)
   expect ticked(second).has("Free the kite") and second.is_enabled("Undo")
@@ -147,6 +149,7 @@ test "a stunt that he's doing as they're reset is won again" {
 fn kick_up_heels(tab: BrowserTab) {
   tab.click("Straight")
   for cell in 1..=6 { tab.type("Rivet {cell}", "-7") }
+  leave_rows(tab)
   wait(1s)
   tab.click("Shoot up")
   wait(2s)
