@@ -71,30 +71,33 @@ The rest was left open, and this is how it was decided.
 
 ## What's proved
 
-`stet prove` proves these for every linkage that the code lays out, whatever its rivets and its squeeze. They're about the points that are handed to the page to draw. For rounding, they allow a millionth of a millimeter, and a ten-thousandth of a degree.
+`stet prove` proves what's below. The proofs are about the geometry, the motion and the errands in rules/. Apart from "No panics", they stop there. That the page hands those rules the right things, in every frame and after every change, and draws what they answer, is only tested.
 
-- **Rule 1.** The two ends of every strip are its length apart (`linkage.stet`).
+These are proved of every linkage, whatever its rivets and its squeeze. For rounding, they allow a millionth of a millimeter, and a ten-thousandth of a degree.
+
+- **Rule 1.** Every strip of a linkage is as long as was asked (`linkage.stet`). That the toy always asks for the same length, 100 mm in his legs and 50 mm in a leash, is only tested.
 - **Rule 2.** Each rivet joins two different strips, and is at the very same point on both. Every hole has one rivet, apart from the four free ends, which have none (`rivets.stet`). Each center rivet lies along both of its strips, as far off center as was asked (`linkage.stet`).
-- **Rule 3.** A linkage opens to the gap that its handles ask for, and stops exactly when that takes some cell to its limit. Until then each hundredth of a squeeze opens it further, and a full squeeze always gets there (`opening.stet`). Every cell is laid out with that gap. No cell's strips cross more sharply than the limit, or than those of the cell that's named as the tightest, and in a stopped linkage that cell's strips are at the limit (`linkage.stet`).
+- **Rule 3.** A linkage opens as far as its handles ask, and stops exactly when some cell reaches its limit. Until then each hundredth of a squeeze opens it further, and a full squeeze always gets there (`opening.stet`). No cell goes past the limit, or is tighter than the one that's named as the tightest. In a stopped linkage, that cell is at the limit (`linkage.stet`).
 
 These are proved of the toy in every frame, however it's handled.
 
-- **The handles.** The legs are opened by a squeeze that moves toward the handles at every step until it gets there, and never passes them (`toy.stet`). How soon it gets there is only tested.
-- **The picture.** The camera's box holds both ends of every strip, his belly, head, hat and hands, each dog's harness, and any other points that it's handed (`toy.stet`, `outline.stet`). That the page hands it the trail, balls and nests is only tested. The claim leaves out any point that's over a kilometer away, and doesn't say how close the camera comes.
-- **Play.** A rivet slips no further than its play from where it rests. It starts at rest in its notch, and only leaves when the design changes. It then never slides away from its new notch, or past it (`sway.stet`). Once the rivets are at rest, the legs and each leash have the rivets of their own part of the design, give or take the play (`toy.stet`, `dog.stet`).
-- **The pavement.** Nothing of him is in it, and whenever his shoes are off it some other part is on it. For this he's made of circles: one at each end of a strip, wider in his shorts, and eight around his body (`walker.stet`, `body.stet`). That those match the drawing is only tested. His shoes are never higher in a bow than without it. A dog's harness is never lower than when he stands on his wheels (`dog.stet`).
-- **No panics.** Nothing in rules/ can panic, given arguments in the ranges that it asks for. The page's own views and handlers keep to those ranges, and no index, sum or range check of theirs can fail. That takes Stet's experimental model of a page on trust, and leaves out Stet's own parts, such as the toasts.
+- **The handles.** Each step of the motion squeezes his legs closer to where the handles are set, until they're there, and never past it (`toy.stet`). How soon they get there is only tested.
+- **The picture.** The camera keeps in view both ends of every strip, his belly, head, hat and hands, each dog's harness, and any other points that it's given, such as the trail's (`toy.stet`, `outline.stet`). That leaves out any point that's over a kilometer away, and doesn't say how close the camera comes.
+- **Loose rivets.** A rivet slips no further than the looseness allows from where it rests. It rests in its notch until the design changes, and then never slides away from its new notch, or past it (`sway.stet`). Once the rivets are in their notches, the legs and each leash are set as the design says, give or take that slip (`toy.stet`, `dog.stet`).
+- **The pavement.** Nothing of him is in it, and whenever his shoes are off it some other part is on it. The proof takes him to be made of circles: one at each end of a strip, wider in his shorts, and eight around his body (`walker.stet`, `body.stet`). That those match the drawing is only tested. A dog's harness is never lower than when he stands on his wheels (`dog.stet`).
+- **A bow** never lifts his shoes while his rivets stay where they are, as snug ones do (`walker.stet`). That doesn't cover loose rivets. A bow swings those, and today the swing can lift him, against the rule (see REVIEWS.md).
+- **No panics.** The rules can't crash when they're given values in the ranges that they ask for. The page's own views and handlers keep to those ranges, and no index, sum or range check of theirs can fail. That takes Stet's experimental model of a page on trust, and leaves out Stet's own parts, such as the toasts.
 
 These are proved of the trail and the errands, for any legs, balls and nests.
 
-- **The trail.** Each of its points is where his front hand is at some squeeze, on snug rivets with no bow, and it has one for every hundredth of a squeeze. If one of them is within reach of a ball or a nest, that's found by then (`trail.stet`). Between its points the trail is only tested, and so is finding nothing that's out of reach.
-- **The marks.** A ball is marked just when the trail is found to come within 30 mm of it, and not within 50 mm of a nest sooner. Unless every ball is marked, the first such nest is (`course.stet`).
-- **A run** starts afresh whenever he's flat, with every rivet of his legs in its notch. What it has done depends only on the furthest squeeze that it has seen, and stops changing once a rivet is moved. It does nothing that wasn't marked as it started, has done all of that at a full squeeze, and is never won with a ball missing or after a sting (`run.stet`). That the page shows it every frame and every change is only tested.
-- **The workbench.** An errand's legs have its number of cells, and start straight. It accepts a design just when that differs in nothing but the legs' rivets. A hint changes the lowest rivet that differs from the answer, and no other (`attempt.stet`).
+- **The trail** has a point for every hundredth of a squeeze, and each of its points is where his front hand is at some squeeze, on snug rivets with no bow. A ball or a nest that's within reach of one of those points is never missed (`trail.stet`). What happens between the points is only tested, and so is that nothing out of reach counts as reached.
+- **The marks.** A full squeeze is worked out to fetch a ball just when the trail reaches it, within 30 mm, without first reaching a nest, within 50 mm. Unless it fetches every ball, the first nest that the trail reaches is the one that stings (`course.stet`). That the mark goes on that nest is only tested.
+- **A run** starts afresh whenever he's flat, with every rivet of his legs in its notch. It goes by the furthest that he's been squeezed, so speed makes no difference, and it stops once a rivet is moved. It has no fetch or sting but those that were worked out as it started, and has all of them if it lasts to a full squeeze. It's never won with a ball missing, or after a sting (`run.stet`). That each fetch or sting comes just as his hand gets there is only tested.
+- **An errand's legs** have its number of cells, and are straight until they're changed. A change is allowed just when it moves nothing but the legs' rivets. A hint puts right the lowest rivet that differs from the answer, and no other (`attempt.stet`).
 
 This is proved of picking.
 
-- **The picked cell** is one that the workbench's linkage has, both in its rows and on the stage, and the strips and the rivet that are handed to the page are that cell's. A cell is picked just when a drag, a pointer or the focus is on one of those, and a drag comes first, then the pointer, then the focus (`pick.stet`). That the page keeps track of what each of them is on is only tested.
+- **The picked cell** is always one that the workbench's linkage has, both in its rows and on the stage, and the strips that are picked out are that cell's. A cell is picked just when a drag, a pointer or the focus is on one, and the highest ranked of those wins (`pick.stet`). That the ranking is a drag, then the pointer, then the focus, is only tested, and so is keeping track of what each of them is on.
 
 ## What's only tested
 
