@@ -35,3 +35,38 @@ I read the rules, the state and the toy's views, and drove the built page in Chr
 - The longest coils with his hand on the pavement, which kept 60 frames a second.
 
 Other browsers and real phones weren't tried.
+
+## 2027-01-09, of f81747d
+
+The code is the same as above, so I looked where that review didn't: at pieces that lie close together on the stage, the browser's history and color settings, and odd ways of handling the dogs. I drove the built page in Chromium, at 1366×768 unless it says otherwise. I found one more bug.
+
+### Bug
+
+**3. Pointing right at a rivet can pick another cell or none, and dragging it moves another rivet.** Each input starts from a first visit.
+
+- Input, in a coil: switch Dogs tug off, add cells up to fourteen, set every rivet to +5%, and shoot up. Once he's still, point at the middle of rivet 2's white head, the second from his shoes. Then drag it down and to the right.
+- Input, on a leash: switch Dogs tug off, press Snake and Shoot up, and choose Bean. Once he's still, point at the middle of the leash's rivet 5. Then drag it 21 pixels to the right.
+- Input, on an errand: pick errand 20, press Hint four times, shoot up, and point at the middle of rivet 2.
+- Right answer: cell 2, Bean's cell 5 and cell 2 are picked, and each drag moves the rivet that was pressed. README.md says that a cell is picked "while the pointer is over its row or that rivet", and that dragging a rivet shifts it. The middle of each of these rivets is in plain sight.
+- What it did, in the coil: it picked cell 13, whose rivet is 19 pixels away. The drag took rivet 13 to +9%, and left rivet 2 alone. Rivets 1 and 3 can't be pointed at either.
+- What it did, on the leash: it picked nothing, and the same at rivet 7. The drag switched the workbench to Legs, took the legs' rivet 5 from 0 to +3%, and saved that. Bean's leash didn't change.
+- What it did, on the errand: it picked cell 9.
+- It happens on the starting design too. With him shot up and the dogs tugging, the middle of one of Bean's rivets belonged to the legs in 27 of 200 samples. Undo takes a wrong drag back.
+
+### For the owner to decide
+
+- **Grabbing a dog near his legs can bend them.** On a first visit, shoot up, and drag Bean by his harness as he swings past the legs' rivet 3. Bean wasn't led, and that rivet went from −1% to +8%, which was saved. His harness belonged to a leg's rivet in 13 of 200 samples.
+- **On an errand, the rivets on the stage are too small to point at while he's flat,** which is when they're set. On errand 2 each takes the pointer over about 3 pixels, and 2 at 390×844. The sliders still work.
+- **In high contrast mode, a picked row isn't marked.** With forced colors, it looks like the other rows, and the rivets' sliders have no slot or center tick. The stage and the close-up are still pink.
+- **The workbench can get a sideways scrollbar.** In windows from 861 to 1199 pixels wide, where scrollbars take up room, it's 5 pixels too wide whenever it has to scroll down. Try errand 2 at 900×620.
+
+### Tried, with no bug found
+
+- Back and Reload from an errand, and Back from a leash and from the legs, with and without the browser's back cache. No slider's old value got into the design.
+- Storage cleared by another tab, and eight kinds of odd saved text, for both the design and an errand's legs.
+- Ctrl+Z from a switch, a tab, a dog and the other sliders, with Caps Lock, on a Russian layout, behind the list of errands and in the middle of a drag. Two drags of one slider, by mouse and by touch, and 261 steps of Undo.
+- Picking in thirteen window sizes with real scrollbars, where nothing shifted. Every leash cell's number on three phone-sized stages, where none left the stage or covered the middle of a highlight. Dark mode.
+- Wheels, read from the SVG while a dog wriggles just off the pavement. They dip 3 mm into it at most.
+- The rules alone: 38,440 uneven coils all came to rest after dogs were dragged about, with bows and part squeezes. But a dog that's let go exactly above the hand, to within rounding, stays balanced there. With the arrow keys that left him at most 12 mm above it, on 9 of 169 evenly set leashes. I didn't try that on the page.
+
+Other browsers, real phones and screen readers weren't tried.
