@@ -1,0 +1,66 @@
+// Fingers on the sliders of a phone, where the page scrolls under the scene.
+import test_tabs { BrowserTab, css, open_blank_tab, wait }
+import ./outings { commentary, pick, shifts, shoot_up }
+import ./ruler { FakeRuler, Ruler }
+
+with test_tabs, Ruler = FakeRuler { width: 390.0, height: 402.0 }
+
+const sliders: List<Text> = ["Rivet 3", "Loosen every rivet", "Squeeze the handles"]
+
+fn open_phone() -> BrowserTab {
+  tab = open_blank_tab()
+  tab.add_touch_screen()
+  tab.resize(390, 844)
+  tab.visit("/")
+  tab.set_frame_rate(10)
+  tab
+}
+
+fn scrolled_by(tab: BrowserTab) -> F64 { -tab.bounding_box(css(".toy")).y }
+
+// Scrolls a slider to below the scene, and puts a finger this share of the way along it. Returns
+// where that is on the slider.
+fn touch(tab: BrowserTab, slider: Str, share: F64) -> (F64, F64) {
+  tab.scroll_by(css(".plaque"), 0.0, tab.bounding_box(slider).y - 650.0)
+  box = tab.bounding_box(slider)
+  (x, y) = (box.width * share, box.height / 2.0)
+  tab.finger_down(slider, x, y)
+  (x, y)
+}
+
+fn swipe_up(tab: BrowserTab, slider: Str) {
+  (x, y) = touch(tab, slider, 0.9)
+  tab.finger_move(slider, x, y - 150.0)
+  tab.finger_up()
+}
+
+// How far along a rivet's slider its knob is at this notch. The knob is 16 of its 200 pixels.
+fn share_at(notch: Int) -> F64 { (100.0 + 184.0 * F64(notch) / 24.0) / 200.0 }
+
+test "a swipe up from a slider only scrolls, and a sideways drag is saved as one step of Undo" {
+  set_time_limit(120s)
+  tab = open_phone()
+  for slider in sliders { swipe_up(tab, slider) }
+  expect scrolled_by(tab) > 100.0 and sliders.map(it => tab.value(it)) == ["-1", "3", "25"]
+  expect shifts(tab) == "+2% 0 0 −1% 0 0" and tab.texts(css("#play")) == ["±0.3%"]
+  expect tab.stored(:local, "design") is none and tab.is_disabled("Undo")
+
+  (_, y) = touch(tab, "Rivet 3", share_at(-1))
+  tab.finger_move("Rivet 3", 200.0 * share_at(4), y)
+  expect shifts(tab) == "+2% 0 0 +4% 0 0"
+  tab.finger_up()
+  expect tab.stored(:local, "design") is some(saved) and saved.contains("[0,0,4,0,0,2]")
+  tab.click("Undo")
+  expect tab.value("Rivet 3") == "-1" and tab.is_disabled("Undo")
+}
+
+test "a swipe up from a rivet's slider doesn't end a run" {
+  set_time_limit(120s)
+  tab = open_phone()
+  pick(tab, 2)
+  shoot_up(tab)
+  expect commentary(tab) == "1 of 2 balls fetched"
+  swipe_up(tab, "Rivet 3")
+  wait(200ms)
+  expect commentary(tab) == "1 of 2 balls fetched" and shifts(tab) == "0 0 0 0 0 0 0 0 0 0 0 0 0 0"
+}
