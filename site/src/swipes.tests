@@ -1,5 +1,7 @@
 // Fingers on the sliders of a phone, where the page scrolls under the scene.
+import random
 import test_tabs { BrowserTab, css, open_blank_tab, wait }
+import ./drawing { strips }
 import ./outings { commentary, pick, shifts, shoot_up }
 import ./ruler { FakeRuler, Ruler }
 
@@ -63,4 +65,97 @@ test "a swipe up from a rivet's slider doesn't end a run" {
   swipe_up(tab, "Rivet 3")
   wait(200ms)
   expect commentary(tab) == "1 of 2 balls fetched" and shifts(tab) == "0 0 0 0 0 0 0 0 0 0 0 0 0 0"
+}
+
+// Whichever sliders the page has, so that a new one is tried too.
+fn every_slider(tab: BrowserTab) -> List<Text> {
+  rows = List.filled_by(tab.count(css(".cells li input")), cell => "Rivet {cell + 1}")
+  found = rows + sliders[1..]
+  expect found.size == tab.count(css("input[type=range]"))
+  found
+}
+
+// All that a finger could change by mistake.
+fn state_of(tab: BrowserTab) -> Text {
+  knobs = every_slider(tab).map(it => tab.value(it))
+  figures = tab.texts(css(".notch, #play, .plaque, footer :enabled"))
+  "{knobs.join(" ")} {figures.join(" ")} {tab.stored(:local, "design") else ""}"
+}
+
+test "a finger that goes any way from any slider either scrolls or works it, and never both" {
+  set_time_limit(120s)
+  tab = open_phone()
+  tab.store(:local, "design", `{"legs":[0,1],"play":0}`)
+  tab.click("Dogs tug")
+
+  // Exactly between up and sideways, the browser both scrolls and moves its knob.
+  (right, down) = each(
+    (0.0, -80.0),
+    (20.0, 80.0),
+    (-60.0, -60.0),
+    (-55.0, -60.0),
+    (-60.0, -55.0),
+    (40.0, 5.0),
+    (0.0, 0.0),
+  )
+  var rng = random.new((right + down).to_int_clamped(-200, 200))
+  for slider in every_slider(tab) {
+    for button in ["Crook", "Mirror", "Undo"] { tab.click(button) }
+    wait(1s)
+    (before, legs) = (state_of(tab), strips(tab, "legs"))
+    (x, y) = touch(tab, slider, 0.6 + 0.3 * rng.float())
+    scroll = scrolled_by(tab)
+    is_scroll = down != 0.0 and down.abs() >= right.abs()
+    wait(200ms)
+    if is_scroll {
+      expect state_of(tab) == before and strips(tab, "legs") == legs
+    }
+
+    tab.finger_move(slider, x + right, y + down)
+    wait(200ms)
+    if is_scroll {
+      expect state_of(tab) == before and strips(tab, "legs") == legs
+    }
+
+    tab.finger_up()
+    expect (scrolled_by(tab) != scroll) == is_scroll
+    if is_scroll {
+      expect state_of(tab) == before
+      continue
+    }
+
+    // A mouse that's pressed where the finger was lifted finds the knob already there.
+    lifted_at = tab.value(slider)
+    tab.point_at(slider, min(x + right, tab.bounding_box(slider).width - 1.0), y)
+    tab.pointer_down()
+    tab.pointer_up()
+    expect tab.value(slider) == lifted_at
+  }
+}
+
+test "a swipe from the squeeze slider doesn't end a show" {
+  set_time_limit(120s)
+  tab = open_phone()
+  tab.click("Put on a show")
+  swipe_up(tab, "Squeeze the handles")
+  wait(2s)
+  expect tab.is_disabled("Put on a show") and tab.value("Squeeze the handles") == "100"
+}
+
+test "after a swipe, the keys and a tap still work the slider, and each is a step of Undo" {
+  set_time_limit(120s)
+  tab = open_phone()
+  swipe_up(tab, "Rivet 3")
+  tab.press_in("Rivet 3", "right")
+  for notch in [5, -7] {
+    _ = touch(tab, "Rivet 3", share_at(notch))
+    tab.finger_up()
+  }
+
+  for notch in [-7, 5, 0] {
+    expect tab.value("Rivet 3") == "{notch}"
+    tab.click("Undo")
+  }
+
+  expect tab.value("Rivet 3") == "-1" and tab.is_disabled("Undo")
 }
