@@ -47,6 +47,7 @@ The owner has added these.
 - **A cell is picked** while its slider or its rivet is dragged, while the pointer is over its row or that rivet, or while its slider has the focus, in that order. Just one is picked, and only of the linkage that's on the workbench. It stops being picked when it's removed, or when its linkage leaves.
 - **The stage, the row and the close-up always agree** on which cell is picked, and give it one color. On the stage it's in front, with its number beside it, and the close-up has its own arms, curl and angle.
 - **Picking changes only what's shown.** It moves no part of the toy, ends no run, saves nothing, and is no step of Undo. Nothing on the page shifts or changes size, and the paint and the number never take a press.
+- **A swipe that scrolls changes nothing but what's in sight,** on whichever slider it starts. It moves no knob and no part of the toy even for a moment, saves nothing, ends no run or show, and leaves Undo and Redo alone. A sideways drag works a slider, and a tap on its slot sets it there.
 
 The rest was left open, and this is how it was decided.
 
@@ -66,6 +67,7 @@ The rest was left open, and this is how it was decided.
 - In a window from 660 to 860 pixels wide and up to 480 high, the street and the squeeze slider stay on the left, and the rest scrolls beside them.
 - Rule 3 holds while a cell is picked. Where the picked cell is a tightest one, or lies right over one, its pink strips have a gold or red rim. The tightest cell's row keeps a rim too.
 - A picked cell's number is the same size however far away the camera is. It stays on the stage, and moves aside rather than cover a highlight, a ball or a nest.
+- A finger works a slider once it has gone more than 15 pixels sideways, and further that way than up or down. A tap sets it as the finger lifts.
 - A slider that was clicked or tapped keeps the focus, so its cell stays picked until the focus moves on. Of two fingers on two rows, the later one counts.
 - The close-up says that a picked cell is at its limit whenever it is, even if it ties with the one that's highlighted.
 
@@ -107,6 +109,7 @@ This is proved of picking.
 - That the picture shows what was laid out. Page tests read the strips, the rivets and the highlight back from the SVG, and measure all three rules there. They also check that each leash is drawn as its sliders say, and that the close-up draws the cell that it names.
 - That the highlight can be seen, in gold with room and in red at the limit. `test/highlight.py` reads its colors in two screenshots, and checks that it isn't hidden in six more, five of them drawn at random.
 - That the stage, the row and the close-up show the same picked cell, with a mouse, keys or several fingers, and that picking shifts, saves and undoes nothing and takes no press. `test/highlight.py` checks in five screenshots that the cell is pink and that its linkage's highlight still shows. Where the number goes is tried on generated designs.
+- That a finger on any slider either scrolls or works it, and never both, on Chromium's emulated touch screen.
 - That the limit is 37°, that each cell opens onward and not back over the one before it, and that a positive notch curls a linkage clockwise.
 - That a rivet reaches a new notch within a second, and that loose rivets do slip, in the leashes too.
 - That his drawn outline is within 3 mm of the pavement. `pavement.tests` traces his shapes from the SVG, with stroke widths that are copied from the style sheets.

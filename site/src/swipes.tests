@@ -20,10 +20,11 @@ fn open_phone() -> BrowserTab {
 
 fn scrolled_by(tab: BrowserTab) -> F64 { -tab.bounding_box(css(".toy")).y }
 
-// Scrolls a slider to below the scene, and puts a finger this share of the way along it. Returns
-// where that is on the slider.
+// Scrolls a slider to below the scene, with room to scroll either way, and puts a finger this share
+// of the way along it. Returns where that is on the slider.
 fn touch(tab: BrowserTab, slider: Str, share: F64) -> (F64, F64) {
-  tab.scroll_by(css(".plaque"), 0.0, tab.bounding_box(slider).y - 650.0)
+  tab.scroll_by(css(".plaque"), 0.0, tab.bounding_box(slider).y - 460.0)
+  tab.scroll_by(css(".plaque"), 0.0, -40.0)
   box = tab.bounding_box(slider)
   (x, y) = (box.width * share, box.height / 2.0)
   tab.finger_down(slider, x, y)

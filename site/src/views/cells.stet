@@ -6,6 +6,7 @@ import ../rules/design { Notch, Notches, Part, most_notches }
 import ../rules/linkage { Linkage }
 import ../rules/pick { Cue, Way }
 import ../workshop
+import ./slider { Slider }
 
 pub view Cells(linkage: Linkage) {
   live count = workshop.notches.size
@@ -77,14 +78,14 @@ view Row(cell: Size, notch: Notch, linkage: Linkage) {
     on.pointerleave={picking.end(cue(:pointer, pointer: event.id))}
   >
     <span class="cell">{cell + 1}</span>
-    <input
-      type="range"
+    <Slider
+      class="slider"
       aria-label="Rivet {cell + 1}"
       min={-most_notches}
       max={most_notches}
-      value={notch}
-      on.input={workshop.set_notch(workshop.part, cell, value)}
-      on.change={workshop.end_slide()}
+      position={notch}
+      on.slide={if Notch.of(value) is some(it) { workshop.set_notch(workshop.part, cell, it) }}
+      on.finish={workshop.end_slide()}
       on.pointerdown={if event.button == 0 { picking.begin(cue(:drag, pointer: event.id)) }}
       on.pointerup={picking.end(cue(:drag, pointer: event.id))}
       on.pointercancel={picking.end(cue(:drag, pointer: event.id))}

@@ -1,10 +1,12 @@
 // The plaque under the stage, and the bar of controls under that.
 import icons { Icon }
 import ../play
+import ../rules/opening { Percent }
 import ../rules/run { Run }
 import ../rules/walker { Walker }
 import ../workshop
 import ./errand_list { ErrandList }
+import ./slider { Slider }
 
 pub view Controls() {
   <div class="controls">
@@ -12,13 +14,13 @@ pub view Controls() {
       <button on.click={play.set_handles(0)}>
         <Icon name={icons.arrow_down_to_line}/>"Fold flat"
       </button>
-      <input
-        type="range"
+      <Slider
+        class="slider"
         aria-label="Squeeze the handles"
         min="0"
         max="100"
-        value={play.handles}
-        on.input={play.set_handles(value)}
+        position={play.handles}
+        on.slide={if Percent.of(value) is some(it) { play.set_handles(it) }}
       />
       <button class="primary" on.click={play.set_handles(100)}>
         <Icon name={icons.arrow_up}/>"Shoot up"

@@ -3,12 +3,13 @@ import icons { Icon }
 import widgets/tabs
 import ../picking
 import ../play
-import ../rules/design { Part, most_play }
+import ../rules/design { Part, Play, most_play }
 import ../workshop
 import ./cells { Cells }
 import ./close_up { CloseUp }
 import ./errand_card { ErrandCard }
 import ./shape_picker { ShapePicker }
+import ./slider { Slider }
 
 const parts: List<Part> = [:legs, :leash(:frank), :leash(:fifi), :leash(:bean)]
 
@@ -67,14 +68,14 @@ view Looseness() {
       if @tenths == 0 { "Snug" } else { "±{(F64(@tenths) / 10.0).to_fixed(1)}%" }
     </small>
     <small id="sway">"{(play.toy.swayed_by() / 10.0).to_fixed(0)} cm of sway"</small>
-    <input
-      type="range"
+    <Slider
+      class="slider"
       aria-label="Loosen every rivet"
       min="0"
       max={most_play}
-      value={@tenths}
-      on.input={workshop.set_play(value)}
-      on.change={workshop.end_slide()}
+      position={@tenths}
+      on.slide={if Play.of(value) is some(it) { workshop.set_play(it) }}
+      on.finish={workshop.end_slide()}
     />
   </div>
 }
