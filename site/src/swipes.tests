@@ -160,3 +160,22 @@ test "after a swipe, the keys and a tap still work the slider, and each is a ste
 
   expect tab.value("Rivet 3") == "-1" and tab.is_disabled("Undo")
 }
+
+// The number of the picked cell, in its row, on the stage and in the close-up.
+fn picks(tab: BrowserTab) -> Text {
+  tab.texts(css("#number, li.picked .cell, .close-up.picked h2")).join(", ")
+}
+
+test "a tapped slider's cell stays picked while I scroll down to the close-up" {
+  set_time_limit(120s)
+  tab = open_phone()
+  pick(tab, 2)
+  _ = touch(tab, "Rivet 14", 0.5)
+  tab.finger_up()
+  wait(200ms)
+  expect picks(tab) == "14, 14, Cell 14" and tab.value("Rivet 14") == "0"
+
+  for slider in ["Rivet 10", "Rivet 6", "Rivet 2"] { swipe_up(tab, slider) }
+  close_up = tab.bounding_box(css(".close-up"))
+  expect 440.0 < close_up.y < 844.0 - close_up.height and picks(tab) == "14, 14, Cell 14"
+}
