@@ -179,3 +179,53 @@ test "a tapped slider's cell stays picked while I scroll down to the close-up" {
   close_up = tab.bounding_box(css(".close-up"))
   expect 440.0 < close_up.y < 844.0 - close_up.height and picks(tab) == "14, 14, Cell 14"
 }
+
+type Stroke = tap | drag | swipe | swipe_from_number
+
+test "the cell whose slider a finger last worked is picked, through any swipes, on any linkage" {
+  set_time_limit(120s)
+  tab = open_phone()
+  (seed, part) = each((0, "Legs"), (1, "Bean"))
+  tab.click(part)
+  var rng = random.new(seed), picked = ""
+  for stroke in Stroke.all + List.filled_by(6, _ => Stroke.all[rng.below(4)]) {
+    number = rng.between(1, 6)
+    target = if stroke == :swipe_from_number {
+      css(".cell", text: "{number}")
+    } else {
+      "Rivet {number}"
+    }
+
+    (x, y) = touch(tab, target, 0.2 + 0.4 * rng.float())
+    match stroke {
+      :tap | :drag => {
+        if stroke == :drag { tab.finger_move(target, x + 50.0, y + 40.0) }
+        picked = "{number}, {number}, Cell {number}"
+      }
+      :swipe | :swipe_from_number => {
+        expect picks(tab) == picked
+        tab.finger_move(target, x, y - 50.0)
+      }
+    }
+
+    if stroke != :tap { expect picks(tab) == picked }
+    tab.finger_up()
+    wait(200ms)
+    expect picks(tab) == picked
+  }
+
+  _ = touch(tab, "Squeeze the handles", 0.5)
+  tab.finger_up()
+  expect picks(tab) == "" and tab.is_focused("Squeeze the handles")
+}
+
+test "a tap on a slider that's half under the scene doesn't scroll the page" {
+  set_time_limit(120s)
+  tab = open_phone()
+  tab.scroll_by(css(".plaque"), 0.0, tab.bounding_box("Rivet 6").y - 420.0)
+  scroll = scrolled_by(tab)
+  tab.finger_down("Rivet 6", 50.0, 30.0)
+  tab.finger_up()
+  wait(200ms)
+  expect picks(tab) == "6, 6, Cell 6" and scrolled_by(tab) == scroll
+}
