@@ -45,6 +45,7 @@ The owner has added these.
 - **Outside errands, a marker** at the stage's edge points to each unwon cat, kite or moon that's off it.
 - **At 800×390** the street is at least 240 pixels high, with the squeeze slider in sight.
 - **A cell is picked** while its slider or its rivet is dragged, while the pointer is over its row or that rivet, or while its slider has the focus, in that order. Just one is picked, and only of the linkage that's on the workbench. It stops being picked when it's removed, or when its linkage leaves.
+- **After a finger taps or drags a rivet's slider,** its cell stays picked until the focus moves on. A swipe that scrolls leaves it picked, even one that starts on another slider.
 - **The stage, the row and the close-up always agree** on which cell is picked, and give it one color. On the stage it's in front, with its number beside it, and the close-up has its own arms, curl and angle.
 - **Picking changes only what's shown.** It moves no part of the toy, ends no run, saves nothing, and is no step of Undo. Nothing on the page shifts or changes size, and the paint and the number never take a press.
 - **A swipe that scrolls changes nothing but what's in sight,** on whichever slider it starts. It moves no knob and no part of the toy even for a moment, saves nothing, ends no run or show, and leaves Undo and Redo alone. A sideways drag works a slider, and a tap on its slot sets it there.
@@ -68,7 +69,7 @@ The rest was left open, and this is how it was decided.
 - Rule 3 holds while a cell is picked. Where the picked cell is a tightest one, or lies right over one, its pink strips have a gold or red rim. The tightest cell's row keeps a rim too.
 - A picked cell's number is the same size however far away the camera is. It stays on the stage, and moves aside rather than cover a highlight, a ball or a nest.
 - A finger works a slider once it has gone more than 15 pixels sideways, and further that way than up or down. A tap sets it as the finger lifts.
-- A slider that was clicked or tapped keeps the focus, so its cell stays picked until the focus moves on. Of two fingers on two rows, the later one counts.
+- A slider that was clicked or tapped keeps the focus, and that goes for the looseness and squeeze sliders too. While a rivet's slider has it, a finger that lands on another row picks nothing until it taps or drags that row's slider. Of two fingers on two rows, the later one counts.
 - The close-up says that a picked cell is at its limit whenever it is, even if it ties with the one that's highlighted.
 
 ## What's proved

@@ -15,6 +15,11 @@ pub fn begin(cue: Cue) {
   if not @cues.has(cue) { @cues.push(cue) }
 }
 
+// A finger that lands on a row may only be scrolling, so it doesn't take the pick from the focus.
+pub fn arrive(cue: Cue, event: PointerEvent) {
+  if not (event.touch and @cues.any(other => other.way == :focus)) { begin(cue) }
+}
+
 pub fn end(cue: Cue) { @cues.retain(other => other != cue) }
 
 // A button that's let go in another window may never be reported.

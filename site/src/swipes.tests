@@ -23,8 +23,8 @@ fn scrolled_by(tab: BrowserTab) -> F64 { -tab.bounding_box(css(".toy")).y }
 // Scrolls a slider to below the scene, with room to scroll either way, and puts a finger this share
 // of the way along it. Returns where that is on the slider.
 fn touch(tab: BrowserTab, slider: Str, share: F64) -> (F64, F64) {
-  tab.scroll_by(css(".plaque"), 0.0, tab.bounding_box(slider).y - 460.0)
-  tab.scroll_by(css(".plaque"), 0.0, -40.0)
+  tab.scroll_by(css("#stage"), 0.0, tab.bounding_box(slider).y - 460.0)
+  tab.scroll_by(css("#stage"), 0.0, -40.0)
   box = tab.bounding_box(slider)
   (x, y) = (box.width * share, box.height / 2.0)
   tab.finger_down(slider, x, y)
@@ -87,7 +87,8 @@ test "a finger that goes any way from any slider either scrolls or works it, and
   set_time_limit(120s)
   tab = open_phone()
   tab.store(:local, "design", `{"legs":[0,1],"play":0}`)
-  tab.click("Dogs tug")
+  for button in ["Dogs tug", "Crook", "Mirror", "Undo"] { tab.click(button) }
+  wait(1s)
 
   // Exactly between up and sideways, the browser both scrolls and moves its knob.
   (right, down) = each(
@@ -101,8 +102,6 @@ test "a finger that goes any way from any slider either scrolls or works it, and
   )
   var rng = random.new((right + down).to_int_clamped(-200, 200))
   for slider in every_slider(tab) {
-    for button in ["Crook", "Mirror", "Undo"] { tab.click(button) }
-    wait(1s)
     (before, legs) = (state_of(tab), strips(tab, "legs"))
     (x, y) = touch(tab, slider, 0.6 + 0.3 * rng.float())
     scroll = scrolled_by(tab)
@@ -186,7 +185,7 @@ test "the cell whose slider a finger last worked is picked, through any swipes, 
   set_time_limit(120s)
   tab = open_phone()
   (seed, part) = each((0, "Legs"), (1, "Bean"))
-  tab.click(part)
+  tab.tap(part)
   var rng = random.new(seed), picked = ""
   for stroke in Stroke.all + List.filled_by(6, _ => Stroke.all[rng.below(4)]) {
     number = rng.between(1, 6)
@@ -222,9 +221,9 @@ test "the cell whose slider a finger last worked is picked, through any swipes, 
 test "a tap on a slider that's half under the scene doesn't scroll the page" {
   set_time_limit(120s)
   tab = open_phone()
-  tab.scroll_by(css(".plaque"), 0.0, tab.bounding_box("Rivet 6").y - 420.0)
+  tab.scroll_by(css("#stage"), 0.0, tab.bounding_box("Rivet 6").y - 420.0)
   scroll = scrolled_by(tab)
-  tab.finger_down("Rivet 6", 50.0, 30.0)
+  tab.finger_down(css(".toy"), 100.0, scroll + 450.0)
   tab.finger_up()
   wait(200ms)
   expect picks(tab) == "6, 6, Cell 6" and scrolled_by(tab) == scroll

@@ -74,7 +74,7 @@ view Row(cell: Size, notch: Notch, linkage: Linkage) {
     class.tightest={@is_tightest}
     class.stopped={@is_tightest and linkage.opening.is_stopped}
     class.picked={picking.cell == cell}
-    on.pointerenter={picking.begin(cue(:pointer, pointer: event.id))}
+    on.pointerenter={picking.arrive(cue(:pointer, pointer: event.id), event)}
     on.pointerleave={picking.end(cue(:pointer, pointer: event.id))}
   >
     <span class="cell">{cell + 1}</span>
@@ -86,7 +86,8 @@ view Row(cell: Size, notch: Notch, linkage: Linkage) {
       position={notch}
       on.slide={if Notch.of(value) is some(it) { workshop.set_notch(workshop.part, cell, it) }}
       on.finish={workshop.end_slide()}
-      on.pointerdown={if event.button == 0 { picking.begin(cue(:drag, pointer: event.id)) }}
+      on.pointerdown={if event.button == 0 { picking.arrive(cue(:drag, pointer: event.id), event) }}
+      on.grab={picking.begin(cue(:drag, pointer: value))}
       on.pointerup={picking.end(cue(:drag, pointer: event.id))}
       on.pointercancel={picking.end(cue(:drag, pointer: event.id))}
       on.focus={picking.begin(cue(:focus))}

@@ -10,7 +10,8 @@ type Gesture = undecided | sliding | scrolling
 
 data Finger { pointer: Int, x: F64, y: F64, gesture: Gesture = :undecided }
 
-pub view Slider(position: Int, on.slide: Int, on.finish, ...input) {
+// `on.grab` gives the id of a finger that has begun to drag the knob.
+pub view Slider(position: Int, on.grab: Int, on.slide: Int, on.finish, ...input) {
   var finger: Finger? = none
   var held_back: Int? = none
   live is_holding_back = @finger is some(it) and it.gesture != :sliding
@@ -30,16 +31,22 @@ pub view Slider(position: Int, on.slide: Int, on.finish, ...input) {
   }
 
   fn follow(event: PointerEvent) {
-    if edit @finger is some(it) and it.pointer == event.id and it.gesture == :undecided {
-      sideways = (event.client_x - it.x).abs()
-      if sideways > max(slop, (event.client_y - it.y).abs()) { it.gesture = :sliding }
-    }
+    moved = @finger else return
+    if moved.pointer != event.id or moved.gesture != :undecided { return }
+    if (event.client_x - moved.x).abs() <= max(slop, (event.client_y - moved.y).abs()) { return }
+    @finger = Finger { ..moved, gesture: :sliding }
+    take_focus(event.handle)
+    on.grab(event.id)
   }
 
   fn lift(event: PointerEvent) {
     lifted = @finger else return
     if lifted.pointer != event.id { return }
-    if lifted.gesture == :undecided and @held_back is some(value) { on.slide(value) }
+    if lifted.gesture == :undecided {
+      take_focus(event.handle)
+      if @held_back is some(value) { on.slide(value) }
+    }
+
     @finger = none
     on.finish()
   }
@@ -58,9 +65,15 @@ pub view Slider(position: Int, on.slide: Int, on.finish, ...input) {
     on.pointermove={follow(event)}
     on.pointerup={lift(event)}
     on.pointercancel={give_up(event)}
+    // The browser can go on moving the knob after it has begun to scroll, until the touch ends.
     on.touchend={@finger = none}
     on.touchcancel={@finger = none}
   />
+}
+
+// The browser gives a slider the focus for a click, but not for a touch.
+fn take_focus(handle: EventHandle) {
+  if input_of(handle) is some(input) { input.focus(focus_visible: false, prevent_scroll: true) }
 }
 
 fn input_of(handle: EventHandle) -> HTMLInputElement? {
