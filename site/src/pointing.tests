@@ -1,8 +1,11 @@
 // Which piece of the stage a pointer gets, where several are close together.
-import test_tabs { BrowserTab, css, open_blank_tab, wait }
-import ./drawing { Spot, center_of, pull }
+import json
+import random
+import test_tabs { BoundingBox, BrowserTab, css, open_blank_tab, wait }
+import ./drawing { Spot, center_of, numbers_in, pull, strips }
 import ./outings { pick, shifts }
 import ./ruler { FakeRuler, Ruler }
+import ./rules/design { Design, Notch, Notches }
 
 with test_tabs, Ruler = FakeRuler {}
 
@@ -63,4 +66,108 @@ test "beside Snake legs, each of Bean's rivets picks its own cell, and a drag le
   expect tab.is_visible("Rivets in Bean’s leash") and shifts(tab) == "0 0 0 0 −3% 0 0 +1%"
   tab.click("Legs")
   expect tab.texts(css(".shapes [aria-pressed=true]")) == ["Snake"]
+}
+
+// A rivet that can be dragged, as it's drawn. Places and sizes are in the scene's pixels.
+data Rivet { owner: Text, number: Int, middle: Spot, reach: F64, head: F64 }
+
+fn boxes_of(tab: BrowserTab, selector: Str) -> List<BoundingBox> {
+  scene = tab.bounding_box(css(".scene"))
+  boxes = tab.bounding_boxes(css(selector))
+  boxes.map(box => BoundingBox { ..box, x: box.x - scene.x, y: box.y - scene.y })
+}
+
+fn middle_of(box: BoundingBox) -> Spot {
+  Spot { x: box.x + box.width / 2.0, y: box.y + box.height / 2.0 }
+}
+
+// With room for the ink.
+fn is_in(spot: Spot, box: BoundingBox) -> Bool {
+  box.overlaps(BoundingBox { x: spot.x - 8.0, y: spot.y - 8.0, width: 16.0, height: 16.0 })
+}
+
+// A rivet can be caught from half of its cell's height away, up to 28 mm, and anywhere on its head.
+fn rivets_of(tab: BrowserTab, owner: Str) -> List<Rivet> {
+  (stage, view_box) = (tab.bounding_box(css("#stage")), numbers_in(tab, "#stage", "viewBox"))
+  scale = min(stage.width / view_box[2], stage.height / view_box[3])
+  lines = strips(tab, owner.lower_ascii())
+  (length, gap) = (lines[0].length(), lines[0].from.distance_to(lines[lines.size / 2].from))
+  group = if owner == "Legs" { ".pins:last-child" } else { ".pins:not(:last-child)" }
+  head = numbers_in(tab, "{group} .pin:first-child .head", "r")[0] + 1.5
+  reach = max(min((length * length - gap * gap).sqrt() / 2.0, 28.0), head)
+  middles = boxes_of(tab, "{group} .head").map(middle_of)
+  List.filled_by(middles.size, cell => Rivet {
+    owner,
+    number: cell + 1,
+    middle: middles[cell],
+    reach: reach * scale,
+    head: head * scale,
+  })
+}
+
+fn coil(edit rng: random.Rng) -> Notches {
+  curl = rng.between(-6, 6)
+  List.filled_by(rng.between(8, 14), _ => Notch(curl + rng.between(-1, 1)))
+}
+
+// Curled legs and leashes that have stopped moving, with this leash on the workbench.
+fn open_tangle(leash: Str, edit rng: random.Rng) -> BrowserTab {
+  tab = open_laptop()
+  design = Design { legs: coil(edit rng), frank: coil(edit rng), bean: coil(edit rng), play: 0 }
+  tab.store(:local, "design", json.encode(design))
+  tab.type("Squeeze the handles", "{[0, 10, 40, 100][rng.below(4)]}")
+  tab.click(leash)
+  wait(8s)
+  tab
+}
+
+// The linkage that's on the workbench and its picked cell, as in "Bean 5".
+fn on_bench(tab: BrowserTab) -> Text { "{tab.texts(css("[aria-selected=true]"))[0]} {picked(tab)}" }
+
+// Pointing picks a cell only of the linkage that's on the workbench. A press brings its own there.
+fn expect_to_get(tab: BrowserTab, spot: Spot, rivet: Rivet, leash: Str, by_finger: Bool) {
+  wanted = "{rivet.owner} {rivet.number}"
+  if by_finger {
+    tab.finger_down(css(".scene"), spot.x, spot.y)
+  } else {
+    tab.point_at(css(".scene"), spot.x, spot.y)
+    expect on_bench(tab) == if rivet.owner == leash { wanted } else { "{leash} " }
+    tab.pointer_down()
+  }
+
+  expect on_bench(tab) == wanted
+  if by_finger { tab.finger_up() } else { tab.pointer_up() }
+  tab.click(leash)
+}
+
+test "in any tangle, a mouse or a finger gets the nearest of the rivets that are within reach" {
+  set_time_limit(120s)
+  seed = each(0..4)
+  var rng = random.new(seed), contests = 0
+  leash = if seed % 2 == 0 { "Bean" } else { "Frank" }
+  tab = open_tangle(leash, edit rng)
+  rivets = rivets_of(tab, leash) + rivets_of(tab, "Legs")
+  others = boxes_of(tab, ".dangle, .handle .outline")
+  for _ in 0..2000 {
+    near = rivets[rng.below(rivets.size)]
+    (away, angle) = (near.reach * rng.float(), 6.3 * rng.float())
+    spot = Spot {
+      x: (near.middle.x + away * angle.cos()).round(),
+      y: (near.middle.y + away * angle.sin()).round(),
+    }
+
+    // Spots that are within a pixel of another answer are left out.
+    rivals = rivets
+      .filter(it => spot.distance_to(it.middle) < it.reach + 1.0)
+      .sorted_by(it => spot.distance_to(it.middle))
+    [nearest, next, ..] = rivals else continue
+    distance = spot.distance_to(nearest.middle)
+    if distance > min(nearest.reach, spot.distance_to(next.middle)) - 1.0 { continue }
+    if distance > nearest.head - 1.0 and others.any(box => is_in(spot, box)) { continue }
+    expect_to_get(tab, spot, nearest, leash, contests % 3 == 2)
+    contests += 1
+    if contests == 12 { break }
+  }
+
+  expect contests == 12
 }
