@@ -49,6 +49,7 @@ The owner has added these.
 - **The stage, the row and the close-up always agree** on which cell is picked, and give it one color. On the stage it's in front, with its number beside it, and the close-up has its own arms, curl and angle.
 - **Picking changes only what's shown.** It moves no part of the toy, ends no run, saves nothing, and is no step of Undo. Nothing on the page shifts or changes size, and the paint and the number never take a press.
 - **A swipe that scrolls changes nothing but what's in sight,** on whichever slider it starts. It moves no knob and no part of the toy even for a moment, saves nothing, ends no run or show, and leaves Undo and Redo alone. A sideways drag works a slider, and a tap on its slot sets it there.
+- **Of the rivets that can be dragged and are within reach,** a pointer gets the one whose middle is nearest, and on a tie the one in front. Pointing and pressing always agree, by mouse or finger. A leg's rivet can be dragged while a leash is on the workbench.
 
 The rest was left open, and this is how it was decided.
 
@@ -68,6 +69,7 @@ The rest was left open, and this is how it was decided.
 - In a window from 660 to 860 pixels wide and up to 480 high, the street and the squeeze slider stay on the left, and the rest scrolls beside them.
 - Rule 3 holds while a cell is picked. Where the picked cell is a tightest one, or lies right over one, its pink strips have a gold or red rim. The tightest cell's row keeps a rim too.
 - A picked cell's number is the same size however far away the camera is. It stays on the stage, and moves aside rather than cover a highlight, a ball or a nest.
+- A rivet is within reach from half of its cell's height away, up to 28 mm, and anywhere on its head. The legs' rivets are in front of a leash's, and each is in front of those nearer its handles.
 - A finger works a slider once it has gone more than 15 pixels sideways, and further that way than up or down. A tap sets it as the finger lifts.
 - A slider that was clicked or tapped keeps the focus, and that goes for the looseness and squeeze sliders too. While a rivet's slider has it, a finger that lands on another row picks nothing until it taps or drags that row's slider. Of two fingers on two rows, the later one counts.
 - The close-up says that a picked cell is at its limit whenever it is, even if it ties with the one that's highlighted.
@@ -98,9 +100,10 @@ These are proved of the trail and the errands, for any legs, balls and nests.
 - **A run** starts afresh whenever he's flat, with every rivet of his legs in its notch. It goes by the furthest that he's been squeezed, so speed makes no difference, and it stops once a rivet is moved. It has no fetch or sting but those that were worked out as it started, and has all of them if it lasts to a full squeeze. It's never won with a ball missing, or after a sting (`run.stet`). That each fetch or sting comes just as his hand gets there is only tested.
 - **An errand's legs** have its number of cells, and are straight until they're changed. A change is allowed just when it moves nothing but the legs' rivets. A hint puts right the lowest rivet that differs from the answer, and no other (`attempt.stet`).
 
-This is proved of picking.
+These are proved of picking.
 
 - **The picked cell** is always one that the workbench's linkage has, both in its rows and on the stage, and the strips that are picked out are that cell's. A cell is picked just when a drag, a pointer or the focus is on one, and the highest ranked of those wins (`pick.stet`). That the ranking is a drag, then the pointer, then the focus, is only tested, and so is keeping track of what each of them is on.
+- **The rivet at a spot** is the nearest of those that reach it, and of two that are as near, the later in the list. There's none just when no rivet reaches it (`pin.stet`). How far each reaches, that the list runs from back to front, and that pointing and pressing both ask about the right spot, are only tested.
 
 ## What's only tested
 
@@ -126,7 +129,7 @@ No rule is left to a check at run time.
 |-|-|
 | rules/ | The geometry and the motion, with no page in them. Start with `cell.stet`, `opening.stet`, `cross.stet` and `linkage.stet`. `rounding.stet` and `cross_lemmas.stet` hold only proofs. Errands go from `errands.stet` and `trail.stet` through `course.stet` to `run.stet`. |
 | workshop.stet, trophies.stet, play.stet, grip.stet | The design with its history, the stunts that are won, the toy in motion, and moving its pieces by pointer or key. |
-| picking.stet | What the pointers and the focus are on, and the cell that this picks. |
+| pointing.stet, picking.stet | The rivet that each pointer is at, what else the pointers and the focus are on, and the cell that this picks. |
 | errand_legs.stet, bests.stet | What's saved of each errand. |
 | ruler.stet | Measures the stage, for the markers and a picked cell's number. A page test needs `Ruler = FakeRuler {}`, or it moves to Chromium. |
 | views/ | The drawings and the controls, each with its style sheet. |

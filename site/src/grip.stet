@@ -1,9 +1,10 @@
 // Taking hold of things on the stage. The camera moves during a drag, so handles and rivets follow
 // how far the pointer has come on the screen, and not where it is in the street.
 import ./play
-import ./rules/design { Notch, Part, Pup, most_notches }
+import ./rules/design { Notch, Pup, most_notches }
 import ./rules/opening { Percent }
 import ./rules/pick { Cue }
+import ./rules/pin { Pin }
 import ./rules/point { Point }
 import ./workshop
 
@@ -11,10 +12,7 @@ const pixels_per_percent = 1.5
 const pixels_per_notch = 7.0
 const millimeters_per_key = 40.0
 
-type Held =
-  | handle(inward: F64, from: Percent)
-  | rivet(part: Part, cell: Size, across: Point, from: Notch)
-  | dog(Pup)
+type Held = handle(inward: F64, from: Percent) | rivet(pin: Pin, from: Notch) | dog(Pup)
 
 data Grip { held: Held, pointer: Int, start: Point }
 
@@ -22,17 +20,16 @@ var grip: Grip? = none
 
 // A rivet that's held picks its cell.
 pub live cues: List<Cue> = match @grip?.held {
-  some(:rivet(part, cell, _, _)) => [Cue { way: :drag, place: :rivet, part, cell }]
+  some(:rivet(pin, _)) => [Cue { way: :drag, part: pin.part, cell: pin.cell }]
   else => []
 }
 
 pub fn grab_handle(inward: F64, event: PointerEvent) { grab(:handle(inward, play.handles), event) }
 
-// `across` is the direction from the cell's left foot to its right one.
-pub fn grab_rivet(part: Part, cell: Size, across: Point, event: PointerEvent) {
-  notch = workshop.design.notches(part).get(cell) else return
-  workshop.select(part)
-  grab(:rivet(part, cell, across, notch), event)
+pub fn grab_rivet(pin: Pin, event: PointerEvent) {
+  notch = workshop.design.notches(pin.part).get(pin.cell) else return
+  workshop.select(pin.part)
+  grab(:rivet(pin, notch), event)
 }
 
 pub fn grab_dog(pup: Pup, event: PointerEvent) {
@@ -74,9 +71,13 @@ pub fn drag(event: PointerEvent) {
       percent = F64(from) + moved.x * inward / pixels_per_percent
       play.set_handles(percent.round().to_int_clamped(0, 100))
     }
-    :rivet(part, cell, across, from) => {
-      notch = F64(from) + (moved.x * across.x + moved.y * across.y) / pixels_per_notch
-      workshop.set_notch(part, cell, notch.round().to_int_clamped(-most_notches, most_notches))
+    :rivet(pin, from) => {
+      notch = F64(from) + moved.dot(pin.across) / pixels_per_notch
+      workshop.set_notch(
+        pin.part,
+        pin.cell,
+        notch.round().to_int_clamped(-most_notches, most_notches),
+      )
     }
     :dog(pup) =>
       play.lead_dog(pup, play.toy.camera.point_at(event.x, event.y, event.width, event.height))

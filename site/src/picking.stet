@@ -1,13 +1,19 @@
 // The cell that's picked. The stage, the rows and the close-up all read it from here.
 import ./grip
 import ./play
+import ./pointing
 import ./rules/pick { Cue, Picked, pick }
 import ./workshop
 
+// These are the rows' cues.
 var cues: List<Cue> = []
 
-pub live picked: Picked? =
-  pick(@cues + grip.cues, workshop.part, workshop.notches.size, play.toy.linkage(workshop.part))
+pub live picked: Picked? = pick(
+  pointing.cues + @cues + grip.cues,
+  workshop.part,
+  workshop.notches.size,
+  play.toy.linkage(workshop.part),
+)
 
 pub live cell: Size? = @picked?.cell
 
@@ -30,7 +36,7 @@ task let_go_on_blur {
   }
 }
 
-// A row or a rivet that's removed never hears that the pointer or the focus has left it. Its cell
+// A row that's removed never hears that the pointer or the focus has left it. Its cell
 // would otherwise be picked again when it came back.
 task forget_what_has_gone {
   run while not @cues.all(cue => is_on_page(cue))
@@ -38,8 +44,6 @@ task forget_what_has_gone {
   @cues = @cues.filter(cue => is_on_page(cue))
 }
 
-// The legs' rivets are on the stage whichever linkage is on the workbench.
 fn is_on_page(cue: Cue) -> Bool {
-  is_drawn = cue.part == workshop.part or (cue.part == :legs and cue.place == :rivet)
-  is_drawn and cue.cell < workshop.design.notches(cue.part).size
+  cue.part == workshop.part and cue.cell < workshop.notches.size
 }

@@ -143,12 +143,12 @@ fn expect_to_get(tab: BrowserTab, spot: Spot, rivet: Rivet, leash: Str, by_finge
 test "in any tangle, a mouse or a finger gets the nearest of the rivets that are within reach" {
   set_time_limit(120s)
   seed = each(0..4)
-  var rng = random.new(seed), contests = 0
+  var rng = random.new(seed), tries = List<(Int, Spot, Rivet)>()
   leash = if seed % 2 == 0 { "Bean" } else { "Frank" }
   tab = open_tangle(leash, edit rng)
   rivets = rivets_of(tab, leash) + rivets_of(tab, "Legs")
   others = boxes_of(tab, ".dangle, .handle .outline")
-  for _ in 0..2000 {
+  for _ in 0..300 {
     near = rivets[rng.below(rivets.size)]
     (away, angle) = (near.reach * rng.float(), 6.3 * rng.float())
     spot = Spot {
@@ -160,14 +160,17 @@ test "in any tangle, a mouse or a finger gets the nearest of the rivets that are
     rivals = rivets
       .filter(it => spot.distance_to(it.middle) < it.reach + 1.0)
       .sorted_by(it => spot.distance_to(it.middle))
-    [nearest, next, ..] = rivals else continue
-    distance = spot.distance_to(nearest.middle)
-    if distance > min(nearest.reach, spot.distance_to(next.middle)) - 1.0 { continue }
+    if rivals.is_empty() { continue }
+    (nearest, distance) = (rivals[0], spot.distance_to(rivals[0].middle))
+    if distance > nearest.reach - 1.0 { continue }
+    if rivals.get(1) is some(next) and distance > spot.distance_to(next.middle) - 1.0 { continue }
     if distance > nearest.head - 1.0 and others.any(box => is_in(spot, box)) { continue }
-    expect_to_get(tab, spot, nearest, leash, contests % 3 == 2)
-    contests += 1
-    if contests == 12 { break }
+    tries.push((rivals.size, spot, nearest))
   }
 
-  expect contests == 12
+  // The loneliest spots, and then the most crowded.
+  tries.sort_by(it => it.0)
+  for index, (_, spot, nearest) in tries[..3] + tries[tries.size - 9..] {
+    expect_to_get(tab, spot, nearest, leash, index % 3 == 2)
+  }
 }

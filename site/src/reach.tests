@@ -21,7 +21,7 @@ test "there's no trail until Show his reach is on, and it lies behind the toy" {
   tab = open_tab("/")
   expect not tab.is_checked("Show his reach") and tab.count(css("#trail")) == 0
   tab.click("Show his reach")
-  toy = "#frank, #fifi, #bean, .handle, .walker, #highlight-legs, .pins"
+  toy = "#frank, #fifi, #bean, .handle, .walker, #highlight-legs, g:has(> .pins)"
   expect tab.count(css(".reach ~ :is({toy})")) == tab.count(css(toy))
   tab.click("Show his reach")
   expect tab.count(css("#trail")) == 0

@@ -9,11 +9,8 @@ must not panic
 // From the weakest to the strongest.
 pub type Way = focus | pointer | drag
 
-// A cell's row on the workbench, or its rivet on the stage.
-pub type Place = row | rivet
-
 // One sign of interest in a cell. `pointer` tells a mouse and several fingers apart.
-pub data Cue { way: Way, place: Place, part: Part, cell: Size, pointer: Int = 0 }
+pub data Cue { way: Way, part: Part, cell: Size, pointer: Int = 0 }
 
 fn Cue.is_for(self, part: Part, cell_count: Size) -> Bool { @part == part and @cell < cell_count }
 

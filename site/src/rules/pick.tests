@@ -1,7 +1,7 @@
 test "a drag comes first, then the pointer, then the focus, whichever began last" {
-  focus = Cue { way: :focus, place: :row, part: :legs, cell: 6 }
-  pointer = Cue { way: :pointer, place: :rivet, part: :legs, cell: 3 }
-  drag = Cue { way: :drag, place: :row, part: :legs, cell: 0 }
+  focus = Cue { way: :focus, part: :legs, cell: 6 }
+  pointer = Cue { way: :pointer, part: :legs, cell: 3 }
+  drag = Cue { way: :drag, part: :legs, cell: 0 }
   expect picked_cell([], :legs, 7) is none
   expect picked_cell([focus], :legs, 7) == 6
   expect picked_cell([focus, pointer], :legs, 7) == 3
@@ -12,8 +12,8 @@ test "a drag comes first, then the pointer, then the focus, whichever began last
 }
 
 test "a cue for another linkage, or for a cell that has gone, gives way to a weaker one" {
-  focus = Cue { way: :focus, place: :row, part: :leash(:frank), cell: 1 }
-  drag = Cue { way: :drag, place: :rivet, part: :leash(:frank), cell: 6 }
+  focus = Cue { way: :focus, part: :leash(:frank), cell: 1 }
+  drag = Cue { way: :drag, part: :leash(:frank), cell: 6 }
   expect picked_cell([focus, drag], :leash(:frank), 7) == 6
   expect picked_cell([focus, drag], :leash(:frank), 6) == 1
   expect picked_cell([focus, Cue { ..drag, part: :legs }], :leash(:frank), 7) == 1

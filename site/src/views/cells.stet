@@ -67,7 +67,7 @@ view Row(cell: Size, notch: Notch, linkage: Linkage) {
   live angle = linkage.shifts.get(cell).map(shift => crossing_degrees(shift, linkage.opening.gap))
 
   fn cue(way: Way, pointer: Int = 0) -> Cue {
-    Cue { way, place: :row, part: workshop.part, cell, pointer }
+    Cue { way, part: workshop.part, cell, pointer }
   }
 
   <li

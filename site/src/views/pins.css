@@ -1,7 +1,7 @@
 .pin { cursor: grab }
 .pin:active { cursor: grabbing }
 .target { fill: none; pointer-events: all }
-.head { fill: #fff; stroke: #6d4bc4; stroke-width: 3; transition: scale 0.15s }
+.head { fill: #fff; stroke: #6d4bc4; stroke-width: 3; transition: scale 0.15s; pointer-events: none }
 .arrows { fill: #6d4bc4; stroke: #fff; stroke-width: 1.5; display: none; pointer-events: none }
-.pin:hover .head, .pin:active .head { scale: 1.4 }
-.pin:hover .arrows, .pin:active .arrows { display: inline }
+.lit .head { scale: 1.4 }
+.lit .arrows { display: inline }

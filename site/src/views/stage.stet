@@ -58,8 +58,7 @@ pub view Stage() {
       if picking.picked is some(picked) {
         <g id="picked"><PickedCell linkage={@linkage} cross={picked.cross} all={@all}/></g>
       }
-      if workshop.part != :legs { <Pins part={workshop.part} linkage={@linkage}/> }
-      <Pins part={:legs} linkage={play.toy.walker.legs}/>
+      <Pins/>
     </g>
     if picking.picked is some(picked) {
       <NumberTag
