@@ -2,7 +2,7 @@
 import json
 import random
 import test_tabs { BoundingBox, BrowserTab, css, open_blank_tab, wait }
-import ./drawing { Spot, center_of, numbers_in, pull, strips }
+import ./drawing { Spot, center_of, numbers_in, place_of, pull, strips }
 import ./outings { pick, shifts }
 import ./ruler { FakeRuler, Ruler }
 import ./rules/design { Design, Notch, Notches }
@@ -173,4 +173,25 @@ test "in any tangle, a mouse or a finger gets the nearest of the rivets that are
   for index, (_, spot, nearest) in tries[..3] + tries[tries.size - 9..] {
     expect_to_get(tab, spot, nearest, leash, index % 3 == 2)
   }
+}
+
+test "Bean can be led by his face from behind a cell, whose rivet can still be dragged by its head" {
+  set_time_limit(120s)
+  tab = open_laptop()
+  tab.store(:local, "design", `{"legs":[0,0,-2,0,0,2]}`)
+  shoot_up_and_settle(tab)
+  (face, hanging) = (".dog.bean circle.fur", place_of(tab, ".dog.bean"))
+  expect picked_at(tab, face) == ""
+  start = center_of(tab, face)
+  pull(tab, face, -60.0)
+  wait(1s)
+  expect place_of(tab, ".dog.bean").x < hanging.x - 20.0
+  expect center_of(tab, ".dog.bean .target").x.is_near(start.x - 60.0, 5.0)
+  tab.pointer_up()
+  expect tab.stored(:local, "design") == `{"legs":[0,0,-2,0,0,2]}`
+
+  wait(20s)
+  expect is_in(center_of(tab, leg_rivet(3)), boxes_of(tab, ".dog.bean .dangle")[0])
+  pull(tab, leg_rivet(3), 21.0)
+  expect shifts(tab) == "+2% 0 0 +1% 0 0"
 }
