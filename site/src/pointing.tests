@@ -195,3 +195,96 @@ test "Bean can be led by his face from behind a cell, whose rivet can still be d
   pull(tab, leg_rivet(3), 21.0)
   expect shifts(tab) == "+2% 0 0 +1% 0 0"
 }
+
+// From back to front, with a selector for some shapes of each whose middles are surely on it.
+const pieces: List<(Text, Text)> = [
+  (".dog.frank", ":is(circle, rect):not(.target, .ring)"),
+  (".dog.fifi", ":is(circle, rect):not(.target, .ring)"),
+  (".dog.bean", ":is(circle, rect):not(.target, .ring)"),
+  (".handle:not(.left)", ".ring.outline"),
+  (".handle.left", ".ring.outline"),
+]
+
+// The spots where a piece can be seen, clear of those in front and of every rivet's head. The ones
+// that are nearest to a rivet or to another piece come first.
+fn spots_on(tab: BrowserTab, index: Int, rivets: [Rivet]) -> List<Spot> {
+  (piece, solid) = pieces[index]
+  shapes = ":is(circle, ellipse, path, rect):not(.target)"
+  in_front = pieces[index + 1..].flat_map(other => boxes_of(tab, "{other.0} {shapes}"))
+  rivals = rivets.map(it => it.middle)
+    + boxes_of(tab, ":is(.dog, .handle):not({piece}) .ring").map(middle_of)
+  boxes_of(tab, "{piece} {solid}")
+    .map(middle_of)
+    .filter(spot => rivets.all(it => spot.distance_to(it.middle) > it.head + 1.0))
+    .filter(spot => not in_front.any(box => is_in(spot, box)))
+    .sorted_by(spot => rivals.map(it => spot.distance_to(it)).min() else 0.0)
+}
+
+fn expect_to_take(tab: BrowserTab, spot: Spot, piece: Str, by_finger: Bool) {
+  (saved, squeeze) = (tab.stored(:local, "design"), tab.value("Squeeze the handles"))
+  inward = if piece == ".handle.left" { 15.0 } else { -15.0 }
+  if by_finger {
+    tab.finger_down(css(".scene"), spot.x, spot.y)
+    tab.finger_move(css(".scene"), spot.x + inward, spot.y)
+  } else {
+    tab.point_at(css(".scene"), spot.x, spot.y)
+    expect picked(tab) == ""
+    tab.pointer_down()
+    tab.point_at(css(".scene"), spot.x + inward, spot.y)
+  }
+
+  wait(50ms)
+  is_dog = piece.starts_with(".dog")
+  expect picked(tab) == "" and tab.stored(:local, "design") == saved
+  expect tab.count(css(".tugging")) == tab.count(css("{piece}.tugging"))
+  expect tab.count(css(".tugging")) == if is_dog { 1 } else { 0 }
+  expect (tab.value("Squeeze the handles") == squeeze) == is_dog
+  if by_finger { tab.finger_up() } else { tab.pointer_up() }
+  tab.type("Squeeze the handles", squeeze)
+  tab.hover(css("h1"))
+  wait(500ms)
+}
+
+test "a press takes the dog or the handle that's drawn there, whatever else is near" {
+  set_time_limit(120s)
+  (seed, squeeze) = each((0, 0), (1, 5), (2, 30), (3, 80))
+  var rng = random.new(seed), presses = 0
+  tab = open_laptop()
+
+  // Short leashes keep the dogs close to his legs and to each other.
+  [frank, fifi, bean] =
+    List.filled_by(3, _ => List<Notch>.filled(rng.between(2, 7), 0)) else panic("there are three")
+  legs = List.filled_by(rng.between(3, 7), _ => Notch(rng.between(-3, 1)))
+  tab.store(:local, "design", json.encode(Design { legs, frank, fifi, bean, play: 0 }))
+  tab.type("Squeeze the handles", "{squeeze}")
+  wait(5s)
+  for index, (piece, _) in pieces {
+    for by_finger in [false, true] {
+      leash = ["Frank", "Fifi", "Bean"][index % 3]
+      tab.click(leash)
+      spots = spots_on(tab, index, rivets_of(tab, leash) + rivets_of(tab, "Legs"))
+      spot = spots.first() else continue
+      expect_to_take(tab, spot, piece, by_finger)
+      presses += 1
+    }
+  }
+
+  expect presses >= 6
+}
+
+test "a dog can be caught from just beside him, and the arrow keys then lead him" {
+  set_time_limit(120s)
+  tab = open_laptop()
+  wait(2s)
+  harness = place_of(tab, ".dog.frank")
+  tab.point_at(css("#stage"), harness.x + 10.0, -harness.y - 22.0)
+  tab.pointer_down()
+  tab.pointer_up()
+  expect on_bench(tab) == "Frank "
+  tab.press("up")
+  wait(500ms)
+  expect place_of(tab, ".dog.frank").y > harness.y + 20.0
+  tab.focus("Shoot up")
+  wait(1s)
+  expect place_of(tab, ".dog.frank").y == harness.y
+}
