@@ -50,6 +50,7 @@ The owner has added these.
 - **Picking changes only what's shown.** It moves no part of the toy, ends no run, saves nothing, and is no step of Undo. Nothing on the page shifts or changes size, and the paint and the number never take a press.
 - **A swipe that scrolls changes nothing but what's in sight,** on whichever slider it starts. It moves no knob and no part of the toy even for a moment, saves nothing, ends no run or show, and leaves Undo and Redo alone. A sideways drag works a slider, and a tap on its slot sets it there.
 - **Of the rivets that can be dragged and are within reach,** a pointer gets the one whose middle is nearest, and on a tie the one in front. Pointing and pressing always agree, by mouse or finger. A leg's rivet can be dragged while a leash is on the workbench.
+- **A press on the stage takes the piece that you see under it,** and moves no other rivet. On a dog or a handle, as it's drawn, it takes that dog or handle, unless it's right on the head of a rivet that can be dragged. Pointing there picks no cell. A handle comes before a dog that stands behind it.
 
 The rest was left open, and this is how it was decided.
 
@@ -70,6 +71,7 @@ The rest was left open, and this is how it was decided.
 - Rule 3 holds while a cell is picked. Where the picked cell is a tightest one, or lies right over one, its pink strips have a gold or red rim. The tightest cell's row keeps a rim too.
 - A picked cell's number is the same size however far away the camera is. It stays on the stage, and moves aside rather than cover a highlight, a ball or a nest.
 - A rivet is within reach from half of its cell's height away, up to 28 mm, and anywhere on its head. The legs' rivets are in front of a leash's, and each is in front of those nearer its handles.
+- The hole in a handle's ring is part of the handle. Where no dog or handle is drawn, a press takes a rivet that's within reach, or else a handle or a dog that's close by.
 - A finger works a slider once it has gone more than 15 pixels sideways, and further that way than up or down. A tap sets it as the finger lifts.
 - A slider that was clicked or tapped keeps the focus, and that goes for the looseness and squeeze sliders too. While a rivet's slider has it, a finger that lands on another row picks nothing until it taps or drags that row's slider. Of two fingers on two rows, the later one counts.
 - The close-up says that a picked cell is at its limit whenever it is, even if it ties with the one that's highlighted.
@@ -114,6 +116,7 @@ These are proved of picking.
 - That the highlight can be seen, in gold with room and in red at the limit. `test/highlight.py` reads its colors in two screenshots, and checks that it isn't hidden in six more, five of them drawn at random.
 - That the stage, the row and the close-up show the same picked cell, with a mouse, keys or several fingers, and that picking shifts, saves and undoes nothing and takes no press. `test/highlight.py` checks in five screenshots that the cell is pink and that its linkage's highlight still shows. Where the number goes is tried on generated designs.
 - That a finger on any slider either scrolls or works it, and never both, on Chromium's emulated touch screen.
+- That pointing, a click and a finger all get the nearest rivet, or the dog or handle that's drawn there, in generated tangles and crowds.
 - That the limit is 37°, that each cell opens onward and not back over the one before it, and that a positive notch curls a linkage clockwise.
 - That a rivet reaches a new notch within a second, and that loose rivets do slip, in the leashes too.
 - That his drawn outline is within 3 mm of the pavement. `pavement.tests` traces his shapes from the SVG, with stroke widths that are copied from the style sheets.

@@ -5,14 +5,29 @@ import ../rules/pin { Pin, half_ink }
 import ./svg { placement }
 
 pub view Pins() {
+  <Catcher>
+    if not pointing.leash_pins.is_empty() { <Heads pins={pointing.leash_pins}/> }
+    <Heads pins={pointing.leg_pins}/>
+  </Catcher>
+}
+
+pub view PinMargins() {
+  <Catcher>
+    for index, pin in pointing.pins key index {
+      <circle class="margin" transform={placement(pin.place)} r={pin.reach.to_fixed(1)}/>
+    }
+  </Catcher>
+}
+
+view Catcher(children: view()) {
   <g
+    class="catcher"
     on.pointerdown={pointing.press(event)}
     on.pointerenter={pointing.follow(event)}
     on.pointermove={pointing.follow(event)}
     on.pointerleave={pointing.forget(event)}
   >
-    if not pointing.leash_pins.is_empty() { <Heads pins={pointing.leash_pins}/> }
-    <Heads pins={pointing.leg_pins}/>
+    children()
   </g>
 }
 
@@ -26,7 +41,7 @@ view Heads(pins: List<Pin>) {
         class.lit={@cues.any(cue => cue.part == pin.part and cue.cell == pin.cell)}
         transform={placement(pin.place, pin.across.angle())}
       >
-        <circle class="target" r={pin.reach.to_fixed(1)}/>
+        <circle class="target" r={pin.head.to_fixed(1)}/>
         <circle class="head" r={(pin.head - half_ink).to_fixed(1)}/>
         <path class="arrows" d="M -15 -6 L -24 0 L -15 6 Z M 15 -6 L 24 0 L 15 6 Z"/>
       </g>

@@ -1,11 +1,12 @@
 .cord { fill: none; stroke: var(--ink); stroke-width: 1.5; stroke-linejoin: round; pointer-events: none }
 
 .dog { stroke: var(--ink); stroke-width: 2; stroke-linejoin: round; stroke-linecap: round }
-.dog { cursor: grab }
-.dog:active { cursor: grabbing }
-.target { fill: none; stroke: none; pointer-events: all }
-.dog:focus { outline: none }
-.dog:focus-visible .target { stroke: #6d4bc4; stroke-width: 3px; vector-effect: non-scaling-stroke }
+.leadable { cursor: grab }
+.leadable:active { cursor: grabbing }
+.target { fill: none; stroke: none; pointer-events: none }
+.margin .target { pointer-events: all }
+.leadable:focus { outline: none }
+.leadable:focus-visible .target { stroke: #6d4bc4; stroke-width: 3px; vector-effect: non-scaling-stroke }
 .frank { --fur: #c9733c; --patch: #8a4522 }
 .fifi { --fur: #f7dfe4; --patch: #fffafb }
 .bean { --fur: #ecd0a0; --patch: #6a5550 }

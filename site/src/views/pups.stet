@@ -21,21 +21,16 @@ pub view ToyDog(dog: Dog) {
   live axle = if dog.pup == :frank { 36.0 } else { 21.0 }
   live spin = -dog.ring.x / wheel_radius * dog.facing.sign()
 
-  <g
+  <Leadable
+    dog={dog}
     class="dog {dog.pup.name}"
     class.tugging={dog.is_tugging}
     class.airborne={dog.is_airborne()}
     class.wriggling={dog.is_wriggling()}
-    transform={placement(dog.ring)}
-    on.pointerdown={grip.grab_dog(dog.pup, event)}
-    on.pointermove={}
     tabindex="0"
     role="application"
     aria-label="{dog.pup.title}. The arrow keys lead, and Escape lets go."
-    on.keydown={grip.steer_dog(dog.pup, event)}
-    on.blur={play.release_dog()}
   >
-    <circle class="target" cy="-18" r="52"/>
     <g class="dangle">
       <g transform="scale({dog.facing.to_fixed(2)} 1) translate(0 {-ring_height})">
         match dog.pup {
@@ -53,6 +48,24 @@ pub view ToyDog(dog: Dog) {
         }
       </g>
     </g>
+  </Leadable>
+}
+
+// A press here takes the focus, as one on the dog does, so that the arrow keys can go on from it.
+pub view DogMargin(dog: Dog) { <Leadable dog={dog} class="margin" tabindex="-1"/> }
+
+view Leadable(dog: Dog, children: view(), ...g) {
+  <g
+    class="leadable"
+    ...
+    transform={placement(dog.ring)}
+    on.pointerdown={grip.grab_dog(dog.pup, event)}
+    on.pointermove={}
+    on.keydown={grip.steer_dog(dog.pup, event)}
+    on.blur={play.release_dog()}
+  >
+    <circle class="target" cy="-18" r="52"/>
+    children()
   </g>
 }
 

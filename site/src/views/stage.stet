@@ -3,12 +3,12 @@ import ../picking
 import ../play
 import ../workshop
 import ./figure { Figure }
-import ./handles { Handles }
+import ./handles { HandleMargins, Handles }
 import ./lattice { Highlight, PickedCell }
 import ./number_tag { NumberTag }
-import ./pins { Pins }
+import ./pins { PinMargins, Pins }
 import ./prizes { Markers, Prizes }
-import ./pups { Leash, ToyDog }
+import ./pups { DogMargin, Leash, ToyDog }
 import ./reach { Reach }
 import ./street { Street }
 import ./targets { Targets }
@@ -36,6 +36,11 @@ pub view Stage() {
       <Prizes/>
       if not workshop.is_on_errand { <Markers camera={@camera}/> }
       if play.trail is some(trail) { <Reach trail={trail}/> }
+      // Each piece has an unseen margin that makes it easier to catch. These lie behind the whole toy,
+      // so that none takes a press from a piece that's drawn there.
+      for dog in play.toy.dogs key dog.pup { <DogMargin dog={dog}/> }
+      <HandleMargins legs={play.toy.walker.legs}/>
+      <PinMargins/>
       for dog in play.toy.dogs key dog.pup {
         <g id={dog.pup.name} class="paint-{dog.pup.name}">
           <Leash leash={dog.leash}/>
