@@ -1,6 +1,6 @@
 // How the toy comes to rest when Dogs tug is off, measured from what the page draws.
 import test_tabs { BrowserTab, css, open_tab, wait }
-import ./drawing { Spot, head_of, place_of, strips }
+import ./drawing { Spot, head_of, numbers_in, place_of, strips }
 import ./ruler { FakeRuler, Ruler }
 
 with test_tabs, Ruler = FakeRuler {}
@@ -62,4 +62,54 @@ test "no endless animation plays on a toy that's at rest, even with a dog dangli
   wait(20s)
   expect tab.count(css(".bean.airborne")) == 1
   expect selectors.filter(selector => tab.count(css(selector)) > 0) == []
+}
+
+fn shoe_height(tab: BrowserTab) -> F64 { strips(tab, "legs")[0].from.y - 20.0 }
+fn tilt(tab: BrowserTab) -> F64 { numbers_in(tab, "#body", "transform")[2] }
+
+// Presses the buttons with Dogs tug off, shoots him up, and waits until he's still.
+fn open_still(buttons: [Text], play: Int) -> BrowserTab {
+  tab = open_tab("/")
+  tab.set_frame_rate(20)
+  tab.click("Dogs tug")
+  for button in buttons { tab.click(button) }
+  tab.type("Loosen every rivet", "{play}")
+  tab.click("Shoot up")
+  wait(20s)
+  tab
+}
+
+test "on seven loose, curled cells he bows with his shoes down, and doesn't win Heels up" {
+  set_time_limit(120s)
+  mirror: List<Text> = each([], ["Mirror"])
+  tab = open_still(["Add a cell", "Curl"] + mirror, each(3, 15))
+  if tab.is_enabled("Reset stunts") { tab.click("Reset stunts") }
+  upright = tilt(tab)
+  tab.click("Bow")
+  var deepest = 0.0
+  for _ in 0..400 {
+    wait(50ms)
+    expect shoe_height(tab) <= 3.0
+    deepest = max(deepest, upright - tilt(tab))
+  }
+
+  expect deepest > 5.0 and not tab.texts(css(".stunts .done .title")).has("Heels up")
+}
+
+test "where there's room, a whole bow sways him over 30 cm with his shoes down, and he comes to rest" {
+  set_time_limit(120s)
+  tab = open_still([], 15)
+  tab.click("Bow")
+  var widest = 0, deepest = 0.0
+  for _ in 0..400 {
+    wait(50ms)
+    expect shoe_height(tab) == 0.0
+    sway = tab.texts(css("#sway"))[0].cut(' ').0.to_int() else panic("the sway isn't a number")
+    [left_x, left_y, _, _, right_x, right_y] =
+      numbers_in(tab, ".shorts.outline", "d") else panic("his shorts have three corners")
+    waist = (right_y - left_y).atan2(right_x - left_x).to_degrees()
+    (widest, deepest) = (max(widest, sway), max(deepest, waist - tilt(tab)))
+  }
+
+  expect widest > 30 and deepest.is_near(1.2.to_degrees(), 0.1) and movement(tab, 5) <= 1.0
 }
