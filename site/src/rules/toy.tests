@@ -334,3 +334,62 @@ test "a coil doesn't hoist a staying dog over and over as his swing brushes the 
     }
   }
 }
+
+// Once he's at rest, bows at each of these times, at an uneven frame rate. His shoes may never be
+// higher than they were, and he has to come back to rest where he was.
+fn expect_bows_not_to_lift(design: Design, handles: Squeeze, starts: [F64], edit rng: random.Rng) {
+  left_alone = Controls { handles, are_dogs_staying: true }
+  var toy = Toy(design), time = 0.0
+  toy.run(design, left_alone, 20)
+  resting = copy toy.walker
+  while time < (starts.max() else 0.0) + 20.0 {
+    seconds = 0.004 + 0.046 * rng.float()
+    is_bowing = starts.any(start => start <= time < start + 1.4)
+    toy.advance(design, Controls { ..left_alone, is_bowing }, seconds)
+    time += seconds
+    expect toy.walker.lift <= resting.lift + 3.0
+  }
+
+  expect toy.walker == resting
+}
+
+test "a bow alone never lifts him, on any legs" (legs: Notches, play: Play, handles: Squeeze) {
+  var rng = random.new(0)
+  expect_bows_not_to_lift(Design { legs, play }, handles, [0.0], edit rng)
+}
+
+test "no series of bows lifts him, on legs that curl close to the pavement or onto it" {
+  var rng = random.new(each(0..40))
+  curl = rng.between(-6, 6)
+  legs = List.filled_by(rng.between(4, 14), _ => Notch(curl + rng.between(-1, 1)))
+  handles: Squeeze = min(0.3 + rng.float(), 1.0)
+  starts = List.filled_by(rng.between(1, 3), _ => 6.0 * rng.float())
+  expect_bows_not_to_lift(
+    Design { legs, play: Play(rng.between(1, 15)) },
+    handles,
+    starts,
+    edit rng,
+  )
+}
+
+test "after a bow, the handles and the dogs can still swing him off his feet" {
+  design = Design { legs: [3, 3, 3, 3, 3, 3, 3], play: 15 }
+  left_alone = Controls { handles: 0.95, are_dogs_staying: true }
+  touch = each(
+    Controls { ..left_alone, handles: 1.0 },
+    Controls { ..left_alone, are_dogs_staying: false },
+    Controls { ..left_alone, lead: Lead { pup: :frank, to: Point { x: 2000.0, y: 56.0 } } },
+  )
+
+  var toy = Toy(design)
+  toy.run(design, left_alone, 20)
+  toy.run(design, Controls { ..left_alone, is_bowing: true }, 1)
+  toy.run(design, left_alone, 20)
+  expect toy.walker.lift == 0.0
+  lifts = List.filled_by(400, _ => {
+    toy.advance(design, touch, 0.04)
+    toy.walker.lift
+  })
+
+  expect lifts.any(lift => lift > 20.0)
+}
