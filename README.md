@@ -31,6 +31,7 @@ These hold for the legs and for each leash, in every frame.
 The owner has added these.
 
 - **He rests on the pavement,** in every frame. The lowest drawn part of him is within 3 mm of it, whether that's a shoe, a strip, his shorts, coat, scarf, hand, head or hat. The handles, the leashes and his hat's hop at the limit don't count. A bow goes on until it's complete or some part of him touches, and never lifts him. When a hand is lower than a dog's harness, the leash still runs from that hand to the dog, whose wheels stay out of the pavement.
+- **A bow alone never lifts him.** When he's at rest with Dogs tug off, neither a bow nor the swing that it leaves raises his shoes more than 3 mm, however loose his rivets are. A bow still sets him swinging where there's room, and where a swing would lift him he swings less, or not at all. The handles, and dogs that tug or are dragged, may lift him.
 - **Left alone with Dogs tug off, every design comes to rest** within 20 seconds, and then no part of it moves by more than 1 mm. It dies down, so a dangling dog ends up under the hand that holds him. The handles, a bow or a dragged dog still set it swinging. None of this takes from the sway while the dogs tug.
 - **Where cells tie, just one is highlighted.** At 1366×768, every cell's row and the whole close-up are in sight without scrolling.
 - **A stunt that's won stays won** in this browser, with its cat, kite or moon, and gets no toast on a later visit. Undo, Redo and Start over leave the stunts alone, and winning clears no tab's Undo. Wins from several tabs add up.
@@ -60,6 +61,7 @@ The rest was left open, and this is how it was decided.
 - The four free ends of a linkage have no rivets. They take shoes, trouser legs or cords.
 - Only a cell stops a linkage. Legs that curl into the pavement go on opening and lift his shoes, and a leash that's too short hoists its dog. The one exception is a coiled leash on a hand that's lower than the harness, which stops short of pulling its dog into the pavement. Strips, dogs and scenery pass through each other, and a leash can hang over the curb.
 - The linkages follow real geometry. The sway and the dogs are tuned to be fun, and aren't a model of real forces. With Dogs tug off, a dog that isn't held goes limp: he stops wriggling, and his swinging doesn't shake the legs.
+- With Dogs tug off, a bow that starts while he's still swinging holds that swing down too, until the handles or a dog next move him. If his hat is already on the pavement and a bow would push it in, he doesn't move at all.
 - Below 20 frames a second the toy runs in slow motion, so it also takes longer to come to rest.
 - A win that the browser won't save is ticked until the page is closed, and its toast says so. That goes for an errand's win too. An errand's legs that can't be saved last as long, and one toast says so.
 - Errands use the leashes that the toy comes with. The ready-made shapes and Mirror work there, since they only move rivets. An errand's Undo starts empty each time that you come to it, and leaving folds him flat.
@@ -92,7 +94,7 @@ These are proved of the toy in every frame, however it's handled.
 - **The picture.** The camera keeps in view both ends of every strip, his belly, head, hat and hands, each dog's harness, and any other points that it's given, such as the trail's (`toy.stet`, `outline.stet`). That leaves out any point that's over a kilometer away, and doesn't say how close the camera comes.
 - **Loose rivets.** A rivet slips no further than the looseness allows from where it rests. It rests in its notch until the design changes, and then never slides away from its new notch, or past it (`sway.stet`). Once the rivets are in their notches, the legs and each leash are set as the design says, give or take that slip (`toy.stet`, `dog.stet`).
 - **The pavement.** Nothing of him is in it, and whenever his shoes are off it some other part is on it. The proof takes him to be made of circles: one at each end of a strip, wider in his shorts, and eight around his body (`walker.stet`, `body.stet`). That those match the drawing is only tested. A dog's harness is never lower than when he stands on his wheels (`dog.stet`).
-- **A bow** never lifts his shoes while his rivets stay where they are, as snug ones do (`walker.stet`). That doesn't cover loose rivets. A bow swings those, and today the swing can lift him, against the rule (see REVIEWS.md).
+- **A bow** never lifts his shoes while his rivets stay where they are, as snug ones do (`walker.stet`). However loose they are, once a bow starts with Dogs tug off, and until the handles or a dog move him, his shoes are no higher than they were as his latest bow began, or else than his design alone holds them (`toy.stet`). A step of the swing that keeps to that while he's upright is left as it is. That a bow swings him at all, and that he then comes back to rest, are only tested.
 - **No panics.** The rules can't crash when they're given values in the ranges that they ask for. The page's own views and handlers keep to those ranges, and no index, sum or range check of theirs can fail. That takes Stet's experimental model of a page on trust, and leaves out Stet's own parts, such as the toasts.
 
 These are proved of the trail and the errands, for any legs, balls and nests.

@@ -48,5 +48,6 @@ pub fn press(event: PointerEvent) {
 
 fn pin_under(pointer: Pointer, slack: F64 = 0.0) -> Pin? {
   spot = play.toy.camera.point_at(pointer.x, pointer.y, pointer.stage.width, pointer.stage.height)
-  @pins[try pin_at(@pins, spot, slack: slack)]
+  all = @pins
+  all[try pin_at(all, spot, slack: slack)]
 }

@@ -93,7 +93,10 @@ test "on seven loose, curled cells he bows with his shoes down, and doesn't win 
     deepest = max(deepest, upright - tilt(tab))
   }
 
-  expect deepest > 5.0 and not tab.texts(css(".stunts .done .title")).has("Heels up")
+  expect not tab.texts(css(".stunts .done .title")).has("Heels up")
+
+  // Unless he's mirrored, his hat is only a quarter of a millimeter up, so the bow ends at once.
+  expect if mirror.is_empty() { deepest < 1.0 } else { deepest > 1.2.to_degrees() }
 }
 
 test "where there's room, a whole bow sways him over 30 cm with his shoes down, and he comes to rest" {

@@ -108,6 +108,20 @@ pub fn Sway.settle(edit self, seconds: Step) {
   }
 }
 
+// The sway brought to a halt, with only this share of each rivet's slip.
+pub fn Sway.halted_at(self, share: F64) -> Sway {
+  proved require 0.0 <= share <= 1.0
+
+  claim identical(result.centered(), @centered())
+
+  Sway { slides: @slides.map(slide => Slide { seat: slide.seat, slip: slide.slip * share }) }
+}
+
+// With every rivet at rest in the middle of its play.
+pub fn Sway.centered(self) -> Sway {
+  Sway { slides: @slides.map(slide => Slide { seat: slide.seat }) }
+}
+
 fn neighbors_pull(slips: [Slip], index: Int) -> F64 {
   require 0 <= index < slips.size
 

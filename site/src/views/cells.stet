@@ -66,9 +66,7 @@ view Row(cell: Size, notch: Notch, linkage: Linkage) {
   // A new cell joins the toy at the next frame, and has no angle until then.
   live angle = linkage.shifts.get(cell).map(shift => crossing_degrees(shift, linkage.opening.gap))
 
-  fn cue(way: Way, pointer: Int = 0) -> Cue {
-    Cue { way, part: workshop.part, cell, pointer }
-  }
+  fn cue(way: Way, pointer: Int = 0) -> Cue { Cue { way, part: workshop.part, cell, pointer } }
 
   <li
     class.tightest={@is_tightest}

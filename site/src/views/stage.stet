@@ -36,8 +36,8 @@ pub view Stage() {
       <Prizes/>
       if not workshop.is_on_errand { <Markers camera={@camera}/> }
       if play.trail is some(trail) { <Reach trail={trail}/> }
-      // Each piece has an unseen margin that makes it easier to catch. These lie behind the whole toy,
-      // so that none takes a press from a piece that's drawn there.
+      // Each piece has an unseen margin that makes it easier to catch. These lie behind the whole
+      // toy, so that none takes a press from a piece that's drawn there.
       for dog in play.toy.dogs key dog.pup { <DogMargin dog={dog}/> }
       <HandleMargins legs={play.toy.walker.legs}/>
       <PinMargins/>
