@@ -288,3 +288,33 @@ test "a dog can be caught from just beside him, and the arrow keys then lead him
   wait(1s)
   expect place_of(tab, ".dog.frank").y == harness.y
 }
+
+test "on a phone, a finger takes what a mouse points at, all around a rivet with a dog behind it" {
+  set_time_limit(120s)
+  tab = open_blank_tab()
+  tab.add_touch_screen()
+  tab.resize(390, 844)
+  tab.visit("/")
+  tab.set_frame_rate(20)
+  tab.store(:local, "design", `{"legs":[0,0,-2,0,0,2],"play":0}`)
+  tab.click("Dogs tug")
+  tab.click("Shoot up")
+  wait(10s)
+  rivet = center_of(tab, leg_rivet(3))
+  var taken = Set<Text>()
+  down = each(-6.0, -3.0, 0.0, 3.0)
+  for right in -5..=5 {
+    (x, y) = ((rivet.x + 2.0 * F64(right)).round(), (rivet.y + down).round())
+    tab.point_at(css(".scene"), x, y)
+    pointed = if tab.count(css(".dog.bean:hover")) == 1 { "Bean " } else { on_bench(tab) }
+    if pointed == "Legs " { continue }
+    tab.point_at(css(".scene"), 5.0, 5.0)
+    tab.finger_down(css(".scene"), x, y)
+    expect on_bench(tab) == pointed
+    tab.finger_up()
+    tab.click("Legs")
+    taken.add(pointed)
+  }
+
+  expect taken.size == 2
+}
