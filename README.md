@@ -73,7 +73,7 @@ The rest was left open, and this is how it was decided.
 - Rule 3 holds while a cell is picked. Where the picked cell is a tightest one, or lies right over one, its pink strips have a gold or red rim. The tightest cell's row keeps a rim too.
 - A picked cell's number is the same size however far away the camera is. It stays on the stage, and moves aside rather than cover a highlight, a ball or a nest.
 - A rivet is within reach from half of its cell's height away, up to 28 mm, and anywhere on its head. The legs' rivets are in front of a leash's, and each is in front of those nearer its handles.
-- The hole in a handle's ring is part of the handle. Where no dog or handle is drawn, a press takes a rivet that's within reach, or else a handle or a dog that's close by.
+- The hole in a handle's ring is part of the handle. Where no dog or handle is drawn, a press takes a rivet that's within reach, or else a handle or a dog that's close by. A finger that just misses everything takes whichever piece the browser guesses was meant.
 - A finger works a slider once it has gone more than 15 pixels sideways, and further that way than up or down. A tap sets it as the finger lifts.
 - A slider that was clicked or tapped keeps the focus, and that goes for the looseness and squeeze sliders too. While a rivet's slider has it, a finger that lands on another row picks nothing until it taps or drags that row's slider. Of two fingers on two rows, the later one counts.
 - The close-up says that a picked cell is at its limit whenever it is, even if it ties with the one that's highlighted.
@@ -134,7 +134,7 @@ No rule is left to a check at run time.
 |-|-|
 | rules/ | The geometry and the motion, with no page in them. Start with `cell.stet`, `opening.stet`, `cross.stet` and `linkage.stet`. `rounding.stet` and `cross_lemmas.stet` hold only proofs. Errands go from `errands.stet` and `trail.stet` through `course.stet` to `run.stet`. |
 | workshop.stet, trophies.stet, play.stet, grip.stet | The design with its history, the stunts that are won, the toy in motion, and moving its pieces by pointer or key. |
-| pointing.stet, picking.stet | The rivet that each pointer is at, what else the pointers and the focus are on, and the cell that this picks. |
+| pointing.stet, picking.stet | The piece of the stage that each pointer is at, what else the pointers and the focus are on, and the cell that this picks. |
 | errand_legs.stet, bests.stet | What's saved of each errand. |
 | ruler.stet | Measures the stage, for the markers and a picked cell's number. A page test needs `Ruler = FakeRuler {}`, or it moves to Chromium. |
 | views/ | The drawings and the controls, each with its style sheet. |

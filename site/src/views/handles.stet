@@ -1,5 +1,5 @@
 // The two handles, which are fixed to the feet of the lowest strips as they are on scissors.
-import ../grip
+import ../pointing
 import ../rules/linkage { Linkage }
 import ../rules/strip { Strip }
 import ./svg { placement }
@@ -22,7 +22,7 @@ view Handle(strip: Strip, inward: F64) {
     class="handle"
     class.left={inward > 0.0}
     transform={fixed_to(strip, inward)}
-    on.pointerdown={grip.grab_handle(inward, event)}
+    on.pointerdown={pointing.press(:handle(inward), event)}
     on.pointermove={}
   >
     <path class="shank outline" d={shank}/>
@@ -42,7 +42,7 @@ view Margin(strip: Strip, inward: F64) {
     cx="112"
     cy="22"
     r="44"
-    on.pointerdown={grip.grab_handle(inward, event)}
+    on.pointerdown={pointing.press(:handle(inward), event)}
     on.pointermove={}
   />
 }

@@ -22,7 +22,7 @@ pub view PinMargins() {
 view Catcher(children: view()) {
   <g
     class="catcher"
-    on.pointerdown={pointing.press(event)}
+    on.pointerdown={pointing.press(:rivet, event)}
     on.pointerenter={pointing.follow(event)}
     on.pointermove={pointing.follow(event)}
     on.pointerleave={pointing.forget(event)}

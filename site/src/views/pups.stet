@@ -1,6 +1,7 @@
 // Draws the dogs. Each faces right, stands on y = 0, and has its harness at x = 0.
 import ../grip
 import ../play
+import ../pointing
 import ../rules/dog { Dog, ring_height }
 import ../rules/linkage { Linkage }
 import ./lattice { Lattice }
@@ -59,7 +60,7 @@ view Leadable(dog: Dog, children: view(), ...g) {
     class="leadable"
     ...
     transform={placement(dog.ring)}
-    on.pointerdown={grip.grab_dog(dog.pup, event)}
+    on.pointerdown={pointing.press(:dog(dog.pup), event)}
     on.pointermove={}
     on.keydown={grip.steer_dog(dog.pup, event)}
     on.blur={play.release_dog()}
