@@ -61,7 +61,7 @@ The rest was left open, and this is how it was decided.
 - The four free ends of a linkage have no rivets. They take shoes, trouser legs or cords.
 - Only a cell stops a linkage. Legs that curl into the pavement go on opening and lift his shoes, and a leash that's too short hoists its dog. The one exception is a coiled leash on a hand that's lower than the harness, which stops short of pulling its dog into the pavement. Strips, dogs and scenery pass through each other, and a leash can hang over the curb.
 - The linkages follow real geometry. The sway and the dogs are tuned to be fun, and aren't a model of real forces. With Dogs tug off, a dog that isn't held goes limp: he stops wriggling, and his swinging doesn't shake the legs.
-- With Dogs tug off, a bow that starts while he's still swinging holds that swing down too, until the handles or a dog next move him. If his hat is already on the pavement and a bow would push it in, he doesn't move at all.
+- With Dogs tug off, a bow that starts while he's still swinging holds that swing down too, until the handles or a dog next move him. If his hat is already on the pavement and a bow would push it in, he doesn't move at all. On a loose coil that already holds his shoes up, a swing that's cut short can snap back.
 - Below 20 frames a second the toy runs in slow motion, so it also takes longer to come to rest.
 - A win that the browser won't save is ticked until the page is closed, and its toast says so. That goes for an errand's win too. An errand's legs that can't be saved last as long, and one toast says so.
 - Errands use the leashes that the toy comes with. The ready-made shapes and Mirror work there, since they only move rivets. An errand's Undo starts empty each time that you come to it, and leaving folds him flat.
@@ -94,7 +94,7 @@ These are proved of the toy in every frame, however it's handled.
 - **The picture.** The camera keeps in view both ends of every strip, his belly, head, hat and hands, each dog's harness, and any other points that it's given, such as the trail's (`toy.stet`, `outline.stet`). That leaves out any point that's over a kilometer away, and doesn't say how close the camera comes.
 - **Loose rivets.** A rivet slips no further than the looseness allows from where it rests. It rests in its notch until the design changes, and then never slides away from its new notch, or past it (`sway.stet`). Once the rivets are in their notches, the legs and each leash are set as the design says, give or take that slip (`toy.stet`, `dog.stet`).
 - **The pavement.** Nothing of him is in it, and whenever his shoes are off it some other part is on it. The proof takes him to be made of circles: one at each end of a strip, wider in his shorts, and eight around his body (`walker.stet`, `body.stet`). That those match the drawing is only tested. A dog's harness is never lower than when he stands on his wheels (`dog.stet`).
-- **A bow** never lifts his shoes while his rivets stay where they are, as snug ones do (`walker.stet`). However loose they are, once a bow starts with Dogs tug off, and until the handles or a dog move him, his shoes are no higher than they were as his latest bow began, or else than his design alone holds them (`toy.stet`). A step of the swing that keeps to that while he's upright is left as it is. That a bow swings him at all, and that he then comes back to rest, are only tested.
+- **A bow** never lifts his shoes while his rivets stay where they are, as snug ones do (`walker.stet`). However loose they are, once a bow starts with Dogs tug off, and until the handles or a dog move him, his shoes are no higher than they were as his latest bow began, or else than his design alone holds them (`toy.stet`, `sway.stet`). That a bow still swings him where there's room, and that he then comes back to rest, are only tested.
 - **No panics.** The rules can't crash when they're given values in the ranges that they ask for. The page's own views and handlers keep to those ranges, and no index, sum or range check of theirs can fail. That takes Stet's experimental model of a page on trust, and leaves out Stet's own parts, such as the toasts.
 
 These are proved of the trail and the errands, for any legs, balls and nests.

@@ -36,8 +36,8 @@ task let_go_on_blur {
   }
 }
 
-// A row that's removed never hears that the pointer or the focus has left it. Its cell
-// would otherwise be picked again when it came back.
+// A row that's removed never hears that the pointer or the focus has left it. Its cell would
+// otherwise be picked again when it came back.
 task forget_what_has_gone {
   run while not @cues.all(cue => is_on_page(cue))
 

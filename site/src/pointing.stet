@@ -1,6 +1,5 @@
 // Which piece of the stage a pointer is at. The browser says when one is over some pin, but where
-// pins overlap it would give the one in front. So pointing and pressing both ask `pin_at` which it
-// is.
+// pins overlap it would give the one in front. So pointing and pressing both ask `pin_at`.
 import browser
 import page
 import ./grip

@@ -119,6 +119,12 @@ pub fn Sway.halted_at(self, share: F64) -> Sway {
 
 // With every rivet at rest in the middle of its play.
 pub fn Sway.centered(self) -> Sway {
+  claim every notches: Notches {
+    every play: Play {
+      if @is_seated_in(notches) { keep_to(result.shifts(play), notches, 0) }
+    }
+  }
+
   Sway { slides: @slides.map(slide => Slide { seat: slide.seat }) }
 }
 

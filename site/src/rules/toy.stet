@@ -116,8 +116,11 @@ pub fn Toy.advance(
   }
 
   // Neither a bow nor its swing lifts him, for as long as he's left alone.
-  spec limit = old @lift_to_keep(controls)
-  claim if seconds >= shortest_frame and limit is some(lift) {
+  spec is_left_alone =
+    controls.handles == old @squeeze and controls.are_dogs_staying and controls.lead is none
+  spec is_starting_bow = controls.is_bowing and old @bow == 0.0
+  spec limit = if is_starting_bow { some(old @walker.lift) } else { old @lift_before_bow }
+  claim if seconds >= shortest_frame and is_left_alone and limit is some(lift) {
     identical(@lift_before_bow, limit) and @is_no_higher_than(lift, design.play)
   }
 
@@ -132,7 +135,7 @@ pub fn Toy.advance(
   for done in 0..steps {
     invariant if was_seated { @is_seated_in(design) }
     invariant if was_seated and done > 0 { @keeps_to(design) }
-    invariant if limit is some(lift) {
+    invariant if is_left_alone and limit is some(lift) {
       identical(@lift_to_keep(controls), limit)
         and (done == 0
           or (identical(@lift_before_bow, limit) and @is_no_higher_than(lift, design.play)))

@@ -10,7 +10,8 @@ type Gesture = undecided | sliding | scrolling
 
 data Finger { pointer: Int, x: F64, y: F64, gesture: Gesture = :undecided }
 
-// `on.grab` gives the id of a finger that has begun to drag the knob.
+// `on.grab` gives the id of a finger that has begun to drag the knob. A caller has to pass a class,
+// or its own style sheet won't reach the input.
 pub view Slider(position: Int, on.grab: Int, on.slide: Int, on.finish, ...input) {
   var finger: Finger? = none
   var held_back: Int? = none
