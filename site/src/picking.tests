@@ -439,7 +439,12 @@ test "a press goes through the number and the paint, to a dog, a handle or a riv
   tab.focus("Rivet 14")
   over = picked_strips(tab)[0].to
   tab.point_at(css("#stage"), over.x, -over.y)
-  expect tab.count(css(".dog.frank:hover")) == 1 and tab.count(css("#picked:hover")) == 0
+  expect tab.count(css("#picked:hover")) == 0
+  tab.pointer_down()
+  tab.point_at(css("#stage"), over.x - 20.0, -over.y)
+  wait(100ms)
+  expect tab.count(css(".dog.frank.tugging")) == 1
+  tab.pointer_up()
   tab.click("Legs")
   tab.click("Fold flat")
   wait(2s)
