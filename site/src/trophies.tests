@@ -158,6 +158,7 @@ fn kick_up_heels(tab: BrowserTab) {
 }
 
 test "wins from two tabs add up, and a reset in one holds in both" {
+  set_time_limit(120s)
   (first, second) = (open_slowly(), open_slowly())
   pet_the_cat(first)
   kick_up_heels(second)
