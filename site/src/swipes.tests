@@ -31,9 +31,9 @@ fn touch(tab: BrowserTab, slider: Str, share: F64) -> (F64, F64) {
   (x, y)
 }
 
-fn swipe_up(tab: BrowserTab, slider: Str) {
+fn swipe_up(tab: BrowserTab, slider: Str, pixels: F64 = 150.0) {
   (x, y) = touch(tab, slider, 0.9)
-  tab.finger_move(slider, x, y - 150.0)
+  tab.finger_move(slider, x, y - pixels)
   tab.finger_up()
 }
 
@@ -174,7 +174,9 @@ test "a tapped slider's cell stays picked while I scroll down to the close-up" {
   wait(200ms)
   expect picks(tab) == "14, 14, Cell 14" and tab.value("Rivet 14") == "0"
 
-  for slider in ["Rivet 10", "Rivet 6", "Rivet 2"] { swipe_up(tab, slider) }
+  // How far a swipe scrolls can vary by a pixel, so these stop the close-up well short of the
+  // scene.
+  for slider in ["Rivet 10", "Rivet 6", "Rivet 2"] { swipe_up(tab, slider, pixels: 120.0) }
   close_up = tab.bounding_box(css(".close-up"))
   expect 440.0 < close_up.y < 844.0 - close_up.height and picks(tab) == "14, 14, Cell 14"
 }
