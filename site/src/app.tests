@@ -2,6 +2,7 @@ import test_tabs { BrowserTab, becomes_true, css, open_tab, wait }
 import ./drawing { crossing_angles, expect_sound, expect_tied, head_of, place_of, strips }
 import ./outings { pick }
 import ./ruler { FakeRuler }
+import ./visits { open_slowly }
 
 with test_tabs, Ruler = FakeRuler {}
 
@@ -111,8 +112,7 @@ test "the dogs tug until they're switched off" {
 
 test "the page fits a phone, and the scene stays in view while the workbench is used" {
   set_time_limit(120s)
-  tab = open_tab("/")
-  tab.set_frame_rate(10)
+  tab = open_slowly(frame_rate: 10)
   tab.resize(360, 700)
   tab.click("Frank")
   tab.click("Start over")
@@ -130,8 +130,7 @@ test "Shoot up is on the screen of a small phone" {
 
 test "from 320 pixels up, no control has to be scrolled to sideways" {
   set_time_limit(120s)
-  tab = open_tab("/")
-  tab.set_frame_rate(4)
+  tab = open_slowly(frame_rate: 4)
   for width in [320, 340, 360, 371, 600, 860, 861, 1100, 1101] {
     tab.resize(width, 700)
     for part in ["Frank", "Legs"] {
@@ -143,8 +142,7 @@ test "from 320 pixels up, no control has to be scrolled to sideways" {
 
 test "on a phone, he isn't behind the plaque when he leans to the left" {
   set_time_limit(120s)
-  tab = open_tab("/")
-  tab.set_frame_rate(10)
+  tab = open_slowly(frame_rate: 10)
   tab.resize(390, 800)
   tab.store(:local, "design", `{"legs":[-4,0,0,0,0,0,0,0,0,0,0,-5],"play":0}`)
   tab.click("Shoot up")
@@ -155,8 +153,7 @@ test "on a phone, he isn't behind the plaque when he leans to the left" {
 test "the toy may be anywhere on the stage, so nothing lies over that in any window" {
   set_time_limit(120s)
   (width, height) = each((360, 640), (700, 900), (900, 620), (1920, 1080))
-  tab = open_tab("/")
-  tab.set_frame_rate(10)
+  tab = open_slowly(frame_rate: 10)
   tab.resize(width, height)
   tab.store(:local, "design", `{"legs":[0,0,0,0,0,0,0,0,0,0,0,0]}`)
   stage = tab.bounding_box(css("#stage"))
@@ -170,8 +167,7 @@ test "the toy may be anywhere on the stage, so nothing lies over that in any win
 
 test "nothing that someone does at random breaks the page or the legs" {
   set_time_limit(120s)
-  tab = open_tab("/")
-  tab.set_frame_rate(4)
+  tab = open_slowly(frame_rate: 4)
   tab.run_random_steps(60)
   wait(500ms)
   expect_sound(tab, "legs", 100.0)
@@ -187,8 +183,7 @@ fn is_in_sight(tab: BrowserTab, selector: Str, window_height: F64) -> Bool {
 
 test "at 1366 by 768, all of fourteen rows and the whole close-up are in sight" {
   set_time_limit(120s)
-  tab = open_tab("/")
-  tab.set_frame_rate(10)
+  tab = open_slowly(frame_rate: 10)
   tab.resize(1366, 768)
   tab.store(:local, "design", `{"legs":[12,12,12,12,12,12,12,12,12,12,12,12,12,12],"play":0}`)
   tab.click("Shoot up")
@@ -203,8 +198,7 @@ test "at 1366 by 768, all of fourteen rows and the whole close-up are in sight" 
 
 test "from 1366 by 768 up, the workbench of any linkage fits, with rows that don't overlap" {
   set_time_limit(120s)
-  tab = open_tab("/")
-  tab.set_frame_rate(4)
+  tab = open_slowly(frame_rate: 4)
   tab.click("Shoot up")
   for count in [2, 9, 14] {
     // These have the longest words in the close-up.
@@ -232,8 +226,7 @@ test "from 1366 by 768 up, the workbench of any linkage fits, with rows that don
 
 test "at 800 by 390 the street is 240 pixels high, with the slider in sight, on an errand too" {
   set_time_limit(120s)
-  tab = open_tab("/")
-  tab.set_frame_rate(4)
+  tab = open_slowly(frame_rate: 4)
   tab.resize(800, 390)
   if each(false, true) { pick(tab, 2) }
 
@@ -251,8 +244,7 @@ test "at 800 by 390 the street is 240 pixels high, with the slider in sight, on 
 
 test "at 1366 by 768, an errand's fourteen rows, close-up, Hint and par are all in sight" {
   set_time_limit(120s)
-  tab = open_tab("/")
-  tab.set_frame_rate(10)
+  tab = open_slowly(frame_rate: 10)
   tab.resize(1366, 768)
   pick(tab, 2)
   tab.click("Hint")
@@ -270,8 +262,7 @@ test "at 1366 by 768, an errand's fourteen rows, close-up, Hint and par are all 
 
 test "the list of errands, and an errand's card and commentary, fit a small phone" {
   set_time_limit(120s)
-  tab = open_tab("/")
-  tab.set_frame_rate(4)
+  tab = open_slowly(frame_rate: 4)
   tab.resize(320, 640)
   tab.click("Errands")
   expect tab.count(css(".tile")) == 20 and not tab.overflows_horizontally(css("dialog"))

@@ -1,4 +1,4 @@
-import test_tabs { BrowserTab, css, open_tab, wait }
+import test_tabs { BrowserTab, css, wait }
 import ./outings { fold_flat, is_won, listed_best, open_errand, pick, shifts, shoot_up }
 import ./ruler { FakeRuler, Ruler }
 

@@ -3,12 +3,12 @@ import test_tabs { css, open_tab, wait }
 import ./drawing { expect_sound, head_of, place_of, pull, strips }
 import ./outings { leave_rows, open_errand, pick, shifts }
 import ./ruler { FakeRuler, Ruler }
+import ./visits { open_slowly }
 
 with test_tabs, Ruler = FakeRuler {}
 
 test "an errand has its own legs and Undo, and leaving brings back mine" {
-  tab = open_tab("/")
-  tab.set_frame_rate(20)
+  tab = open_slowly()
   for _ in 6..9 { tab.click("Add a cell") }
   tab.type("Loosen every rivet", "15")
   mine = tab.stored(:local, "design")
@@ -39,8 +39,7 @@ test "my Undo and Redo wait for me through several errands" {
 }
 
 test "he starts an errand folded flat and upright, even from the middle of a show" {
-  tab = open_tab("/")
-  tab.set_frame_rate(20)
+  tab = open_slowly()
   tab.click("Put on a show")
   wait(3.5s)
   pick(tab, 1)
@@ -51,8 +50,7 @@ test "he starts an errand folded flat and upright, even from the middle of a sho
 }
 
 test "on an errand only the legs' rivets can be changed, nothing sways, and he can't bow" {
-  tab = open_tab("/")
-  tab.set_frame_rate(20)
+  tab = open_slowly()
   tab.type("Loosen every rivet", "15")
   tab.click("Frank")
   pick(tab, 1)
@@ -90,8 +88,7 @@ type Controls = List<Control> where it.size <= 12
 
 test "nothing that's done on an errand changes my design, or its Undo" (controls: Controls) {
   set_time_limit(120s)
-  tab = open_tab("/")
-  tab.set_frame_rate(1)
+  tab = open_slowly(frame_rate: 1)
   tab.click("Curl")
   mine = tab.stored(:local, "design")
   pick(tab, 1)

@@ -2,7 +2,7 @@
 import test_tabs { BrowserTab, becomes_true, css, wait }
 import ./drawing { Spot, are_in_picture, expect_sound, front_hand_of, head_of, place_of, trail_of }
 import ./outings {
-  leave_rows, commentary, fold_flat, is_won, listed_best, open_errand, pick, shoot_up,
+  commentary, fold_flat, is_won, leave_rows, listed_best, open_errand, pick, shoot_up,
 }
 import ./ruler { FakeRuler, Ruler }
 

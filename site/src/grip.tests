@@ -1,13 +1,13 @@
-import test_tabs { BrowserTab, css, open_blank_tab, open_tab, wait }
+import test_tabs { BrowserTab, css, wait }
 import ./drawing { center_of, expect_sound, place_of, pull }
 import ./ruler { FakeRuler, Ruler }
+import ./visits { open_slowly, open_still, open_tablet }
 
 with test_tabs, Ruler = FakeRuler {}
 
 test "either handle squeezes inward, and stays where it's let go" {
   set_time_limit(120s)
-  tab = open_tab("/")
-  tab.set_frame_rate(20)
+  tab = open_slowly()
   wait(1s)
   pull(tab, ".handle.left .target", 60.0)
   tab.pointer_up()
@@ -29,8 +29,7 @@ test "either handle squeezes inward, and stays where it's let go" {
 
 test "the left handle can be squeezed when he's folded flat, and Fifi stands by it" {
   set_time_limit(120s)
-  tab = open_tab("/")
-  tab.set_frame_rate(20)
+  tab = open_slowly()
   tab.click("Dogs tug")
   tab.click("Fold flat")
   wait(2s)
@@ -42,8 +41,7 @@ test "a press on any side of either purple ring takes that handle, whichever dog
   set_time_limit(120s)
   pup = each("frank", "fifi", "bean")
   (handle, inward) = each((".handle.left", 1.0), (".handle:not(.left)", -1.0))
-  tab = open_tab("/")
-  tab.set_frame_rate(10)
+  tab = open_slowly(frame_rate: 10)
   tab.click("Dogs tug")
   tab.click("Fold flat")
   wait(2s)
@@ -70,10 +68,7 @@ test "a press on any side of either purple ring takes that handle, whichever dog
 
 test "a touch that's interrupted lets go of the handle" {
   set_time_limit(120s)
-  tab = open_blank_tab()
-  tab.add_touch_screen()
-  tab.visit("/")
-  tab.set_frame_rate(20)
+  tab = open_tablet()
   wait(1s)
   handle = center_of(tab, ".handle.left .target")
   tab.finger_down(css(".scene"), handle.x, handle.y)
@@ -86,8 +81,7 @@ test "a touch that's interrupted lets go of the handle" {
 
 test "a rivet is dragged across its cell, and each drag is one step to undo" {
   set_time_limit(120s)
-  tab = open_tab("/")
-  tab.set_frame_rate(20)
+  tab = open_slowly()
   tab.click("Fifi")
   wait(1s)
   start = center_of(tab, ".pins:last-child .pin:nth-child(2) .head")
@@ -109,8 +103,7 @@ test "a rivet is dragged across its cell, and each drag is one step to undo" {
 
 test "a rivet that's dragged out and back changes nothing, so what was undone can still be redone" {
   set_time_limit(120s)
-  tab = open_tab("/")
-  tab.set_frame_rate(20)
+  tab = open_slowly()
   tab.click("Curl")
   tab.click("Undo")
   wait(1s)
@@ -124,8 +117,7 @@ test "a rivet that's dragged out and back changes nothing, so what was undone ca
 
 test "a rivet whose cell is undone in the middle of a drag changes nothing more" {
   set_time_limit(120s)
-  tab = open_tab("/")
-  tab.set_frame_rate(20)
+  tab = open_slowly()
   tab.click("Add a cell")
   wait(1s)
   pull(tab, ".pin:nth-child(7) .head", 0.0)
@@ -137,8 +129,7 @@ test "a rivet whose cell is undone in the middle of a drag changes nothing more"
 
 test "a rivet that's undone while it's held, and let go off the stage, doesn't follow the mouse" {
   set_time_limit(120s)
-  tab = open_tab("/")
-  tab.set_frame_rate(20)
+  tab = open_slowly()
   tab.click("Add a cell")
   wait(1s)
   pull(tab, ".pin:nth-child(7) .head", 0.0)
@@ -153,8 +144,7 @@ test "a rivet that's undone while it's held, and let go off the stage, doesn't f
 
 test "once the button is up nothing follows the mouse, whatever became of the piece meanwhile" {
   set_time_limit(120s)
-  tab = open_tab("/")
-  tab.set_frame_rate(10)
+  tab = open_slowly(frame_rate: 10)
   tab.click("Dogs tug")
   tab.click("Frank")
   wait(1s)
@@ -186,8 +176,7 @@ test "once the button is up nothing follows the mouse, whatever became of the pi
 
 test "a dog can be pulled until his leash stops, and drops when he's let go" {
   set_time_limit(120s)
-  tab = open_tab("/")
-  tab.set_frame_rate(20)
+  tab = open_slowly()
   tab.click("Dogs tug")
   wait(1s)
   pull(tab, ".dog.bean .target", 0.0, down: -150.0)
@@ -205,8 +194,7 @@ test "a dog can be pulled until his leash stops, and drops when he's let go" {
 }
 
 test "a dog can be lifted with the keyboard, and drops when he's let go" {
-  tab = open_tab("/")
-  tab.set_frame_rate(20)
+  tab = open_slowly()
   tab.click("Dogs tug")
   tab.focus(css(".dog.frank"))
   for _ in 0..5 {
@@ -223,10 +211,7 @@ test "a dog can be lifted with the keyboard, and drops when he's let go" {
 
 test "Tab reaches a control for everything that can be dragged, and the arrow keys move it" {
   set_time_limit(120s)
-  tab = open_tab("/")
-  tab.set_frame_rate(10)
-  tab.click("Dogs tug")
-  tab.type("Loosen every rivet", "0")
+  tab = open_still()
   tab.click("Fold flat")
   wait(2s)
   expect tab.count(css("#stage :not(.margin) > .target")) == tab.count(css(".handle, .pin, .dog"))

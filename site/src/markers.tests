@@ -1,8 +1,9 @@
 // The markers that point to a cat, kite or moon that's off the stage.
-import test_tabs { BoundingBox, BrowserTab, css, open_tab, wait }
+import test_tabs { BoundingBox, BrowserTab, css, wait }
 import ./drawing { numbers_in }
 import ./outings { pick }
 import ./ruler { FakeRuler, Ruler }
+import ./visits { open_slowly }
 
 with test_tabs
 
@@ -11,14 +12,8 @@ fn marked(tab: BrowserTab) -> List<Text> {
   names.filter(name => tab.count(css("#to-{name}")) == 1)
 }
 
-fn open_slowly() -> BrowserTab {
-  tab = open_tab("/")
-  tab.set_frame_rate(10)
-  tab
-}
-
 test "a marker goes once its prize is in sight or won, and on an errand" with Ruler = FakeRuler {} {
-  tab = open_slowly()
+  tab = open_slowly(frame_rate: 10)
   wait(1s)
   expect marked(tab) == ["kite", "moon"]
   tab.click("Shoot up")
@@ -45,7 +40,7 @@ test "in any window, just what's off the stage has a small marker at its edge, w
   set_time_limit(120s)
   (width, height, names) =
     each((1366, 768, "kite moon"), (390, 800, "cat kite moon"), (900, 1300, "cat kite"))
-  tab = open_slowly()
+  tab = open_slowly(frame_rate: 10)
   tab.resize(width, height)
   wait(3s)
   expect marked(tab).join(" ") == names

@@ -1,5 +1,6 @@
 // Helpers for the tests of errands.
-import test_tabs { BrowserTab, css, open_tab, wait }
+import test_tabs { BrowserTab, css, wait }
+import ./visits { open_slowly }
 
 pub fn pick(tab: BrowserTab, number: Int) {
   leave_rows(tab)
@@ -8,8 +9,7 @@ pub fn pick(tab: BrowserTab, number: Int) {
 }
 
 pub fn open_errand(number: Int) -> BrowserTab {
-  tab = open_tab("/")
-  tab.set_frame_rate(20)
+  tab = open_slowly()
   pick(tab, number)
   tab
 }

@@ -1,10 +1,11 @@
 // How he meets the pavement, measured from the shapes that the page draws.
 import json
 import random
-import test_tabs { BrowserTab, css, open_tab, wait }
+import test_tabs { BrowserTab, css, wait }
 import ./drawing { Spot, expect_tied, numbers_in, place_of, strips }
 import ./ruler { FakeRuler, Ruler }
 import ./rules/design { Design, Notch, Notches, Play }
+import ./visits { open_slowly }
 
 with test_tabs, Ruler = FakeRuler {}
 
@@ -119,8 +120,7 @@ fn lowest_part(tab: BrowserTab, body: [Dab]) -> (Text, F64) {
 
 // Opens the page on snug, straight legs of so many cells.
 fn open_with_cells(count: Int) -> BrowserTab {
-  tab = open_tab("/")
-  tab.set_frame_rate(20)
+  tab = open_slowly()
   for _ in 6..count { tab.click("Add a cell") }
   for _ in count..6 { tab.click("Remove a cell") }
   tab.click("Straight")
@@ -184,8 +184,7 @@ fn curled_legs(edit rng: random.Rng) -> Notches {
 
 test "in every frame he's on the pavement, whatever his legs and however he's handled" {
   set_time_limit(120s)
-  tab = open_tab("/")
-  tab.set_frame_rate(10)
+  tab = open_slowly(frame_rate: 10)
   body = read_body(tab)
   var rng = random.new(each(0..8))
   for _ in 0..6 {
@@ -202,8 +201,7 @@ test "in every frame he's on the pavement, whatever his legs and however he's ha
 
 test "a bow never raises his shoes, and goes on until it's complete or his body touches" {
   set_time_limit(120s)
-  tab = open_tab("/")
-  tab.set_frame_rate(20)
+  tab = open_slowly()
   body = read_body(tab)
   var rng = random.new(each(0..16))
   tab.store(:local, "design", json.encode(Design { legs: curled_legs(edit rng), play: 0 }))

@@ -1,11 +1,12 @@
 // Picking a cell by its row, its slider or its rivet.
-import test_tabs { BoundingBox, BrowserTab, css, open_blank_tab, open_tab, wait }
+import test_tabs { BoundingBox, BrowserTab, css, wait }
 import ./drawing {
   center_of, close_up_strips, crossing_angles, drawn_notches, expect_sound, picked_strips, pull,
   strips,
 }
 import ./outings { commentary, fold_flat, open_errand, shifts, shoot_up }
 import ./ruler { FakeRuler, Ruler }
+import ./visits { open_slowly, open_snug, open_still, open_tablet }
 
 with test_tabs, Ruler = FakeRuler {}
 
@@ -66,8 +67,7 @@ test "the picked cell's close-up follows the squeeze" {
 }
 
 test "the picked cell's close-up follows the sway" {
-  tab = open_tab("/")
-  tab.set_frame_rate(20)
+  tab = open_slowly()
   tab.type("Loosen every rivet", "15")
   shoot_up(tab)
   tab.hover(row(2))
@@ -107,8 +107,7 @@ test "the tightest cell keeps a rim while it's picked, in gold or in red" {
 
 test "a highlight keeps a rim when the picked cell of another leash hangs right over it" {
   set_time_limit(120s)
-  tab = open_tab("/")
-  tab.set_frame_rate(20)
+  tab = open_slowly()
   tab.store(:local, "design", `{"frank":[0,0,0,1],"bean":[0,0,0,0],"play":0}`)
   tab.click("Dogs tug")
   tab.click("Frank")
@@ -158,9 +157,7 @@ test "picking ends no run, saves nothing, and is no step of Undo" {
 }
 
 test "a row picks a cell of each leash, counting from the hand" {
-  tab = open_tab("/")
-  tab.set_frame_rate(20)
-  tab.type("Loosen every rivet", "0")
+  tab = open_snug()
   (title, id) = each(("Frank", "frank"), ("Fifi", "fifi"), ("Bean", "bean"))
   tab.click(title)
   wait(1s)
@@ -170,8 +167,7 @@ test "a row picks a cell of each leash, counting from the hand" {
 }
 
 test "a cell that's removed stops being picked, and isn't picked again when it comes back" {
-  tab = open_tab("/")
-  tab.set_frame_rate(20)
+  tab = open_slowly()
   tab.click("Add a cell")
   point_away(tab)
   tab.press("tab")
@@ -198,8 +194,7 @@ type Moves = List<Move> where it.size <= 10
 
 test "after any move or frame, the stage, the row and the close-up agree" (moves: Moves) {
   set_time_limit(120s)
-  tab = open_tab("/")
-  tab.set_frame_rate(1)
+  tab = open_slowly(frame_rate: 1)
   for move in moves {
     match move {
       :point(number) => if tab.count(row(number)) == 1 { tab.hover(row(number)) }
@@ -225,15 +220,6 @@ fn leash_rivet(number: Int) -> Text { ".pins:not(:last-child) .pin:nth-child({nu
 fn point_to(tab: BrowserTab, selector: Str) {
   spot = center_of(tab, selector)
   tab.point_at(css(".scene"), spot.x, spot.y)
-}
-
-// On his own design, with nothing moving.
-fn open_still() -> BrowserTab {
-  tab = open_tab("/")
-  tab.set_frame_rate(10)
-  tab.click("Dogs tug")
-  tab.type("Loosen every rivet", "0")
-  tab
 }
 
 test "pointing at a rivet comes before the focus" {
@@ -401,10 +387,7 @@ test "when a finger brings another linkage, a cell is picked only if its slider 
 
 test "of several fingers, one that drags comes first, and each that lifts leaves the rest" {
   set_time_limit(120s)
-  tab = open_blank_tab()
-  tab.add_touch_screen()
-  tab.visit("/")
-  tab.set_frame_rate(10)
+  tab = open_tablet(frame_rate: 10)
   tab.type("Loosen every rivet", "0")
   wait(2s)
   tab.finger_down(row(2), 5.0, 5.0, finger: 1)

@@ -1,14 +1,9 @@
-import test_tabs { BrowserTab, css, open_tab, wait }
+import test_tabs { BrowserTab, css, wait }
 import ./drawing { head_of, place_of }
 import ./ruler { FakeRuler, Ruler }
+import ./visits { open_slowly }
 
 with test_tabs, Ruler = FakeRuler {}
-
-fn open_slowly() -> BrowserTab {
-  tab = open_tab("/")
-  tab.set_frame_rate(20)
-  tab
-}
 
 fn is_bowing(tab: BrowserTab) -> Bool { head_of(tab).y < place_of(tab, "#body").y + 40.0 }
 

@@ -1,19 +1,17 @@
 // Which piece of the stage a pointer gets, where several are close together.
 import json
 import random
-import test_tabs { BoundingBox, BrowserTab, css, open_blank_tab, wait }
+import test_tabs { BoundingBox, BrowserTab, css, wait }
 import ./drawing { Spot, center_of, numbers_in, place_of, pull, strips }
 import ./outings { pick, shifts }
 import ./ruler { FakeRuler, Ruler }
 import ./rules/design { Design, Notch, Notches }
+import ./visits { open_in_window, open_phone }
 
 with test_tabs, Ruler = FakeRuler {}
 
-fn open_laptop() -> BrowserTab {
-  tab = open_blank_tab()
-  tab.resize(1366, 768)
-  tab.visit("/")
-  tab.set_frame_rate(20)
+fn open_with_dogs_staying() -> BrowserTab {
+  tab = open_in_window(1366, 768)
   tab.click("Dogs tug")
   tab
 }
@@ -36,7 +34,7 @@ fn picked_at(tab: BrowserTab, selector: Str) -> Text {
 
 test "in a coil of fourteen cells, each rivet picks its own cell, and is the one that's dragged" {
   set_time_limit(120s)
-  tab = open_laptop()
+  tab = open_with_dogs_staying()
   tab.store(:local, "design", `{"legs":[5,5,5,5,5,5,5,5,5,5,5,5,5,5]}`)
   shoot_up_and_settle(tab)
   for number in 1..=14 { expect picked_at(tab, leg_rivet(number)) == "{number}" }
@@ -46,7 +44,7 @@ test "in a coil of fourteen cells, each rivet picks its own cell, and is the one
 
 test "on errand 20's own answer, each rivet picks its own cell" {
   set_time_limit(120s)
-  tab = open_laptop()
+  tab = open_with_dogs_staying()
   pick(tab, 20)
   for _ in 0..4 { tab.click("Hint") }
   tab.click("Shoot up")
@@ -56,7 +54,7 @@ test "on errand 20's own answer, each rivet picks its own cell" {
 
 test "beside Snake legs, each of Bean's rivets picks its own cell, and a drag leaves the legs" {
   set_time_limit(120s)
-  tab = open_laptop()
+  tab = open_with_dogs_staying()
   tab.click("Snake")
   tab.click("Bean")
   shoot_up_and_settle(tab)
@@ -112,7 +110,7 @@ fn coil(edit rng: random.Rng) -> Notches {
 
 // Curled legs and leashes that have stopped moving, with this leash on the workbench.
 fn open_tangle(leash: Str, edit rng: random.Rng) -> BrowserTab {
-  tab = open_laptop()
+  tab = open_with_dogs_staying()
   design = Design { legs: coil(edit rng), frank: coil(edit rng), bean: coil(edit rng), play: 0 }
   tab.store(:local, "design", json.encode(design))
   tab.type("Squeeze the handles", "{[0, 10, 40, 100][rng.below(4)]}")
@@ -177,7 +175,7 @@ test "in any tangle, a mouse or a finger gets the nearest of the rivets that are
 
 test "Bean can be led by his face from behind a cell, whose rivet can still be dragged by its head" {
   set_time_limit(120s)
-  tab = open_laptop()
+  tab = open_with_dogs_staying()
   tab.store(:local, "design", `{"legs":[0,0,-2,0,0,2]}`)
   shoot_up_and_settle(tab)
   (face, hanging) = (".dog.bean circle.fur", place_of(tab, ".dog.bean"))
@@ -249,7 +247,7 @@ test "a press takes the dog or the handle that's drawn there, whatever else is n
   set_time_limit(120s)
   (seed, squeeze) = each((0, 0), (1, 5), (2, 30), (3, 80))
   var rng = random.new(seed), presses = 0
-  tab = open_laptop()
+  tab = open_with_dogs_staying()
 
   // Short leashes keep the dogs close to his legs and to each other.
   [frank, fifi, bean] =
@@ -274,7 +272,7 @@ test "a press takes the dog or the handle that's drawn there, whatever else is n
 
 test "a dog can be caught from just beside him, and the arrow keys then lead him" {
   set_time_limit(120s)
-  tab = open_laptop()
+  tab = open_with_dogs_staying()
   wait(2s)
   harness = place_of(tab, ".dog.frank")
   tab.point_at(css("#stage"), harness.x + 10.0, -harness.y - 22.0)
@@ -291,11 +289,7 @@ test "a dog can be caught from just beside him, and the arrow keys then lead him
 
 test "on a phone, a finger takes what a mouse points at, all around a rivet with a dog behind it" {
   set_time_limit(120s)
-  tab = open_blank_tab()
-  tab.add_touch_screen()
-  tab.resize(390, 844)
-  tab.visit("/")
-  tab.set_frame_rate(20)
+  tab = open_phone()
   tab.store(:local, "design", `{"legs":[0,0,-2,0,0,2],"play":0}`)
   tab.click("Dogs tug")
   tab.click("Shoot up")

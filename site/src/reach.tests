@@ -2,12 +2,12 @@
 import test_tabs { BrowserTab, css, open_tab, wait }
 import ./drawing { Spot, are_in_picture, front_hand_of, trail_of }
 import ./ruler { FakeRuler, Ruler }
+import ./visits { open_slowly }
 
 with test_tabs, Ruler = FakeRuler {}
 
 fn open_with_trail() -> BrowserTab {
-  tab = open_tab("/")
-  tab.set_frame_rate(20)
+  tab = open_slowly()
   tab.click("Show his reach")
   tab.click("Fold flat")
   tab

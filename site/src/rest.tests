@@ -1,7 +1,8 @@
 // How the toy comes to rest when Dogs tug is off, measured from what the page draws.
-import test_tabs { BrowserTab, css, open_tab, wait }
+import test_tabs { BrowserTab, css, wait }
 import ./drawing { Spot, head_of, numbers_in, place_of, strips }
 import ./ruler { FakeRuler, Ruler }
+import ./visits { open_slowly }
 
 with test_tabs, Ruler = FakeRuler {}
 
@@ -28,8 +29,7 @@ fn movement(tab: BrowserTab, seconds: Int) -> F64 {
 
 test "he and Frank are still 20 seconds after Dogs tug goes off, and move when it's on again" {
   set_time_limit(120s)
-  tab = open_tab("/")
-  tab.set_frame_rate(20)
+  tab = open_slowly()
   tab.store(
     :local,
     "design",
@@ -53,8 +53,7 @@ const view_files = embed "views/"
 test "no endless animation plays on a toy that's at rest, even with a dog dangling" {
   lines = view_files.flat_map(((_, bytes)) => bytes.utf8_lossy().lines().map(line => Text(line)))
   selectors = lines.filter(line => line.contains("infinite")).map(line => Text(line.cut('{').0))
-  tab = open_tab("/")
-  tab.set_frame_rate(20)
+  tab = open_slowly()
   tab.click("Shoot up")
   wait(3s)
   expect selectors.size > 0 and selectors.all(selector => tab.count(css(selector)) > 0)
@@ -68,9 +67,8 @@ fn shoe_height(tab: BrowserTab) -> F64 { strips(tab, "legs")[0].from.y - 20.0 }
 fn tilt(tab: BrowserTab) -> F64 { numbers_in(tab, "#body", "transform")[2] }
 
 // Presses the buttons with Dogs tug off, shoots him up, and waits until he's still.
-fn open_still(buttons: [Text], play: Int) -> BrowserTab {
-  tab = open_tab("/")
-  tab.set_frame_rate(20)
+fn open_shot_up(buttons: [Text], play: Int) -> BrowserTab {
+  tab = open_slowly()
   tab.click("Dogs tug")
   for button in buttons { tab.click(button) }
   tab.type("Loosen every rivet", "{play}")
@@ -82,7 +80,7 @@ fn open_still(buttons: [Text], play: Int) -> BrowserTab {
 test "on seven loose, curled cells he bows with his shoes down, and doesn't win Heels up" {
   set_time_limit(120s)
   mirror: List<Text> = each([], ["Mirror"])
-  tab = open_still(["Add a cell", "Curl"] + mirror, each(3, 15))
+  tab = open_shot_up(["Add a cell", "Curl"] + mirror, each(3, 15))
   if tab.is_enabled("Reset stunts") { tab.click("Reset stunts") }
   upright = tilt(tab)
   tab.click("Bow")
@@ -101,7 +99,7 @@ test "on seven loose, curled cells he bows with his shoes down, and doesn't win 
 
 test "where there's room, a whole bow sways him over 30 cm with his shoes down, and he comes to rest" {
   set_time_limit(120s)
-  tab = open_still([], 15)
+  tab = open_shot_up([], 15)
   tab.click("Bow")
   var widest = 0, deepest = 0.0
   for _ in 0..400 {

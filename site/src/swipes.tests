@@ -1,22 +1,14 @@
 // Fingers on the sliders of a phone, where the page scrolls under the scene.
 import random
-import test_tabs { BrowserTab, css, open_blank_tab, wait }
+import test_tabs { BrowserTab, css, wait }
 import ./drawing { strips }
 import ./outings { commentary, pick, shifts, shoot_up }
 import ./ruler { FakeRuler, Ruler }
+import ./visits { open_phone }
 
 with test_tabs, Ruler = FakeRuler { width: 390.0, height: 402.0 }
 
 const sliders: List<Text> = ["Rivet 3", "Loosen every rivet", "Squeeze the handles"]
-
-fn open_phone() -> BrowserTab {
-  tab = open_blank_tab()
-  tab.add_touch_screen()
-  tab.resize(390, 844)
-  tab.visit("/")
-  tab.set_frame_rate(10)
-  tab
-}
 
 fn scrolled_by(tab: BrowserTab) -> F64 { -tab.bounding_box(css(".toy")).y }
 
@@ -42,7 +34,7 @@ fn share_at(notch: Int) -> F64 { (100.0 + 184.0 * F64(notch) / 24.0) / 200.0 }
 
 test "a swipe up from a slider only scrolls, and a sideways drag is saved as one step of Undo" {
   set_time_limit(120s)
-  tab = open_phone()
+  tab = open_phone(frame_rate: 10)
   for slider in sliders { swipe_up(tab, slider) }
   expect scrolled_by(tab) > 100.0 and sliders.map(it => tab.value(it)) == ["-1", "3", "25"]
   expect shifts(tab) == "+2% 0 0 −1% 0 0" and tab.texts(css("#play")) == ["±0.3%"]
@@ -59,7 +51,7 @@ test "a swipe up from a slider only scrolls, and a sideways drag is saved as one
 
 test "a swipe up from a rivet's slider doesn't end a run" {
   set_time_limit(120s)
-  tab = open_phone()
+  tab = open_phone(frame_rate: 10)
   pick(tab, 2)
   shoot_up(tab)
   expect commentary(tab) == "1 of 2 balls fetched"
@@ -85,7 +77,7 @@ fn state_of(tab: BrowserTab) -> Text {
 
 test "a finger that goes any way from any slider either scrolls or works it, and never both" {
   set_time_limit(120s)
-  tab = open_phone()
+  tab = open_phone(frame_rate: 10)
   tab.store(:local, "design", `{"legs":[0,1],"play":0}`)
   for button in ["Dogs tug", "Crook", "Mirror", "Undo"] { tab.click(button) }
   wait(1s)
@@ -135,7 +127,7 @@ test "a finger that goes any way from any slider either scrolls or works it, and
 
 test "a swipe from the squeeze slider doesn't end a show" {
   set_time_limit(120s)
-  tab = open_phone()
+  tab = open_phone(frame_rate: 10)
   tab.click("Put on a show")
   swipe_up(tab, "Squeeze the handles")
   wait(2s)
@@ -144,7 +136,7 @@ test "a swipe from the squeeze slider doesn't end a show" {
 
 test "after a swipe, the keys and a tap still work the slider, and each is a step of Undo" {
   set_time_limit(120s)
-  tab = open_phone()
+  tab = open_phone(frame_rate: 10)
   swipe_up(tab, "Rivet 3")
   tab.press_in("Rivet 3", "right")
   for notch in [5, -7] {
@@ -167,7 +159,7 @@ fn picks(tab: BrowserTab) -> Text {
 
 test "a tapped slider's cell stays picked while I scroll down to the close-up" {
   set_time_limit(120s)
-  tab = open_phone()
+  tab = open_phone(frame_rate: 10)
   pick(tab, 2)
   _ = touch(tab, "Rivet 14", 0.5)
   tab.finger_up()
@@ -185,7 +177,7 @@ type Stroke = tap | drag | swipe | swipe_from_number
 
 test "the cell whose slider a finger last worked is picked, through any swipes, on any linkage" {
   set_time_limit(120s)
-  tab = open_phone()
+  tab = open_phone(frame_rate: 10)
   (seed, part) = each((0, "Legs"), (1, "Bean"))
   tab.tap(part)
   var rng = random.new(seed), picked = ""
@@ -222,7 +214,7 @@ test "the cell whose slider a finger last worked is picked, through any swipes, 
 
 test "a tap on a slider that's half under the scene doesn't scroll the page" {
   set_time_limit(120s)
-  tab = open_phone()
+  tab = open_phone(frame_rate: 10)
   tab.scroll_by(css("#stage"), 0.0, tab.bounding_box("Rivet 6").y - 420.0)
   scroll = scrolled_by(tab)
   tab.finger_down(css(".toy"), 100.0, scroll + 450.0)

@@ -1,14 +1,9 @@
-import test_tabs { BrowserTab, css, open_blank_tab, open_tab, wait }
+import test_tabs { BrowserTab, css, open_blank_tab, wait }
 import ./outings { leave_rows }
 import ./ruler { FakeRuler, Ruler }
+import ./visits { open_slowly }
 
 with test_tabs, Ruler = FakeRuler {}
-
-fn open_slowly() -> BrowserTab {
-  tab = open_tab("/")
-  tab.set_frame_rate(20)
-  tab
-}
 
 fn ticked(tab: BrowserTab) -> List<Text> { tab.texts(css(".stunts .done .title")) }
 

@@ -3,16 +3,9 @@ import random
 import test_tabs { BrowserTab, css, open_tab, wait }
 import ./drawing { drawn_notches, expect_close_up_of, expect_sound, place_of, strips }
 import ./ruler { FakeRuler, Ruler }
+import ./visits { open_slowly, open_snug }
 
 with test_tabs, Ruler = FakeRuler {}
-
-// On snug rivets, every figure can be worked out by hand.
-fn open_snug() -> BrowserTab {
-  tab = open_tab("/")
-  tab.set_frame_rate(20)
-  tab.type("Loosen every rivet", "0")
-  tab
-}
 
 fn shifts(tab: BrowserTab) -> Text { tab.texts(css(".notch")).join(" ") }
 
@@ -195,8 +188,7 @@ fn sweep(tab: BrowserTab, slider: Str, ends_high: Bool) {
 
 test "Undo and Redo go through just the designs that slides have ended in" {
   set_time_limit(120s)
-  tab = open_tab("/")
-  tab.set_frame_rate(1)
+  tab = open_slowly(frame_rate: 1)
   sliders = ["Rivet 1", "Loosen every rivet"]
   ends = [["-12", "12"], ["0", "15"]]
 
