@@ -1,6 +1,6 @@
 import test_tabs { BrowserTab, becomes_true, css, open_tab, wait }
 import ./drawing { crossing_angles, expect_sound, expect_tied, head_of, place_of, strips }
-import ./outings { pick }
+import ./outings { go_to_errand }
 import ./ruler { FakeRuler }
 import ./visits { open_slowly }
 
@@ -228,7 +228,7 @@ test "at 800 by 390 the street is 240 pixels high, with the slider in sight, on 
   set_time_limit(120s)
   tab = open_slowly(frame_rate: 4)
   tab.resize(800, 390)
-  if each(false, true) { pick(tab, 2) }
+  if each(false, true) { go_to_errand(tab, 2) }
 
   // The second look is from the far end of the workbench.
   for _ in 0..2 {
@@ -246,7 +246,7 @@ test "at 1366 by 768, an errand's fourteen rows, close-up, Hint and par are all 
   set_time_limit(120s)
   tab = open_slowly(frame_rate: 10)
   tab.resize(1366, 768)
-  pick(tab, 2)
+  go_to_errand(tab, 2)
   tab.click("Hint")
   tab.click("Shoot up")
   wait(2s)

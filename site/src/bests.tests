@@ -1,5 +1,6 @@
 import test_tabs { BrowserTab, css, wait }
-import ./outings { fold_flat, is_won, listed_best, open_errand, pick, shifts, shoot_up }
+import ./bench { fold_flat, shifts, shoot_up }
+import ./outings { go_to_errand, is_won, listed_best, open_errand }
 import ./ruler { FakeRuler, Ruler }
 
 with test_tabs, Ruler = FakeRuler {}
@@ -40,7 +41,7 @@ test "the best is the fewest rivets in a win, and stays through a reload and Res
   expect listed_best(tab, 1) == starred
   tab.click("Reset stunts")
   tab.reload()
-  pick(tab, 1)
+  go_to_errand(tab, 1)
   expect listed_best(tab, 1) == starred and shifts(tab) == "0 0 0 0 −3% −3%"
 }
 
@@ -59,7 +60,7 @@ test "bests from two tabs add up, and nonsense in one errand's data costs nothin
   win(first, 1)
   second.type("Rivet 11", "10")
   shoot_up(second)
-  pick(second, 1)
+  go_to_errand(second, 1)
   win(second, 2)
   expect listed_best(first, 2) == starred
   for tab in [first, second] {
@@ -72,9 +73,9 @@ test "bests from two tabs add up, and nonsense in one errand's data costs nothin
   first.reload()
   expect shifts(first) == "+3% +2% +1%" and first.texts(css(".stunts .done .title")) == stunts
   expect listed_best(first, 1) == untried and listed_best(first, 2) == starred
-  pick(first, 1)
+  go_to_errand(first, 1)
   expect shifts(first) == "0 0 0 0 0 0"
-  pick(first, 2)
+  go_to_errand(first, 2)
   expect first.value("Rivet 11") == "10"
 }
 

@@ -104,12 +104,6 @@ pub fn expect_sound(tab: BrowserTab, id: Str, strip_length: F64) {
   if tab.count(css("#{id} .stopped")) == 1 { expect sharpest < 36.95 }
 }
 
-// The middle of an element, in pixels from the top left corner of the scene.
-pub fn center_of(tab: BrowserTab, selector: Str) -> Spot {
-  (box, scene) = (tab.bounding_box(css(selector)), tab.bounding_box(css(".scene")))
-  Spot { x: box.x + box.width / 2.0 - scene.x, y: box.y + box.height / 2.0 - scene.y }
-}
-
 // The close-up's two strips: first the back one, and then the front.
 pub fn close_up_strips(tab: BrowserTab) -> List<Line> {
   [2, 6].flat_map(position => lines_in(tab, ".close-up .edge:nth-child({position})"))
@@ -146,14 +140,6 @@ fn on_screen(tab: BrowserTab, svg: Str, lines: [Line]) -> Text {
   y = box.y + box.height - (top + height) * scale
   ends = lines.flat_map(line => [line.from, line.to])
   ends.map(end => "{x + end.x * scale} {y - end.y * scale}").join(" ")
-}
-
-// Presses on an element and moves by this many pixels, without letting go.
-pub fn pull(tab: BrowserTab, selector: Str, right: F64, down: F64 = 0.0) {
-  start = center_of(tab, selector)
-  tab.point_at(css(".scene"), start.x, start.y)
-  tab.pointer_down()
-  tab.point_at(css(".scene"), start.x + right, start.y + down)
 }
 
 pub fn head_of(tab: BrowserTab) -> Spot { on_body(tab, 4.0, 96.0) }

@@ -1,7 +1,9 @@
 // The workbench on an errand.
 import test_tabs { css, open_tab, wait }
-import ./drawing { expect_sound, head_of, place_of, pull, strips }
-import ./outings { leave_rows, open_errand, pick, shifts }
+import ./bench { leave_rows, shifts }
+import ./drawing { expect_sound, head_of, place_of, strips }
+import ./gestures { leg_rivet, pull }
+import ./outings { go_to_errand, open_errand }
 import ./ruler { FakeRuler, Ruler }
 import ./visits { open_slowly }
 
@@ -12,7 +14,7 @@ test "an errand has its own legs and Undo, and leaving brings back mine" {
   for _ in 6..9 { tab.click("Add a cell") }
   tab.type("Loosen every rivet", "15")
   mine = tab.stored(:local, "design")
-  pick(tab, 1)
+  go_to_errand(tab, 1)
   expect shifts(tab) == "0 0 0 0 0 0" and strips(tab, "legs").size == 12
   expect tab.texts(css("#off-center")) == ["Snug, 0 off center"] and tab.is_disabled("Undo")
 
@@ -28,7 +30,7 @@ test "my Undo and Redo wait for me through several errands" {
   tab = open_tab("/")
   for control in ["Curl", "Crook", "Undo"] { tab.click(control) }
   for number in [1, 2] {
-    pick(tab, number)
+    go_to_errand(tab, number)
     expect tab.is_disabled("Undo") and tab.is_disabled("Redo")
     tab.click("Snake")
   }
@@ -42,7 +44,7 @@ test "he starts an errand folded flat and upright, even from the middle of a sho
   tab = open_slowly()
   tab.click("Put on a show")
   wait(3.5s)
-  pick(tab, 1)
+  go_to_errand(tab, 1)
   for _ in 0..6 {
     expect tab.texts(css("#travel")) == ["from a 0.0 cm squeeze"] and head_of(tab).x == 4.0
     wait(500ms)
@@ -53,7 +55,7 @@ test "on an errand only the legs' rivets can be changed, nothing sways, and he c
   tab = open_slowly()
   tab.type("Loosen every rivet", "15")
   tab.click("Frank")
-  pick(tab, 1)
+  go_to_errand(tab, 1)
   for control in ["Add a cell", "Remove a cell", "Frank", "Fifi", "Bean", "Bow", "Show his reach"] {
     expect tab.is_disabled(control)
   }
@@ -91,14 +93,14 @@ test "nothing that's done on an errand changes my design, or its Undo" (controls
   tab = open_slowly(frame_rate: 1)
   tab.click("Curl")
   mine = tab.stored(:local, "design")
-  pick(tab, 1)
+  go_to_errand(tab, 1)
   for control in controls {
     if control >= 5 { leave_rows(tab) }
     match control {
       0 => tab.type("Rivet 3", "7")
       1 => tab.press("ctrl+z")
       2 => tab.press("ctrl+shift+z")
-      3 => pick(tab, 3)
+      3 => go_to_errand(tab, 3)
       4 => tab.press_in(css(".dog.bean"), "left")
       5 => if tab.is_enabled("Hint") { tab.click("Hint") }
       else => tab.click(["Snake", "Mirror", "Start over"][control - 6])
@@ -131,7 +133,7 @@ test "Hint puts right the lowest rivet that differs from the answer, as one step
 test "another tab's change to my design clears its Undo, and not the errand's" {
   tab = open_tab("/")
   tab.click("Curl")
-  pick(tab, 1)
+  go_to_errand(tab, 1)
   tab.click("Crook")
   tab.store(:local, "design", `{"legs":[1,2,3]}`, is_heard: each(true, false))
   tab.click("Mirror")
@@ -147,7 +149,7 @@ test "an errand's rivet that's still held as I leave doesn't move one of mine" {
   tab = open_errand(1)
   tab.type("Squeeze the handles", "25")
   wait(1s)
-  pull(tab, ".pin:nth-child(2) .head", 21.0)
+  pull(tab, leg_rivet(2), 21.0)
   expect tab.value("Rivet 2") == "3"
   tab.press_in("Leave errand", "enter")
   tab.point_at(css(".scene"), 20.0, 300.0)

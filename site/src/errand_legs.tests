@@ -1,5 +1,6 @@
 import test_tabs { css, open_tab, wait }
-import ./outings { open_errand, pick, shifts }
+import ./bench { shifts }
+import ./outings { go_to_errand, open_errand }
 import ./ruler { FakeRuler, Ruler }
 
 with test_tabs, Ruler = FakeRuler {}
@@ -9,9 +10,9 @@ test "a visit starts on my own design, and an errand still has its moved rivet" 
   tab.type("Rivet 2", "-3")
   tab.reload()
   expect shifts(tab) == "+2% 0 0 −1% 0 0" and tab.count(css(".errand")) == 0
-  pick(tab, 2)
+  go_to_errand(tab, 2)
   expect tab.texts(css("#off-center")) == ["Snug, 0 off center"]
-  pick(tab, 1)
+  go_to_errand(tab, 1)
   expect shifts(tab) == "0 0 0 0 −3% 0"
 }
 
@@ -24,8 +25,8 @@ test "tabs on different errands keep their own legs and their own Undo" {
 
   wait(100ms)
   expect first.is_enabled("Undo") and second.is_enabled("Undo")
-  pick(first, 2)
-  pick(second, 1)
+  go_to_errand(first, 2)
+  go_to_errand(second, 1)
   expect first.value("Rivet 1") == "-3" and second.value("Rivet 1") == "3"
 }
 
@@ -43,11 +44,11 @@ test "saved legs that can't be read, or don't fit, are straight and can be saved
   tab = open_tab("/")
   nonsense = each("nonsense", "", "null", "\{}", `{"legs":[1,2,3]}`, `{"legs":[0,0,0,0,0,13]}`)
   tab.store(:local, "errand-legs/1", nonsense)
-  pick(tab, 1)
+  go_to_errand(tab, 1)
   expect shifts(tab) == "0 0 0 0 0 0"
   tab.click("Crook")
   tab.reload()
-  pick(tab, 1)
+  go_to_errand(tab, 1)
   expect shifts(tab) == "+6% +6% 0 0 0 0"
 }
 
@@ -58,6 +59,6 @@ test "legs that can't be saved last for the visit, and one toast says so" {
   expect tab.count(css(".toast")) == 1
   expect tab.is_visible("This browser wouldn't save his legs for errand 1.")
   tab.click("Leave errand")
-  pick(tab, 1)
+  go_to_errand(tab, 1)
   expect shifts(tab) == "+6% +6% 0 0 0 0"
 }

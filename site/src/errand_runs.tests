@@ -1,9 +1,8 @@
 // Runs, as the page shows them.
 import test_tabs { BrowserTab, becomes_true, css, wait }
+import ./bench { fold_flat, leave_rows, shoot_up }
 import ./drawing { Spot, are_in_picture, expect_sound, front_hand_of, head_of, place_of, trail_of }
-import ./outings {
-  commentary, fold_flat, is_won, leave_rows, listed_best, open_errand, pick, shoot_up,
-}
+import ./outings { commentary, go_to_errand, is_won, listed_best, open_errand }
 import ./ruler { FakeRuler, Ruler }
 
 with test_tabs, Ruler = FakeRuler {}
@@ -125,7 +124,7 @@ test "a run doesn't carry over to another errand, or to my own design" {
   tab = open_errand(2)
   tab.type("Rivet 11", "10")
   shoot_up(tab)
-  pick(tab, 1)
+  go_to_errand(tab, 1)
   expect commentary(tab) == "0 of 1 ball fetched" and places(tab, ".fetched") == []
   tab.click("Leave errand")
   expect tab.count(css("#run, .targets")) == 0

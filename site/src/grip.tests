@@ -1,5 +1,8 @@
 import test_tabs { BrowserTab, css, wait }
-import ./drawing { center_of, expect_sound, place_of, pull }
+import ./drawing { expect_sound, place_of }
+import ./gestures {
+  body_of, center_of, leash_rivet, left_handle, leg_rivet, point_to, pull, right_handle, ring_of,
+}
 import ./ruler { FakeRuler, Ruler }
 import ./visits { open_slowly, open_still, open_tablet }
 
@@ -9,13 +12,13 @@ test "either handle squeezes inward, and stays where it's let go" {
   set_time_limit(120s)
   tab = open_slowly()
   wait(1s)
-  pull(tab, ".handle.left .target", 60.0)
+  pull(tab, ring_of(left_handle), 60.0)
   tab.pointer_up()
   tab.point_at(css(".scene"), 20.0, 300.0)
   expect tab.value("Squeeze the handles") == "65"
 
   wait(1s)
-  pull(tab, ".handle:not(.left) .target", 30.0)
+  pull(tab, ring_of(right_handle), 30.0)
   expect tab.value("Squeeze the handles") == "45"
   tab.point_at(css(".scene"), 5.0, 300.0)
   expect tab.value("Squeeze the handles") == "100"
@@ -33,21 +36,21 @@ test "the left handle can be squeezed when he's folded flat, and Fifi stands by 
   tab.click("Dogs tug")
   tab.click("Fold flat")
   wait(2s)
-  pull(tab, ".handle.left .target", 60.0)
+  pull(tab, ring_of(left_handle), 60.0)
   expect tab.value("Squeeze the handles") == "40"
 }
 
 test "a press on any side of either purple ring takes that handle, whichever dog is there" {
   set_time_limit(120s)
   pup = each("frank", "fifi", "bean")
-  (handle, inward) = each((".handle.left", 1.0), (".handle:not(.left)", -1.0))
+  (handle, inward) = each((left_handle, 1.0), (right_handle, -1.0))
   tab = open_slowly(frame_rate: 10)
   tab.click("Dogs tug")
   tab.click("Fold flat")
   wait(2s)
-  ring = "{handle} .ring:not(.outline)"
-  pull(tab, ".dog.{pup} .target", 0.0)
-  tab.point_at(css(".scene"), center_of(tab, ring).x, center_of(tab, ring).y)
+  ring = ring_of(handle)
+  pull(tab, body_of(pup), 0.0)
+  point_to(tab, ring)
   wait(2s)
   tab.pointer_up()
   tab.click("Legs")
@@ -70,7 +73,7 @@ test "a touch that's interrupted lets go of the handle" {
   set_time_limit(120s)
   tab = open_tablet()
   wait(1s)
-  handle = center_of(tab, ".handle.left .target")
+  handle = center_of(tab, ring_of(left_handle))
   tab.finger_down(css(".scene"), handle.x, handle.y)
   tab.finger_move(css(".scene"), handle.x + 30.0, handle.y)
   tab.cancel_touch()
@@ -84,15 +87,15 @@ test "a rivet is dragged across its cell, and each drag is one step to undo" {
   tab = open_slowly()
   tab.click("Fifi")
   wait(1s)
-  start = center_of(tab, ".pins:last-child .pin:nth-child(2) .head")
-  pull(tab, ".pins:last-child .pin:nth-child(2) .head", 21.0)
+  start = center_of(tab, leg_rivet(2))
+  pull(tab, leg_rivet(2), 21.0)
   expect tab.value("Rivet 2") == "3" and tab.texts(css("#cell-count")) == ["6 cells"]
   tab.point_at(css(".scene"), start.x - 200.0, start.y)
   tab.pointer_up()
   expect tab.value("Rivet 2") == "-12"
 
   wait(1s)
-  pull(tab, ".pins:last-child .pin:nth-child(2) .head", 14.0)
+  pull(tab, leg_rivet(2), 14.0)
   tab.pointer_up()
   expect tab.value("Rivet 2") == "-10"
   tab.click("Undo")
@@ -107,8 +110,8 @@ test "a rivet that's dragged out and back changes nothing, so what was undone ca
   tab.click("Curl")
   tab.click("Undo")
   wait(1s)
-  start = center_of(tab, ".pin:nth-child(2) .head")
-  pull(tab, ".pin:nth-child(2) .head", 21.0)
+  start = center_of(tab, leg_rivet(2))
+  pull(tab, leg_rivet(2), 21.0)
   expect tab.value("Rivet 2") == "3"
   tab.point_at(css(".scene"), start.x, start.y)
   tab.pointer_up()
@@ -120,7 +123,7 @@ test "a rivet whose cell is undone in the middle of a drag changes nothing more"
   tab = open_slowly()
   tab.click("Add a cell")
   wait(1s)
-  pull(tab, ".pin:nth-child(7) .head", 0.0)
+  pull(tab, leg_rivet(7), 0.0)
   tab.press("ctrl+z")
   tab.point_at(css(".scene"), 20.0, 300.0)
   tab.pointer_up()
@@ -132,7 +135,7 @@ test "a rivet that's undone while it's held, and let go off the stage, doesn't f
   tab = open_slowly()
   tab.click("Add a cell")
   wait(1s)
-  pull(tab, ".pin:nth-child(7) .head", 0.0)
+  pull(tab, leg_rivet(7), 0.0)
   tab.press("ctrl+z")
   wait(100ms)
   tab.point_at(css(".scene"), 1000.0, 30.0)
@@ -149,10 +152,10 @@ test "once the button is up nothing follows the mouse, whatever became of the pi
   tab.click("Frank")
   wait(1s)
   (piece, mishap) = each(
-    (".pins:last-child .pin:nth-child(6) .head", "cells removed"),
-    (".pins:not(:last-child) .pin:nth-child(6) .head", "cells removed"),
-    (".pins:not(:last-child) .pin:nth-child(6) .head", "part changed"),
-    (".handle.left .target", "cells removed"),
+    (leg_rivet(6), "cells removed"),
+    (leash_rivet(6), "cells removed"),
+    (leash_rivet(6), "part changed"),
+    (ring_of(left_handle), "cells removed"),
   )
   pull(tab, piece, 0.0)
   if each(false, true) { tab.point_at(css(".scene"), 1000.0, 40.0) }
@@ -179,7 +182,7 @@ test "a dog can be pulled until his leash stops, and drops when he's let go" {
   tab = open_slowly()
   tab.click("Dogs tug")
   wait(1s)
-  pull(tab, ".dog.bean .target", 0.0, down: -150.0)
+  pull(tab, body_of("bean"), 0.0, down: -150.0)
   wait(1s)
   expect place_of(tab, ".dog.bean").y > 150.0 and tab.texts(css("#cell-count")) == ["8 cells"]
 

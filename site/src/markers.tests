@@ -1,7 +1,8 @@
 // The markers that point to a cat, kite or moon that's off the stage.
-import test_tabs { BoundingBox, BrowserTab, css, wait }
-import ./drawing { numbers_in }
-import ./outings { pick }
+import test_tabs { BrowserTab, css, wait }
+import ./drawing { Spot, numbers_in }
+import ./gestures { middle_of }
+import ./outings { go_to_errand }
 import ./ruler { FakeRuler, Ruler }
 import ./visits { open_slowly }
 
@@ -20,7 +21,7 @@ test "a marker goes once its prize is in sight or won, and on an errand" with Ru
   wait(2s)
   expect marked(tab) == ["moon"]
 
-  pick(tab, 1)
+  go_to_errand(tab, 1)
   wait(1s)
   expect marked(tab) == []
 
@@ -34,8 +35,6 @@ test "a marker goes once its prize is in sight or won, and on an errand" with Ru
   expect marked(tab) == ["cat", "kite", "moon"]
 }
 
-fn middle_of(box: BoundingBox) -> (F64, F64) { (box.x + box.width / 2.0, box.y + box.height / 2.0) }
-
 test "in any window, just what's off the stage has a small marker at its edge, which points to it" {
   set_time_limit(120s)
   (width, height, names) =
@@ -47,7 +46,7 @@ test "in any window, just what's off the stage has a small marker at its edge, w
 
   stage = tab.bounding_box(css("#stage"))
   for (name, prize) in [("cat", ".cat:nth-child(2)"), ("kite", ".sail"), ("moon", ".moon")] {
-    (x, y) = middle_of(tab.bounding_box(css(".prizes {prize}")))
+    Spot { x, y } = middle_of(tab.bounding_box(css(".prizes {prize}")))
     is_on_stage = 0.0 <= x - stage.x <= stage.width and 0.0 <= y - stage.y <= stage.height
     expect marked(tab).has(name) != is_on_stage
     if is_on_stage { continue }
@@ -61,8 +60,8 @@ test "in any window, just what's off the stage has a small marker at its edge, w
     ]
 
     expect gaps.all(gap => gap > -5.0) and gaps.any(gap => gap < 10.0) and box.width < 50.0
-    (from_x, from_y) = middle_of(box)
+    from = middle_of(box)
     angle = numbers_in(tab, "#to-{name} .pointer", "transform")[0]
-    expect ((from_y - y).atan2(x - from_x) - angle.to_radians()).cos() > 0.95
+    expect ((from.y - y).atan2(x - from.x) - angle.to_radians()).cos() > 0.95
   }
 }

@@ -1,7 +1,8 @@
 // The picked cell's number, on a stage that's really measured.
 import test_tabs { css, wait }
-import ./drawing { center_of }
-import ./picking { open_bent_errand, row }
+import ./bench { row }
+import ./gestures { center_of }
+import ./outings { open_bent_errand }
 
 with test_tabs
 

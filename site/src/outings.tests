@@ -1,8 +1,10 @@
 // Helpers for the tests of errands.
-import test_tabs { BrowserTab, css, wait }
+import test_tabs { BrowserTab, css }
+import ./bench { leave_rows }
+import ./gestures { point_away }
 import ./visits { open_slowly }
 
-pub fn pick(tab: BrowserTab, number: Int) {
+pub fn go_to_errand(tab: BrowserTab, number: Int) {
   leave_rows(tab)
   tab.click("Errands")
   tab.click("Errand {number}")
@@ -10,27 +12,18 @@ pub fn pick(tab: BrowserTab, number: Int) {
 
 pub fn open_errand(number: Int) -> BrowserTab {
   tab = open_slowly()
-  pick(tab, number)
+  go_to_errand(tab, number)
   tab
 }
 
-// The rivets of the linkage that's on the workbench, from the top down.
-pub fn shifts(tab: BrowserTab) -> Text { tab.texts(css(".notch")).join(" ") }
-
-// A click that takes the focus from a rivet's slider unpicks its cell as the button goes down. That
-// moves a test to Chromium, which is far slower, so a long test does this before it clicks.
-pub fn leave_rows(tab: BrowserTab) { tab.focus("Squeeze the handles") }
-
-pub fn shoot_up(tab: BrowserTab) {
-  leave_rows(tab)
-  tab.click("Shoot up")
-  wait(1s)
-}
-
-pub fn fold_flat(tab: BrowserTab) {
-  leave_rows(tab)
-  tab.click("Fold flat")
-  wait(1s)
+// Errand 2, with two rivets off center and no cell picked. Cell 11 is the tightest.
+pub fn open_bent_errand() -> BrowserTab {
+  tab = open_errand(2)
+  tab.type("Rivet 4", "-5")
+  tab.type("Rivet 11", "10")
+  tab.focus("Squeeze the handles")
+  point_away(tab)
+  tab
 }
 
 pub fn commentary(tab: BrowserTab) -> Text { tab.texts(css("#run")).join("") }

@@ -1,27 +1,16 @@
 // Picking a cell by its row, its slider or its rivet.
 import test_tabs { BoundingBox, BrowserTab, css, wait }
+import ./bench { fold_flat, row, shifts, shoot_up }
 import ./drawing {
-  center_of, close_up_strips, crossing_angles, drawn_notches, expect_sound, picked_strips, pull,
-  strips,
+  close_up_strips, crossing_angles, drawn_notches, expect_sound, picked_strips, strips,
 }
-import ./outings { commentary, fold_flat, open_errand, shifts, shoot_up }
+import ./gestures { center_of, leash_rivet, leg_rivet, point_away, point_to, pull }
+import ./outings { commentary, open_bent_errand }
 import ./ruler { FakeRuler, Ruler }
 import ./visits { open_slowly, open_snug, open_still, open_tablet }
 
 with test_tabs, Ruler = FakeRuler {}
 
-// The start of the ticket's first five cases.
-pub fn open_bent_errand() -> BrowserTab {
-  tab = open_errand(2)
-  tab.type("Rivet 4", "-5")
-  tab.type("Rivet 11", "10")
-  tab.focus("Squeeze the handles")
-  point_away(tab)
-  tab
-}
-
-pub fn row(number: Int) -> Text { css(".cells .cell", text: "{number}") }
-fn point_away(tab: BrowserTab) { tab.hover(css("h1")) }
 fn close_up(tab: BrowserTab) -> Text { tab.texts(css(".close-up :is(h2, dd)")).join(" | ") }
 
 // The stage, the rows and the close-up have to show just this cell of the linkage with this id.
@@ -212,14 +201,6 @@ test "after any move or frame, the stage, the row and the close-up agree" (moves
       else => expect_none_picked(tab)
     }
   }
-}
-
-fn leg_rivet(number: Int) -> Text { ".pins:last-child .pin:nth-child({number}) .head" }
-fn leash_rivet(number: Int) -> Text { ".pins:not(:last-child) .pin:nth-child({number}) .head" }
-
-fn point_to(tab: BrowserTab, selector: Str) {
-  spot = center_of(tab, selector)
-  tab.point_at(css(".scene"), spot.x, spot.y)
 }
 
 test "pointing at a rivet comes before the focus" {

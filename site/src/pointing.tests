@@ -2,8 +2,13 @@
 import json
 import random
 import test_tabs { BoundingBox, BrowserTab, css, wait }
-import ./drawing { Spot, center_of, numbers_in, place_of, pull, strips }
-import ./outings { pick, shifts }
+import ./bench { picked_row, shifts }
+import ./drawing { Spot, numbers_in, place_of, strips }
+import ./gestures {
+  body_of, center_of, leash_pins, leash_rivet, left_handle, leg_pins, leg_rivet, middle_of,
+  point_away, point_to, pull, right_handle,
+}
+import ./outings { go_to_errand }
 import ./ruler { FakeRuler, Ruler }
 import ./rules/design { Design, Notch, Notches }
 import ./visits { open_in_window, open_phone }
@@ -21,15 +26,10 @@ fn shoot_up_and_settle(tab: BrowserTab) {
   wait(20s)
 }
 
-fn leg_rivet(number: Int) -> Text { ".pins:last-child .pin:nth-child({number}) .head" }
-fn leash_rivet(number: Int) -> Text { ".pins:not(:last-child) .pin:nth-child({number}) .head" }
-fn picked(tab: BrowserTab) -> Text { tab.texts(css("li.picked .cell")).join(" ") }
-
 // The cell that's picked by pointing at the middle of an element.
 fn picked_at(tab: BrowserTab, selector: Str) -> Text {
-  spot = center_of(tab, selector)
-  tab.point_at(css(".scene"), spot.x, spot.y)
-  picked(tab)
+  point_to(tab, selector)
+  picked_row(tab)
 }
 
 test "in a coil of fourteen cells, each rivet picks its own cell, and is the one that's dragged" {
@@ -45,7 +45,7 @@ test "in a coil of fourteen cells, each rivet picks its own cell, and is the one
 test "on errand 20's own answer, each rivet picks its own cell" {
   set_time_limit(120s)
   tab = open_with_dogs_staying()
-  pick(tab, 20)
+  go_to_errand(tab, 20)
   for _ in 0..4 { tab.click("Hint") }
   tab.click("Shoot up")
   wait(2s)
@@ -75,10 +75,6 @@ fn boxes_of(tab: BrowserTab, selector: Str) -> List<BoundingBox> {
   boxes.map(box => BoundingBox { ..box, x: box.x - scene.x, y: box.y - scene.y })
 }
 
-fn middle_of(box: BoundingBox) -> Spot {
-  Spot { x: box.x + box.width / 2.0, y: box.y + box.height / 2.0 }
-}
-
 // With room for the ink.
 fn is_in(spot: Spot, box: BoundingBox) -> Bool {
   box.overlaps(BoundingBox { x: spot.x - 8.0, y: spot.y - 8.0, width: 16.0, height: 16.0 })
@@ -90,7 +86,7 @@ fn rivets_of(tab: BrowserTab, owner: Str) -> List<Rivet> {
   scale = min(stage.width / view_box[2], stage.height / view_box[3])
   lines = strips(tab, owner.lower_ascii())
   (length, gap) = (lines[0].length(), lines[0].from.distance_to(lines[lines.size / 2].from))
-  group = if owner == "Legs" { ".pins:last-child" } else { ".pins:not(:last-child)" }
+  group = if owner == "Legs" { leg_pins } else { leash_pins }
   head = numbers_in(tab, "{group} .pin:first-child .head", "r")[0] + 1.5
   reach = max(min((length * length - gap * gap).sqrt() / 2.0, 28.0), head)
   middles = boxes_of(tab, "{group} .head").map(middle_of)
@@ -120,7 +116,9 @@ fn open_tangle(leash: Str, edit rng: random.Rng) -> BrowserTab {
 }
 
 // The linkage that's on the workbench and its picked cell, as in "Bean 5".
-fn on_bench(tab: BrowserTab) -> Text { "{tab.texts(css("[aria-selected=true]"))[0]} {picked(tab)}" }
+fn on_bench(tab: BrowserTab) -> Text {
+  "{tab.texts(css("[aria-selected=true]"))[0]} {picked_row(tab)}"
+}
 
 // Pointing picks a cell only of the linkage that's on the workbench. A press brings its own there.
 fn expect_to_get(tab: BrowserTab, spot: Spot, rivet: Rivet, leash: Str, by_finger: Bool) {
@@ -184,7 +182,7 @@ test "Bean can be led by his face from behind a cell, whose rivet can still be d
   pull(tab, face, -60.0)
   wait(1s)
   expect place_of(tab, ".dog.bean").x < hanging.x - 20.0
-  expect center_of(tab, ".dog.bean .target").x.is_near(start.x - 60.0, 5.0)
+  expect center_of(tab, body_of("bean")).x.is_near(start.x - 60.0, 5.0)
   tab.pointer_up()
   expect tab.stored(:local, "design") == `{"legs":[0,0,-2,0,0,2]}`
 
@@ -199,8 +197,8 @@ const pieces: List<(Text, Text)> = [
   (".dog.frank", ":is(circle, rect):not(.target, .ring)"),
   (".dog.fifi", ":is(circle, rect):not(.target, .ring)"),
   (".dog.bean", ":is(circle, rect):not(.target, .ring)"),
-  (".handle:not(.left)", ".ring.outline"),
-  (".handle.left", ".ring.outline"),
+  (right_handle, ".ring.outline"),
+  (left_handle, ".ring.outline"),
 ]
 
 // The spots where a piece can be seen, clear of those in front and of every rivet's head. The ones
@@ -220,26 +218,26 @@ fn spots_on(tab: BrowserTab, index: Int, rivets: [Rivet]) -> List<Spot> {
 
 fn expect_to_take(tab: BrowserTab, spot: Spot, piece: Str, by_finger: Bool) {
   (saved, squeeze) = (tab.stored(:local, "design"), tab.value("Squeeze the handles"))
-  inward = if piece == ".handle.left" { 15.0 } else { -15.0 }
+  inward = if piece == left_handle { 15.0 } else { -15.0 }
   if by_finger {
     tab.finger_down(css(".scene"), spot.x, spot.y)
     tab.finger_move(css(".scene"), spot.x + inward, spot.y)
   } else {
     tab.point_at(css(".scene"), spot.x, spot.y)
-    expect picked(tab) == ""
+    expect picked_row(tab) == ""
     tab.pointer_down()
     tab.point_at(css(".scene"), spot.x + inward, spot.y)
   }
 
   wait(50ms)
   is_dog = piece.starts_with(".dog")
-  expect picked(tab) == "" and tab.stored(:local, "design") == saved
+  expect picked_row(tab) == "" and tab.stored(:local, "design") == saved
   expect tab.count(css(".tugging")) == tab.count(css("{piece}.tugging"))
   expect tab.count(css(".tugging")) == if is_dog { 1 } else { 0 }
   expect (tab.value("Squeeze the handles") == squeeze) == is_dog
   if by_finger { tab.finger_up() } else { tab.pointer_up() }
   tab.type("Squeeze the handles", squeeze)
-  tab.hover(css("h1"))
+  point_away(tab)
   wait(500ms)
 }
 

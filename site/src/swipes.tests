@@ -1,8 +1,9 @@
 // Fingers on the sliders of a phone, where the page scrolls under the scene.
 import random
 import test_tabs { BrowserTab, css, wait }
+import ./bench { shifts, shoot_up }
 import ./drawing { strips }
-import ./outings { commentary, pick, shifts, shoot_up }
+import ./outings { commentary, go_to_errand }
 import ./ruler { FakeRuler, Ruler }
 import ./visits { open_phone }
 
@@ -52,7 +53,7 @@ test "a swipe up from a slider only scrolls, and a sideways drag is saved as one
 test "a swipe up from a rivet's slider doesn't end a run" {
   set_time_limit(120s)
   tab = open_phone(frame_rate: 10)
-  pick(tab, 2)
+  go_to_errand(tab, 2)
   shoot_up(tab)
   expect commentary(tab) == "1 of 2 balls fetched"
   swipe_up(tab, "Rivet 3")
@@ -160,7 +161,7 @@ fn picks(tab: BrowserTab) -> Text {
 test "a tapped slider's cell stays picked while I scroll down to the close-up" {
   set_time_limit(120s)
   tab = open_phone(frame_rate: 10)
-  pick(tab, 2)
+  go_to_errand(tab, 2)
   _ = touch(tab, "Rivet 14", 0.5)
   tab.finger_up()
   wait(200ms)

@@ -1,5 +1,5 @@
 import test_tabs { BrowserTab, css, open_blank_tab, wait }
-import ./outings { leave_rows }
+import ./bench { leave_rows }
 import ./ruler { FakeRuler, Ruler }
 import ./visits { open_slowly }
 

@@ -1,13 +1,12 @@
 import json
 import random
 import test_tabs { BrowserTab, css, open_tab, wait }
+import ./bench { shifts }
 import ./drawing { drawn_notches, expect_close_up_of, expect_sound, place_of, strips }
 import ./ruler { FakeRuler, Ruler }
 import ./visits { open_slowly, open_snug }
 
 with test_tabs, Ruler = FakeRuler {}
-
-fn shifts(tab: BrowserTab) -> Text { tab.texts(css(".notch")).join(" ") }
 
 test "a rivet that's moved off center curves the legs, and its cell becomes the one that stops them" {
   tab = open_snug()

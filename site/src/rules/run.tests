@@ -85,7 +85,7 @@ test "a squeeze that comes right after a rivet is moved is a run, and keeps to t
   expect rig.wins == 1
 }
 
-// The ticket's rules, applied to the toy's own hand as it creeps along. It knows of no trail.
+// The rules of a run, applied to the toy's own hand as it creeps along. It knows of no trail.
 data Model { errand: Errand, fetched: List<Bool>, is_stung: Bool = false }
 
 fn Model.new(errand: Errand) -> Model { Model { errand, fetched: errand.balls.map(_ => false) } }
