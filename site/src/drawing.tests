@@ -142,6 +142,45 @@ fn on_screen(tab: BrowserTab, svg: Str, lines: [Line]) -> Text {
   ends.map(end => "{x + end.x * scale} {y - end.y * scale}").join(" ")
 }
 
+// The ends of a path's lines, and ten spots along each of its curves.
+pub fn trace_path(path: Str) -> List<Spot> {
+  var spots = List<Spot>(), command = "", numbers = List<F64>()
+  for word in path.words() {
+    if word.to_float() is some(value) { numbers.push(value) } else { command = word }
+    from = spots.last() else Spot { x: 0.0, y: 0.0 }
+    spots += match (command[..], numbers[..]) {
+      ("M" | "L", [x, y]) => [Spot { x, y }]
+      ("H", [x]) => [Spot { x, y: from.y }]
+      ("Q", [bend_x, bend_y, x, y]) => List.filled_by(10, step => {
+        share = F64(step + 1) / 10.0
+        Spot { x: curve(from.x, bend_x, x, share), y: curve(from.y, bend_y, y, share) }
+      })
+      ("M" | "L" | "H" | "Q" | "Z", _) => continue
+      else => panic("can't trace {command}")
+    }
+
+    numbers.clear()
+  }
+
+  spots
+}
+
+fn curve(from: F64, bend: F64, to: F64, share: F64) -> F64 {
+  (1.0 - share) * (from + share * (2.0 * bend - from)) + share * share * to
+}
+
+// How far the sole of his shoe is above the pavement. His ankle has to be 20 mm above that.
+pub fn shoe_height(tab: BrowserTab) -> F64 {
+  shoe = ".walker > :nth-child(2)"
+  sole = trace_path(tab.attribute(css("{shoe} .cream"), "d") else "").map(spot => spot.y).min()
+  height = place_of(tab, shoe).y + (sole else panic("his shoe has no sole"))
+  expect lines_in(tab, "#legs .back .edge")[0].from.y.is_near(height + 20.0, 1e-9)
+  height
+}
+
+// How far his body is turned counterclockwise, in radians.
+pub fn tilt_of(tab: BrowserTab) -> F64 { numbers_in(tab, "#body", "transform")[2].to_radians() }
+
 pub fn head_of(tab: BrowserTab) -> Spot { on_body(tab, 4.0, 96.0) }
 pub fn front_hand_of(tab: BrowserTab) -> Spot { on_body(tab, 72.0, 48.0) }
 

@@ -1,8 +1,6 @@
 import test_tabs { BrowserTab, css, wait }
 import ./drawing { expect_sound, place_of }
-import ./gestures {
-  body_of, center_of, leash_rivet, left_handle, leg_rivet, point_to, pull, right_handle, ring_of,
-}
+import ./gestures { body_of, center_of, leash_rivet, left_handle, leg_rivet, point_to, pull, right_handle, ring_of }
 import ./ruler { FakeRuler, Ruler }
 import ./visits { open_slowly, open_still, open_tablet }
 

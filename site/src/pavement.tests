@@ -2,7 +2,9 @@
 import json
 import random
 import test_tabs { BrowserTab, css, wait }
-import ./drawing { Spot, expect_tied, numbers_in, place_of, strips }
+import ./drawing {
+  Spot, expect_tied, numbers_in, place_of, shoe_height, strips, tilt_of, trace_path,
+}
 import ./ruler { FakeRuler, Ruler }
 import ./rules/design { Design, Notch, Notches, Play }
 import ./visits { open_slowly }
@@ -19,33 +21,6 @@ const half_strip = 6.0
 data Dab { part: Text, spot: Spot, radius: F64 }
 
 fn number(tab: BrowserTab, shape: Str, name: Str) -> F64 { numbers_in(tab, shape, name)[0] }
-
-// The ends of a path's lines, and ten spots along each of its curves.
-fn trace_path(path: Str) -> List<Spot> {
-  var spots = List<Spot>(), command = "", numbers = List<F64>()
-  for word in path.words() {
-    if word.to_float() is some(value) { numbers.push(value) } else { command = word }
-    from = spots.last() else Spot { x: 0.0, y: 0.0 }
-    spots += match (command[..], numbers[..]) {
-      ("M" | "L", [x, y]) => [Spot { x, y }]
-      ("H", [x]) => [Spot { x, y: from.y }]
-      ("Q", [bend_x, bend_y, x, y]) => List.filled_by(10, step => {
-        share = F64(step + 1) / 10.0
-        Spot { x: curve(from.x, bend_x, x, share), y: curve(from.y, bend_y, y, share) }
-      })
-      ("M" | "L" | "H" | "Q" | "Z", _) => continue
-      else => panic("can't trace {command}")
-    }
-
-    numbers.clear()
-  }
-
-  spots
-}
-
-fn curve(from: F64, bend: F64, to: F64, share: F64) -> F64 {
-  (1.0 - share) * (from + share * (2.0 * bend - from)) + share * share * to
-}
 
 fn dabs_of(tab: BrowserTab, part: Str, shape: Str) -> List<Dab> {
   if tab.attribute(css(shape), "d") is some(path) {
@@ -87,14 +62,6 @@ fn read_body(tab: BrowserTab) -> List<Dab> {
   expect shapes == tab.count(css("#body *"))
   dabs
 }
-
-fn shoe_height(tab: BrowserTab) -> F64 {
-  shoe = ".walker > :nth-child(2)"
-  sole = trace_path(tab.attribute(css("{shoe} .cream"), "d") else "").map(spot => spot.y).min()
-  place_of(tab, shoe).y + (sole else panic("his shoe has no sole"))
-}
-
-fn tilt_of(tab: BrowserTab) -> F64 { numbers_in(tab, "#body", "transform")[2].to_radians() }
 
 // The part that each dab belongs to, and how far it is above the pavement.
 fn heights_of(tab: BrowserTab, body: [Dab]) -> List<(Text, F64)> {

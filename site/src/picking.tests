@@ -1,9 +1,7 @@
 // Picking a cell by its row, its slider or its rivet.
 import test_tabs { BoundingBox, BrowserTab, css, wait }
 import ./bench { fold_flat, row, shifts, shoot_up }
-import ./drawing {
-  close_up_strips, crossing_angles, drawn_notches, expect_sound, picked_strips, strips,
-}
+import ./drawing { close_up_strips, crossing_angles, drawn_notches, expect_sound, picked_strips, strips }
 import ./gestures { center_of, leash_rivet, leg_rivet, point_away, point_to, pull }
 import ./outings { commentary, open_bent_errand }
 import ./ruler { FakeRuler, Ruler }

@@ -1,6 +1,6 @@
 // How the toy comes to rest when Dogs tug is off, measured from what the page draws.
 import test_tabs { BrowserTab, css, wait }
-import ./drawing { Spot, head_of, numbers_in, place_of, strips }
+import ./drawing { Spot, head_of, numbers_in, place_of, shoe_height, strips, tilt_of }
 import ./ruler { FakeRuler, Ruler }
 import ./visits { open_slowly }
 
@@ -63,9 +63,6 @@ test "no endless animation plays on a toy that's at rest, even with a dog dangli
   expect selectors.filter(selector => tab.count(css(selector)) > 0) == []
 }
 
-fn shoe_height(tab: BrowserTab) -> F64 { strips(tab, "legs")[0].from.y - 20.0 }
-fn tilt(tab: BrowserTab) -> F64 { numbers_in(tab, "#body", "transform")[2] }
-
 // Presses the buttons with Dogs tug off, shoots him up, and waits until he's still.
 fn open_shot_up(buttons: [Text], play: Int) -> BrowserTab {
   tab = open_slowly()
@@ -82,19 +79,19 @@ test "on seven loose, curled cells he bows with his shoes down, and doesn't win 
   mirror: List<Text> = each([], ["Mirror"])
   tab = open_shot_up(["Add a cell", "Curl"] + mirror, each(3, 15))
   if tab.is_enabled("Reset stunts") { tab.click("Reset stunts") }
-  upright = tilt(tab)
+  upright = tilt_of(tab)
   tab.click("Bow")
   var deepest = 0.0
   for _ in 0..400 {
     wait(50ms)
     expect shoe_height(tab) <= 3.0
-    deepest = max(deepest, upright - tilt(tab))
+    deepest = max(deepest, upright - tilt_of(tab))
   }
 
   expect not tab.texts(css(".stunts .done .title")).has("Heels up")
 
   // Unless he's mirrored, his hat is only a quarter of a millimeter up, so the bow ends at once.
-  expect if mirror.is_empty() { deepest < 1.0 } else { deepest > 1.2.to_degrees() }
+  expect if mirror.is_empty() { deepest < 1.0.to_radians() } else { deepest > 1.2 }
 }
 
 test "where there's room, a whole bow sways him over 30 cm with his shoes down, and he comes to rest" {
@@ -108,9 +105,9 @@ test "where there's room, a whole bow sways him over 30 cm with his shoes down, 
     sway = tab.texts(css("#sway"))[0].cut(' ').0.to_int() else panic("the sway isn't a number")
     [left_x, left_y, _, _, right_x, right_y] =
       numbers_in(tab, ".shorts.outline", "d") else panic("his shorts have three corners")
-    waist = (right_y - left_y).atan2(right_x - left_x).to_degrees()
-    (widest, deepest) = (max(widest, sway), max(deepest, waist - tilt(tab)))
+    waist = (right_y - left_y).atan2(right_x - left_x)
+    (widest, deepest) = (max(widest, sway), max(deepest, waist - tilt_of(tab)))
   }
 
-  expect widest > 30 and deepest.is_near(1.2.to_degrees(), 0.1) and movement(tab, 5) <= 1.0
+  expect widest > 30 and deepest.is_near(1.2, 0.1.to_radians()) and movement(tab, 5) <= 1.0
 }
