@@ -1,4 +1,4 @@
-import test_tabs { BrowserTab, becomes_true, css, open_tab, wait }
+import test_tabs { BrowserTab, becomes_true, css, open_blank_tab, open_tab, wait }
 import ./drawing { crossing_angles, expect_sound, expect_tied, head_of, place_of, strips }
 import ./outings { go_to_errand }
 import ./ruler { FakeRuler }
@@ -108,6 +108,21 @@ test "the dogs tug until they're switched off" {
   rest = place_of(tab, ".dog.frank").x
   wait(2s)
   expect place_of(tab, ".dog.frank").x.is_near(rest, 2.0) and tab.count(css(".tugging")) == 0
+}
+
+test "where the browser asks for reduced motion, the dogs stay until they're switched on" {
+  set_time_limit(120s)
+  tab = open_blank_tab()
+  tab.set_reduced_motion(true)
+  tab.resize(1366, 768)
+  tab.visit("/")
+  tab.set_frame_rate(20)
+  wait(2s)
+  rest = place_of(tab, ".dog.frank")
+  wait(2s)
+  expect not tab.is_checked("Dogs tug") and place_of(tab, ".dog.frank").distance_to(rest) <= 1.0
+  tab.click("Dogs tug")
+  expect becomes_true(3s, () => place_of(tab, ".dog.frank").distance_to(rest) > 50.0)
 }
 
 test "the page fits a phone, and the scene stays in view while the workbench is used" {

@@ -1,6 +1,6 @@
 // The workbench on an errand.
 import test_tabs { css, open_tab, wait }
-import ./bench { leave_rows, shifts }
+import ./bench { leave_rows, shifts, shoot_up }
 import ./drawing { expect_sound, head_of, place_of, strips }
 import ./gestures { leg_rivet, pull }
 import ./outings { go_to_errand, open_errand }
@@ -49,6 +49,23 @@ test "he starts an errand folded flat and upright, even from the middle of a sho
     expect tab.texts(css("#travel")) == ["from a 0.0 cm squeeze"] and head_of(tab).x == 4.0
     wait(500ms)
   }
+}
+
+test "choosing the errand that he's on folds him flat, and its Undo only goes once he leaves" {
+  tab = open_slowly()
+  tab.click("Show his reach")
+  go_to_errand(tab, 1)
+  tab.type("Rivet 2", "-3")
+  shoot_up(tab)
+  go_to_errand(tab, 1)
+  expect tab.texts(css("#travel")) == ["from a 0.0 cm squeeze"]
+  expect tab.value("Squeeze the handles") == "0"
+  expect tab.value("Rivet 2") == "-3" and tab.is_enabled("Undo")
+
+  tab.click("Leave errand")
+  expect tab.count(css("#trail")) == 1
+  go_to_errand(tab, 1)
+  expect tab.value("Rivet 2") == "-3" and tab.is_disabled("Undo")
 }
 
 test "on an errand only the legs' rivets can be changed, nothing sways, and he can't bow" {

@@ -1,8 +1,10 @@
 import test_tabs { BrowserTab, css, wait }
 import ./drawing { expect_sound, place_of }
-import ./gestures { body_of, center_of, leash_rivet, left_handle, leg_rivet, point_to, pull, right_handle, ring_of }
+import ./gestures {
+  body_of, center_of, leash_rivet, left_handle, leg_rivet, point_to, pull, right_handle, ring_of,
+}
 import ./ruler { FakeRuler, Ruler }
-import ./visits { open_slowly, open_still, open_tablet }
+import ./visits { open_at_rest, open_slowly, open_still, open_tablet }
 
 with test_tabs, Ruler = FakeRuler {}
 
@@ -65,6 +67,45 @@ test "a press on any side of either purple ring takes that handle, whichever dog
     tab.click("Fold flat")
     wait(200ms)
   }
+}
+
+// test/mouse.py checks the ring's color here.
+test "either handle can be squeezed from just outside its ring" {
+  set_time_limit(120s)
+  (handle, inward) = each((left_handle, 1.0), (right_handle, -1.0))
+  tab = open_at_rest()
+  middle = center_of(tab, ring_of(handle))
+  tab.point_at(css(".scene"), middle.x, middle.y + 28.0)
+  expect tab.count(css(".handle:hover")) == 0
+  tab.pointer_down()
+  tab.point_at(css(".scene"), middle.x + 15.0 * inward, middle.y + 28.0)
+  expect tab.value("Squeeze the handles") == "35"
+}
+
+test "a handle is let go when the window loses the focus" {
+  set_time_limit(120s)
+  tab = open_at_rest()
+  start = center_of(tab, ring_of(left_handle))
+  pull(tab, ring_of(left_handle), 30.0)
+  expect tab.value("Squeeze the handles") == "45"
+
+  // A tab that's hidden loses the focus.
+  tab.hide()
+  tab.show()
+  tab.point_at(css(".scene"), start.x + 60.0, start.y)
+  expect tab.value("Squeeze the handles") == "45"
+}
+
+test "a second finger on the other handle takes over from the first" {
+  set_time_limit(120s)
+  tab = open_at_rest(has_touch_screen: true)
+  (left, right) = (center_of(tab, ring_of(left_handle)), center_of(tab, ring_of(right_handle)))
+  tab.finger_down(css(".scene"), left.x, left.y, finger: 1)
+  tab.finger_down(css(".scene"), right.x, right.y, finger: 2)
+  tab.finger_move(css(".scene"), left.x + 60.0, left.y, finger: 1)
+  expect tab.value("Squeeze the handles") == "25"
+  tab.finger_move(css(".scene"), right.x - 30.0, right.y, finger: 2)
+  expect tab.value("Squeeze the handles") == "45"
 }
 
 test "a touch that's interrupted lets go of the handle" {

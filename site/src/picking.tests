@@ -1,11 +1,13 @@
 // Picking a cell by its row, its slider or its rivet.
 import test_tabs { BoundingBox, BrowserTab, css, wait }
 import ./bench { fold_flat, row, shifts, shoot_up }
-import ./drawing { close_up_strips, crossing_angles, drawn_notches, expect_sound, picked_strips, strips }
-import ./gestures { center_of, leash_rivet, leg_rivet, point_away, point_to, pull }
+import ./drawing {
+  close_up_strips, crossing_angles, drawn_notches, expect_sound, picked_strips, strips,
+}
+import ./gestures { center_of, leash_rivet, leg_rivet, middle_of, point_away, point_to, pull }
 import ./outings { commentary, open_bent_errand }
 import ./ruler { FakeRuler, Ruler }
-import ./visits { open_slowly, open_snug, open_still, open_tablet }
+import ./visits { open_at_rest, open_slowly, open_snug, open_still, open_tablet }
 
 with test_tabs, Ruler = FakeRuler {}
 
@@ -293,6 +295,31 @@ test "only a rivet of the linkage that's on the workbench picks a cell" {
   expect_picked(tab, 3)
   tab.press("right")
   expect_none_picked(tab)
+}
+
+// The rivets that show their arrows have to be just this one.
+fn expect_arrows_on(tab: BrowserTab, rivet: Str) {
+  [arrows] = tab.bounding_boxes(css(".arrows")) else panic("one rivet should have arrows")
+  expect middle_of(arrows).distance_to(middle_of(tab.bounding_box(css(rivet)))) < 1.0
+}
+
+test "a rivet shows its arrows when it's pointed at, and keeps them and the pick while it's held" {
+  set_time_limit(120s)
+  tab = open_at_rest()
+  tab.click("Frank")
+  point_to(tab, leg_rivet(3))
+  expect_arrows_on(tab, leg_rivet(3))
+  expect_none_picked(tab)
+
+  tab.pointer_down()
+  expect tab.is_visible("Rivets in his legs")
+  expect_picked(tab, 3)
+
+  tab.point_at(css(".scene"), center_of(tab, leg_rivet(3)).x, center_of(tab, leg_rivet(5)).y)
+  wait(200ms)
+  expect_arrows_on(tab, leg_rivet(3))
+  expect_picked(tab, 3)
+  expect shifts(tab) == "+2% 0 0 −1% 0 0"
 }
 
 test "a leash's cell stops being picked when it leaves the workbench, even if its rivet is held" {

@@ -4,7 +4,10 @@ import random
 import test_tabs { BoundingBox, BrowserTab, css, wait }
 import ./bench { picked_row, shifts }
 import ./drawing { Spot, numbers_in, place_of, strips }
-import ./gestures { body_of, center_of, leash_pins, leash_rivet, left_handle, leg_pins, leg_rivet, point_away, point_to, pull, right_handle }
+import ./gestures {
+  body_of, center_of, leash_pins, leash_rivet, left_handle, leg_pins, leg_rivet, middle_of,
+  point_away, point_to, pull, right_handle,
+}
 import ./outings { go_to_errand }
 import ./ruler { FakeRuler, Ruler }
 import ./rules/design { Design, Notch, Notches }

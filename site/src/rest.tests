@@ -94,6 +94,18 @@ test "on seven loose, curled cells he bows with his shoes down, and doesn't win 
   expect if mirror.is_empty() { deepest < 1.0.to_radians() } else { deepest > 1.2 }
 }
 
+test "after a bow that couldn't lift him, a change of design still can" {
+  set_time_limit(120s)
+  tab = open_shot_up(["Add a cell", "Curl"], 3)
+  expect shoe_height(tab) == 0.0
+  tab.click("Bow")
+  wait(3s)
+  tab.click("Add a cell")
+  tab.type("Rivet 8", "3")
+  wait(20s)
+  expect shoe_height(tab).is_near(109.0, 3.0) and tab.texts(css("#height")) == ["41 cm tall"]
+}
+
 test "where there's room, a whole bow sways him over 30 cm with his shoes down, and he comes to rest" {
   set_time_limit(120s)
   tab = open_shot_up([], 15)

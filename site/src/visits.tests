@@ -1,5 +1,5 @@
 // Helpers that open the page, as on a first visit.
-import test_tabs { BrowserTab, open_blank_tab, open_tab }
+import test_tabs { BrowserTab, open_blank_tab, open_tab, wait }
 
 // Every frame has to be run, so a test is quicker with fewer of them. Below 20 a second, the toy
 // goes in slow motion.
@@ -36,6 +36,15 @@ pub fn open_in_window(
   tab.resize(width, height)
   tab.visit("/")
   tab.set_frame_rate(frame_rate)
+  tab
+}
+
+// He's at rest on snug rivets in a laptop's window, with the squeeze at its starting 25.
+pub fn open_at_rest(has_touch_screen: Bool = false) -> BrowserTab {
+  tab = open_in_window(1366, 768, has_touch_screen: has_touch_screen)
+  tab.type("Loosen every rivet", "0")
+  tab.click("Dogs tug")
+  wait(3s)
   tab
 }
 
