@@ -15,7 +15,7 @@ import threading
 
 RINGS = {
     "left": ".handle.left .ring:not(.outline)",
-    "right": ".handle:not(.left) .ring:not(.outline)",
+    "right": ".handle.right .ring:not(.outline)",
 }
 PURPLE, LIGHT_PURPLE = "rgb(109, 75, 196)", "rgb(150, 119, 230)"
 BUTTON_MASKS = {"none": 0, "left": 1, "right": 2}

@@ -6,14 +6,14 @@ import ./drawing { Spot }
 pub const leg_pins = ".pins:last-child"
 pub const leash_pins = ".pins:not(:last-child)"
 pub const left_handle = ".handle.left"
-pub const right_handle = ".handle:not(.left)"
+pub const right_handle = ".handle.right"
 
 pub fn leg_rivet(number: Int) -> Text { "{leg_pins} .pin:nth-child({number}) .head" }
 pub fn leash_rivet(number: Int) -> Text { "{leash_pins} .pin:nth-child({number}) .head" }
 
 // These two have their middles in the middle of a handle's ring, and on a dog's body.
 pub fn ring_of(handle: Str) -> Text { "{handle} .ring:not(.outline)" }
-pub fn body_of(pup: Str) -> Text { ".dog.{pup} .target" }
+pub fn body_of(pup: Str) -> Text { ".dog.{pup} .surround" }
 
 pub fn middle_of(box: BoundingBox) -> Spot {
   Spot { x: box.x + box.width / 2.0, y: box.y + box.height / 2.0 }

@@ -1,10 +1,9 @@
 // Taking hold of things on the stage. The camera moves during a drag, so handles and rivets follow
 // how far the pointer has come on the screen, and not where it is in the street.
+import ./pieces { Piece, piece_under }
 import ./play
-import ./rules/design { Notch, Pup, most_notches }
-import ./rules/opening { Percent }
+import ./rules/design { Pup, most_notches }
 import ./rules/pick { Cue }
-import ./rules/pin { Pin }
 import ./rules/point { Point }
 import ./workshop
 
@@ -12,29 +11,16 @@ const pixels_per_percent = 1.5
 const pixels_per_notch = 7.0
 const millimeters_per_key = 40.0
 
-type Held = handle(inward: F64, from: Percent) | rivet(pin: Pin, from: Notch) | dog(Pup)
-
-data Grip { held: Held, pointer: Int, start: Point }
+// `start` is where the pointer was pressed, and `from` is the handle's percent or the rivet's notch
+// at that time.
+data Grip { piece: Piece, pointer: Int, start: Point, from: Int }
 
 var grip: Grip? = none
 
 // A rivet that's held picks its cell.
-pub live cues: List<Cue> = match @grip?.held {
-  some(:rivet(pin, _)) => [Cue { way: :drag, part: pin.part, cell: pin.cell }]
+pub live cues: List<Cue> = match @grip?.piece {
+  some(:rivet(pin)) => [Cue { way: :drag, part: pin.part, cell: pin.cell }]
   else => []
-}
-
-pub fn grab_handle(inward: F64, event: PointerEvent) { grab(:handle(inward, play.handles), event) }
-
-pub fn grab_rivet(pin: Pin, event: PointerEvent) {
-  notch = workshop.design.notches(pin.part).get(pin.cell) else return
-  workshop.select(pin.part)
-  grab(:rivet(pin, notch), event)
-}
-
-pub fn grab_dog(pup: Pup, event: PointerEvent) {
-  workshop.select(:leash(pup))
-  grab(:dog(pup), event)
 }
 
 // The arrow keys lead a dog from where he is, and he's held there until Escape.
@@ -54,11 +40,28 @@ pub fn steer_dog(pup: Pup, event: KeyEvent) {
   play.lead_dog(pup, play.toy.dogs[Int(pup)].ring + way * millimeters_per_key)
 }
 
-// A second finger takes over from the first.
-fn grab(held: Held, event: PointerEvent) {
+// The browser hands a finger's press to any nearby piece that it guesses was meant. That guess only
+// stands if the finger isn't right on one.
+pub fn press(guess: Piece?, event: PointerEvent) {
+  under = if event.touch { piece_under(event) } else { none }
+  piece = under else guess else return
+
+  // Any button brings a piece's linkage to the workbench, but only the main one takes hold of it.
+  var from = 0
+  match piece {
+    :handle(_) => from = play.handles
+    :dog(pup) => workshop.select(:leash(pup))
+    :rivet(pin) => {
+      from = workshop.design.notches(pin.part).get(pin.cell) else return
+      workshop.select(pin.part)
+    }
+  }
+
   if event.button != 0 { return }
+
+  // A second finger takes over from the first.
   release()
-  @grip = Grip { held, pointer: event.id, start: screen_point(event) }
+  @grip = Grip { piece, pointer: event.id, start: screen_point(event), from }
 }
 
 // The event has to be the stage's own, since a dog's place is measured from the stage's corner.
@@ -66,13 +69,13 @@ pub fn drag(event: PointerEvent) {
   current = @grip else return
   if current.pointer != event.id { return }
   moved = screen_point(event) - current.start
-  match current.held {
-    :handle(inward, from) => {
-      percent = F64(from) + moved.x * inward / pixels_per_percent
+  match current.piece {
+    :handle(side) => {
+      percent = F64(current.from) + moved.x * side.inward / pixels_per_percent
       play.set_handles(percent.round().to_int_clamped(0, 100))
     }
-    :rivet(pin, from) => {
-      notch = F64(from) + moved.dot(pin.across) / pixels_per_notch
+    :rivet(pin) => {
+      notch = F64(current.from) + moved.dot(pin.across) / pixels_per_notch
       workshop.set_notch(
         pin.part,
         pin.cell,

@@ -256,7 +256,8 @@ test "Tab reaches a control for everything that can be dragged, and the arrow ke
   tab = open_still()
   tab.click("Fold flat")
   wait(2s)
-  expect tab.count(css("#stage :not(.margin) > .target")) == tab.count(css(".handle, .pin, .dog"))
+  expect tab.count(css("#stage :not(.margin) > :is(.target, .surround)"))
+    == tab.count(css(".handle, .pin, .dog"))
 
   sliders =
     ["Squeeze the handles"] + List.filled_by(tab.count(css(".pin")), cell => "Rivet {cell + 1}")

@@ -193,10 +193,10 @@ test "Bean can be led by his face from behind a cell, whose rivet can still be d
 }
 
 // From back to front, with a selector for some shapes of each whose middles are surely on it.
-const pieces: List<(Text, Text)> = [
-  (".dog.frank", ":is(circle, rect):not(.target, .ring)"),
-  (".dog.fifi", ":is(circle, rect):not(.target, .ring)"),
-  (".dog.bean", ":is(circle, rect):not(.target, .ring)"),
+const dogs_and_handles: List<(Text, Text)> = [
+  (".dog.frank", ":is(circle, rect):not(.surround, .ring)"),
+  (".dog.fifi", ":is(circle, rect):not(.surround, .ring)"),
+  (".dog.bean", ":is(circle, rect):not(.surround, .ring)"),
   (right_handle, ".ring.outline"),
   (left_handle, ".ring.outline"),
 ]
@@ -204,9 +204,9 @@ const pieces: List<(Text, Text)> = [
 // The spots where a piece can be seen, clear of those in front and of every rivet's head. The ones
 // that are nearest to a rivet or to another piece come first.
 fn spots_on(tab: BrowserTab, index: Int, rivets: [Rivet]) -> List<Spot> {
-  (piece, solid) = pieces[index]
-  shapes = ":is(circle, ellipse, path, rect):not(.target)"
-  in_front = pieces[index + 1..].flat_map(other => boxes_of(tab, "{other.0} {shapes}"))
+  (piece, solid) = dogs_and_handles[index]
+  shapes = ":is(circle, ellipse, path, rect):not(.target, .surround)"
+  in_front = dogs_and_handles[index + 1..].flat_map(other => boxes_of(tab, "{other.0} {shapes}"))
   rivals = rivets.map(it => it.middle)
     + boxes_of(tab, ":is(.dog, .handle):not({piece}) .ring").map(middle_of)
   boxes_of(tab, "{piece} {solid}")
@@ -254,7 +254,7 @@ test "a press takes the dog or the handle that's drawn there, whatever else is n
   tab.store(:local, "design", json.encode(Design { legs, frank, fifi, bean, play: 0 }))
   tab.type("Squeeze the handles", "{squeeze}")
   wait(5s)
-  for index, (piece, _) in pieces {
+  for index, (piece, _) in dogs_and_handles {
     for by_finger in [false, true] {
       leash = ["Frank", "Fifi", "Bean"][index % 3]
       tab.click(leash)

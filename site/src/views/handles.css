@@ -5,5 +5,5 @@
 .ring.outline { stroke: var(--ink); stroke-width: 14 }
 .handle:hover .ring:not(.outline),
 .margin.left:hover ~ .handle.left .ring:not(.outline),
-.margin:not(.left):hover ~ .handle:not(.left) .ring:not(.outline) { stroke: #9677e6 }
+.margin.right:hover ~ .handle.right .ring:not(.outline) { stroke: #9677e6 }
 .target, .margin { pointer-events: all }

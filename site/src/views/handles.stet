@@ -1,52 +1,44 @@
 // The two handles, which are fixed to the feet of the lowest strips as they are on scissors.
-import ../pointing
+import ../pieces { Side }
 import ../rules/linkage { Linkage }
-import ../rules/strip { Strip }
+import ./grabbable { Grabbable }
 import ./svg { placement }
 
 pub view Handles(legs: Linkage) {
-  <Handle strip={legs.cells[0].from_right} inward={-1.0}/>
-  <Handle strip={legs.cells[0].from_left} inward={1.0}/>
+  <Handle side={:right} transform={fixed_to(legs, :right)}/>
+  <Handle side={:left} transform={fixed_to(legs, :left)}/>
 }
 
 pub view HandleMargins(legs: Linkage) {
-  <Margin strip={legs.cells[0].from_right} inward={-1.0}/>
-  <Margin strip={legs.cells[0].from_left} inward={1.0}/>
+  <Margin side={:right} transform={fixed_to(legs, :right)}/>
+  <Margin side={:left} transform={fixed_to(legs, :left)}/>
 }
 
-// `inward` is the way along x that squeezes this handle.
-view Handle(strip: Strip, inward: F64) {
+view Handle(side: Side, transform: Str) {
   shank = "M 0 0 H 52 Q 74 0 92 14"
 
-  <g
-    class="handle"
-    class.left={inward > 0.0}
-    transform={fixed_to(strip, inward)}
-    on.pointerdown={pointing.press(:handle(inward), event)}
-    on.pointermove={}
-  >
+  <Grabbable piece={:handle(side)} class="handle {side.name}" transform={transform}>
     <path class="shank outline" d={shank}/>
     <path class="shank" d={shank}/>
     <ellipse class="ring outline" cx="116" cy="22" rx="26" ry="19"/>
     <ellipse class="ring" cx="116" cy="22" rx="26" ry="19"/>
     // The hole in the ring is part of the handle, even with a dog behind it.
     <ellipse class="target" cx="116" cy="22" rx="26" ry="19"/>
-  </g>
+  </Grabbable>
 }
 
-view Margin(strip: Strip, inward: F64) {
-  <circle
-    class="margin"
-    class.left={inward > 0.0}
-    transform={fixed_to(strip, inward)}
-    cx="112"
-    cy="22"
-    r="44"
-    on.pointerdown={pointing.press(:handle(inward), event)}
-    on.pointermove={}
-  />
+view Margin(side: Side, transform: Str) {
+  <Grabbable
+    piece={:handle(side)}
+    is_margin={true}
+    class="margin {side.name}"
+    transform={transform}
+  >
+    <circle cx="112" cy="22" r="44"/>
+  </Grabbable>
 }
 
-fn fixed_to(strip: Strip, inward: F64) -> Text {
-  "{placement(strip.foot, (strip.foot - strip.head).angle())} scale(1 {inward})"
+fn fixed_to(legs: Linkage, side: Side) -> Text {
+  strip = if side == :left { legs.cells[0].from_left } else { legs.cells[0].from_right }
+  "{placement(strip.foot, (strip.foot - strip.head).angle())} scale(1 {side.inward})"
 }

@@ -1,19 +1,20 @@
 // A ring around each center rivet that can be dragged along its slots.
 import ../grip
+import ../pieces { rivet_label, rivet_pressed }
 import ../pointing
 import ../rules/pin { Pin, half_ink }
 import ./svg { placement }
 
 pub view Pins() {
   <Catcher>
-    if not pointing.leash_pins.is_empty() { <Heads pins={pointing.leash_pins}/> }
-    <Heads pins={pointing.leg_pins}/>
+    if not pieces.leash_pins.is_empty() { <Heads pins={pieces.leash_pins}/> }
+    <Heads pins={pieces.leg_pins}/>
   </Catcher>
 }
 
 pub view PinMargins() {
   <Catcher>
-    for index, pin in pointing.pins key index {
+    for index, pin in pieces.pins key index {
       <circle class="margin" transform={placement(pin.place)} r={pin.reach.to_fixed(1)}/>
     }
   </Catcher>
@@ -22,7 +23,8 @@ pub view PinMargins() {
 view Catcher(children: view()) {
   <g
     class="catcher"
-    on.pointerdown={pointing.press(:rivet, event)}
+    data-piece={rivet_label}
+    on.pointerdown={grip.press(rivet_pressed(event), event)}
     on.pointerenter={pointing.follow(event)}
     on.pointermove={pointing.follow(event)}
     on.pointerleave={pointing.forget(event)}

@@ -3,10 +3,10 @@
 .dog { stroke: var(--ink); stroke-width: 2; stroke-linejoin: round; stroke-linecap: round }
 .leadable { cursor: grab }
 .leadable:active { cursor: grabbing }
-.target { fill: none; stroke: none; pointer-events: none }
-.margin .target { pointer-events: all }
+.surround { fill: none; stroke: none; pointer-events: none }
+.margin .surround { pointer-events: all }
 .leadable:focus { outline: none }
-.leadable:focus-visible .target { stroke: #6d4bc4; stroke-width: 3px; vector-effect: non-scaling-stroke }
+.leadable:focus-visible .surround { stroke: #6d4bc4; stroke-width: 3px; vector-effect: non-scaling-stroke }
 .frank { --fur: #c9733c; --patch: #8a4522 }
 .fifi { --fur: #f7dfe4; --patch: #fffafb }
 .bean { --fur: #ecd0a0; --patch: #6a5550 }

@@ -1,9 +1,9 @@
 // Draws the dogs. Each faces right, stands on y = 0, and has its harness at x = 0.
 import ../grip
 import ../play
-import ../pointing
 import ../rules/dog { Dog, ring_height }
 import ../rules/linkage { Linkage }
+import ./grabbable { Grabbable }
 import ./lattice { Lattice }
 import ./svg { path_through, placement }
 
@@ -53,21 +53,24 @@ pub view ToyDog(dog: Dog) {
 }
 
 // A press here takes the focus, as one on the dog does, so that the arrow keys can go on from it.
-pub view DogMargin(dog: Dog) { <Leadable dog={dog} class="margin" tabindex="-1"/> }
+pub view DogMargin(dog: Dog) {
+  <Leadable dog={dog} is_margin={true} class="margin" tabindex="-1"/>
+}
 
-view Leadable(dog: Dog, children: view(), ...g) {
-  <g
+view Leadable(dog: Dog, is_margin: Bool = false, children: view(), ...g) {
+  <Grabbable
+    piece={:dog(dog.pup)}
+    is_margin={is_margin}
     class="leadable"
     ...
     transform={placement(dog.ring)}
-    on.pointerdown={pointing.press(:dog(dog.pup), event)}
-    on.pointermove={}
     on.keydown={grip.steer_dog(dog.pup, event)}
     on.blur={play.release_dog()}
   >
-    <circle class="target" cy="-18" r="52"/>
+    // This shows when he has the keyboard's focus. In his margin, it's also what takes a press.
+    <circle class="surround" cy="-18" r="52"/>
     children()
-  </g>
+  </Grabbable>
 }
 
 view Dachshund() {
