@@ -1,9 +1,11 @@
+// Dragging the pieces on the stage, and leading a dog with the keys.
 import test_tabs { BrowserTab, css, wait }
 import ./drawing { expect_sound, place_of }
 import ./gestures {
   body_of, center_of, leash_rivet, left_handle, leg_rivet, point_to, pull, right_handle, ring_of,
 }
 import ./ruler { FakeRuler, Ruler }
+import ./rules/design { Pup }
 import ./visits { open_at_rest, open_slowly, open_still, open_tablet }
 
 with test_tabs, Ruler = FakeRuler {}

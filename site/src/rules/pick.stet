@@ -9,10 +9,21 @@ must not panic
 // From the weakest to the strongest.
 pub type Way = focus | pointer | drag
 
-// One sign of interest in a cell. `pointer` tells a mouse and several fingers apart.
-pub data Cue { way: Way, part: Part, cell: Size, pointer: Int = 0 }
+// One sign of interest in a cell, by way of its row or else its rivet on the stage. `pointer` tells
+// a mouse and several fingers apart.
+pub data Cue { way: Way, part: Part, cell: Size, pointer: Int = 0, is_on_stage: Bool = false }
 
-fn Cue.is_for(self, part: Part, cell_count: Size) -> Bool { @part == part and @cell < cell_count }
+pub fn Cue.is_for(self, part: Part, cell_count: Size) -> Bool {
+  @part == part and @cell < cell_count
+}
+
+fn Cue.outranks(self, other: Cue) -> Bool { Int(@way) > Int(other.way) }
+
+// The cues whose rivets show their arrows. Unlike a picked cell, those can be in any linkage.
+pub fn lit_by(cues: [Cue]) -> List<Cue> {
+  on_stage = cues.filter(cue => cue.is_on_stage)
+  on_stage.filter(cue => not on_stage.any(rival => rival.outranks(cue)))
+}
 
 pub data Picked { cell: Size, cross: Cross, shift: Shift }
 
@@ -53,7 +64,7 @@ fn picked_cell(cues: [Cue], part: Part, cell_count: Size) -> Size? {
     }
 
     if not cue.is_for(part, cell_count) { continue }
-    if best is some(rival) and Int(rival.way) > Int(cue.way) { continue }
+    if best is some(rival) and rival.outranks(cue) { continue }
     best = cue
   }
 

@@ -19,3 +19,12 @@ test "a cue for another linkage, or for a cell that has gone, gives way to a wea
   expect picked_cell([focus, Cue { ..drag, part: :legs }], :leash(:frank), 7) == 1
   expect picked_cell([drag], :legs, 7) is none
 }
+
+test "a held rivet is the only one that's lit, and no row lights a rivet or puts one out" {
+  row = Cue { way: :drag, part: :legs, cell: 1 }
+  pointed = Cue { way: :pointer, part: :legs, cell: 2, is_on_stage: true }
+  on_leash = Cue { ..pointed, part: :leash(:bean) }
+  held = Cue { ..pointed, way: :drag, cell: 4 }
+  expect lit_by([row]) == [] and lit_by([pointed, on_leash, row]) == [pointed, on_leash]
+  expect lit_by([pointed, row, held]) == [held]
+}

@@ -1,6 +1,6 @@
 // A slider for each rivet of the linkage that's being worked on.
 import icons { Icon }
-import ../picking
+import ../pointers
 import ../rules/cell { crossing_degrees }
 import ../rules/design { Notch, Notches, Part, most_notches }
 import ../rules/linkage { Linkage }
@@ -71,9 +71,9 @@ view Row(cell: Size, notch: Notch, linkage: Linkage) {
   <li
     class.tightest={@is_tightest}
     class.stopped={@is_tightest and linkage.opening.is_stopped}
-    class.picked={picking.cell == cell}
-    on.pointerenter={picking.arrive(cue(:pointer, pointer: event.id), event)}
-    on.pointerleave={picking.end(cue(:pointer, pointer: event.id))}
+    class.picked={pointers.picked_cell == cell}
+    on.pointerenter={pointers.land_on_row(cue(:pointer, pointer: event.id), event)}
+    on.pointerleave={pointers.end_on_row(cue(:pointer, pointer: event.id))}
   >
     <span class="cell">{cell + 1}</span>
     <Slider
@@ -84,12 +84,14 @@ view Row(cell: Size, notch: Notch, linkage: Linkage) {
       position={notch}
       on.slide={if Notch.of(value) is some(it) { workshop.set_notch(workshop.part, cell, it) }}
       on.finish={workshop.end_slide()}
-      on.pointerdown={if event.button == 0 { picking.arrive(cue(:drag, pointer: event.id), event) }}
-      on.grab={picking.begin(cue(:drag, pointer: value))}
-      on.pointerup={picking.end(cue(:drag, pointer: event.id))}
-      on.pointercancel={picking.end(cue(:drag, pointer: event.id))}
-      on.focus={picking.begin(cue(:focus))}
-      on.blur={picking.end(cue(:focus))}
+      on.pointerdown={
+        if event.button == 0 { pointers.land_on_row(cue(:drag, pointer: event.id), event) }
+      }
+      on.grab={pointers.begin_on_row(cue(:drag, pointer: value.id))}
+      on.pointerup={pointers.end_on_row(cue(:drag, pointer: event.id))}
+      on.pointercancel={pointers.end_on_row(cue(:drag, pointer: event.id))}
+      on.focus={pointers.begin_on_row(cue(:focus))}
+      on.blur={pointers.end_on_row(cue(:focus))}
     />
     <span class="notch">
       if notch > 0 { "+{notch}%" } else if notch < 0 { "−{-notch}%" } else { "0" }

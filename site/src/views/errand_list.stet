@@ -1,8 +1,8 @@
 // The button that opens the list of errands.
 import icons { Icon }
 import widgets/dialog
-import ../grip
 import ../play
+import ../pointers
 import ../rules/errands { Errand, errands }
 import ../workshop
 import ./best { Best }
@@ -56,6 +56,6 @@ view Tile(errand: Errand, on.pick) {
 
 // With no errand, it's back to the tinkerer's own design. A finger may still be on the old one.
 pub fn go_to(errand: Errand?) {
-  grip.release()
+  pointers.let_go()
   play.switch_to(errand)
 }

@@ -1,7 +1,6 @@
 // A ring around each center rivet that can be dragged along its slots.
-import ../grip
 import ../pieces { rivet_label, rivet_pressed }
-import ../pointing
+import ../pointers
 import ../rules/pin { Pin, half_ink }
 import ./svg { placement }
 
@@ -24,23 +23,21 @@ view Catcher(children: view()) {
   <g
     class="catcher"
     data-piece={rivet_label}
-    on.pointerdown={grip.press(rivet_pressed(event), event)}
-    on.pointerenter={pointing.follow(event)}
-    on.pointermove={pointing.follow(event)}
-    on.pointerleave={pointing.forget(event)}
+    on.pointerdown={pointers.press(rivet_pressed(event), event)}
+    on.pointerenter={pointers.move_over_rivets(event)}
+    on.pointermove={pointers.move_over_rivets(event)}
+    on.pointerleave={pointers.leave_rivets(event)}
   >
     children()
   </g>
 }
 
 view Heads(pins: List<Pin>) {
-  live cues = if grip.cues.is_empty() { pointing.cues } else { grip.cues }
-
   <g class="pins">
     for pin in pins key pin.cell {
       <g
         class="pin"
-        class.lit={@cues.any(cue => cue.part == pin.part and cue.cell == pin.cell)}
+        class.lit={pointers.lit_rivets.any(cue => cue.part == pin.part and cue.cell == pin.cell)}
         transform={placement(pin.place, pin.across.angle())}
       >
         <circle class="target" r={pin.head.to_fixed(1)}/>

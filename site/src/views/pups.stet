@@ -1,8 +1,8 @@
 // Draws the dogs. Each faces right, stands on y = 0, and has its harness at x = 0.
-import ../grip
 import ../play
 import ../rules/dog { Dog, ring_height }
 import ../rules/linkage { Linkage }
+import ../steering { steer_dog }
 import ./grabbable { Grabbable }
 import ./lattice { Lattice }
 import ./svg { path_through, placement }
@@ -64,7 +64,7 @@ view Leadable(dog: Dog, is_margin: Bool = false, children: view(), ...g) {
     class="leadable"
     ...
     transform={placement(dog.ring)}
-    on.keydown={grip.steer_dog(dog.pup, event)}
+    on.keydown={steer_dog(dog.pup, event)}
     on.blur={play.release_dog()}
   >
     // This shows when he has the keyboard's focus. In his margin, it's also what takes a press.

@@ -10,9 +10,9 @@ type Gesture = undecided | sliding | scrolling
 
 data Finger { pointer: Int, x: F64, y: F64, gesture: Gesture = :undecided }
 
-// `on.grab` gives the id of a finger that has begun to drag the knob. A caller has to pass a class,
-// or its own style sheet won't reach the input.
-pub view Slider(position: Int, on.grab: Int, on.slide: Int, on.finish, ...input) {
+// `on.grab` passes on the event with which a finger begins to drag the knob. A caller has to pass a
+// class, or its own style sheet won't reach the input.
+pub view Slider(position: Int, on.grab: PointerEvent, on.slide: Int, on.finish, ...input) {
   var finger: Finger? = none
   var held_back: Int? = none
   live is_holding_back = @finger is some(it) and it.gesture != :sliding
@@ -37,7 +37,7 @@ pub view Slider(position: Int, on.grab: Int, on.slide: Int, on.finish, ...input)
     if (event.client_x - moved.x).abs() <= max(slop, (event.client_y - moved.y).abs()) { return }
     @finger = Finger { ..moved, gesture: :sliding }
     take_focus(event.handle)
-    on.grab(event.id)
+    on.grab(event)
   }
 
   fn lift(event: PointerEvent) {

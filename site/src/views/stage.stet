@@ -1,6 +1,5 @@
-import ../grip
-import ../picking
 import ../play
+import ../pointers
 import ../workshop
 import ./figure { Figure }
 import ./handles { HandleMargins, Handles }
@@ -25,11 +24,11 @@ pub view Stage() {
     preserveAspectRatio="xMidYMax meet"
     role="group"
     aria-label="A toy dog walker on scissor legs, with three dogs on scissor leashes"
-    on.pointermove={grip.drag(event)}
-    on.pointerup={grip.let_go(event)}
-    on.pointercancel={grip.let_go(event)}
+    on.pointermove={pointers.drag(event)}
+    on.pointerup={pointers.lift(event)}
+    on.pointercancel={pointers.lift(event)}
     // A held piece keeps the pointer on the stage, so this is only heard once the piece has gone.
-    on.pointerleave={grip.let_go(event)}
+    on.pointerleave={pointers.lift(event)}
   >
     <g transform="scale(1 -1)">
       <Street/>
@@ -60,12 +59,12 @@ pub view Stage() {
       for dog in play.toy.dogs key dog.pup {
         <g id="highlight-{dog.pup.name}"><Highlight linkage={dog.leash}/></g>
       }
-      if picking.picked is some(picked) {
+      if pointers.picked is some(picked) {
         <g id="picked"><PickedCell linkage={@linkage} cross={picked.cross} all={@all}/></g>
       }
       <Pins/>
     </g>
-    if picking.picked is some(picked) {
+    if pointers.picked is some(picked) {
       <NumberTag
         number={picked.cell + 1}
         cross={picked.cross}

@@ -1,8 +1,8 @@
 // The panel beside the stage, where linkages are built.
 import icons { Icon }
 import widgets/tabs
-import ../picking
 import ../play
+import ../pointers
 import ../rules/design { Part, Play, most_play }
 import ../workshop
 import ./cells { Cells }
@@ -36,7 +36,7 @@ pub view Workbench() {
     <tabs.Panel id="parts" class="part">
       <ShapePicker/>
       <Cells linkage={@linkage}/>
-      <CloseUp linkage={@linkage} picked={picking.picked}/>
+      <CloseUp linkage={@linkage} picked={pointers.picked}/>
     </tabs.Panel>
     if workshop.errand is some(errand) { <ErrandCard errand={errand}/> } else { <Looseness/> }
     <footer>
