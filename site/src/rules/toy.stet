@@ -1,4 +1,5 @@
 // The whole toy as it moves. It knows nothing about the page.
+import ./bow_guard { BowGuard }
 import ./camera { Camera }
 import ./design { Design, Notches, Part, Play, Pup }
 import ./dog { Dog, Goal, Hand, Urge }
@@ -8,7 +9,7 @@ import ./opening { Squeeze, open }
 import ./outline { are_all_in_view, outline, outline_has_everything, shows_all }
 import ./point { Point }
 import ./sway { Load, Sway, keep_to }
-import ./walker { Lift, Walker, a_bow_never_lifts_him }
+import ./walker { Lift, Walker, bowing_on_still_rivets_never_lifts_him }
 
 must not panic
 
@@ -39,10 +40,8 @@ pub type Toy {
   clock: F64 = 0.0,
   pub readonly squeeze: Squeeze = 0.0,
   bow: F64 = 0.0,
+  bow_guard: BowGuard = BowGuard(),
   sway: Sway,
-
-  // How high his shoes were as he began to bow. It's none once anything else has moved him.
-  lift_before_bow: Lift? = none,
   pub readonly walker: Walker,
   pub readonly dogs: List<Dog>,
   pub readonly camera: Camera,
@@ -65,9 +64,19 @@ spec fn Toy.keeps_to(self, design: Design) -> Bool {
   }
 }
 
-// Whether his shoes are no higher than this, or else than they are when no rivet has slipped.
-spec fn Toy.is_no_higher_than(self, lift: Lift, play: Play) -> Bool {
-  @walker.lift <= max(lift, lift_on(@sway.centered(), play, @squeeze))
+// How high his shoes were before a bow that he's starting or has made, if he's being left alone.
+spec fn Toy.lift_before_bow(self, controls: Controls) -> Lift? {
+  if controls.handles != @squeeze or not controls.are_dogs_staying or controls.lead is not none {
+    return none
+  }
+
+  if controls.is_bowing and @bow == 0.0 { @walker.lift } else { @bow_guard.lift_before_bow }
+}
+
+// Whether the guard remembers this height, and his shoes are where it allows.
+spec fn Toy.is_guarded(self, lift_before_bow: Lift?, play: Play) -> Bool {
+  identical(@bow_guard.lift_before_bow, lift_before_bow)
+    and @bow_guard.allows(@walker.lift, @sway, play, @squeeze)
 }
 
 spec fn Toy.is_in_view(self) -> Bool { are_all_in_view(@walker, @dogs, @camera) }
@@ -116,13 +125,8 @@ pub fn Toy.advance(
   }
 
   // Neither a bow nor its swing lifts him, for as long as he's left alone.
-  spec is_left_alone =
-    controls.handles == old @squeeze and controls.are_dogs_staying and controls.lead is none
-  spec is_starting_bow = controls.is_bowing and old @bow == 0.0
-  spec limit = if is_starting_bow { some(old @walker.lift) } else { old @lift_before_bow }
-  claim if seconds >= shortest_frame and is_left_alone and limit is some(lift) {
-    identical(@lift_before_bow, limit) and @is_no_higher_than(lift, design.play)
-  }
+  spec lift_before_bow = old @lift_before_bow(controls)
+  claim if seconds >= shortest_frame { @is_guarded(lift_before_bow, design.play) }
 
   claim if old @is_in_view() or seconds >= shortest_frame { @is_in_view() }
   claim if seconds >= shortest_frame { shows_all(sights, @camera) }
@@ -135,11 +139,8 @@ pub fn Toy.advance(
   for done in 0..steps {
     invariant if was_seated { @is_seated_in(design) }
     invariant if was_seated and done > 0 { @keeps_to(design) }
-    invariant if is_left_alone and limit is some(lift) {
-      identical(@lift_to_keep(controls), limit)
-        and (done == 0
-          or (identical(@lift_before_bow, limit) and @is_no_higher_than(lift, design.play)))
-    }
+    invariant identical(@lift_before_bow(controls), lift_before_bow)
+    invariant if done > 0 { @is_guarded(lift_before_bow, design.play) }
 
     @clock += step
     @move_walker(design, controls, step)
@@ -161,13 +162,15 @@ fn Toy.move_walker(edit self, design: Design, controls: Controls, seconds: Step)
     @sway.is_seated_in(design.legs) and keep_to(@walker.legs.shifts, design.legs, design.play)
   }
 
-  claim if old @lift_to_keep(controls) is some(lift) {
-    identical(@lift_before_bow, some(lift))
-      and identical(@lift_to_keep(controls), some(lift))
-      and @is_no_higher_than(lift, design.play)
-  }
+  spec lift_before_bow = old @lift_before_bow(controls)
+  claim identical(@lift_before_bow(controls), lift_before_bow)
+  claim @is_guarded(lift_before_bow, design.play)
 
-  @lift_before_bow = @lift_to_keep(controls)
+  is_left_alone =
+    controls.handles == @squeeze and controls.are_dogs_staying and controls.lead is none
+  is_starting_bow = controls.is_bowing and @bow == 0.0
+  @bow_guard.watch(is_left_alone, is_starting_bow, @walker.lift)
+
   squeeze = toward(@squeeze, controls.handles, squeeze_speed * seconds)
   prove is_between(squeeze, @squeeze, controls.handles)
   prove squeeze == controls.handles or squeeze != @squeeze
@@ -179,63 +182,14 @@ fn Toy.move_walker(edit self, design: Design, controls: Controls, seconds: Step)
   @squeeze = squeeze
   @bow = toward(@bow, if controls.is_bowing { 1.0 } else { 0.0 }, bow_speed * seconds)
   prove @bow > 0.0 or not controls.is_bowing
-  @pose(design.play)
-}
 
-fn Toy.pose(edit self, play: Play) {
-  claim identical(self, Toy { ..old self, sway: @sway, walker: @walker })
-  claim identical(@walker.legs.shifts, @sway.shifts(play))
-  claim identical(@walker.legs.opening, open(@walker.legs.shifts, @squeeze))
-  claim every notches: Notches {
-    if old @sway.is_seated_in(notches) { @sway.is_seated_in(notches) }
-  }
-
-  claim if @lift_before_bow is some(lift) { @is_no_higher_than(lift, play) }
-
-  if @lift_before_bow is some(lift) { @sway = reined_in(@sway, play, @squeeze, lift) }
-  @walker = @walker_with(play)
-  proof a_bow_never_lifts_him(@sway.shifts(play), @squeeze, deepest_bow * eased(@bow))
-}
-
-// The handles and the dogs may swing him off his feet, but a bow alone may not.
-fn Toy.lift_to_keep(self, controls: Controls) -> Lift? {
-  is_left_alone =
-    controls.handles == @squeeze and controls.are_dogs_staying and controls.lead is none
-  if not is_left_alone { return none }
-  if controls.is_bowing and @bow == 0.0 { @walker.lift } else { @lift_before_bow }
-}
-
-// Cuts a swing short where it would raise his shoes above `lift`. Taking up slack, rather than
-// blocking the swing, means that nothing can keep him from coming back to rest.
-fn reined_in(sway: Sway, play: Play, squeeze: Squeeze, lift: Lift) -> Sway {
-  spec highest = max(lift, lift_on(sway.centered(), play, squeeze))
-  claim lift_on(result, play, squeeze) <= highest
-  claim if lift_on(sway, play, squeeze) <= highest { identical(result, sway) }
-  claim identical(result.centered(), sway.centered())
-  claim every notches: Notches {
-    if sway.is_seated_in(notches) { result.is_seated_in(notches) }
-  }
-
-  // Where the design itself lifts him, no rivet's slip is to blame.
-  ceiling = max(lift, lift_on(sway.centered(), play, squeeze))
-  if lift_on(sway, play, squeeze) <= ceiling { return sway }
-
-  // The smallest cuts come first, so that he doesn't jump.
-  var cut = 0.001
-  while cut < 1.0 {
-    invariant cut > 0.0
-
-    less = sway.halted_at(1.0 - cut)
-    if lift_on(less, play, squeeze) <= ceiling { return less }
-    cut *= 1.25
-  }
-
-  sway.centered()
-}
-
-// This leaves out his bow, since he has to be able to straighten up.
-fn lift_on(sway: Sway, play: Play, squeeze: Squeeze) -> Lift {
-  Walker(sway.shifts(play), squeeze).lift
+  @bow_guard.rein_in(edit @sway, design.play, @squeeze)
+  @walker = @walker_with(design.play)
+  proof bowing_on_still_rivets_never_lifts_him(
+    @sway.shifts(design.play),
+    @squeeze,
+    deepest_bow * eased(@bow),
+  )
 }
 
 fn Toy.load_on_legs(self, jolt: F64) -> Load {

@@ -72,8 +72,9 @@ pub fn Walker.new(shifts: [Shift], squeeze: Squeeze, bow: F64 = 0.0) -> Walker {
   Walker { legs, hip: hip + Point { y: lift }, tilt, lift }
 }
 
-// Only his legs can push his shoes into the air.
-pub proof fn a_bow_never_lifts_him(shifts: [Shift], squeeze: Squeeze, bow: F64) {
+// Bending his body can't push his shoes into the air. The swing that a bow gives to loose rivets
+// could, and bow_guard.stet sees to that.
+pub proof fn bowing_on_still_rivets_never_lifts_him(shifts: [Shift], squeeze: Squeeze, bow: F64) {
   require 1 <= shifts.size <= 100
 
   claim Walker(shifts, squeeze, bow: bow).lift <= Walker(shifts, squeeze).lift
