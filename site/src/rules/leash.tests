@@ -1,5 +1,5 @@
 import ./design { fewest_cells, most_cells }
-import ./dog { ring_height }
+import ./tether { ring_height }
 
 test "every even curl can span a dog's height, from wherever it has opened to" {
   for count in fewest_cells..=most_cells {

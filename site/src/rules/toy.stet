@@ -2,13 +2,14 @@
 import ./bow_guard { BowGuard }
 import ./camera { Camera }
 import ./design { Design, Notches, Part, Play, Pup }
-import ./dog { Dog, Goal, Hand, Urge }
+import ./dog { Dog, Goal, Urge }
 import ./linkage { Linkage }
 import ./motion { Step, eased, is_between, toward }
 import ./opening { Squeeze, open }
 import ./outline { are_all_in_view, outline, outline_has_everything, shows_all }
 import ./point { Point }
 import ./sway { Load, Sway, keep_to }
+import ./tether { Hand }
 import ./walker { Lift, Walker, bowing_on_still_rivets_never_lifts_him }
 
 must not panic
@@ -237,7 +238,7 @@ fn Toy.move_dogs(edit self, design: Design, controls: Controls, seconds: Step) {
 
 fn Controls.urge_for(self, pup: Pup, clock: F64) -> Urge {
   if @lead is some(lead) and lead.pup == pup { return :follow(lead.to) }
-  if @are_dogs_staying { :stay } else { :play(clock) }
+  if @are_dogs_staying { :stay } else { :romp(clock) }
 }
 
 fn hand_for(pup: Pup, walker: Walker) -> Hand {

@@ -1,7 +1,7 @@
 import random
 import ./design { Notch }
-import ./dog { ring_height }
 import ./leash
+import ./tether { ring_height }
 
 fn Toy.run(edit self, design: Design, controls: Controls, seconds: Int) {
   for _ in 0..seconds * 25 { @advance(design, controls, 0.04) }
@@ -314,7 +314,7 @@ test "a leash from a low hand rolls its dog along the pavement, and never vaults
   hand = Point { x: 300.0, y: 10.0 }
   var dog = Dog(:frank, notches, 0, hand)
   for step in 0..160 {
-    dog.advance(notches, 0, hand, :play(F64(step) * 0.02), 0.02)
+    dog.advance(notches, 0, hand, :romp(F64(step) * 0.02), 0.02)
     expect dog.ring.y == ring_height
   }
 }

@@ -1,7 +1,8 @@
 // Draws the dogs. Each faces right, stands on y = 0, and has its harness at x = 0.
 import ../play
-import ../rules/dog { Dog, ring_height }
+import ../rules/dog { Dog }
 import ../rules/linkage { Linkage }
+import ../rules/tether { ring_height }
 import ../steering { steer_dog }
 import ./grabbable { Grabbable }
 import ./lattice { Lattice }
