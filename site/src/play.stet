@@ -3,7 +3,7 @@ import widgets/toasts
 import ./bests
 import ./rules/course { Course }
 import ./rules/design { Pup }
-import ./rules/errands { Errand, count_off_center }
+import ./rules/errands { count_off_center }
 import ./rules/opening { Percent, squeeze_at }
 import ./rules/point { Point }
 import ./rules/run { Run }
@@ -88,9 +88,8 @@ fn cheer(news: Str, is_saved: Bool) {
   toasts.show("{news}{warning}", kind: :success, duration: 3s)
 }
 
-// He starts an errand folded flat, and comes back from one that way too.
-pub fn switch_to(errand: Errand?) {
-  workshop.switch_to(errand)
+// Builds the toy afresh from what's on the workbench, folded flat and upright.
+pub fn start_flat() {
   take_bow.stop()
   set_handles(0)
   @toy = Toy(workshop.design, sights: @sights)

@@ -1,51 +1,44 @@
-// The design that's on the workbench, which is the tinkerer's own or an errand's. It's saved in the
-// browser, and each change can be undone.
+// The draft that's on the workbench, which is the tinkerer's own or an errand's, and saving it in
+// the browser.
 import storage
-import extra/undo
 import ./errand_legs
-import ./rules/attempt { Attempt }
 import ./rules/design { Design, Notch, Notches, Part, Play, fewest_cells, most_cells }
+import ./rules/draft { Draft, Slider }
 import ./rules/errands { Errand }
 import ./rules/shapes { Shape, mirrored }
 
-// A slide is many small changes. It becomes one step to undo when it ends, unless it ends where it
-// began.
-type Slider = rivet(Part, Int) | looseness
-data Slide { slider: Slider, before: Design }
+// An errand's draft lies on top of the tinkerer's own, which waits there with its Undo.
+data Bench { own: Draft, on_top: Draft? = none }
 
-live saved = storage.slot("design", Design {}, on.outside_change: forget_own_history())
-var history = undo.History<Design>.new()
-var slide: Slide? = none
+fn Bench.draft(self) -> edit Draft {
+  if edit @on_top is some(draft) { draft } else { @own }
+}
 
-// On an errand, the history of the tinkerer's own design waits on the shelf.
-var attempt: Attempt? = none
-var shelved_history = undo.History<Design>.new()
-live other_tabs = storage.watch(errand_legs.prefix, on.outside_change: read_attempt_again())
-pub live errand: Errand? = @attempt?.errand
-pub live is_on_errand = @attempt is not none
+live saved = storage.slot("design", Design {}, on.outside_change: reload_own())
+live other_tabs = storage.watch(errand_legs.prefix, on.outside_change: reload_errand())
+var bench = Bench { own: Draft.own(@saved.value) }
 
 // The linkage that's being worked on.
 pub var part = Part.legs
 
-pub live design: Design = @attempt?.design() else @saved.value
+pub live errand: Errand? = @bench.draft().errand
+pub live is_on_errand = @errand is not none
+pub live design: Design = @bench.draft().design
 pub live notches: Notches = @design.notches(@part)
 pub live can_add_cell = not @is_on_errand and @notches.size < most_cells
 pub live can_remove_cell = not @is_on_errand and @notches.size > fewest_cells
-live has_slid = @slide is some(current) and current.before != @design
-pub live can_undo = @has_slid or @history.can_undo()
-pub live can_redo = not @has_slid and @history.can_redo()
+pub live can_undo = @bench.draft().can_undo()
+pub live can_redo = @bench.draft().can_redo()
 
 pub fn select(chosen: Part) {
   if not @is_on_errand { @part = chosen }
 }
 
 // With no errand, this brings back the tinkerer's own design.
-pub fn switch_to(chosen: Errand?) {
+pub fn put_on_bench(chosen: Errand?) {
   if chosen == @errand { return }
   end_slide()
-  if not @is_on_errand { @shelved_history = @history }
-  @history = if chosen is none { @shelved_history } else { undo.History<Design>.new() }
-  @attempt = chosen.map(it => errand_legs.load(it))
+  @bench.on_top = chosen.map(it => Draft.of(errand_legs.load(it)))
   @part = :legs
 }
 
@@ -59,10 +52,7 @@ pub fn set_notch(owner: Part, cell: Size, notch: Notch) {
   )
 }
 
-pub fn end_slide() {
-  if @slide is some(current) and @has_slid { @history.record(current.before) }
-  @slide = none
-}
+pub fn end_slide() { @bench.draft().end_slide() }
 
 pub fn add_cell() {
   rebuild(it => if it.size < most_cells { it + [0] } else { it })
@@ -76,12 +66,12 @@ pub fn apply(shape: Shape) { rebuild(it => shape.applied_to(it)) }
 pub fn mirror() { rebuild(mirrored) }
 
 pub fn start_over() {
-  fresh = @errand.map(it => Attempt(it).design()) else Design {}
+  fresh = @bench.draft().untouched()
   change(it => it = fresh)
 }
 
 pub fn take_hint() {
-  current = @attempt else return
+  current = @bench.draft().attempt() else return
   rebuild(it => current.with_legs(it).hinted())
 }
 
@@ -90,63 +80,33 @@ fn rebuild(rebuilt: fn(Notches) -> Notches) {
   change(it => it.notches(chosen) = rebuilt(it.notches(chosen)))
 }
 
+pub fn undo_change() { revise(draft => draft.undo()) }
+pub fn redo_change() { revise(draft => draft.redo()) }
+
 fn change(make_change: fn(edit Design), during: Slider? = none) {
-  var changed = newest_design()
-  make_change(edit changed)
-  if changed == @design { return }
-  if @attempt is some(current) and not current.allows(changed) { return }
-  if during != @slide?.slider { end_slide() }
-  match during {
-    none => @history.record(@design)
-    some(slider) => if @slide is none { @slide = Slide { slider, before: @design } }
-  }
-
-  keep(changed)
+  revise(draft => {
+    var changed = copy draft.design
+    make_change(edit changed)
+    draft.change(changed, during: during)
+  })
 }
 
-fn keep(changed: Design) {
-  match @attempt {
-    none => @saved.set(changed)
-    some(current) => {
-      rebuilt = current.with_legs(changed.legs)
-      errand_legs.save(rebuilt)
-      @attempt = rebuilt
-    }
-  }
-}
-
-pub fn undo_change() {
-  var earlier = newest_design()
-  end_slide()
-  if @history.undo(edit earlier) { keep(earlier) }
-}
-
-pub fn redo_change() {
-  var later = newest_design()
-  end_slide()
-  if @history.redo(edit later) { keep(later) }
-}
-
-// A tab that the browser has frozen doesn't hear what other tabs save, so it has to look.
-fn newest_design() -> Design {
+// `make_revision` returns whether there's anything to save.
+fn revise(make_revision: fn(edit Draft) -> Bool) {
+  // A tab that the browser has frozen doesn't hear what other tabs save, so it has to look.
   @saved.read_again()
-  read_attempt_again()
-  @design
+  reload_errand()
+  if not make_revision(edit @bench.draft()) { return }
+  match @bench.draft().attempt() {
+    none => @saved.set(@design)
+    some(attempt) => errand_legs.save(attempt)
+  }
 }
 
-fn read_attempt_again() {
-  newest = @errand.map(it => errand_legs.load(it))
-  if newest == @attempt { return }
-  @attempt = newest
-  forget_history()
-}
+// What another tab has saved becomes a new draft, since Undo would otherwise wipe it out.
+fn reload_own() { @bench.own = Draft.own(@saved.value) }
 
-// Undo would otherwise wipe out what was just done in another tab.
-fn forget_history() {
-  @history.clear()
-  @slide = none
-}
-
-fn forget_own_history() {
-  if @is_on_errand { @shelved_history.clear() } else { forget_history() }
+fn reload_errand() {
+  newest = Draft.of(errand_legs.load(@errand else return))
+  if newest.design != @design { @bench.on_top = newest }
 }

@@ -1,9 +1,9 @@
 // What the workbench says of an errand. It takes the place of the slider that loosens the rivets.
 import icons { Icon }
+import ../outings { go_to }
 import ../rules/errands { Errand, count_off_center }
 import ../workshop
 import ./best { Best }
-import ./errand_list { go_to }
 
 pub view ErrandCard(errand: Errand) {
   live legs = workshop.design.legs

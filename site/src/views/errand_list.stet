@@ -1,8 +1,7 @@
 // The button that opens the list of errands.
 import icons { Icon }
 import widgets/dialog
-import ../play
-import ../pointers
+import ../outings { go_to }
 import ../rules/errands { Errand, errands }
 import ../workshop
 import ./best { Best }
@@ -10,7 +9,7 @@ import ./best { Best }
 pub view ErrandList() {
   var is_open = false
 
-  fn pick(take errand: Errand) {
+  fn choose(take errand: Errand) {
     @is_open = false
     go_to(errand)
   }
@@ -31,20 +30,20 @@ pub view ErrandList() {
       </p>
       <ol>
         for errand in errands {
-          <li><Tile errand={errand} on.pick={pick(errand)}/></li>
+          <li><Tile errand={errand} on.choose={choose(errand)}/></li>
         }
       </ol>
     </dialog.Dialog>
   }
 }
 
-view Tile(errand: Errand, on.pick) {
+view Tile(errand: Errand, on.choose) {
   <button
     class="plain tile"
     aria-label="Errand {errand.number}"
     aria-describedby="facts-{errand.number}"
     aria-current={workshop.errand?.number == errand.number}
-    on.click={on.pick()}
+    on.click={on.choose()}
   >
     <strong>{errand.number}</strong>
     <span id="facts-{errand.number}" class="facts">
@@ -52,10 +51,4 @@ view Tile(errand: Errand, on.pick) {
       <Best errand={errand}/>
     </span>
   </button>
-}
-
-// With no errand, it's back to the tinkerer's own design. A finger may still be on the old one.
-pub fn go_to(errand: Errand?) {
-  pointers.let_go()
-  play.switch_to(errand)
 }
