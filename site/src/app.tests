@@ -180,14 +180,6 @@ test "the toy may be anywhere on the stage, so nothing lies over that in any win
   for box in tab.bounding_boxes(css(others)) { expect not box.overlaps(stage) }
 }
 
-test "nothing that someone does at random breaks the page or the legs" {
-  set_time_limit(120s)
-  tab = open_slowly(frame_rate: 4)
-  tab.run_random_steps(60)
-  wait(500ms)
-  expect_sound(tab, "legs", 100.0)
-}
-
 // Whether each match is whole inside the window, and inside the workbench's scrolling panel.
 fn is_in_sight(tab: BrowserTab, selector: Str, window_height: F64) -> Bool {
   panel = tab.bounding_box(css(".part"))

@@ -1,5 +1,6 @@
 // Helpers that work the controls, and read the workbench.
 import test_tabs { BrowserTab, css, wait }
+import ./drawing { close_up_strips, crossing_angles, drawn_notches, picked_strips, strips }
 
 // A target for the row of the cell that has this number.
 pub fn row(number: Int) -> Text { css(".cells .cell", text: "{number}") }
@@ -24,4 +25,21 @@ pub fn fold_flat(tab: BrowserTab) {
   leave_rows(tab)
   tab.click("Fold flat")
   wait(1s)
+}
+
+pub fn close_up(tab: BrowserTab) -> Text { tab.texts(css(".close-up :is(h2, dd)")).join(" | ") }
+
+// The stage, the rows and the close-up have to show just this cell of the linkage with this id.
+pub fn expect_picked(tab: BrowserTab, number: Int, id: Str = "legs") {
+  expect tab.texts(css("li.picked .cell")) == ["{number}"]
+  expect tab.texts(css(".close-up.picked h2")) == ["Cell {number}"]
+  (lines, enlarged) = (strips(tab, id), close_up_strips(tab))
+  expect picked_strips(tab) == [lines[number - 1], lines[lines.size / 2 + number - 1]]
+  expect tab.texts(css("#number")) == ["{number}"]
+  expect drawn_notches(enlarged)[0].is_near(drawn_notches(lines)[number - 1], 0.3)
+  expect crossing_angles(enlarged)[0].is_near(crossing_angles(lines)[number - 1], 0.1)
+}
+
+pub fn expect_none_picked(tab: BrowserTab) {
+  expect tab.count(css(".picked, .rim, .tag")) == 0 and close_up(tab).starts_with("Tightest: cell")
 }

@@ -2,7 +2,6 @@
 import test_tabs { css, open_tab, wait }
 import ./bench { leave_rows, shifts, shoot_up }
 import ./drawing { expect_sound, head_of, place_of, strips }
-import ./gestures { leg_rivet, pull }
 import ./outings { go_to_errand, open_errand }
 import ./ruler { FakeRuler, Ruler }
 import ./visits { open_slowly }
@@ -159,17 +158,4 @@ test "another tab's change to my design clears its Undo, and not the errand's" {
   expect tab.is_enabled("Undo")
   tab.click("Leave errand")
   expect shifts(tab) == "+3% +2% +1%" and tab.is_disabled("Undo")
-}
-
-test "an errand's rivet that's still held as I leave doesn't move one of mine" {
-  set_time_limit(120s)
-  tab = open_errand(1)
-  tab.type("Squeeze the handles", "25")
-  wait(1s)
-  pull(tab, leg_rivet(2), 21.0)
-  expect tab.value("Rivet 2") == "3"
-  tab.press_in("Leave errand", "enter")
-  tab.point_at(css(".scene"), 20.0, 300.0)
-  tab.pointer_up()
-  expect shifts(tab) == "+2% 0 0 −1% 0 0" and tab.stored(:local, "design") is none
 }

@@ -1,14 +1,16 @@
 // Dragging the pieces on the stage, and leading a dog with the keys.
 import test_tabs { BrowserTab, css, wait }
+import ./bench { shifts }
 import ./drawing { expect_sound, place_of }
 import ./gestures {
   body_of, center_of, leash_rivet, left_handle, leg_rivet, point_to, pull, right_handle, ring_of,
 }
+import ./outings { open_errand }
 import ./ruler { FakeRuler, Ruler }
 import ./rules/design { Pup }
 import ./visits { open_at_rest, open_slowly, open_still, open_tablet }
 
-with test_tabs, Ruler = FakeRuler {}
+with test_tabs
 
 test "either handle squeezes inward, and stays where it's let go" {
   set_time_limit(120s)
@@ -218,6 +220,19 @@ test "once the button is up nothing follows the mouse, whatever became of the pi
   }
 }
 
+test "an errand's rivet that's still held as I leave doesn't move one of mine" {
+  set_time_limit(120s)
+  tab = open_errand(1)
+  tab.type("Squeeze the handles", "25")
+  wait(1s)
+  pull(tab, leg_rivet(2), 21.0)
+  expect tab.value("Rivet 2") == "3"
+  tab.press_in("Leave errand", "enter")
+  tab.point_at(css(".scene"), 20.0, 300.0)
+  tab.pointer_up()
+  expect shifts(tab) == "+2% 0 0 −1% 0 0" and tab.stored(:local, "design") is none
+}
+
 test "a dog can be pulled until his leash stops, and drops when he's let go" {
   set_time_limit(120s)
   tab = open_slowly()
@@ -237,7 +252,7 @@ test "a dog can be pulled until his leash stops, and drops when he's let go" {
   expect place_of(tab, ".dog.bean").y == 56.0
 }
 
-test "a dog can be lifted with the keyboard, and drops when he's let go" {
+test "a dog can be lifted with the keyboard, and drops when he's let go" with Ruler = FakeRuler {} {
   tab = open_slowly()
   tab.click("Dogs tug")
   tab.focus(css(".dog.frank"))
@@ -253,7 +268,8 @@ test "a dog can be lifted with the keyboard, and drops when he's let go" {
   expect place_of(tab, ".dog.frank").y == 56.0
 }
 
-test "Tab reaches a control for everything that can be dragged, and the arrow keys move it" {
+test "Tab reaches a control for everything that can be dragged, and the arrow keys move it"
+    with Ruler = FakeRuler {} {
   set_time_limit(120s)
   tab = open_still()
   tab.click("Fold flat")

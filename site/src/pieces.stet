@@ -1,9 +1,10 @@
 // The pieces on the stage that a pointer can take hold of, and which of them is at a spot.
 import browser
-import page
 import ./play
+import ./ruler { pixel_of }
 import ./rules/design { Pup }
 import ./rules/pin { Pin, pin_at, pins_of }
+import ./rules/viewport { Pixel }
 import ./workshop
 
 // `inward` is the way along x that squeezes the handle on that side.
@@ -48,22 +49,13 @@ pub fn piece_under(event: PointerEvent) -> Piece? {
 
 // A finger that has been handed to the rivets may only have touched one with its edge.
 pub fn rivet_pressed(event: PointerEvent) -> Piece? {
-  pointer = try pointer_of(event)
-  if pin_under(pointer) is some(pin) { return :rivet(pin) }
-  if event.touch { :rivet(try pin_under(pointer, slack: F64.infinity())) } else { none }
-}
-
-// In the stage's pixels, since the toy and the camera move under a pointer that's resting.
-pub data Pointer { x: F64, y: F64, stage: page.Rect }
-
-pub fn pointer_of(event: PointerEvent) -> Pointer? {
-  stage = try page.rect("#stage")
-  Pointer { x: event.client_x - stage.x, y: event.client_y - stage.y, stage }
+  pixel = try pixel_of(event)
+  if pin_under(pixel) is some(pin) { return :rivet(pin) }
+  if event.touch { :rivet(try pin_under(pixel, slack: F64.infinity())) } else { none }
 }
 
 // Pointing and pressing both ask this, so they always agree.
-pub fn pin_under(pointer: Pointer, slack: F64 = 0.0) -> Pin? {
-  spot = play.toy.camera.point_at(pointer.x, pointer.y, pointer.stage.width, pointer.stage.height)
+pub fn pin_under(pixel: Pixel, slack: F64 = 0.0) -> Pin? {
   all = @pins
-  all[try pin_at(all, spot, slack: slack)]
+  all[try pin_at(all, pixel.place(play.toy.camera), slack: slack)]
 }

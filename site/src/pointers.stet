@@ -1,11 +1,13 @@
 // What each pointer is over or has hold of, on the stage or in the rows, and the cell that this and
 // the focus pick.
-import ./pieces { Piece, Pointer, piece_under, pin_under, pointer_of }
+import ./pieces { Piece, piece_under, pin_under }
 import ./play
+import ./ruler { pixel_of }
 import ./rules/design { most_notches }
 import ./rules/pick { Cue, Picked, Way, lit_by, pick }
 import ./rules/pin { Pin }
 import ./rules/point { Point }
+import ./rules/viewport { Pixel }
 import ./workshop
 
 // The camera moves during a drag, so handles and rivets follow how far the pointer has come on the
@@ -17,8 +19,9 @@ const pixels_per_notch = 7.0
 // at that time.
 data Grip { piece: Piece, pointer: Int, start: Point, from: Int }
 
-// The pointers that are over the rivets, by their ids.
-var over_rivets = Map<Int, Pointer>()
+// The pointers that are over the rivets, by their ids. These are kept as pixels, since the toy and
+// the camera move under a pointer that's resting.
+var over_rivets = Map<Int, Pixel>()
 
 // What the pointers and the focus are on in the workbench's rows.
 var on_rows: List<Cue> = []
@@ -28,7 +31,7 @@ var grip: Grip? = none
 
 // Of two cues that are as strong the later one counts, so the order matters.
 live cues: List<Cue> = {
-  pointed = @over_rivets.values().filter_map(pointer => cue_for(try pin_under(pointer), :pointer))
+  pointed = @over_rivets.values().filter_map(pixel => cue_for(try pin_under(pixel), :pointer))
   held: List<Cue> = if @grip?.piece is some(:rivet(pin)) { [cue_for(pin, :drag)] } else { [] }
   pointed + @on_rows + held
 }
@@ -46,7 +49,7 @@ pub live lit_rivets: List<Cue> = lit_by(@cues)
 
 // A finger doesn't point, since it takes hold of whatever it lands on.
 pub fn move_over_rivets(event: PointerEvent) {
-  if not event.touch and pointer_of(event) is some(pointer) { @over_rivets[event.id] = pointer }
+  if not event.touch and pixel_of(event) is some(pixel) { @over_rivets[event.id] = pixel }
 }
 
 pub fn leave_rivets(event: PointerEvent) { _ = @over_rivets.swap_remove(event.id) }
@@ -96,7 +99,6 @@ pub fn press(guess: Piece?, event: PointerEvent) {
   @grip = Grip { piece, pointer: event.id, start: screen_point(event), from }
 }
 
-// The event has to be the stage's own, since a dog's place is measured from the stage's corner.
 pub fn drag(event: PointerEvent) {
   current = @grip else return
   if current.pointer != event.id { return }
@@ -114,8 +116,9 @@ pub fn drag(event: PointerEvent) {
         notch.round().to_int_clamped(-most_notches, most_notches),
       )
     }
-    :dog(pup) =>
-      play.lead_dog(pup, play.toy.camera.point_at(event.x, event.y, event.width, event.height))
+    :dog(pup) => if pixel_of(event) is some(pixel) {
+      play.lead_dog(pup, pixel.place(play.toy.camera))
+    }
   }
 }
 

@@ -9,11 +9,10 @@ import ./gestures {
   point_away, point_to, pull, right_handle,
 }
 import ./outings { go_to_errand }
-import ./ruler { FakeRuler, Ruler }
 import ./rules/design { Design, Notch, Notches }
 import ./visits { open_in_window, open_phone }
 
-with test_tabs, Ruler = FakeRuler {}
+with test_tabs
 
 fn open_with_dogs_staying() -> BrowserTab {
   tab = open_in_window(1366, 768)

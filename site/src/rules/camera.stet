@@ -52,10 +52,3 @@ fn ease_edge(edge: F64, wanted: F64, least: F64, seconds: F64) -> F64 {
   lag = if (wanted - edge).abs() < 0.01 { 0.0 } else { (edge - wanted) * (-rate * seconds).exp() }
   if wanted + lag > least { wanted + lag } else { least }
 }
-
-// What's at a pixel of a stage that's `width` by `height`. The camera's box is as large as fits, in
-// the middle of the stage and against its bottom.
-pub fn Camera.point_at(self, x: F64, y: F64, width: F64, height: F64) -> Point {
-  scale = min(width / @width(), height / @height())
-  Point { x: (@left + @right) / 2.0 + (x - width / 2.0) / scale, y: @bottom + (height - y) / scale }
-}

@@ -1,9 +1,9 @@
 // Where to put the tag that has a picked cell's number.
-import ./camera { Camera }
 import ./cross { Cross }
 import ./errands { stinging_distance }
 import ./point { Point }
 import ./strip { Strip }
+import ./viewport { Viewport }
 
 must not panic
 
@@ -20,21 +20,16 @@ const spot_count = 12
 pub data Tag { spot: Int, place: Point, string: Point, scale: F64 }
 
 // The nearest spot that's clear of the cell, the highlights and the targets, which are an errand's
-// balls and nests. There's none if a stage of this many pixels has no room for a tag.
+// balls and nests. There's none if the stage has no room for a tag.
 pub fn tag_for(
   cross: Cross,
   highlights: [Cross],
-  camera: Camera,
-  width: F64,
-  height: F64,
+  viewport: Viewport,
   targets: [Point] = [],
   last_spot: Int? = none,
 ) -> Tag? {
-  inset = tag_radius + 2.0
-  if not (width > 2.0 * inset and height > 2.0 * inset) { return none }
-  low = camera.point_at(inset, height - inset, width, height)
-  high = camera.point_at(width - inset, inset, width, height)
-  scale = (high.x - low.x) / (width - 2.0 * inset)
+  on_stage = try viewport.area(inset: tag_radius + 2.0)
+  scale = viewport.scale()
 
   left = cross.from_left.foot.halfway_to(cross.from_right.head)
   right = cross.from_right.foot.halfway_to(cross.from_left.head)
@@ -42,8 +37,7 @@ pub fn tag_for(
     (near, far) = if spot % 2 == 0 { (right, left) } else { (left, right) }
     pixels = tag_radius * F64(1 + spot / 2) + 2.0 * spare_room
     place = near + (near - far).direction() * (pixels * scale + half_width(cross.from_left))
-    on_stage = Point { x: max(low.x, min(place.x, high.x)), y: max(low.y, min(place.y, high.y)) }
-    Tag { spot, place: on_stage, string: near, scale }
+    Tag { spot, place: on_stage.nearest_to(place), string: near, scale }
   })
 
   strips = ([cross] + highlights).flat_map(cell => [cell.from_left, cell.from_right])

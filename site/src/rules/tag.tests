@@ -1,6 +1,8 @@
+import ./camera { Camera }
 import ./design { Design, Pup }
 import ./opening { Percent, squeeze_at }
 import ./toy { Controls, Toy }
+import ./viewport { Pixel, StageSize }
 
 // A flat cell that's 100 mm wide, with its rivet here.
 fn flat_cell(x: F64, y: F64) -> Cross {
@@ -15,14 +17,8 @@ fn flat_cell(x: F64, y: F64) -> Cross {
 // There are two millimeters to a pixel, so a tag is first put 50 + 6 + 48 mm from the rivet.
 fn tag_x(cell_x: F64, highlights: [Cross] = [], last_spot: Int? = none) -> F64? {
   camera = Camera { left: -400.0, right: 400.0, bottom: 0.0, top: 600.0 }
-  tag = try tag_for(
-    flat_cell(cell_x, 200.0),
-    highlights,
-    camera,
-    400.0,
-    300.0,
-    last_spot: last_spot,
-  )
+  viewport = Viewport { camera, stage: StageSize { width: 400.0, height: 300.0 } }
+  tag = try tag_for(flat_cell(cell_x, 200.0), highlights, viewport, last_spot: last_spot)
   tag.place.x.round()
 }
 
@@ -39,7 +35,8 @@ test "a tag stays where it is when a highlight only comes near" {
 }
 
 test "a stage with no size has no tag" {
-  expect tag_for(flat_cell(0.0, 0.0), [], Camera.around([]), 0.0, 0.0) is none
+  viewport = Viewport { camera: Camera.around([]), stage: StageSize {} }
+  expect tag_for(flat_cell(0.0, 0.0), [], viewport) is none
 }
 
 test "on a phone, any cell's tag is near it, on the stage and off the highlights" (
@@ -53,10 +50,12 @@ test "on a phone, any cell's tag is near it, on the stage and off the highlights
 
   linkages = [toy.walker.legs] + toy.dogs.map(dog => dog.leash)
   highlights = linkages.map(linkage => linkage.tightest_cell())
-  (low, high) =
-    (toy.camera.point_at(0.0, 300.0, 360.0, 300.0), toy.camera.point_at(360.0, 0.0, 360.0, 300.0))
+  stage = StageSize { width: 360.0, height: 300.0 }
+  viewport = Viewport { camera: toy.camera, stage }
+  low = Pixel { x: 0.0, y: 300.0, stage }.place(toy.camera)
+  high = Pixel { x: 360.0, y: 0.0, stage }.place(toy.camera)
   for cross in linkages.flat_map(linkage => linkage.cells) {
-    tag = tag_for(cross, highlights, toy.camera, 360.0, 300.0) else panic("there's no tag")
+    tag = tag_for(cross, highlights, viewport) else panic("there's no tag")
     radius = 14.0 * (high.x - low.x) / 360.0
     expect low.x + radius < tag.place.x < high.x - radius
     expect low.y + radius < tag.place.y < high.y - radius

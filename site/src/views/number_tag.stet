@@ -1,24 +1,20 @@
 // The picked cell's number, on a tag beside it. Unlike the rest of the stage it's drawn with y
 // pointing down, as text has to be.
-import ../ruler { Ruler }
-import ../rules/camera { Camera }
 import ../rules/cross { Cross }
 import ../rules/point { Point }
 import ../rules/tag { tag_for, tag_radius }
+import ../rules/viewport { Viewport }
 import ../workshop
 import ./svg { path_through, placement }
 
-pub view NumberTag(number: Int, cross: Cross, highlights: List<Cross>, camera: Camera) {
-  var size = Ruler.stage_size()
+pub view NumberTag(number: Int, cross: Cross, highlights: List<Cross>, viewport: Viewport) {
   var last_spot: Int? = none
   live targets: List<Point> = workshop.errand.map(it => it.balls + it.nests) else []
-  live tag =
-    tag_for(cross, highlights, camera, @size.0, @size.1, targets: @targets, last_spot: @last_spot)
+  live tag = tag_for(cross, highlights, viewport, targets: @targets, last_spot: @last_spot)
 
-  task follow {
+  task remember_spot {
     loop {
       _ = await Window.next_frame()
-      @size = Ruler.stage_size()
       @last_spot = @tag?.spot
     }
   }

@@ -1,8 +1,7 @@
 // The things on the street that he can reach for. Each changes once he has.
-import ../ruler { Ruler }
-import ../rules/camera { Camera }
 import ../rules/marker { marker_for }
 import ../rules/stunts { Stunt, cat_place, kite_place, moon_place }
+import ../rules/viewport { Viewport }
 import ../trophies
 import ./svg { placement }
 
@@ -17,21 +16,11 @@ pub view Prizes() {
 const prizes = [(Stunt.cat, cat_place), (Stunt.kite, kite_place), (Stunt.moon, moon_place)]
 
 // A marker at the stage's edge for each of those that's off it, until he has reached it.
-pub view Markers(camera: Camera) {
-  // The stage shows more than the camera's box, by as much as their shapes differ.
-  var size = (0.0, 0.0)
-
-  task measure {
-    loop {
-      _ = await Window.next_frame()
-      @size = Ruler.stage_size()
-    }
-  }
-
+pub view Markers(viewport: Viewport) {
   <g class="markers">
     for (stunt, target) in prizes key stunt {
       if trophies.won.has(stunt) { continue }
-      marker = marker_for(target, camera, @size.0, @size.1) else continue
+      marker = marker_for(target, viewport) else continue
       <g
         id="to-{stunt.name}"
         transform="{placement(marker.place)} scale({marker.scale.to_fixed(3)})"

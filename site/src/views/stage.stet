@@ -1,5 +1,7 @@
 import ../play
 import ../pointers
+import ../ruler { Ruler }
+import ../rules/viewport { StageSize, Viewport }
 import ../workshop
 import ./figure { Figure }
 import ./handles { HandleMargins, Handles }
@@ -13,9 +15,21 @@ import ./street { Street }
 import ./targets { Targets }
 
 pub view Stage() {
+  var size = StageSize {}
   live camera = play.toy.camera
+  live viewport = Viewport { camera: @camera, stage: @size }
   live linkage = play.toy.linkage(workshop.part)
   live all = [play.toy.walker.legs] + play.toy.dogs.map(dog => dog.leash)
+
+  // Measuring makes the browser lay the page out, so it's only done for the markers or a number.
+  task measure {
+    run while not workshop.is_on_errand or pointers.picked_cell is not none
+
+    loop {
+      @size = Ruler.stage_size()
+      _ = await Window.next_frame()
+    }
+  }
 
   // The browser fits the camera's box to the stage, and fills what's left with more of the street.
   <svg
@@ -33,7 +47,7 @@ pub view Stage() {
     <g transform="scale(1 -1)">
       <Street/>
       <Prizes/>
-      if not workshop.is_on_errand { <Markers camera={@camera}/> }
+      if not workshop.is_on_errand { <Markers viewport={@viewport}/> }
       if play.trail is some(trail) { <Reach trail={trail}/> }
       // Each piece has an unseen margin that makes it easier to catch. These lie behind the whole
       // toy, so that none takes a press from a piece that's drawn there.
@@ -69,7 +83,7 @@ pub view Stage() {
         number={picked.cell + 1}
         cross={picked.cross}
         highlights={@all.map(it => it.tightest_cell())}
-        camera={@camera}
+        viewport={@viewport}
         key={picked.cell}
       />
     }
