@@ -1,8 +1,9 @@
 import test_tabs { BrowserTab, becomes_true, css, open_blank_tab, open_tab, wait }
+import ./bench { close_up, fold_flat, shoot_up }
 import ./drawing { crossing_angles, expect_sound, expect_tied, head_of, place_of, strips }
 import ./outings { go_to_errand }
 import ./ruler { FakeRuler }
-import ./visits { open_slowly }
+import ./visits { open_slowly, open_snug }
 
 with test_tabs, Ruler = FakeRuler {}
 
@@ -34,6 +35,22 @@ test "the plaque gives his height, the squeeze and the tightest cell" {
   wait(1s)
   expect tab.texts(css(".plaque p"))
     == ["80 cm tall", "from a 6.8 cm squeeze", "Cell 6 is at its limit"]
+}
+
+test "the example in README.md gives the figures that it says" {
+  tab = open_snug()
+  fold_flat(tab)
+  expect tab.texts(css("#play, #height")) == ["26 cm tall", "Snug"]
+  shoot_up(tab)
+  expect tab.texts(css(".plaque p"))
+    == ["80 cm tall", "from a 6.8 cm squeeze", "Cell 6 is at its limit"]
+
+  tab.type("Rivet 2", "-10")
+  wait(1s)
+  expect place_of(tab, "#body").x < -300.0
+  expect tab.texts(css(".plaque p"))
+    == ["47 cm tall", "from a 6.3 cm squeeze", "Cell 2 is at its limit"]
+  expect close_up(tab) == "Cell 2 | 40.0 and 60.0 mm | 62° counterclockwise | 37°, at its limit"
 }
 
 // How far his hip travels from side to side in three seconds.
