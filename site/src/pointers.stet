@@ -122,7 +122,7 @@ pub fn drag(event: PointerEvent) {
   }
 }
 
-pub fn lift(event: PointerEvent) {
+pub fn end_press(event: PointerEvent) {
   if @grip?.pointer == event.id { let_go() }
 }
 

@@ -39,10 +39,10 @@ pub view Stage() {
     role="group"
     aria-label="A toy dog walker on scissor legs, with three dogs on scissor leashes"
     on.pointermove={pointers.drag(event)}
-    on.pointerup={pointers.lift(event)}
-    on.pointercancel={pointers.lift(event)}
+    on.pointerup={pointers.end_press(event)}
+    on.pointercancel={pointers.end_press(event)}
     // A held piece keeps the pointer on the stage, so this is only heard once the piece has gone.
-    on.pointerleave={pointers.lift(event)}
+    on.pointerleave={pointers.end_press(event)}
   >
     <g transform="scale(1 -1)">
       <Street/>
